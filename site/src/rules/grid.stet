@@ -1,0 +1,71 @@
+// The squares of the market, the roofs around it, and the distances between them.
+
+pub const columns = 9
+pub const rows = 7
+
+// The ranges go one past the paving to the west, north and east, where the houses' roofs are.
+pub type Column = Int where -1 <= it <= columns
+pub type Row = Int where -1 <= it < rows
+pub data Spot { column: Column, row: Row }
+
+// A distance in half squares, measured in a straight line between the squares' centers.
+pub type Stride = Int where 2 <= it <= 6
+
+// One square up, down or sideways, but not diagonally.
+pub const one_step: Stride = 2
+
+pub table Facing | across: i8 | down: i8 {
+  south          | 0          | 1
+  west           | -1         | 0
+  north          | 0          | -1
+  east           | 1          | 0
+}
+
+// A quarter turn clockwise.
+pub table turned(facing: Facing) -> Facing {
+  :south => :west
+  :west  => :north
+  :north => :east
+  :east  => :south
+}
+
+pub fn at(column: Column, row: Row) -> Spot { Spot { column, row } }
+
+pub fn Spot.is_paved(self) -> Bool { 0 <= @column < columns and 0 <= @row }
+
+// The paved square at this column and row, if there is one.
+pub fn paved_at(column: Int, row: Int) -> Spot? {
+  if 0 <= column < columns and 0 <= row < rows { at(column, row) } else { none }
+}
+
+pub fn Spot.ahead(self, facing: Facing) -> Spot? {
+  paved_at(@column + facing.across, @row + facing.down)
+}
+
+pub fn Spot.is_within(self, stride: Stride, other: Spot) -> Bool {
+  across = @column - other.column
+  down = @row - other.row
+  4 * (across * across + down * down) <= stride * stride
+}
+
+// A paved square is named as on a chessboard, from A1 in the northwest corner.
+pub fn Spot.name(self) -> Text {
+  if @row < 0 { return "the north roofs" }
+  if @column < 0 { return "the west roofs" }
+  if @column == columns { return "the east roofs" }
+  "{column_letter(@column)}{@row + 1}"
+}
+
+pub fn column_letter(column: Int) -> Text { "{Char(u8(65 + column))}" }
+
+// Every spot, paved or not, in reading order.
+pub fn all_spots() -> List<Spot> {
+  claim every spot: Spot { result.has(spot) }
+
+  var spots = List<Spot>()
+  for row in -1..rows {
+    for column in -1..columns + 1 { spots.push(at(column, row)) }
+  }
+
+  spots
+}

@@ -1,0 +1,132 @@
+// One search finds the shoppers' walks, the unbroken shade and the monkey's routes.
+//
+// A path costs the number of different watchers who see any of it, so costs don't add up square by
+// square, and the best way to a spot needn't begin the best way beyond it. The search therefore
+// keeps every trail to a spot, unless an earlier one got there with no extra witnesses.
+import ./grid { Spot, Stride }
+
+part proofs/paths
+
+pub data Terrain {
+  // The spots that may be stood on, each with those who would see someone standing there.
+  watchers: Map<Spot, List<Spot>>,
+  starts: List<Spot>,
+  stride: Stride,
+}
+
+pub data Trail { path: List<Spot>, end: Spot, witnesses: Set<Spot> }
+
+pub spec fn is_path(terrain: Terrain, path: [Spot]) -> Bool {
+  path.size > 0
+    and terrain.starts.has(path[0])
+    and (every spot in path { terrain.watchers.has(spot) })
+    and (every i in 1..path.size { path[i - 1].is_within(terrain.stride, path[i]) })
+}
+
+pub spec fn is_watched(terrain: Terrain, spot: Spot, watcher: Spot) -> Bool {
+  terrain.watchers.get(spot) is some(watchers) and watchers.has(watcher)
+}
+
+pub spec fn is_witness(terrain: Terrain, path: [Spot], watcher: Spot) -> Bool {
+  any spot in path { is_watched(terrain, spot, watcher) }
+}
+
+pub spec fn is_trail(terrain: Terrain, trail: Trail) -> Bool {
+  is_path(terrain, trail.path) and trail.path.last() == trail.end and every watcher: Spot {
+    trail.witnesses.has(watcher) == is_witness(terrain, trail.path, watcher)
+  }
+}
+
+// The trail ends where the path does, and nobody sees it who wouldn't see the path.
+pub spec fn is_as_quiet(terrain: Terrain, trail: Trail, path: [Spot]) -> Bool {
+  path.last() == trail.end
+    and every watcher in trail.witnesses { is_witness(terrain, path, watcher) }
+}
+
+// Returns trails to everywhere that can be reached, with the shortest first.
+pub fn explore(terrain: Terrain) -> List<Trail> {
+  claim every trail in result { is_trail(terrain, trail) }
+  claim every path: List<Spot> {
+    if is_path(terrain, path) {
+      any trail in result { is_as_quiet(terrain, trail, path) }
+    }
+  }
+
+  var trails = first_trails(terrain), done = 0
+  while done < trails.size {
+    invariant 0 <= done <= trails.size
+    invariant every trail in trails { is_trail(terrain, trail) }
+    invariant has_starts(terrain, trails)
+    invariant every i in 0..done { is_followed_up(terrain, trails, trails[i]) }
+
+    from = copy trails[done]
+    follow_up(terrain, edit trails, from)
+    done += 1
+  }
+
+  prove every path: List<Spot> {
+    if is_path(terrain, path) {
+      any trail in trails { is_as_quiet(terrain, trail, path) }
+    }
+  } by {
+    misses_nothing(terrain, trails, path)
+  }
+
+  trails
+}
+
+fn first_trails(terrain: Terrain) -> List<Trail> {
+  claim every trail in result { is_trail(terrain, trail) }
+  claim has_starts(terrain, result)
+
+  var trails = List<Trail>()
+  for spot, watchers in terrain.watchers {
+    if terrain.starts.has(spot) {
+      trails.push(Trail { path: [spot], end: spot, witnesses: Set.of(watchers) })
+    }
+  }
+
+  trails
+}
+
+// Adds each step from the end of `from` that no trail so far does as well as.
+fn follow_up(terrain: Terrain, edit trails: List<Trail>, from: Trail) {
+  proved require is_trail(terrain, from)
+  proved require every trail in trails { is_trail(terrain, trail) }
+  claim every trail in trails { is_trail(terrain, trail) }
+  claim trails.starts_with(old trails)
+  claim is_followed_up(terrain, trails, from)
+
+  for spot, _ in terrain.watchers {
+    invariant every trail in trails { is_trail(terrain, trail) }
+    invariant trails.starts_with(old trails)
+    invariant every tried, _ in terrain.watchers {
+      _rest.has(tried) or is_step_covered(terrain, trails, from, tried)
+    }
+
+    if from.end.is_within(terrain.stride, spot) and not has_match(terrain, trails, from, spot) {
+      trails.push(extended(terrain, from, spot))
+    }
+  }
+}
+
+fn has_match(terrain: Terrain, trails: [Trail], from: Trail, spot: Spot) -> Bool {
+  proved require terrain.watchers.has(spot)
+  claim result == any other in trails { matches_step(terrain, other, from, spot) }
+
+  watchers = terrain.watchers[spot]
+  trails.any(
+    other => other.end == spot
+      and other.witnesses.all(one => from.witnesses.has(one) or watchers.has(one))
+  )
+}
+
+fn extended(terrain: Terrain, from: Trail, spot: Spot) -> Trail {
+  proved require is_trail(terrain, from)
+  proved require terrain.watchers.has(spot) and from.end.is_within(terrain.stride, spot)
+  claim is_trail(terrain, result) and matches_step(terrain, result, from, spot)
+
+  proof witnesses_add_up(terrain, from.path, spot)
+  witnesses = from.witnesses.union(Set.of(terrain.watchers[spot]))
+  Trail { path: from.path + [spot], end: spot, witnesses }
+}

@@ -1,0 +1,56 @@
+// Why the search misses nothing: once every trail has been followed up, any path can be shadowed,
+// a step at a time, by trails that are at least as quiet.
+part of paths
+
+spec fn has_starts(terrain: Terrain, trails: [Trail]) -> Bool {
+  every spot, _ in terrain.watchers {
+    if terrain.starts.has(spot) {
+      any trail in trails { is_as_quiet(terrain, trail, [spot]) }
+    }
+  }
+}
+
+// `other` does as well as a step from the end of `from` to `spot`.
+spec fn matches_step(terrain: Terrain, other: Trail, from: Trail, spot: Spot) -> Bool {
+  other.end == spot
+    and every one in other.witnesses { from.witnesses.has(one) or is_watched(terrain, spot, one) }
+}
+
+spec fn is_step_covered(terrain: Terrain, trails: [Trail], from: Trail, spot: Spot) -> Bool {
+  not from.end.is_within(terrain.stride, spot)
+    or any other in trails { matches_step(terrain, other, from, spot) }
+}
+
+spec fn is_followed_up(terrain: Terrain, trails: [Trail], from: Trail) -> Bool {
+  every spot, _ in terrain.watchers { is_step_covered(terrain, trails, from, spot) }
+}
+
+proof fn witnesses_add_up(terrain: Terrain, path: [Spot], spot: Spot) {
+  claim every watcher: Spot {
+    is_witness(terrain, path + [spot], watcher)
+      == (is_witness(terrain, path, watcher) or is_watched(terrain, spot, watcher))
+  }
+
+  prove (path + [spot])[path.size] == spot
+  prove every i in 0..path.size { (path + [spot])[i] == path[i] }
+}
+
+proof fn misses_nothing(terrain: Terrain, trails: [Trail], path: [Spot]) {
+  require is_path(terrain, path) and has_starts(terrain, trails)
+  require every trail in trails { is_followed_up(terrain, trails, trail) }
+  claim any trail in trails { is_as_quiet(terrain, trail, path) }
+
+  before = path[..path.size - 1]
+  last = path[path.size - 1]
+  prove path == before + [last]
+  if before.is_empty() { return }
+
+  misses_nothing(terrain, trails, before)
+  witnesses_add_up(terrain, before, last)
+  if trails.first_where(trail => is_as_quiet(terrain, trail, before)) is some(from) {
+    prove is_step_covered(terrain, trails, from, last)
+    if trails.first_where(other => matches_step(terrain, other, from, last)) is some(next) {
+      prove is_as_quiet(terrain, next, path)
+    }
+  }
+}
