@@ -1,0 +1,81 @@
+// What stands where, and what follows from it on the ground: where shoppers can walk, what's in the
+// shade or the light, and what each stallholder can see.
+import ./grid { Facing, Spot, all_spots, at, one_step }
+import ./paths { Terrain }
+
+pub const gate = at(4, 6)
+pub const banana_stand = at(4, 3)
+
+// How many squares ahead a stallholder sees, in the dusk and by lantern light.
+pub const dusk_sight = 2
+pub const lantern_sight = 4
+
+pub type Fruit = banana | mango | melon | plum | lime | lychee | coconut
+pub type Piece = stall(fruit: Fruit, facing: Facing) | cloth | tree | lanterns
+
+pub data Layout { pieces: Map<Spot, Piece> = Map() }
+
+pub fn Piece.blocks_the_way(self) -> Bool { self is :stall(_, _) | :tree }
+
+pub fn Layout.plus(self, spot: Spot, piece: Piece) -> Layout {
+  var pieces = copy @pieces
+  pieces[spot] = piece
+  Layout { pieces }
+}
+
+pub fn Layout.stalls(self) -> List<Spot> {
+  @pieces.keys().filter(spot => @pieces.get(spot) is some(:stall(_, _)))
+}
+
+// Shoppers buy from the square that a stall faces. It's none if the stall faces a wall.
+pub fn Layout.counter_of(self, stall: Spot) -> Spot? {
+  some(:stall(_, facing)) = @pieces.get(stall) else return none
+  stall.ahead(facing)
+}
+
+pub fn Layout.is_walkway(self, spot: Spot) -> Bool {
+  spot.is_paved() and not (@pieces.get(spot) is some(piece) and piece.blocks_the_way())
+}
+
+pub fn Layout.is_shaded(self, spot: Spot) -> Bool {
+  @pieces.get(spot) == some(:cloth)
+    or Facing.all.any(side => spot.ahead(side) is some(next) and @pieces.get(next) == some(:tree))
+}
+
+// Lanterns light their own square, and the eight around it.
+pub fn Layout.is_lit(self, spot: Spot) -> Bool {
+  @pieces.any((other, piece) => piece == :lanterns and other.is_within(3, spot))
+}
+
+// A stallholder watches a wedge that widens from their counter, so never their own awning.
+pub fn Layout.is_in_view(self, stall: Spot, spot: Spot) -> Bool {
+  some(:stall(_, facing)) = @pieces.get(stall) else return false
+  (across, down) = (spot.column - stall.column, spot.row - stall.row)
+  (ahead, aside) = match facing {
+    :south => (down, across)
+    :north => (-down, across)
+    :east => (across, down)
+    :west => (-across, down)
+  }
+
+  spot.is_paved()
+    and 1 <= ahead <= lantern_sight
+    and aside.abs() <= ahead
+    and (ahead <= dusk_sight or @is_lit(spot))
+}
+
+// The given squares as ground to walk on, a step at a time, with nobody watching.
+pub fn footpaths(squares: [Spot], start: Spot) -> Terrain {
+  claim every spot: Spot { result.watchers.has(spot) == squares.has(spot) }
+  claim result.starts == [start] and result.stride == one_step
+
+  var watchers = Map<Spot, List<Spot>>()
+  for spot in squares { watchers[spot] = [] }
+  Terrain { watchers, starts: [start], stride: one_step }
+}
+
+pub fn Layout.walkways(self) -> List<Spot> {
+  claim every spot: Spot { result.has(spot) == @is_walkway(spot) }
+
+  all_spots().filter(spot => @is_walkway(spot))
+}
