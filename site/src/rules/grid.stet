@@ -42,10 +42,14 @@ pub fn Spot.ahead(self, facing: Facing) -> Spot? {
   paved_at(@column + facing.across, @row + facing.down)
 }
 
-pub fn Spot.is_within(self, stride: Stride, other: Spot) -> Bool {
+pub fn Spot.squared_distance(self, other: Spot) -> Int {
   across = @column - other.column
   down = @row - other.row
-  4 * (across * across + down * down) <= stride * stride
+  across * across + down * down
+}
+
+pub fn Spot.is_within(self, stride: Stride, other: Spot) -> Bool {
+  4 * @squared_distance(other) <= stride * stride
 }
 
 // A paved square is named as on a chessboard, from A1 in the northwest corner.

@@ -1,0 +1,97 @@
+// The monkey's road, and how he chooses his way along it.
+import ./grid { Spot, Stride, all_spots }
+import ./layout { Layout, banana_stand }
+import ./paths { Terrain, Trail, explore, is_as_quiet, is_path, is_trail, is_witness }
+
+part proofs/monkey
+
+// He can land on any roof, and on anything at all that's been put in the market.
+pub fn is_perch(layout: Layout, spot: Spot) -> Bool {
+  not spot.is_paved() or layout.pieces.has(spot)
+}
+
+// He's hidden once he's among the bananas, and in a tree unless lanterns light it.
+pub fn is_hideout(layout: Layout, perch: Spot) -> Bool {
+  perch == banana_stand or (layout.pieces.get(perch) == some(:tree) and not layout.is_lit(perch))
+}
+
+pub fn would_see(layout: Layout, stall: Spot, perch: Spot) -> Bool {
+  layout.is_in_view(stall, perch) and not is_hideout(layout, perch)
+}
+
+fn sees_any(layout: Layout, stall: Spot, route: [Spot]) -> Bool {
+  route.any(perch => would_see(layout, stall, perch))
+}
+
+// The stallholders who would see him somewhere on this route. Each counts once.
+pub fn witnesses(layout: Layout, route: [Spot]) -> List<Spot> {
+  layout.stalls().filter(stall => sees_any(layout, stall, route))
+}
+
+// A route goes from a roof to the bananas, and none of its jumps is longer than his reach.
+pub spec fn is_route(layout: Layout, reach: Stride, route: [Spot]) -> Bool {
+  route.size > 0
+    and not route[0].is_paved()
+    and route.last() == banana_stand
+    and (every spot in route { is_perch(layout, spot) })
+    and (every i in 1..route.size { route[i - 1].is_within(reach, route[i]) })
+}
+
+// Returns the route that the fewest stallholders would see, and of those one with the fewest jumps.
+pub fn plan(layout: Layout, reach: Stride) -> List<Spot>? {
+  claim if result is some(route) { is_route(layout, reach, route) }
+  claim every other: List<Spot> {
+    if is_route(layout, reach, other) {
+      result is some(route) and witnesses(layout, route).size <= witnesses(layout, other).size
+    }
+  }
+
+  terrain = overhead(layout, reach)
+  trails = explore(terrain)
+  raids = trails.filter(trail => trail.end == banana_stand)
+  prove every other: List<Spot> {
+    if is_route(layout, reach, other) {
+      any raid in raids {
+        witnesses(layout, raid.path).size <= witnesses(layout, other).size
+      }
+    }
+  } by {
+    some_trail_does_as_well(layout, terrain, trails, other)
+  }
+
+  raids.map(raid => copy raid.path).min_by(route => witnesses(layout, route).size)
+}
+
+fn overhead(layout: Layout, reach: Stride) -> Terrain {
+  claim result.stride == reach and is_overhead(layout, result)
+
+  perches = all_spots().filter(spot => is_perch(layout, spot))
+  var watchers = Map<Spot, List<Spot>>()
+  for i, perch in perches {
+    invariant every spot: Spot { watchers.has(spot) == perches[..i].has(spot) }
+
+    watchers[perch] = watchers_of(layout, perch)
+  }
+
+  Terrain { watchers, starts: all_spots().filter(spot => not spot.is_paved()), stride: reach }
+}
+
+pub fn watchers_of(layout: Layout, perch: Spot) -> List<Spot> {
+  claim every stall: Spot { result.has(stall) == would_see(layout, stall, perch) }
+
+  layout.stalls().filter(stall => would_see(layout, stall, perch))
+}
+
+// The shortest way to each perch that he can get to, whoever is watching.
+pub fn road(layout: Layout, reach: Stride) -> List<Trail> {
+  var terrain = overhead(layout, reach)
+  for _, edit watchers in terrain.watchers { watchers.clear() }
+  explore(terrain)
+}
+
+// For a night when there's no route: the way to the perch that's nearest to the bananas.
+pub fn dead_end(layout: Layout, reach: Stride) -> List<Spot> {
+  some(nearest) = road(layout, reach).min_by(trail => trail.end.squared_distance(banana_stand))
+    else panic("he can always stay on a roof")
+  nearest.path
+}
