@@ -1,6 +1,6 @@
 // The week's bananas. They all arrive on Monday, and only this file can move one.
 
-pub const crop = 200
+pub const crop = 300
 
 pub type Count = Int where 0 <= it <= crop
 
@@ -38,7 +38,7 @@ pub fn Bananas.score(self) -> Int { @sold - @stolen }
 
 test "nobody gets more bananas than are on display" {
   var bananas = Bananas()
-  expect bananas.sell(150) == 150 and bananas.steal(20) == 20
-  expect (bananas.on_display, bananas.score()) == (30, 130)
+  expect bananas.sell(250) == 250 and bananas.steal(20) == 20
+  expect (bananas.on_display, bananas.score()) == (30, 230)
   expect bananas.steal(31) == 30 and bananas.sell(1) == 0
 }

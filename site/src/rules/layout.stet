@@ -17,6 +17,11 @@ pub data Layout { pieces: Map<Spot, Piece> = Map() }
 
 pub fn Piece.blocks_the_way(self) -> Bool { self is :stall(_, _) | :tree }
 
+// Only a stall has a front, so any other piece stays as it is.
+pub fn Piece.turned_to(self, facing: Facing) -> Piece {
+  if self is :stall(fruit, _) { :stall(fruit, facing) } else { self }
+}
+
 pub fn Layout.plus(self, spot: Spot, piece: Piece) -> Layout {
   var pieces = copy @pieces
   pieces[spot] = piece

@@ -1,0 +1,117 @@
+// A week at the market, as the moves that the player makes and what comes of them.
+import ./bananas { Bananas, Count }
+import ./customers { crowd_for }
+import ./grid { Facing, Spot }
+import ./layout { Layout, Piece }
+import ./market { Market }
+import ./monkey { is_route, plan, witnesses }
+import ./week { Day, MarketNumber, deal, opening }
+
+pub const tiles_a_morning = 3
+pub const tiles_in_answer = 1
+pub const dropped_a_witness = 5
+
+pub type Move = place(slot: Int, spot: Spot, facing: Facing) | open_market | let_him_try
+pub type Mistake = out_of_turn | no_such_tile
+
+// In the evening the route is the one in chalk, or none if he couldn't find one.
+pub type Phase = morning | evening(route: List<Spot>?) | over
+
+pub data Raid { route: List<Spot>, witnesses: List<Spot>, grabbed: Count, stolen: Count }
+pub data Entry { day: Day, sold: Count, raid: Raid? = none }
+
+pub type Game {
+  pub readonly number: MarketNumber,
+  pub readonly day: Day,
+  pub readonly phase: Phase,
+  pub readonly market: Market,
+  pub readonly bananas: Bananas,
+
+  // A tile that has been played leaves its slot empty.
+  pub readonly hand: List<Piece?>,
+  pub readonly tiles_left: Int,
+  pub readonly diary: List<Entry>,
+}
+  // The route in chalk is still one that he can jump, whatever tile answers it.
+  claim if @phase is :evening(some(route)) { is_route(@market.layout, @day.reach, route) }
+  claim if @phase is :evening(_) { @tiles_left <= tiles_in_answer and @diary.size > 0 }
+
+pub fn Game.new(number: MarketNumber) -> Game {
+  Game {
+    number,
+    day: :monday,
+    phase: :morning,
+    market: opening(number),
+    bananas: Bananas(),
+    hand: deal(number, :monday).map(piece => some(piece)),
+    tiles_left: tiles_a_morning,
+    diary: [],
+  }
+}
+
+pub fn Game.play(edit self, move: Move) {
+  claim if fails { identical(self, old self) }
+
+  match (move, copy @phase) {
+    (:place(slot, spot, facing), _) if @tiles_left > 0 => @place(slot, spot, facing)
+    (:open_market, :morning) => @open_market()
+    (:let_him_try, :evening(_)) => @let_him_try()
+    else => fail Mistake.out_of_turn
+  }
+}
+
+fn Game.place(edit self, slot: Int, spot: Spot, facing: Facing) {
+  claim if fails { identical(self, old self) } else { @tiles_left == old @tiles_left - 1 }
+  claim @phase == old @phase and @bananas == old @bananas
+
+  some(some(piece)) = @hand.get(slot) else fail Mistake.no_such_tile
+  @market.place(spot, piece.turned_to(facing))
+  @hand[slot] = none
+  @tiles_left -= 1
+}
+
+fn Game.open_market(edit self) {
+  claim @bananas.stolen == old @bananas.stolen
+  claim if @bananas.on_display > 0 {
+    @phase == :evening(plan(@market.layout, @day.reach)) and @tiles_left == tiles_in_answer
+  }
+
+  sold = @bananas.sell(crowd_for(@market.layout).total())
+  @diary.push(Entry { day: @day, sold })
+  if @bananas.on_display == 0 { return @finish() }
+  @tiles_left = tiles_in_answer
+  @phase = :evening(plan(@market.layout, @day.reach))
+}
+
+// What would happen if he tried his scheme now. It's none if he hasn't got one.
+pub fn Game.raid(self) -> Raid? {
+  :evening(some(route)) = @phase else return none
+  seen_by = witnesses(@market.layout, route)
+  grabbed = min(Int(@day.armful), @bananas.on_display)
+  stolen = max(grabbed - dropped_a_witness * seen_by.size, 0)
+  Raid { route, witnesses: seen_by, grabbed, stolen }
+}
+
+fn Game.let_him_try(edit self) {
+  proved require @phase is :evening(_)
+  claim @bananas.sold == old @bananas.sold
+  claim @bananas.stolen == old @bananas.stolen + ((old self).raid()?.stolen else 0)
+  claim @bananas.stolen - old @bananas.stolen <= (old @day).armful
+
+  if @raid() is some(raid) {
+    _ = @bananas.steal(raid.stolen)
+    @diary[@diary.size - 1].raid = raid
+  }
+
+  tomorrow = @day.next() else return @finish()
+  if @bananas.on_display == 0 { return @finish() }
+  @phase = :morning
+  @day = tomorrow
+  @hand = deal(@number, tomorrow).map(piece => some(piece))
+  @tiles_left = tiles_a_morning
+}
+
+fn Game.finish(edit self) {
+  @phase = :over
+  @tiles_left = 0
+}

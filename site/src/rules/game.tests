@@ -1,0 +1,112 @@
+import ./bananas { crop }
+import ./grid { at }
+import ./layout { banana_stand }
+import ./market { Refusal }
+
+// Market 1 opens like this, and Monday's hand is a stall, a cloth, two trees and lanterns.
+//
+//       ABCDEFGHI
+//     1 ......T..
+//     2 .........
+//     3 T.....v..
+//     4 .*..B....
+//     5 ..T##....
+//     6 .......T.
+//     7 .........
+fn played(moves: [Move], number: MarketNumber = 1) -> Game {
+  var game = Game(number)
+  for move in moves {
+    game.play(move) catch _ { panic("a move was refused") }
+  }
+
+  game
+}
+
+fn counts(game: Game) -> (Int, Int, Int) {
+  (game.bananas.sold, game.bananas.stolen, game.bananas.on_display)
+}
+
+test "two fruits and two squares of shade sell six, and one witness saves five of his ten" {
+  expect counts(played([:open_market])) == (6, 0, 294)
+  game = played([:open_market, :let_him_try])
+  expect counts(game) == (6, 5, 289) and game.day == :tuesday and game.tiles_left == 3
+}
+
+test "he keeps to the chalk, so a stall that faces it catches him out" {
+  game = played([:open_market, :place(0, at(1, 1), :south)])
+  expect game.phase == played([:open_market]).phase
+  expect game.raid()?.witnesses == [banana_stand, at(1, 1)] and game.raid()?.stolen == 0
+}
+
+test "a morning has three tiles, an evening has one, and no tile is played twice" {
+  var game = played([:place(1, at(0, 0), :south)])
+  expect game.play(:place(1, at(1, 0), :south)) fails Mistake.no_such_tile
+  expect game.play(:place(5, at(1, 0), :south)) fails Mistake.no_such_tile
+  game.play(:place(2, at(1, 0), :south))
+  game.play(:place(3, at(2, 0), :south))
+  expect game.play(:place(4, at(3, 0), :south)) fails Mistake.out_of_turn
+  game.play(:open_market)
+  game.play(:place(4, at(3, 0), :south))
+  expect game.play(:place(0, at(4, 0), :south)) fails Mistake.out_of_turn
+}
+
+test "tiles that weren't placed in the morning don't add to the evening's one" {
+  expect played([:open_market]).tiles_left == 1
+}
+
+test "a refused tile stays in the hand" {
+  var game = Game(1)
+  expect game.play(:place(2, at(4, 6), :south)) fails Refusal.cuts_off(banana_stand)
+  expect game.hand[2] == some(:tree) and game.tiles_left == 3
+}
+
+test "the market can't open twice in a day, and he can't raid before it has" {
+  var game = Game(1)
+  expect game.play(:let_him_try) fails Mistake.out_of_turn
+  game.play(:open_market)
+  expect game.play(:open_market) fails Mistake.out_of_turn
+}
+
+test "with no route he takes nothing, even if the evening's tile opens one" {
+  game = played([:open_market, :place(1, at(5, 3), :south), :let_him_try], number: 3)
+  expect plan(game.market.layout, Day.monday.reach) is not none
+  expect game.bananas.stolen == 0 and game.diary[0].raid is none
+}
+
+test "the last banana ends the week early, whether it's sold or stolen" {
+  var nearly_empty = Bananas()
+  _ = nearly_empty.sell(crop - 6)
+  var sold_out = Game { ..Game(1), bananas: nearly_empty }
+  sold_out.play(:open_market)
+  expect sold_out.phase == :over and counts(sold_out) == (300, 0, 0)
+
+  // There are only three left to grab, and with Saturday's reach he gets to them unseen.
+  nearly_empty = Bananas()
+  _ = nearly_empty.sell(crop - 9)
+  var robbed = Game { ..Game(1), day: :saturday, bananas: nearly_empty }
+  robbed.play(:open_market)
+  robbed.play(:let_him_try)
+  expect robbed.phase == :over and counts(robbed) == (297, 3, 0)
+}
+
+type Slot = Int where 0 <= it < 5
+
+test "however a week is played, it ends, and the diary adds up" (
+  number: MarketNumber,
+  attempts: List<(Slot, Spot, Facing)>,
+) {
+  var game = Game(number), left = attempts.reversed()
+  for _ in 0..14 {
+    for _ in 0..4 {
+      (slot, spot, facing) = left.pop() else break
+      _ = game.play(:place(slot, spot, facing)) catch _ {}
+    }
+
+    if game.phase == :over { break }
+    game.play(if game.phase == :morning { :open_market } else { :let_him_try })
+  }
+
+  expect game.phase == :over
+  expect game.diary.sum(entry => entry.sold) == game.bananas.sold
+  expect game.diary.sum(entry => entry.raid?.stolen else 0) == game.bananas.stolen
+}

@@ -1,0 +1,78 @@
+// What the week brings: a market to start from, each day's tiles, and a bolder monkey.
+import random
+
+import ./grid { Spot, Stride, at }
+import ./layout { Fruit, Piece }
+import ./market { Market }
+
+// A market's number decides its opening and all of its tiles, so friends can play the same one.
+pub type MarketNumber = Int where 1 <= it <= 9999, "Choose a number from 1 to 9999."
+
+pub table Day | title: Str  | reach: Stride | armful: u8 {
+  monday      | "Monday"    | 3             | 10
+  tuesday     | "Tuesday"   | 3             | 15
+  wednesday   | "Wednesday" | 4             | 15
+  thursday    | "Thursday"  | 4             | 20
+  friday      | "Friday"    | 4             | 20
+  saturday    | "Saturday"  | 5             | 25
+  sunday      | "Sunday"    | 5             | 25
+}
+
+pub fn Day.next(self) -> Day? { Day.all.get(Int(self) + 1) }
+
+// Each opening has a road that's one tile short of the bananas, or already reaches them.
+const openings: List<List<(Spot, Piece)>> = [
+  [
+    (at(0, 2), :tree),
+    (at(1, 3), :lanterns),
+    (at(2, 4), :tree),
+    (at(3, 4), :cloth),
+    (at(6, 0), :tree),
+    (at(7, 5), :tree),
+    (at(6, 2), :stall(:mango, :south)),
+  ],
+  [
+    (at(5, 0), :tree),
+    (at(6, 1), :lanterns),
+    (at(5, 2), :stall(:melon, :east)),
+    (at(1, 1), :tree),
+    (at(1, 5), :tree),
+    (at(7, 4), :tree),
+  ],
+  [
+    (at(8, 5), :tree),
+    (at(7, 4), :cloth),
+    (at(6, 3), :tree),
+    (at(3, 1), :tree),
+    (at(0, 4), :tree),
+    (at(2, 5), :stall(:plum, :east)),
+  ],
+]
+
+pub fn opening(number: MarketNumber) -> Market {
+  var market = Market()
+  for (spot, piece) in openings[(number - 1) % openings.size] + [(at(4, 4), Piece.cloth)] {
+    market.place(spot, piece) catch _ { panic("an opening breaks the rules at {spot.name()}") }
+  }
+
+  market
+}
+
+// Every hand has a stall and a cloth, so there's always some answer to the monkey and to the sun.
+pub fn deal(number: MarketNumber, day: Day) -> List<Piece> {
+  var rng = random.stream(number, Int(day))
+  fruits = rng.sample(Fruit.all.filter(fruit => fruit != :banana), 2)
+  bag: List<Piece> = [:stall(fruits[1], :south), :cloth, :cloth, :tree, :tree, :lanterns, :lanterns]
+  always: List<Piece> = [:stall(fruits[0], :south), :cloth]
+  always + rng.sample(bag, 3)
+}
+
+test "every market opens, and every hand has five tiles and no second banana stand" (
+  number: MarketNumber,
+  day: Day,
+) {
+  expect opening(number).layout.stalls().size == 2
+  hand = deal(number, day)
+  expect hand.size == 5 and hand[0] is :stall(_, _) and hand[1] == :cloth
+  expect not hand.any(piece => piece is :stall(:banana, _))
+}
