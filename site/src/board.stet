@@ -1,0 +1,39 @@
+// The canvas, and the loop that paints it.
+import browser
+
+import ./art/backdrop { paint_backdrop }
+import ./art/brush { Pen }
+import ./art/stage
+
+// Sizes a canvas so that its lines are sharp, and returns a pen that works in the stage's units.
+fn pen_for(canvas: HTMLCanvasElement, pixels: Int) -> Pen {
+  scale = F64(pixels) / stage.width
+  canvas.width = pixels
+  canvas.height = (stage.height * scale).round()
+  pen = canvas.get_context("2d") else panic("this browser can't draw on a canvas")
+  pen.scale(scale, scale)
+  pen
+}
+
+// Enough pixels for this window, in coarse steps, so that dragging its edge seldom repaints all.
+fn pixels_wanted() -> Int {
+  widest = min(F64(Window.size().0), 1200.0) * window.device_pixel_ratio
+  (widest / 480.0).ceil().to_int_clamped(1, 4) * 480
+}
+
+fn animate(canvas: HTMLCanvasElement) {
+  loop {
+    pixels = pixels_wanted()
+    backdrop = document.create_element("canvas")
+    paint_backdrop(pen_for(backdrop, pixels))
+    pen = pen_for(canvas, pixels)
+    while pixels == pixels_wanted() {
+      pen.draw_image(backdrop, 0, 0, stage.width, stage.height)
+      _ = await Window.next_frame()
+    }
+  }
+}
+
+pub view Board() {
+  <canvas id="market" aria-label="The market square" on.mount={await animate(element)}></canvas>
+}
