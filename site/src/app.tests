@@ -1,8 +1,10 @@
-import test_tabs { css, open_tab }
+import test_tabs { css, open_tab, wait }
 
 with test_tabs
 
-test "the square is painted" {
+test "the tree at A3 is painted" {
   tab = open_tab("/")
-  expect tab.color_at(css("#market"), 300.0, 300.0).a == 255
+  wait(100ms)
+  leaves = tab.color_at(css("#market"), 128.0, 330.0)
+  expect leaves.g > leaves.r + 40
 }

@@ -3,7 +3,13 @@ import browser
 
 import ./art/backdrop { paint_backdrop }
 import ./art/brush { Pen }
+import ./art/scene { Frame, paint_scene, scene_of }
 import ./art/stage
+import ./rules/game { Game }
+
+const first = Game(1)
+
+live scene = scene_of(first.market.layout)
 
 // Sizes a canvas so that its lines are sharp, and returns a pen that works in the stage's units.
 fn pen_for(canvas: HTMLCanvasElement, pixels: Int) -> Pen {
@@ -28,8 +34,9 @@ fn animate(canvas: HTMLCanvasElement) {
     paint_backdrop(pen_for(backdrop, pixels))
     pen = pen_for(canvas, pixels)
     while pixels == pixels_wanted() {
+      seconds = (await Window.next_frame()) / 1000.0
       pen.draw_image(backdrop, 0, 0, stage.width, stage.height)
-      _ = await Window.next_frame()
+      paint_scene(pen, @scene, Frame { seconds, on_display: first.bananas.on_display })
     }
   }
 }
