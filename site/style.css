@@ -1,5 +1,69 @@
 @import "stet/look";
 
-/* The build works out the page's colors from this one. `stet doc PAGE-PARTS.look` has the other settings, and the classes. */
-@palette { color: #2a5bd7 }
-#market { width: 960px; aspect-ratio: 960 / 756 }
+@palette { color: #c2412d; gray: warm }
+
+:root {
+  --font-heading: "Iowan Old Style", "Palatino Linotype", Georgia, serif;
+  --radius: 10px;
+  --night: #17343a;
+  --paper: #fdf3dc;
+  --ink: #3a2418;
+  --faint-ink: #75573c;
+  --banana: #ffd23f;
+}
+
+body { background: radial-gradient(circle at 35% 0, #27565a, var(--night) 70%) fixed var(--night) }
+
+/* The square is as large as it can be with the whole page in view. */
+.game {
+  display: grid;
+  grid-template-columns: minmax(0, max(34rem, (100dvh - 8.2rem) * 960 / 756)) 23rem;
+  gap: 0.6rem 1rem;
+  justify-content: center;
+  padding: 0.6rem 1rem;
+  background: none;
+  color: var(--ink);
+}
+
+.game > header { grid-column: 1 / -1; display: flex; align-items: center; gap: 0.5rem 1.5rem }
+h1 { margin: 0; color: var(--banana); font-size: 1.75rem; white-space: nowrap }
+h1 em { color: var(--paper); font-size: 0.7em; font-weight: 400 }
+
+.stage { align-self: start; overflow: hidden; border-radius: 14px; box-shadow: 0 8px 30px #0006 }
+#market { display: block; width: 100%; aspect-ratio: 960 / 756; touch-action: manipulation }
+
+aside { display: grid; gap: 0.6rem; align-content: start }
+.panel { display: grid; gap: 0.45rem; padding: 0.7rem 0.9rem; border-radius: 14px; background: var(--paper) }
+.panel h2 { display: flex; justify-content: space-between; align-items: baseline; margin: 0; font-size: 1.1rem }
+.panel p { margin: 0; font-size: 0.875rem; line-height: 1.35 }
+.buttons { display: flex; gap: 0.4rem }
+.buttons button { padding-inline: 0.6rem }
+.buttons .primary { flex: 1 }
+
+.tiles { display: grid; grid-template-columns: repeat(5, minmax(0, 1fr)); gap: 0.35rem }
+.tile {
+  display: grid;
+  align-content: start;
+  gap: 0;
+  min-height: 5.8rem;
+  padding: 0.15rem;
+  border: 2px solid #e2c898;
+  border-radius: 10px;
+  background: #f5e0b2;
+  font-size: 0.72rem;
+  font-weight: 600;
+  line-height: 1.1;
+  text-align: center;
+  white-space: normal;
+  user-select: none;
+  transition: translate 0.12s, box-shadow 0.12s;
+}
+.tile canvas { width: 100%; max-width: 4.5rem; margin-inline: auto; pointer-events: none }
+button.tile:enabled:hover { translate: 0 -2px }
+button.tile[aria-pressed="true"] { border-color: #c2412d; background: #fffbef; box-shadow: 0 5px 10px #3a241840; translate: 0 -4px }
+.tile.played { border-style: dashed; background: none }
+
+@media (max-width: 52rem) {
+  .game { grid-template-columns: minmax(0, 1fr); padding: 0.5rem 0.35rem }
+  h1 { font-size: 1.2rem }
+}

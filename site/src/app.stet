@@ -1,8 +1,17 @@
 import ./board { Board }
+import ./session
+import ./tiles { TileButtons, Tiles }
 
 view Page() {
-  <main>
-    <h1>"Market With a Monkey"</h1>
-    <Board/>
+  <main class="game light">
+    <header><h1>"Market " <em>"With a"</em> " Monkey"</h1></header>
+    <div class="stage"><Board/></div>
+    <aside>
+      <section class="panel turn">
+        <h2>"{session.game.day.title} morning"</h2>
+        <Tiles/>
+        <div class="buttons"><TileButtons/></div>
+      </section>
+    </aside>
   </main>
 }

@@ -5,11 +5,11 @@ import ./art/backdrop { paint_backdrop }
 import ./art/brush { Pen }
 import ./art/scene { Frame, paint_scene, scene_of }
 import ./art/stage
-import ./rules/game { Game }
+import ./hand
+import ./rules/grid { Spot }
+import ./session
 
-const first = Game(1)
-
-live scene = scene_of(first.market.layout)
+live scene = scene_of(session.game.market.layout)
 
 // Sizes a canvas so that its lines are sharp, and returns a pen that works in the stage's units.
 fn pen_for(canvas: HTMLCanvasElement, pixels: Int) -> Pen {
@@ -36,11 +36,28 @@ fn animate(canvas: HTMLCanvasElement) {
     while pixels == pixels_wanted() {
       seconds = (await Window.next_frame()) / 1000.0
       pen.draw_image(backdrop, 0, 0, stage.width, stage.height)
-      paint_scene(pen, @scene, Frame { seconds, on_display: first.bananas.on_display })
+      paint_scene(pen, @scene, Frame { seconds, on_display: session.game.bananas.on_display })
     }
   }
 }
 
+fn square_under(event: PointerEvent) -> Spot? {
+  stage.square_at(stage.point(event.x, event.y) * (stage.width / event.width))
+}
+
+// Placing happens on release, so a tile can also be dragged here from the hand.
+fn release(event: PointerEvent) {
+  if event.button != 0 { return }
+  hand.aim_at(square_under(event))
+  hand.place()
+}
+
 pub view Board() {
-  <canvas id="market" aria-label="The market square" on.mount={await animate(element)}></canvas>
+  <canvas
+    id="market"
+    aria-label="The market square"
+    on.mount={await animate(element)}
+    on.pointerup={release(event)}
+    on.contextmenu.prevent={hand.turn()}
+  ></canvas>
 }

@@ -8,7 +8,7 @@ import ./stage { bottom, center, height, left, point, right, scatter, top, width
 
 const eaves = 64.0
 const house_colors: List<Text> = ["#f0b35c", "#5fb0a8", "#e98a76", "#f5dfb0", "#8aa5d6"]
-const roof_colors: List<Text> = ["#c4552f", "#cf6238", "#b94c2b", "#d66d40"]
+const roof_colors: List<Text> = ["#d98358", "#dd8b60", "#d47c52", "#e09469"]
 
 pub fn paint_backdrop(pen: Pen) {
   slab(pen, "#dcbd8a", 0.0, 0.0, width, height)
@@ -72,12 +72,12 @@ fn paint_window(pen: Pen) {
 
 // Rows of tiles, from the bottom up so that each overlaps the one below.
 fn paint_roof(pen: Pen, x: F64, across: F64, down: F64) {
-  slab(pen, "#8f3a22", x, 0.0, across, down - 4.0)
+  slab(pen, "#b4613c", x, 0.0, across, down - 4.0)
   for row in 0..(down / 14.0).to_int_clamped() + 1 {
     for column in 0..(across / 16.0).to_int_clamped() {
       color = roof_colors[(scatter(column, row) * 4.0).to_int_clamped(0, 3)]
       (tile_x, tile_y) = (x + F64(column) * 16.0, down - F64(row + 1) * 14.0)
-      slab(pen, "#8f3a22", tile_x, tile_y - 4.0, 16.0, 20.0, corner: 7.0)
+      slab(pen, "#b4613c", tile_x, tile_y - 4.0, 16.0, 20.0, corner: 7.0)
       slab(pen, color, tile_x + 0.6, tile_y - 6.0, 14.8, 20.0, corner: 7.0)
     }
   }

@@ -27,11 +27,7 @@ pub fn disc(pen: Pen, color: Str, x: F64, y: F64, radius: F64) {
 pub fn slab(pen: Pen, color: Str, x: F64, y: F64, across: F64, down: F64, corner: F64 = 0.0) {
   pen.fill_style = color
   pen.begin_path()
-  pen.move_to(x + corner, y)
-  pen.arc_to(x + across, y, x + across, y + down, corner)
-  pen.arc_to(x + across, y + down, x, y + down, corner)
-  pen.arc_to(x, y + down, x, y, corner)
-  pen.arc_to(x, y, x + across, y, corner)
+  pen.round_rect(x, y, across, down, corner)
   pen.fill()
 }
 

@@ -11,10 +11,10 @@ import ./stage { center, point }
 // Shade that's joined to the banana counter is deeper than the rest, and has a line round it.
 pub fn paint_shade(pen: Pen, shaded: [Spot], unbroken: [Spot]) {
   for spot in shaded {
-    tint_square(pen, "rgb(60 75 150 / {if unbroken.has(spot) { 0.3 } else { 0.12 }})", spot)
+    tint_square(pen, "rgb(20 110 165 / {if unbroken.has(spot) { 0.36 } else { 0.15 }})", spot)
   }
 
-  outline(pen, "rgb(55 65 140 / 0.55)", unbroken)
+  outline(pen, "rgb(20 85 135 / 0.7)", unbroken)
 }
 
 table edge(side: Facing) -> Str {

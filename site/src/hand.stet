@@ -1,0 +1,34 @@
+// The tile that the player has picked up, and the square that it's over.
+import ./rules/grid { Facing, Spot, turned }
+import ./rules/layout { Piece }
+import ./session
+
+pub var slot: Int? = none
+pub var facing = Facing.south
+pub var aim: Spot? = none
+
+pub live held: Piece? = piece_in(@slot else -1)?.turned_to(@facing)
+pub live can_turn = @held is some(:stall(_, _))
+
+// The tile in this slot, if there is one and it may be placed now.
+pub fn piece_in(index: Int) -> Piece? {
+  if session.game.tiles_left == 0 { return none }
+  try session.game.hand.get(index)
+}
+
+pub fn pick_up(index: Int) {
+  if piece_in(index) is not none { @slot = index }
+}
+
+pub fn put_down() { @slot = none }
+
+pub fn turn() {
+  if @can_turn { @facing = turned(@facing) }
+}
+
+pub fn aim_at(spot: Spot?) { @aim = spot }
+
+pub fn place() {
+  (some(index), some(spot)) = (@slot, @aim) else return
+  if session.play(:place(index, spot, @facing)) { put_down() }
+}

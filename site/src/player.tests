@@ -1,0 +1,46 @@
+// Steps that the page tests share. They play market 1, which rules/game.tests has a map of.
+import test_tabs { BrowserTab, TestColor, css, open_blank_tab, wait }
+
+pub fn open_game() -> BrowserTab {
+  tab = open_blank_tab()
+  tab.resize(1280, 800)
+  tab.set_frame_rate(5)
+  tab.visit("/")
+  tab
+}
+
+// The canvas pixel that's `right` and `down` from the center of a square such as "C4".
+pub fn pixel_of(tab: BrowserTab, square: Str, right: F64 = 0.0, down: F64 = 0.0) -> (F64, F64) {
+  scale = tab.bounding_box(css("#market")).width / 960.0
+  (column, row) = (F64(square[0] - 'A'), F64(square[1] - '1'))
+  ((128.0 + 88.0 * column + right) * scale, (189.0 + 78.0 * row + down) * scale)
+}
+
+pub fn hover_over(tab: BrowserTab, square: Str) {
+  (x, y) = pixel_of(tab, square)
+  tab.point_at(css("#market"), x, y)
+}
+
+pub fn click_square(tab: BrowserTab, square: Str) {
+  hover_over(tab, square)
+  tab.pointer_down()
+  tab.pointer_up()
+}
+
+pub fn place(tab: BrowserTab, tile: Str, square: Str) {
+  tab.click(tile)
+  click_square(tab, square)
+}
+
+pub fn color_of(tab: BrowserTab, square: Str, right: F64 = 0.0, down: F64 = 0.0) -> TestColor {
+  wait(200ms)
+  (x, y) = pixel_of(tab, square, right: right, down: down)
+  tab.color_at(css("#market"), x, y)
+}
+
+pub fn has_tree(tab: BrowserTab, square: Str) -> Bool {
+  leaves = color_of(tab, square, down: -8.0)
+  leaves.g > leaves.r + 40
+}
+
+pub fn tiles(tab: BrowserTab) -> List<Text> { tab.texts(css("button.tile")) }

@@ -1,0 +1,30 @@
+// A game is kept as its moves. Playing them again is the only way back to it, so neither Undo nor a
+// saved game can get round the rules.
+import ./game { Game, Move }
+import ./week { MarketNumber }
+
+pub data History { number: MarketNumber = 1, moves: List<Move> = [] }
+
+pub fn History.game(self) -> Game {
+  var replayed = Game(@number)
+  for move in @moves {
+    replayed.play(move) catch _ { break }
+  }
+
+  replayed
+}
+
+// Returns false, and records nothing, if the move is against the rules.
+pub fn History.add(edit self, move: Move) -> Bool {
+  var current = @game()
+  current.play(move) catch _ { return false }
+  @moves.push(move)
+  true
+}
+
+// Only a tile can be taken back. Once the player has seen the scheme or the raid, it stands.
+pub fn History.can_undo(self) -> Bool { @moves.last() is some(:place(_, _, _)) }
+
+pub fn History.undo(edit self) {
+  if @can_undo() { _ = @moves.pop() }
+}

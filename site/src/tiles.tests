@@ -1,0 +1,44 @@
+import test_tabs { css }
+
+import ./player { click_square, has_tree, hover_over, open_game, place, tiles }
+
+with test_tabs
+
+test "a tile goes from the hand to the square, and Undo brings it back" {
+  tab = open_game()
+  expect tiles(tab) == ["Lychee stall", "Shade cloth", "Tree", "Tree", "Lantern string"]
+  expect tab.is_disabled("Undo") and not has_tree(tab, "C2")
+  place(tab, "Tile 3: tree", "C2")
+  expect has_tree(tab, "C2") and tiles(tab).size == 4
+  tab.click("Undo")
+  expect not has_tree(tab, "C2") and tiles(tab).size == 5
+}
+
+test "a tile can be dragged to its square" {
+  tab = open_game()
+  tab.hover("Tile 3: tree")
+  tab.pointer_down()
+  hover_over(tab, "H2")
+  tab.pointer_up()
+  expect has_tree(tab, "H2") and tiles(tab).size == 4
+}
+
+test "a second click doesn't place a second tile, and the fourth tile has to wait" {
+  tab = open_game()
+  place(tab, "Tile 3: tree", "C2")
+  click_square(tab, "D2")
+  expect tiles(tab).size == 4
+  place(tab, "Tile 4: tree", "D2")
+  place(tab, "Tile 2: shade cloth", "E2")
+  expect tab.is_disabled("Tile 1: lychee stall")
+}
+
+test "a stall that faces the wall stays in the hand until it's turned" {
+  tab = open_game()
+  expect tab.is_disabled("Turn")
+  place(tab, "Tile 1: lychee stall", "B7")
+  expect tiles(tab).size == 5 and tab.count(css("[aria-pressed=true].tile")) == 1
+  tab.click("Turn")
+  click_square(tab, "B7")
+  expect tiles(tab).size == 4
+}
