@@ -31,6 +31,18 @@ h1 em { color: var(--paper); font-size: 0.7em; font-weight: 400 }
 
 .stage { align-self: start; overflow: hidden; border-radius: 14px; box-shadow: 0 8px 30px #0006 }
 #market { display: block; width: 100%; aspect-ratio: 960 / 756; touch-action: manipulation }
+#advice {
+  display: grid;
+  place-content: center;
+  min-height: 3.2rem;
+  margin: 0;
+  padding: 0.3rem 1rem;
+  background: var(--paper);
+  font-weight: 600;
+  line-height: 1.25;
+  text-align: center;
+}
+#advice.refused { background: #ffdcd2; color: #9c1c14 }
 
 aside { display: grid; gap: 0.6rem; align-content: start }
 .panel { display: grid; gap: 0.45rem; padding: 0.7rem 0.9rem; border-radius: 14px; background: var(--paper) }
@@ -62,6 +74,14 @@ aside { display: grid; gap: 0.6rem; align-content: start }
 button.tile:enabled:hover { translate: 0 -2px }
 button.tile[aria-pressed="true"] { border-color: #c2412d; background: #fffbef; box-shadow: 0 5px 10px #3a241840; translate: 0 -4px }
 .tile.played { border-style: dashed; background: none }
+
+.customers dl { display: grid; grid-template-columns: 1fr auto; gap: 0.1rem 0.3rem; margin: 0; font-size: 0.875rem }
+.customers dt { color: inherit; font-weight: 600 }
+.customers dd { margin: 0; text-align: end }
+.customers small { color: var(--faint-ink); font-size: 0.75rem; font-weight: 400 }
+.figure { font-variant-numeric: lining-nums tabular-nums; font-weight: 700; white-space: nowrap }
+.figure b { color: #1d7a3e }
+.figure b.worse { color: #b3261e }
 
 @media (max-width: 52rem) {
   .game { grid-template-columns: minmax(0, 1fr); padding: 0.5rem 0.35rem }

@@ -3,13 +3,12 @@ import browser
 
 import ./art/backdrop { paint_backdrop }
 import ./art/brush { Pen }
-import ./art/scene { Frame, paint_scene, scene_of }
+import ./art/scene { Frame, paint_scene }
 import ./art/stage
 import ./hand
+import ./picture
 import ./rules/grid { Spot }
 import ./session
-
-live scene = scene_of(session.game.market.layout)
 
 // Sizes a canvas so that its lines are sharp, and returns a pen that works in the stage's units.
 fn pen_for(canvas: HTMLCanvasElement, pixels: Int) -> Pen {
@@ -36,7 +35,10 @@ fn animate(canvas: HTMLCanvasElement) {
     while pixels == pixels_wanted() {
       seconds = (await Window.next_frame()) / 1000.0
       pen.draw_image(backdrop, 0, 0, stage.width, stage.height)
-      paint_scene(pen, @scene, Frame { seconds, on_display: session.game.bananas.on_display })
+      paint_scene(pen, picture.current, Frame {
+        seconds,
+        on_display: session.game.bananas.on_display,
+      })
     }
   }
 }
@@ -57,6 +59,8 @@ pub view Board() {
     id="market"
     aria-label="The market square"
     on.mount={await animate(element)}
+    on.pointermove={hand.aim_at(square_under(event))}
+    on.pointerleave={hand.aim_at(none)}
     on.pointerup={release(event)}
     on.contextmenu.prevent={hand.turn()}
   ></canvas>

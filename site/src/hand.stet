@@ -1,6 +1,7 @@
 // The tile that the player has picked up, and the square that it's over.
 import ./rules/grid { Facing, Spot, turned }
 import ./rules/layout { Piece }
+import ./rules/preview as previews
 import ./session
 
 pub var slot: Int? = none
@@ -9,6 +10,11 @@ pub var aim: Spot? = none
 
 pub live held: Piece? = piece_in(@slot else -1)?.turned_to(@facing)
 pub live can_turn = @held is some(:stall(_, _))
+pub live preview = try_held_tile()
+
+fn try_held_tile() -> previews.Preview? {
+  previews.preview_of(session.game, try @slot, try @aim, @facing)
+}
 
 // The tile in this slot, if there is one and it may be placed now.
 pub fn piece_in(index: Int) -> Piece? {

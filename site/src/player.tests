@@ -44,3 +44,5 @@ pub fn has_tree(tab: BrowserTab, square: Str) -> Bool {
 }
 
 pub fn tiles(tab: BrowserTab) -> List<Text> { tab.texts(css("button.tile")) }
+
+pub fn advice(tab: BrowserTab) -> Text { tab.texts(css("#advice"))[0] }

@@ -4,18 +4,28 @@ import browser
 import ../rules/bananas { Count, crop }
 import ../rules/customers { unbroken_shade }
 import ../rules/grid { Spot, at, columns, rows }
-import ../rules/layout { Layout, banana_stand }
+import ../rules/layout { Layout, Piece, banana_stand }
 import ./brush { Pen, placed }
 import ./ground { paint_mats, paint_shade }
+import ./marks { Marks, paint_ground_marks, paint_no_entry }
 import ./pieces { Look, paint_piece }
-import ./stage { center }
+import ./stage { center, point }
 
 // A layout and what follows from it, worked out once and not in every frame.
-pub data Scene { layout: Layout, shaded: List<Spot>, unbroken: List<Spot> }
+pub data Scene {
+  layout: Layout,
+  shaded: List<Spot>,
+  unbroken: List<Spot>,
+  marks: Marks,
 
-pub fn scene_of(layout: Layout) -> Scene {
+  // The tile that the player is trying out.
+  ghost: (Spot, Piece)? = none,
+}
+
+pub fn scene_of(layout: Layout, marks: Marks) -> Scene {
   Scene {
     layout,
+    marks,
     shaded: layout.walkways().filter(spot => layout.is_shaded(spot)),
     unbroken: unbroken_shade(layout),
   }
@@ -26,13 +36,21 @@ pub data Frame { seconds: F64, on_display: Count }
 
 pub fn paint_scene(pen: Pen, scene: Scene, frame: Frame) {
   paint_shade(pen, scene.shaded, scene.unbroken)
+  paint_ground_marks(pen, scene.marks)
   paint_mats(pen, scene.layout)
   for row in 0..rows {
-    for column in 0..columns {
-      spot = at(column, row)
-      piece = scene.layout.pieces.get(spot) else continue
-      placed(pen, center(spot), () => paint_piece(pen, piece, look_at(spot, frame)))
-    }
+    for column in 0..columns { paint_square(pen, scene, frame, at(column, row)) }
+  }
+
+  paint_no_entry(pen, scene.marks)
+}
+
+fn paint_square(pen: Pen, scene: Scene, frame: Frame, spot: Spot) {
+  look = look_at(spot, frame)
+  if scene.ghost is some((tried, piece)) and tried == spot {
+    placed(pen, center(spot) - point(0.0, 7.0), opacity: 0.7, () => paint_piece(pen, piece, look))
+  } else if scene.layout.pieces.get(spot) is some(piece) {
+    placed(pen, center(spot), () => paint_piece(pen, piece, look))
   }
 }
 

@@ -1,0 +1,63 @@
+// The line under the picture, which says what's at the pointer or what a tile would do there.
+import ./names { capitalized, piece_name }
+import ./rules/customers { crowd_for, unbroken_shade }
+import ./rules/game { Game }
+import ./rules/grid { Spot }
+import ./rules/layout { Layout, Piece }
+import ./rules/monkey { plan, watchers_of }
+import ./rules/preview { Preview }
+
+pub fn about_preview(before: Game, tried: Preview) -> Text {
+  match tried.outcome {
+    :cuts_off(stall) => about_refusal(before.market.layout, tried, stall)
+    :fits(after) => {
+      change = crowd_for(after.market.layout).total() - crowd_for(before.market.layout).total()
+      title = "{capitalized(piece_name(tried.piece))} at {tried.spot.name()}"
+      "{title}: {about_customers(change)}.{about_monkey(before, after)}"
+    }
+  }
+}
+
+fn about_refusal(current: Layout, tried: Preview, stall: Spot) -> Text {
+  if current.pieces.get(stall) is some(piece) {
+    "Not here: it would cut shoppers off from the {piece_name(piece)} at {stall.name()}."
+  } else {
+    "Not here: shoppers couldn't reach the counter. Turn the {piece_name(tried.piece)}, or move it."
+  }
+}
+
+fn about_customers(change: Int) -> Text {
+  if change == 0 { return "no more customers" }
+  sign = if change > 0 { "+" } else { "−" }
+  "{sign}{change.abs().with_noun("customer", "customers")} a day"
+}
+
+fn about_monkey(before: Game, after: Game) -> Text {
+  if has_route(after) and not has_route(before) {
+    " It completes a road to the bananas!"
+  } else {
+    ""
+  }
+}
+
+fn has_route(current: Game) -> Bool { plan(current.market.layout, current.day.reach) is not none }
+
+pub fn about_square(current: Layout, spot: Spot) -> Text {
+  piece = current.pieces.get(spot) else return "{spot.name()}: {about_ground(current, spot)}."
+  facing = if piece is :stall(_, side) { ", facing {side.name}" } else { "" }
+  watchers = watchers_of(current, spot).size
+  who = if watchers == 0 { "Nobody" } else { watchers.with_noun("stallholder", "stallholders") }
+  "{spot.name()}: {piece_name(piece)}{facing}. {who} would see a monkey up there."
+}
+
+fn about_ground(current: Layout, spot: Spot) -> Str {
+  if unbroken_shade(current).has(spot) { return "unbroken shade" }
+  if current.is_shaded(spot) { "shade, but not joined to the banana counter" } else { "full sun" }
+}
+
+pub table about_piece(piece: Piece) -> Str {
+  :stall(_, _) => "A new fruit brings 2 customers, and the stallholder watches the way it faces."
+  :cloth       => "A cloth shades its square. Join it to the shade at the banana counter."
+  :tree        => "A tree shades the four squares beside it. It also hides a monkey, unless it's lit."
+  :lanterns    => "Lanterns light the squares around them. A lit stall sells, and a lit monkey shows."
+}

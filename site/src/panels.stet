@@ -1,0 +1,44 @@
+// The figures beside the picture.
+import ./advice { about_piece, about_preview, about_square }
+import ./hand
+import ./rules/customers { crowd_for, customers_a_fruit }
+import ./session
+
+pub view Advice() {
+  <p id="advice" role="status" class.refused={hand.preview?.outcome is some(:cuts_off(_))}>
+    if hand.preview is some(tried) {
+      {about_preview(session.game, tried)}
+    } else if hand.aim is some(aim) {
+      {about_square(session.game.market.layout, aim)}
+    } else if hand.held is some(piece) {
+      {about_piece(piece)}
+    } else {
+      "Everything you add for the shoppers below is a foothold for the monkey above."
+    }
+  </p>
+}
+
+pub view Customers() {
+  live now = crowd_for(session.game.market.layout)
+  live then = hand.preview?.layout().map(layout => crowd_for(layout)) else @now
+
+  <section class="panel customers">
+    <h2>"Customers a day" <Figure now={@now.total()} then={@then.total()}/></h2>
+    <dl>
+      <dt>"Variety " <small>"{customers_a_fruit} for each kind of fruit"</small></dt>
+      <dd><Figure now={@now.variety} then={@then.variety}/></dd>
+      <dt>"Shade " <small>"1 a square, unbroken from the bananas"</small></dt>
+      <dd><Figure now={@now.shade} then={@then.shade}/></dd>
+      <dt>"Lanterns " <small>"1 for each lit stall"</small></dt>
+      <dd><Figure now={@now.lanterns} then={@then.lanterns}/></dd>
+    </dl>
+  </section>
+}
+
+// A number, and what it would become with the tile that's being tried.
+view Figure(now: Int, then: Int) {
+  <span class="figure">
+    "{now}"
+    if then != now { <b class.worse={then < now}>" → {then}"</b> }
+  </span>
+}

@@ -1,0 +1,27 @@
+// What would come of placing a tile, found by placing it in a copy of the game.
+import ./game { Game }
+import ./grid { Facing, Spot }
+import ./layout { Layout, Piece }
+import ./market { Refusal }
+
+pub type Outcome = fits(after: Game) | cuts_off(stall: Spot)
+pub data Preview { spot: Spot, piece: Piece, outcome: Outcome }
+
+// It's none if the square is taken, or the tile can't be played now.
+pub fn preview_of(current: Game, slot: Int, spot: Spot, facing: Facing) -> Preview? {
+  piece = (try (try current.hand.get(slot))).turned_to(facing)
+  var after = copy current
+  after.play(:place(slot, spot, facing)) catch problem {
+    match problem {
+      Refusal(:cuts_off(stall)) => return Preview { spot, piece, outcome: :cuts_off(stall) }
+      else => return none
+    }
+  }
+
+  Preview { spot, piece, outcome: :fits(after) }
+}
+
+// The layout as it would be, if the tile fits.
+pub fn Preview.layout(self) -> Layout? {
+  if @outcome is :fits(after) { after.market.layout } else { none }
+}
