@@ -12,7 +12,9 @@
   --banana: #ffd23f;
 }
 
-body { background: radial-gradient(circle at 35% 0, #27565a, var(--night) 70%) fixed var(--night) }
+:root { min-height: 100%; background: radial-gradient(circle at 35% 0, #27565a, var(--night) 70%) fixed var(--night) }
+
+body { background: none }
 
 /* The square is as large as it can be with the whole page in view. */
 .game {
@@ -28,6 +30,11 @@ body { background: radial-gradient(circle at 35% 0, #27565a, var(--night) 70%) f
 .game > header { grid-column: 1 / -1; display: flex; align-items: center; gap: 0.5rem 1.5rem }
 h1 { margin: 0; color: var(--banana); font-size: 1.75rem; white-space: nowrap }
 h1 em { color: var(--paper); font-size: 0.7em; font-weight: 400 }
+
+.calendar { display: flex; gap: 0.2rem; margin: 0; padding: 0; list-style: none; font-size: 0.8rem; font-weight: 600 }
+.calendar li { margin: 0; padding: 0.2rem 0.55rem; border-radius: 1rem; color: #d6e5e0 }
+.calendar .past { color: #93b3ad; text-decoration: line-through }
+.calendar [aria-current] { background: var(--banana); color: var(--ink) }
 
 .stage { align-self: start; overflow: hidden; border-radius: 14px; box-shadow: 0 8px 30px #0006 }
 #market { display: block; width: 100%; aspect-ratio: 960 / 756; touch-action: manipulation }
@@ -47,7 +54,9 @@ h1 em { color: var(--paper); font-size: 0.7em; font-weight: 400 }
 aside { display: grid; gap: 0.6rem; align-content: start }
 .panel { display: grid; gap: 0.45rem; padding: 0.7rem 0.9rem; border-radius: 14px; background: var(--paper) }
 .panel h2 { display: flex; justify-content: space-between; align-items: baseline; margin: 0; font-size: 1.1rem }
+.panel h2 small { color: var(--faint-ink); font: 600 0.8rem var(--font-sans) }
 .panel p { margin: 0; font-size: 0.875rem; line-height: 1.35 }
+#instruction { min-height: 2.7em }
 .buttons { display: flex; gap: 0.4rem }
 .buttons button { padding-inline: 0.6rem }
 .buttons .primary { flex: 1 }
@@ -82,6 +91,34 @@ button.tile[aria-pressed="true"] { border-color: #c2412d; background: #fffbef; b
 .figure { font-variant-numeric: lining-nums tabular-nums; font-weight: 700; white-space: nowrap }
 .figure b { color: #1d7a3e }
 .figure b.worse { color: #b3261e }
+
+.slate { grid-template-columns: 1fr auto; gap: 0.25rem 0.6rem; border: 4px solid #a5713f; background: #263033; color: #f1f3ea }
+.slate h2 { color: inherit }
+.slate b { color: var(--banana) }
+.slate .figure b { color: #9ee6a8 }
+.slate .news { grid-column: 1 / -1; display: grid; align-content: center; min-height: 3.1em; padding-top: 0.3rem; border-top: 1px dashed #ffffff55 }
+#odds { font-weight: 700 }
+.reach { grid-area: 1 / 2 / span 2; align-self: center; width: 3.9rem; fill: #ffffff1c }
+.reach .within { fill: #f1f3ea }
+.reach .monkey { fill: var(--banana) }
+
+.tally { --sold: #2f9160; --stolen: #c2412d; --on-display: #f2b90f }
+#score { color: var(--ink); font-size: 1.1rem }
+.bunch { display: grid; grid-auto-flow: column; grid-template-rows: repeat(6, 1fr); grid-auto-columns: 1fr; height: 3.3rem }
+.bunch i {
+  width: 150%;
+  margin-left: -50%;
+  border-right: 3.5px solid var(--on-display);
+  border-radius: 50%;
+  rotate: 25deg;
+  transition: border-color 0.8s;
+}
+.bunch .sold { border-color: var(--sold) }
+.bunch .stolen { border-color: var(--stolen) }
+.tally ul { display: flex; justify-content: space-between; margin: 0; padding: 0; list-style: none; font-size: 0.875rem; font-weight: 700 }
+.tally li { margin: 0; color: #7d5c00 }
+.tally li.sold { color: #1f7048 }
+.tally li.stolen { color: #ad3320 }
 
 @media (max-width: 52rem) {
   .game { grid-template-columns: minmax(0, 1fr); padding: 0.5rem 0.35rem }

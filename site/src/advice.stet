@@ -33,6 +33,15 @@ fn about_customers(change: Int) -> Text {
 }
 
 fn about_monkey(before: Game, after: Game) -> Text {
+  if (before.raid(), after.raid()) is (some(unanswered), some(answered)) {
+    saved = unanswered.stolen - answered.stolen
+    if saved > 0 {
+      return " It saves {saved.with_noun("banana", "bananas")} tonight."
+    }
+
+    return if unanswered.stolen > 0 { " It won't trouble him tonight." } else { "" }
+  }
+
   if has_route(after) and not has_route(before) {
     " It completes a road to the bananas!"
   } else {

@@ -1,19 +1,22 @@
 import ./board { Board }
 import ./panels { Advice, Customers }
 import ./session
-import ./tiles { TileButtons, Tiles }
+import ./slate { Slate }
+import ./tally { Tally }
+import ./turn { Calendar, Turn }
 
 view Page() {
   <main class="game light">
-    <header><h1>"Market " <em>"With a"</em> " Monkey"</h1></header>
+    <header>
+      <h1>"Market " <em>"With a"</em> " Monkey"</h1>
+      <Calendar/>
+    </header>
     <div class="stage"><Board/><Advice/></div>
     <aside>
-      <section class="panel turn">
-        <h2>"{session.game.day.title} morning"</h2>
-        <Tiles/>
-        <div class="buttons"><TileButtons/></div>
-      </section>
+      <Turn/>
+      <Slate/>
       <Customers/>
+      <Tally count={session.game.bananas}/>
     </aside>
   </main>
 }

@@ -1,4 +1,5 @@
 // What the page calls things.
+import ./rules/grid { Stride }
 import ./rules/layout { Piece }
 
 pub fn piece_name(piece: Piece) -> Text {
@@ -8,6 +9,10 @@ pub fn piece_name(piece: Piece) -> Text {
     :tree => "tree"
     :lanterns => "lantern string"
   }
+}
+
+pub fn reach_name(reach: Stride) -> Text {
+  "{reach / 2}{if reach % 2 == 1 { "½" } else { "" }} squares"
 }
 
 pub fn capitalized(text: Str) -> Text { text[..1].upper_ascii() + text[1..] }

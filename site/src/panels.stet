@@ -20,7 +20,7 @@ pub view Advice() {
 
 pub view Customers() {
   live now = crowd_for(session.game.market.layout)
-  live then = hand.preview?.layout().map(layout => crowd_for(layout)) else @now
+  live then = hand.preview?.game().map(after => crowd_for(after.market.layout)) else @now
 
   <section class="panel customers">
     <h2>"Customers a day" <Figure now={@now.total()} then={@then.total()}/></h2>
@@ -36,9 +36,9 @@ pub view Customers() {
 }
 
 // A number, and what it would become with the tile that's being tried.
-view Figure(now: Int, then: Int) {
+pub view Figure(now: Int, then: Int, is_loss: Bool = false) {
   <span class="figure">
     "{now}"
-    if then != now { <b class.worse={then < now}>" → {then}"</b> }
+    if then != now { <b class.worse={(then < now) != is_loss}>" → {then}"</b> }
   </span>
 }

@@ -45,4 +45,8 @@ pub fn has_tree(tab: BrowserTab, square: Str) -> Bool {
 
 pub fn tiles(tab: BrowserTab) -> List<Text> { tab.texts(css("button.tile")) }
 
-pub fn advice(tab: BrowserTab) -> Text { tab.texts(css("#advice"))[0] }
+pub fn text_of(tab: BrowserTab, selector: Str) -> Text { tab.texts(css(selector)).join(", ") }
+pub fn advice(tab: BrowserTab) -> Text { text_of(tab, "#advice") }
+pub fn tally(tab: BrowserTab) -> Text { text_of(tab, ".tally li") }
+
+pub fn end_turn(tab: BrowserTab, button: Str) { tab.click(button) }

@@ -1,7 +1,7 @@
 // What would come of placing a tile, found by placing it in a copy of the game.
 import ./game { Game }
 import ./grid { Facing, Spot }
-import ./layout { Layout, Piece }
+import ./layout { Piece }
 import ./market { Refusal }
 
 pub type Outcome = fits(after: Game) | cuts_off(stall: Spot)
@@ -21,7 +21,7 @@ pub fn preview_of(current: Game, slot: Int, spot: Spot, facing: Facing) -> Previ
   Preview { spot, piece, outcome: :fits(after) }
 }
 
-// The layout as it would be, if the tile fits.
-pub fn Preview.layout(self) -> Layout? {
-  if @outcome is :fits(after) { after.market.layout } else { none }
+// The game as it would be, if the tile fits.
+pub fn Preview.game(self) -> Game? {
+  if @outcome is :fits(after) { after } else { none }
 }

@@ -1,0 +1,63 @@
+// The monkey's slate, which states his reach and spells out his scheme.
+import ./hand
+import ./names { reach_name }
+import ./panels { Figure }
+import ./rules/game { Entry, Raid, dropped_a_witness }
+import ./rules/grid { Stride, all_spots, at }
+import ./session
+
+pub view Slate() {
+  live day = session.game.day
+
+  <section class="panel slate">
+    <h2>"The monkey"</h2>
+    <Reach reach={@day.reach}/>
+    <p id="habits">
+      "Jumps up to " <b>{reach_name(@day.reach)}</b> ". Grabs " <b>"{@day.armful} bananas"</b>
+      ", and drops {dropped_a_witness} for each stallholder who sees him."
+    </p>
+    if session.game.raid() is some(raid) {
+      <Scheme raid={raid} answered={hand.preview?.game()?.raid() else raid}/>
+    } else if session.game.phase is :evening(_) {
+      <p class="news">"Nothing within his reach joins up with the bananas."</p>
+    } else {
+      <p class="news">{last_night(session.game.diary.last())}</p>
+    }
+  </section>
+}
+
+view Scheme(raid: Raid, answered: Raid) {
+  <p class="news">
+    <span id="route">"From {raid.route.map(spot => spot.name()).join(" → ")}"</span>
+    <span id="odds">
+      "Seen by " <Figure now={raid.witnesses.size} then={answered.witnesses.size}/>
+      ", so he'd steal " <Figure now={raid.stolen} then={answered.stolen} is_loss={true}/>
+    </span>
+  </p>
+}
+
+fn last_night(latest: Entry?) -> Text {
+  entry = latest else return "He's up on the roofs, waiting to see what you build."
+  raid = entry.raid else return "There was no raid on {entry.day.title}."
+  haul = if raid.stolen == 0 { "left with nothing" } else { "stole {raid.stolen}" }
+  seen = if raid.witnesses.is_empty() { "nobody" } else { "{raid.witnesses.size}" }
+  "On {entry.day.title} he was seen by {seen}, and {haul}."
+}
+
+// A dot for each square that he could jump to from the middle.
+view Reach(reach: Stride) {
+  middle = at(2, 2)
+
+  <svg class="reach" viewBox="-0.5 -0.5 5 5" aria-hidden="true">
+    for spot in all_spots() key spot {
+      if not spot.is_paved() or spot.column > 4 or spot.row > 4 { continue }
+      <circle
+        cx={spot.column}
+        cy={spot.row}
+        r="0.3"
+        class.monkey={spot == middle}
+        class.within={spot != middle and middle.is_within(reach, spot)}
+      />
+    }
+  </svg>
+}

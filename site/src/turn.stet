@@ -1,0 +1,79 @@
+// Whose turn it is, the tiles to take it with, and the button that ends it.
+import ./hand
+import ./rules/game { Game }
+import ./rules/week { Day }
+import ./session
+import ./tiles { TileButtons, Tiles }
+
+pub view Calendar() {
+  <ol class="calendar" aria-label="The week">
+    for day in Day.all {
+      <li
+        class.past={Int(day) < Int(session.game.day)}
+        aria-current={if day == session.game.day { "step" } else { none }}
+      >
+        {day.title[..3]}
+      </li>
+    }
+  </ol>
+}
+
+pub view Turn() {
+  <section class="panel turn">
+    <h2>
+      <span id="when">{time_of_day(session.game)}</span>
+      <small id="tiles-left">"{session.game.tiles_left.with_noun("tile", "tiles")} to place"</small>
+    </h2>
+    <p id="instruction">{instruction(session.game)}</p>
+    <Tiles/>
+    <div class="buttons">
+      <TileButtons/>
+      <button
+        class="primary"
+        disabled={session.game.phase == :over}
+        on.click={if event.click_count <= 1 { go_on() }}
+        on.keydown={if event.repeat { event.prevent_default() }}
+      >
+        {next_step(session.game)}
+      </button>
+    </div>
+  </section>
+}
+
+// One button ends every turn, so it ignores a double click or a held key, which would otherwise
+// throw away the player's answer to the monkey.
+pub fn go_on() {
+  hand.put_down()
+  _ = session.play(if session.game.phase == :morning { :open_market } else { :let_him_try })
+}
+
+fn time_of_day(now: Game) -> Text {
+  match now.phase {
+    :morning => "{now.day.title} morning"
+    :evening(_) => "{now.day.title} evening"
+    :over => "Closing time"
+  }
+}
+
+fn instruction(now: Game) -> Str {
+  match (now.phase, now.tiles_left > 0) {
+    (:morning, true) =>
+      "Pick a tile, then a square. Keep a good one back to answer the monkey tonight."
+    (:morning, false) => "That's the morning's work done. Open up, and see who comes."
+    (:evening(some(_)), true) =>
+      "He'll keep to the chalk. Face a stall at his route, or light it with lanterns."
+    (:evening(some(_)), false) => "Your answer is in place, and it stays for the rest of the week."
+    (:evening(none), _) =>
+      "He can't find a way, so tonight is safe. The evening's tile is yours to spend."
+    (:over, _) => "The market has shut for the week."
+  }
+}
+
+fn next_step(now: Game) -> Str {
+  match now.phase {
+    :morning => "Open the market"
+    :evening(some(_)) => "Let him try"
+    :evening(none) => "Call it a night"
+    :over => "See the results"
+  }
+}

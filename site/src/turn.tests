@@ -1,0 +1,66 @@
+import test_tabs { BrowserTab, css }
+
+import ./player { advice, click_square, end_turn, hover_over, open_game, tally, text_of, tiles }
+
+with test_tabs
+
+test "a whole day: the bananas are sold, the scheme is shown, and the raid is counted" {
+  tab = open_game()
+  expect tally(tab) == "0 sold, 300 on display, 0 stolen"
+  end_turn(tab, "Open the market")
+  expect text_of(tab, "#when") == "Monday evening"
+  expect text_of(tab, "#tiles-left") == "1 tile to place"
+  expect tally(tab) == "6 sold, 294 on display, 0 stolen"
+  expect text_of(tab, "#route") == "From the west roofs → A3 → B4 → C5 → D5 → E4"
+  expect text_of(tab, "#odds") == "Seen by 1, so he'd steal 5"
+
+  end_turn(tab, "Let him try")
+  expect tally(tab) == "6 sold, 289 on display, 5 stolen" and text_of(tab, "#score") == "1"
+  expect (tab.count(css(".bunch .sold")), tab.count(css(".bunch .stolen"))) == (6, 5)
+  expect text_of(tab, ".news") == "On Monday he was seen by 1, and stole 5."
+  expect text_of(tab, "[aria-current]") == "Tue" and tiles(tab)[0] == "Melon stall"
+  expect tab.is_disabled("Undo")
+}
+
+test "one tile answers the scheme, and does what its preview said" {
+  tab = open_game()
+  end_turn(tab, "Open the market")
+  tab.click("Tile 1: lychee stall")
+  hover_over(tab, "B2")
+  expect advice(tab) == "Lychee stall at B2: +2 customers a day. It saves 5 bananas tonight."
+  expect text_of(tab, "#odds") == "Seen by 1 → 2, so he'd steal 5 → 0"
+  click_square(tab, "B2")
+  expect tab.is_disabled("Tile 2: shade cloth")
+  end_turn(tab, "Let him try")
+  expect tally(tab) == "6 sold, 294 on display, 0 stolen"
+}
+
+test "a double click opens the market without wasting the answer" {
+  tab = open_game()
+  tab.double_click("Open the market")
+  expect text_of(tab, "#tiles-left") != "3 tiles to place"
+  expect text_of(tab, "[aria-current]") == "Mon"
+}
+
+test "a tile that's held when the turn ends is put down" {
+  tab = open_game()
+  tab.click("Tile 2: shade cloth")
+  end_turn(tab, "Open the market")
+  click_square(tab, "A1")
+  expect tiles(tab).size == 5
+}
+
+fn reach(tab: BrowserTab) -> (Text, Int) {
+  (tab.texts(css("#habits b")).join(", "), tab.count(css(".reach .within")))
+}
+
+test "his reach is stated, and grows on Wednesday" {
+  tab = open_game()
+  expect reach(tab) == ("1½ squares, 10 bananas", 8)
+  for _ in 0..2 {
+    end_turn(tab, "Open the market")
+    end_turn(tab, "Let him try")
+  }
+
+  expect reach(tab) == ("2 squares, 15 bananas", 12)
+}
