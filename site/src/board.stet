@@ -26,19 +26,30 @@ fn pixels_wanted() -> Int {
   (widest / 480.0).ceil().to_int_clamped(1, 4) * 480
 }
 
+// Moves the light and the chalk on toward where the game has got to.
+fn advance(edit frame: Frame, seconds: F64) {
+  elapsed = (seconds - frame.seconds).clamp(0.0, 0.25)
+  frame.seconds = seconds
+  frame.on_display = session.game.bananas.on_display
+  darkening = if session.game.phase == :morning { -elapsed } else { elapsed }
+  frame.dusk = (frame.dusk + darkening * 1.4).clamp(0.0, 1.0)
+  has_diagram = picture.current.diagram is not none
+  frame.sketched = if has_diagram { min(frame.sketched + elapsed * 0.6, 1.0) } else { 0.0 }
+}
+
 fn animate(canvas: HTMLCanvasElement) {
+  var frame = Frame {}
+  lights = pen_for(document.create_element("canvas"), 240)
   loop {
     pixels = pixels_wanted()
     backdrop = document.create_element("canvas")
     paint_backdrop(pen_for(backdrop, pixels))
     pen = pen_for(canvas, pixels)
     while pixels == pixels_wanted() {
-      seconds = (await Window.next_frame()) / 1000.0
+      now = await Window.next_frame()
+      advance(edit frame, now / 1000.0)
       pen.draw_image(backdrop, 0, 0, stage.width, stage.height)
-      paint_scene(pen, picture.current, Frame {
-        seconds,
-        on_display: session.game.bananas.on_display,
-      })
+      paint_scene(pen, lights, picture.current, frame)
     }
   }
 }

@@ -1,4 +1,4 @@
-import test_tabs { BrowserTab, css }
+import test_tabs { BrowserTab, css, wait }
 
 import ./player { advice, click_square, color_of, hover_over, open_game, place }
 
@@ -39,6 +39,7 @@ test "a refusal names the stall that would be cut off, and marks it" {
   tab = open_game()
   place(tab, "Tile 3: tree", "G4")
   expect advice(tab) == "Not here: it would cut shoppers off from the mango stall at G3."
+  wait(200ms)
   sign = color_of(tab, "G3", down: -10.0)
   expect (sign.r, sign.g, sign.b) == (214, 40, 40) and customers(tab)[0] == "6"
   tab.click("Tile 1: lychee stall")
@@ -52,9 +53,11 @@ test "pointing at a square describes it, and at a stall shows what its holder se
   expect advice(tab) == "D5: shade cloth. 1 stallholder would see a monkey up there."
   hover_over(tab, "B5")
   expect advice(tab) == "B5: shade, but not joined to the banana counter."
+  wait(200ms)
   (seen, unseen) = (color_of(tab, "I5", right: 25.0), color_of(tab, "I4", right: 25.0))
   hover_over(tab, "G3")
   expect advice(tab) == "G3: mango stall, facing south. Nobody would see a monkey up there."
+  wait(200ms)
   expect color_of(tab, "I5", right: 25.0).b > seen.b + 20
   expect color_of(tab, "I4", right: 25.0) == unseen
 }

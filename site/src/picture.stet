@@ -1,20 +1,31 @@
 // Works out what the canvas should show, from the game and the tile in the player's hand.
+import ./art/chalk { Diagram, diagram_of }
 import ./art/marks { Marks, marks_at }
 import ./art/scene { Scene, scene_of }
 import ./hand
+import ./rules/game { Game }
 import ./session
 
-pub live current = compose()
+// The game as it would be with the tile that's being tried.
+live imagined = hand.preview?.game() else session.game
 
-fn compose() -> Scene {
-  layout = session.game.market.layout
-  tried = hand.preview
-    else return scene_of(layout, hand.aim.map(aim => marks_at(layout, aim)) else Marks {})
+pub live current = Scene {
+  ..scene_of(@imagined.market.layout),
+  marks: highlights(),
+  ghost: hand.preview.map(tried => (tried.spot, tried.piece)),
+  diagram: in_chalk(@imagined),
+}
 
-  (shown, highlights) = match tried.outcome {
-    :fits(after) => (after.market.layout, marks_at(after.market.layout, tried.spot))
-    :cuts_off(stall) => (layout, Marks { aim: tried.spot, cut_off: stall })
+fn highlights() -> Marks {
+  aim = hand.aim else return Marks {}
+  if hand.preview?.outcome is some(:cuts_off(stall)) { return Marks { aim, cut_off: stall } }
+  marks_at(@imagined.market.layout, aim)
+}
+
+fn in_chalk(now: Game) -> Diagram? {
+  match now.phase {
+    :evening(:route(route)) => diagram_of(now.market.layout, route)
+    :evening(:dead_end(route)) => Diagram { route }
+    else => none
   }
-
-  Scene { ..scene_of(shown, highlights), ghost: (tried.spot, tried.piece) }
 }

@@ -32,13 +32,14 @@ pub fn place(tab: BrowserTab, tile: Str, square: Str) {
   click_square(tab, square)
 }
 
+// The color in the latest frame.
 pub fn color_of(tab: BrowserTab, square: Str, right: F64 = 0.0, down: F64 = 0.0) -> TestColor {
-  wait(200ms)
   (x, y) = pixel_of(tab, square, right: right, down: down)
   tab.color_at(css("#market"), x, y)
 }
 
 pub fn has_tree(tab: BrowserTab, square: Str) -> Bool {
+  wait(200ms)
   leaves = color_of(tab, square, down: -8.0)
   leaves.g > leaves.r + 40
 }

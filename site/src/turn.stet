@@ -60,10 +60,11 @@ fn instruction(now: Game) -> Str {
     (:morning, true) =>
       "Pick a tile, then a square. Keep a good one back to answer the monkey tonight."
     (:morning, false) => "That's the morning's work done. Open up, and see who comes."
-    (:evening(some(_)), true) =>
+    (:evening(:route(_)), true) =>
       "He'll keep to the chalk. Face a stall at his route, or light it with lanterns."
-    (:evening(some(_)), false) => "Your answer is in place, and it stays for the rest of the week."
-    (:evening(none), _) =>
+    (:evening(:route(_)), false) =>
+      "Your answer is in place, and it stays for the rest of the week."
+    (:evening(:dead_end(_)), _) =>
       "He can't find a way, so tonight is safe. The evening's tile is yours to spend."
     (:over, _) => "The market has shut for the week."
   }
@@ -72,8 +73,8 @@ fn instruction(now: Game) -> Str {
 fn next_step(now: Game) -> Str {
   match now.phase {
     :morning => "Open the market"
-    :evening(some(_)) => "Let him try"
-    :evening(none) => "Call it a night"
+    :evening(:route(_)) => "Let him try"
+    :evening(:dead_end(_)) => "Call it a night"
     :over => "See the results"
   }
 }

@@ -6,35 +6,45 @@ import ../rules/customers { unbroken_shade }
 import ../rules/grid { Spot, at, columns, rows }
 import ../rules/layout { Layout, Piece, banana_stand }
 import ./brush { Pen, placed }
+import ./chalk { Diagram, paint_diagram }
+import ./dusk { paint_dusk }
 import ./ground { paint_mats, paint_shade }
 import ./marks { Marks, paint_ground_marks, paint_no_entry }
 import ./pieces { Look, paint_piece }
-import ./stage { center, point }
+import ./rascal { Pose, paint_monkey }
+import ./stage { center, overhead, point, width }
 
 // A layout and what follows from it, worked out once and not in every frame.
 pub data Scene {
   layout: Layout,
   shaded: List<Spot>,
   unbroken: List<Spot>,
-  marks: Marks,
+  marks: Marks = Marks {},
+  diagram: Diagram? = none,
 
   // The tile that the player is trying out.
   ghost: (Spot, Piece)? = none,
 }
 
-pub fn scene_of(layout: Layout, marks: Marks) -> Scene {
+pub fn scene_of(layout: Layout) -> Scene {
   Scene {
     layout,
-    marks,
     shaded: layout.walkways().filter(spot => layout.is_shaded(spot)),
     unbroken: unbroken_shade(layout),
   }
 }
 
 // What changes from frame to frame.
-pub data Frame { seconds: F64, on_display: Count }
+pub data Frame {
+  seconds: F64 = 0.0,
+  on_display: Count = crop,
 
-pub fn paint_scene(pen: Pen, scene: Scene, frame: Frame) {
+  // How far night has fallen, and how much of the scheme has been drawn, from 0 to 1.
+  dusk: F64 = 0.0,
+  sketched: F64 = 0.0,
+}
+
+pub fn paint_scene(pen: Pen, lights: Pen, scene: Scene, frame: Frame) {
   paint_shade(pen, scene.shaded, scene.unbroken)
   paint_ground_marks(pen, scene.marks)
   paint_mats(pen, scene.layout)
@@ -42,7 +52,16 @@ pub fn paint_scene(pen: Pen, scene: Scene, frame: Frame) {
     for column in 0..columns { paint_square(pen, scene, frame, at(column, row)) }
   }
 
+  paint_dusk(pen, lights, scene.layout, frame.dusk)
+  if scene.diagram is some(diagram) { paint_diagram(pen, diagram, frame.sketched) }
+  paint_monkey(pen, waiting_monkey(scene), frame.seconds)
   paint_no_entry(pen, scene.marks)
+}
+
+// He spends the day on the north roofs, and the evening where his scheme starts.
+fn waiting_monkey(scene: Scene) -> Pose {
+  place = overhead(scene.diagram?.route.first() else at(2, -1))
+  Pose { place, faces_left: place.x > width / 2.0 }
 }
 
 fn paint_square(pen: Pen, scene: Scene, frame: Frame, spot: Spot) {

@@ -1,10 +1,10 @@
 // A week at the market, as the moves that the player makes and what comes of them.
 import ./bananas { Bananas, Count }
 import ./customers { crowd_for }
-import ./grid { Facing, Spot }
+import ./grid { Facing, Spot, Stride }
 import ./layout { Layout, Piece }
 import ./market { Market }
-import ./monkey { is_route, plan, witnesses }
+import ./monkey { dead_end, is_route, plan, witnesses }
 import ./week { Day, MarketNumber, deal, opening }
 
 pub const tiles_a_morning = 3
@@ -14,8 +14,9 @@ pub const dropped_a_witness = 5
 pub type Move = place(slot: Int, spot: Spot, facing: Facing) | open_market | let_him_try
 pub type Mistake = out_of_turn | no_such_tile
 
-// In the evening the route is the one in chalk, or none if he couldn't find one.
-pub type Phase = morning | evening(route: List<Spot>?) | over
+// What he has drawn in chalk. If he found no route to the bananas, it's as far as he got.
+pub type Scheme = route(List<Spot>) | dead_end(List<Spot>)
+pub type Phase = morning | evening(Scheme) | over
 
 pub data Raid { route: List<Spot>, witnesses: List<Spot>, grabbed: Count, stolen: Count }
 pub data Entry { day: Day, sold: Count, raid: Raid? = none }
@@ -33,7 +34,7 @@ pub type Game {
   pub readonly diary: List<Entry>,
 }
   // The route in chalk is still one that he can jump, whatever tile answers it.
-  claim if @phase is :evening(some(route)) { is_route(@market.layout, @day.reach, route) }
+  claim if @phase is :evening(:route(route)) { is_route(@market.layout, @day.reach, route) }
   claim if @phase is :evening(_) { @tiles_left <= tiles_in_answer and @diary.size > 0 }
 
 pub fn Game.new(number: MarketNumber) -> Game {
@@ -72,20 +73,36 @@ fn Game.place(edit self, slot: Int, spot: Spot, facing: Facing) {
 
 fn Game.open_market(edit self) {
   claim @bananas.stolen == old @bananas.stolen
-  claim if @bananas.on_display > 0 {
-    @phase == :evening(plan(@market.layout, @day.reach)) and @tiles_left == tiles_in_answer
-  }
+  claim if @bananas.on_display > 0 { @phase is :evening(_) and @tiles_left == tiles_in_answer }
+  claim if @phase is :evening(scheme) { is_quietest(@market.layout, @day.reach, scheme) }
 
   sold = @bananas.sell(crowd_for(@market.layout).total())
   @diary.push(Entry { day: @day, sold })
   if @bananas.on_display == 0 { return @finish() }
   @tiles_left = tiles_in_answer
-  @phase = :evening(plan(@market.layout, @day.reach))
+  @phase = :evening(scheme_for(@market.layout, @day.reach))
+}
+
+// No route is seen by fewer stallholders, and he only gives up if there's no route at all.
+spec fn is_quietest(layout: Layout, reach: Stride, scheme: Scheme) -> Bool {
+  every other: List<Spot> {
+    if is_route(layout, reach, other) {
+      scheme is :route(route) and witnesses(layout, route).size <= witnesses(layout, other).size
+    }
+  }
+}
+
+fn scheme_for(layout: Layout, reach: Stride) -> Scheme {
+  if plan(layout, reach) is some(route) {
+    :route(route)
+  } else {
+    :dead_end(dead_end(layout, reach))
+  }
 }
 
 // What would happen if he tried his scheme now. It's none if he hasn't got one.
 pub fn Game.raid(self) -> Raid? {
-  :evening(some(route)) = @phase else return none
+  :evening(:route(route)) = @phase else return none
   seen_by = witnesses(@market.layout, route)
   grabbed = min(Int(@day.armful), @bananas.on_display)
   stolen = max(grabbed - dropped_a_witness * seen_by.size, 0)

@@ -1,0 +1,38 @@
+import test_tabs { BrowserTab, wait }
+
+import ./player { click_square, color_of, end_turn, open_game }
+
+with test_tabs
+
+// Each landing has a ring of white chalk, above the center of its square.
+fn is_chalked(tab: BrowserTab, square: Str) -> Bool {
+  [-1.0, 0.0, 1.0].any(nudge => {
+    ring = color_of(tab, square, right: -17.5 + nudge, down: -30.0)
+    ring.r > 190 and ring.g > 190 and ring.b > 190
+  })
+}
+
+// A witness has an eye in pink chalk on their stall.
+fn is_witness(tab: BrowserTab, square: Str) -> Bool {
+  pupil = color_of(tab, square, down: 16.0)
+  (pupil.r, pupil.g, pupil.b) == (255, 157, 177)
+}
+
+test "the chalk marks the perches on his route and the stallholders who'd see him, and no others" {
+  tab = open_game()
+  perches = ["A3", "B4", "C5", "D5", "E5", "G1", "H6"]
+  wait(200ms)
+  expect not is_chalked(tab, "A3")
+  end_turn(tab, "Open the market")
+  wait(3s)
+  expect perches.filter(square => is_chalked(tab, square)) == ["A3", "B4", "C5", "D5"]
+  expect ["E4", "G3", "B2"].filter(square => is_witness(tab, square)) == ["E4"]
+
+  tab.click("Tile 1: lychee stall")
+  click_square(tab, "B2")
+  wait(200ms)
+  expect ["E4", "G3", "B2"].filter(square => is_witness(tab, square)) == ["E4", "B2"]
+  end_turn(tab, "Let him try")
+  wait(2s)
+  expect not is_chalked(tab, "A3")
+}
