@@ -2,15 +2,20 @@
 import ./art/chalk { Diagram, diagram_of }
 import ./art/marks { Marks, marks_at }
 import ./art/scene { Scene, scene_of }
+import ./art/shoppers { errands_in }
 import ./hand
+import ./rules/customers { crowd_for }
 import ./rules/game { Game }
 import ./session
 
 // The game as it would be with the tile that's being tried.
 live imagined = hand.preview?.game() else session.game
 
+live errands = errands_in(session.game.market, crowd_for(session.game.market.layout).total())
+
 pub live current = Scene {
   ..scene_of(@imagined.market.layout),
+  errands: @errands,
   marks: highlights(),
   ghost: hand.preview.map(tried => (tried.spot, tried.piece)),
   diagram: in_chalk(@imagined),

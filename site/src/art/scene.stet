@@ -12,13 +12,15 @@ import ./ground { paint_mats, paint_shade }
 import ./marks { Marks, paint_ground_marks, paint_no_entry }
 import ./pieces { Look, paint_piece }
 import ./rascal { Pose, paint_monkey }
-import ./stage { center, overhead, point, width }
+import ./shoppers { Errand, Shopper, paint_shopper }
+import ./stage { Point, center, overhead, point, square_at, width }
 
 // A layout and what follows from it, worked out once and not in every frame.
 pub data Scene {
   layout: Layout,
   shaded: List<Spot>,
   unbroken: List<Spot>,
+  errands: List<Errand> = [],
   marks: Marks = Marks {},
   diagram: Diagram? = none,
 
@@ -48,10 +50,8 @@ pub fn paint_scene(pen: Pen, lights: Pen, scene: Scene, frame: Frame) {
   paint_shade(pen, scene.shaded, scene.unbroken)
   paint_ground_marks(pen, scene.marks)
   paint_mats(pen, scene.layout)
-  for row in 0..rows {
-    for column in 0..columns { paint_square(pen, scene, frame, at(column, row)) }
-  }
-
+  shoppers = scene.errands.map(errand => errand.strolling(frame.seconds))
+  paint_rows(pen, scene, frame, shoppers.sorted_by(shopper => shopper.place.y.to_int_clamped()))
   paint_dusk(pen, lights, scene.layout, frame.dusk)
   if scene.diagram is some(diagram) { paint_diagram(pen, diagram, frame.sketched) }
   paint_monkey(pen, waiting_monkey(scene), frame.seconds)
@@ -62,6 +62,18 @@ pub fn paint_scene(pen: Pen, lights: Pen, scene: Scene, frame: Frame) {
 fn waiting_monkey(scene: Scene) -> Pose {
   place = overhead(scene.diagram?.route.first() else at(2, -1))
   Pose { place, faces_left: place.x > width / 2.0 }
+}
+
+// Each row's shoppers are painted before its pieces, so that they pass under the cloths.
+fn paint_rows(pen: Pen, scene: Scene, frame: Frame, shoppers: [Shopper]) {
+  for row in 0..rows {
+    for shopper in shoppers {
+      if (square_at(shopper.place)?.row else rows - 1) != row { continue }
+      placed(pen, Point {}, opacity: 1.0 - frame.dusk, () => paint_shopper(pen, shopper))
+    }
+
+    for column in 0..columns { paint_square(pen, scene, frame, at(column, row)) }
+  }
 }
 
 fn paint_square(pen: Pen, scene: Scene, frame: Frame, spot: Spot) {
