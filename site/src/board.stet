@@ -31,6 +31,8 @@ fn advance(edit frame: Frame, seconds: F64) {
   elapsed = (seconds - frame.seconds).clamp(0.0, 0.25)
   frame.seconds = seconds
   frame.on_display = session.game.bananas.on_display
+  frame.show_seconds =
+    F64(session.show.map(show => (Clock.now() - show.began).ms()) else 0) / 1000.0
   darkening = if session.game.phase == :morning { -elapsed } else { elapsed }
   frame.dusk = (frame.dusk + darkening * 1.4).clamp(0.0, 1.0)
   has_diagram = picture.current.diagram is not none

@@ -13,12 +13,13 @@ pub live can_turn = @held is some(:stall(_, _))
 pub live preview = try_held_tile()
 
 fn try_held_tile() -> previews.Preview? {
+  if @held is none { return none }
   previews.preview_of(session.game, try @slot, try @aim, @facing)
 }
 
 // The tile in this slot, if there is one and it may be placed now.
 pub fn piece_in(index: Int) -> Piece? {
-  if session.game.tiles_left == 0 { return none }
+  if session.game.tiles_left == 0 or session.show is not none { return none }
   try session.game.hand.get(index)
 }
 

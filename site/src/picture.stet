@@ -2,7 +2,7 @@
 import ./art/chalk { Diagram, diagram_of }
 import ./art/marks { Marks, marks_at }
 import ./art/scene { Scene, scene_of }
-import ./art/shoppers { errands_in }
+import ./art/shoppers { banana_errands, errands_in }
 import ./hand
 import ./rules/customers { crowd_for }
 import ./rules/game { Game }
@@ -11,6 +11,7 @@ import ./session
 // The game as it would be with the tile that's being tried.
 live imagined = hand.preview?.game() else session.game
 
+live act = session.show?.act
 live errands = errands_in(session.game.market, crowd_for(session.game.market.layout).total())
 
 pub live current = Scene {
@@ -19,10 +20,12 @@ pub live current = Scene {
   marks: highlights(),
   ghost: hand.preview.map(tried => (tried.spot, tried.piece)),
   diagram: in_chalk(@imagined),
+  rush: if @act is some(:trade(sold)) { banana_errands(session.game.market, sold) } else { [] },
+  caper: if @act is some(:raid(caper)) { caper } else { none },
 }
 
 fn highlights() -> Marks {
-  aim = hand.aim else return Marks {}
+  (some(aim), none) = (hand.aim, @act) else return Marks {}
   if hand.preview?.outcome is some(:cuts_off(stall)) { return Marks { aim, cut_off: stall } }
   marks_at(@imagined.market.layout, aim)
 }

@@ -50,4 +50,8 @@ pub fn text_of(tab: BrowserTab, selector: Str) -> Text { tab.texts(css(selector)
 pub fn advice(tab: BrowserTab) -> Text { text_of(tab, "#advice") }
 pub fn tally(tab: BrowserTab) -> Text { text_of(tab, ".tally li") }
 
-pub fn end_turn(tab: BrowserTab, button: Str) { tab.click(button) }
+// Ends the turn, and skips the show that follows.
+pub fn end_turn(tab: BrowserTab, button: Str) {
+  tab.click(button)
+  tab.click("Skip")
+}

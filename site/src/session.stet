@@ -1,13 +1,50 @@
-// The week that's being played.
+// The week that's being played, and the pauses in which the player watches what they've done.
+import ./art/caper { Caper, caper_of }
+import ./art/shoppers { seconds_of_trade }
+import ./rules/bananas { Count }
 import ./rules/game as rules
 import ./rules/history { History }
 
+pub type Act = trade(sold: Count) | raid(Caper)
+
+// A move counts as soon as it's made, but the page stays at `before` until its show is over.
+pub data Show { act: Act, before: rules.Game, began: Moment }
+
 var week = History {}
+pub var show: Show? = none
 
-pub live game = @week.game()
-pub live can_undo = @week.can_undo()
+live latest = @week.game()
+pub live game = @show?.before else @latest
+pub live can_undo = @show is none and @week.can_undo()
 
-// Returns false if the move is against the rules.
-pub fn play(move: rules.Move) -> Bool { @week.add(move) }
+// Returns false if the move is against the rules, or a show is still on.
+pub fn play(move: rules.Move) -> Bool {
+  if @show is not none { return false }
+  before = copy @latest
+  if not @week.add(move) { return false }
+  if move == :open_market {
+    watch(:trade(@latest.bananas.sold - before.bananas.sold), before)
+  } else if move == :let_him_try and before.raid() is some(raid) {
+    watch(:raid(caper_of(before.market.layout, raid)), before)
+  }
 
-pub fn undo() { @week.undo() }
+  true
+}
+
+action watch(act: Act, before: rules.Game) {
+  restart if running
+
+  @show = Show { act, before, began: Clock.now() }
+  seconds = if act is :raid(antics) { antics.length() } else { seconds_of_trade }
+  await sleep(Duration.from_ms((seconds * 1000.0).to_int_clamped()))
+  @show = none
+}
+
+pub fn skip_show() {
+  watch.stop()
+  @show = none
+}
+
+pub fn undo() {
+  if @can_undo { @week.undo() }
+}

@@ -24,7 +24,15 @@ pub view Turn() {
       <span id="when">{time_of_day(session.game)}</span>
       <small id="tiles-left">"{session.game.tiles_left.with_noun("tile", "tiles")} to place"</small>
     </h2>
-    <p id="instruction">{instruction(session.game)}</p>
+    <p id="instruction">
+      match session.show?.act {
+        some(
+          :trade(sold)
+        ) => "The gate is open, and {sold.with_noun("customer wants", "customers want")} a banana."
+        some(:raid(_)) => "Here he comes…"
+        none => "{instruction(session.game)}"
+      }
+    </p>
     <Tiles/>
     <div class="buttons">
       <TileButtons/>
@@ -34,7 +42,7 @@ pub view Turn() {
         on.click={if event.click_count <= 1 { go_on() }}
         on.keydown={if event.repeat { event.prevent_default() }}
       >
-        {next_step(session.game)}
+        {if session.show is none { next_step(session.game) } else { "Skip" }}
       </button>
     </div>
   </section>
@@ -43,6 +51,7 @@ pub view Turn() {
 // One button ends every turn, so it ignores a double click or a held key, which would otherwise
 // throw away the player's answer to the monkey.
 pub fn go_on() {
+  if session.show is not none { return session.skip_show() }
   hand.put_down()
   _ = session.play(if session.game.phase == :morning { :open_market } else { :let_him_try })
 }

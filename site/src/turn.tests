@@ -1,4 +1,4 @@
-import test_tabs { BrowserTab, css }
+import test_tabs { BrowserTab, css, wait }
 
 import ./player { advice, click_square, end_turn, hover_over, open_game, tally, text_of, tiles }
 
@@ -38,8 +38,27 @@ test "one tile answers the scheme, and does what its preview said" {
 test "a double click opens the market without wasting the answer" {
   tab = open_game()
   tab.double_click("Open the market")
-  expect text_of(tab, "#tiles-left") != "3 tiles to place"
-  expect text_of(tab, "[aria-current]") == "Mon"
+  tab.double_click("Skip")
+  expect text_of(tab, "#when") == "Monday evening"
+  expect text_of(tab, "#tiles-left") == "1 tile to place"
+}
+
+test "a show ends by itself, and until then nothing can be placed or taken back" {
+  tab = open_game()
+  tab.set_frame_rate(1)
+  tab.click("Tile 2: shade cloth")
+  click_square(tab, "F5")
+  tab.click("Open the market")
+  wait(4s)
+  expect text_of(tab, "#instruction") == "The gate is open, and 7 customers want a banana."
+  expect tab.is_disabled("Undo") and tab.is_disabled("Tile 3: tree")
+  wait(1s)
+  expect tally(tab) == "7 sold, 293 on display, 0 stolen" and not tab.is_disabled("Tile 3: tree")
+  tab.click("Let him try")
+  wait(6s)
+  expect text_of(tab, "#when") == "Monday evening"
+  wait(1s)
+  expect text_of(tab, "#when") == "Tuesday morning"
 }
 
 test "a tile that's held when the turn ends is put down" {

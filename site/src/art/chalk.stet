@@ -50,15 +50,18 @@ pub fn paint_diagram(pen: Pen, diagram: Diagram, drawn: F64) {
     if last != banana_stand {
       chalk_words(pen, yellow_chalk, 46, "?", overhead(last) + point(34.0, -26.0))
     }
-
-    chalk_words(pen, white_chalk, 24, caption(diagram), point(width / 2.0, 741.0))
   })
 }
 
-fn caption(diagram: Diagram) -> Text {
-  if diagram.route.last() != banana_stand { return "NO PLAN: too far to jump" }
-  seen_by = if diagram.sightings.is_empty() { "nobody" } else { "{diagram.sightings.size}" }
-  "THE PLAN: {(diagram.route.size - 1).with_noun("jump", "jumps")}, seen by {seen_by}"
+pub fn Diagram.caption(self) -> Text {
+  if @route.last() != banana_stand { return "NO PLAN: too far to jump" }
+  seen_by = if @sightings.is_empty() { "nobody" } else { "{@sightings.size}" }
+  "THE PLAN: {(@route.size - 1).with_noun("jump", "jumps")}, seen by {seen_by}"
+}
+
+// A caption is chalked on the street.
+pub fn paint_caption(pen: Pen, caption: Str) {
+  chalk_words(pen, white_chalk, 24, caption, point(width / 2.0, 741.0))
 }
 
 fn paint_jump(pen: Pen, from: Point, to: Point) {

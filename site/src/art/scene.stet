@@ -6,13 +6,14 @@ import ../rules/customers { unbroken_shade }
 import ../rules/grid { Spot, at, columns, rows }
 import ../rules/layout { Layout, Piece, banana_stand }
 import ./brush { Pen, placed }
-import ./chalk { Diagram, paint_diagram }
+import ./caper { Caper, paint_commotion }
+import ./chalk { Diagram, paint_caption, paint_diagram }
 import ./dusk { paint_dusk }
 import ./ground { paint_mats, paint_shade }
 import ./marks { Marks, paint_ground_marks, paint_no_entry }
 import ./pieces { Look, paint_piece }
 import ./rascal { Pose, paint_monkey }
-import ./shoppers { Errand, Shopper, paint_shopper }
+import ./shoppers { Errand, Shopper, paint_shopper, rushing }
 import ./stage { Point, center, overhead, point, square_at, width }
 
 // A layout and what follows from it, worked out once and not in every frame.
@@ -23,6 +24,10 @@ pub data Scene {
   errands: List<Errand> = [],
   marks: Marks = Marks {},
   diagram: Diagram? = none,
+
+  // The customers who come while the market is open, and the raid while it's under way.
+  rush: List<Errand> = [],
+  caper: Caper? = none,
 
   // The tile that the player is trying out.
   ghost: (Spot, Piece)? = none,
@@ -44,6 +49,9 @@ pub data Frame {
   // How far night has fallen, and how much of the scheme has been drawn, from 0 to 1.
   dusk: F64 = 0.0,
   sketched: F64 = 0.0,
+
+  // How long the rush or the raid has been going.
+  show_seconds: F64 = 0.0,
 }
 
 pub fn paint_scene(pen: Pen, lights: Pen, scene: Scene, frame: Frame) {
@@ -51,11 +59,32 @@ pub fn paint_scene(pen: Pen, lights: Pen, scene: Scene, frame: Frame) {
   paint_ground_marks(pen, scene.marks)
   paint_mats(pen, scene.layout)
   shoppers = scene.errands.map(errand => errand.strolling(frame.seconds))
+    + rushing(scene.rush, frame.show_seconds)
   paint_rows(pen, scene, frame, shoppers.sorted_by(shopper => shopper.place.y.to_int_clamped()))
   paint_dusk(pen, lights, scene.layout, frame.dusk)
-  if scene.diagram is some(diagram) { paint_diagram(pen, diagram, frame.sketched) }
-  paint_monkey(pen, waiting_monkey(scene), frame.seconds)
+  paint_overhead(pen, scene, frame)
   paint_no_entry(pen, scene.marks)
+}
+
+fn paint_overhead(pen: Pen, scene: Scene, frame: Frame) {
+  if scene.diagram is some(diagram) {
+    opacity = if scene.caper is none { 1.0 } else { 0.35 }
+    placed(pen, Point {}, opacity: opacity, () => paint_diagram(pen, diagram, frame.sketched))
+  }
+
+  if scene.caper is some(raid) {
+    paint_commotion(pen, raid, frame.show_seconds)
+    paint_monkey(pen, raid.pose(frame.show_seconds), frame.seconds)
+  } else {
+    paint_monkey(pen, waiting_monkey(scene), frame.seconds)
+  }
+
+  paint_caption(pen, caption(scene, frame))
+}
+
+fn caption(scene: Scene, frame: Frame) -> Text {
+  if scene.caper is some(raid) { return raid.caption(frame.show_seconds) }
+  if frame.sketched < 0.8 { "" } else { scene.diagram?.caption() else "" }
 }
 
 // He spends the day on the north roofs, and the evening where his scheme starts.

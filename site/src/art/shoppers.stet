@@ -12,6 +12,10 @@ import ./stage { Point, center, point, scatter }
 const clothes: List<Text> = ["#d9485f", "#2f6fb5", "#1f9a7a", "#f0792b", "#8448a8", "#fff6e0"]
 const seconds_a_square = 1.1
 const seconds_at_counter = 2.5
+const seconds_a_dash = 2.4
+
+// How long it takes to serve a whole day's customers.
+pub const seconds_of_trade = 4.5
 
 // A trip from the street to a stall and back.
 pub data Errand { way: List<Point>, fruit: Fruit, look: Int }
@@ -47,6 +51,12 @@ pub fn Errand.strolling(self, seconds: F64) -> Shopper {
   round_trip = 2.0 * F64(@way.size - 1) * seconds_a_square + seconds_at_counter
   pace = 0.8 + 0.4 * scatter(@look, 4)
   @after((seconds * pace / round_trip + scatter(@look, 3)).floor_mod(1.0), seconds)
+}
+
+// The day's customers, who hurry in one after another.
+pub fn rushing(errands: [Errand], seconds: F64) -> List<Shopper> {
+  gap = (seconds_of_trade - seconds_a_dash) / F64(max(errands.size, 1))
+  errands.map(errand => errand.after((seconds - F64(errand.look) * gap) / seconds_a_dash, seconds))
 }
 
 // Where the shopper is once `share` of the trip is over.
