@@ -1,4 +1,6 @@
 // The week that's being played, and the pauses in which the player watches what they've done.
+import storage
+
 import ./art/caper { Caper, caper_of }
 import ./art/shoppers { seconds_of_trade }
 import ./rules/bananas { Count }
@@ -10,18 +12,19 @@ pub type Act = trade(sold: Count) | raid(Caper)
 // A move counts as soon as it's made, but the page stays at `before` until its show is over.
 pub data Show { act: Act, before: rules.Game, began: Moment }
 
-var week = History {}
+// If another tab makes a move, whatever this one was showing is out of date.
+live week = storage.slot("week", History {}, on.outside_change: skip_show())
 pub var show: Show? = none
 
-live latest = @week.game()
+live latest = @week.value.game()
 pub live game = @show?.before else @latest
-pub live can_undo = @show is none and @week.can_undo()
+pub live can_undo = @show is none and @week.value.can_undo()
 
 // Returns false if the move is against the rules, or a show is still on.
 pub fn play(move: rules.Move) -> Bool {
   if @show is not none { return false }
   before = copy @latest
-  if not @week.add(move) { return false }
+  if not @week.change(it => it.add(move)) { return false }
   if move == :open_market {
     watch(:trade(@latest.bananas.sold - before.bananas.sold), before)
   } else if move == :let_him_try and before.raid() is some(raid) {
@@ -46,5 +49,5 @@ pub fn skip_show() {
 }
 
 pub fn undo() {
-  if @can_undo { @week.undo() }
+  if @can_undo { @week.change(it => it.undo()) }
 }

@@ -1,4 +1,6 @@
 // A week at the market, as the moves that the player makes and what comes of them.
+import json { Json }
+
 import ./bananas { Bananas, Count }
 import ./customers { crowd_for }
 import ./grid { Facing, Spot, Stride }
@@ -12,6 +14,8 @@ pub const tiles_in_answer = 1
 pub const dropped_a_witness = 5
 
 pub type Move = place(slot: Int, spot: Spot, facing: Facing) | open_market | let_him_try
+pub Move is Json
+
 pub type Mistake = out_of_turn | no_such_tile
 
 // What he has drawn in chalk. If he found no route to the bananas, it's as far as he got.

@@ -1,4 +1,5 @@
 // The squares of the market, the roofs around it, and the distances between them.
+import json { Json }
 
 pub const columns = 9
 pub const rows = 7
@@ -7,6 +8,7 @@ pub const rows = 7
 pub type Column = Int where -1 <= it <= columns
 pub type Row = Int where -1 <= it < rows
 pub data Spot { column: Column, row: Row }
+pub Spot is Json
 
 // A distance in half squares, measured in a straight line between the squares' centers.
 pub type Stride = Int where 2 <= it <= 6
@@ -20,6 +22,8 @@ pub table Facing | across: i8 | down: i8 {
   north          | 0          | -1
   east           | 1          | 0
 }
+
+pub Facing is Json
 
 // A quarter turn clockwise.
 pub table turned(facing: Facing) -> Facing {

@@ -1,14 +1,18 @@
 // A game is kept as its moves. Playing them again is the only way back to it, so neither Undo nor a
 // saved game can get round the rules.
+import json { Json }
+
 import ./game { Game, Move }
 import ./week { MarketNumber }
 
 pub data History { number: MarketNumber = 1, moves: List<Move> = [] }
+pub History is Json
 
+// A move against the rules, which only a damaged save could hold, is passed over.
 pub fn History.game(self) -> Game {
   var replayed = Game(@number)
   for move in @moves {
-    replayed.play(move) catch _ { break }
+    replayed.play(move) catch _ { continue }
   }
 
   replayed
