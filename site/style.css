@@ -36,6 +36,10 @@ h1 em { color: var(--paper); font-size: 0.7em; font-weight: 400 }
 .calendar .past { color: #93b3ad; text-decoration: line-through }
 .calendar [aria-current] { background: var(--banana); color: var(--ink) }
 
+.tools { display: flex; gap: 0.3rem; margin-inline-start: auto }
+.tools button { border: 0; background: #ffffff1a; color: var(--paper); box-shadow: none }
+.tools button:hover { background: #ffffff33 }
+
 .stage { align-self: start; overflow: hidden; border-radius: 14px; box-shadow: 0 8px 30px #0006 }
 #market { display: block; width: 100%; aspect-ratio: 960 / 756; touch-action: manipulation }
 #advice {
@@ -119,6 +123,16 @@ button.tile[aria-pressed="true"] { border-color: #c2412d; background: #fffbef; b
 .tally li { margin: 0; color: #7d5c00 }
 .tally li.sold { color: #1f7048 }
 .tally li.stolen { color: #ad3320 }
+
+dialog { background: var(--paper); color: var(--ink) }
+.results { text-align: center }
+.results h2 { margin: 0; font-size: 1.9rem }
+.results p { margin: 0.3rem 0 }
+#sum { color: var(--faint-ink); font-size: 0.875rem }
+.stars { display: flex; justify-content: center; gap: 0.8rem; color: var(--faint-ink); font-size: 0.75rem }
+.stars span { display: grid; justify-items: center }
+.stars svg { width: 3rem; height: 3rem; color: #d5bc8c; stroke-width: 1.2 }
+.stars .earned svg { color: #b98200; fill: var(--banana) }
 
 @media (max-width: 52rem) {
   .game { grid-template-columns: minmax(0, 1fr); padding: 0.5rem 0.35rem }

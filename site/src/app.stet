@@ -1,6 +1,9 @@
+import icons { Icon }
+
 import ./board { Board }
 import ./panels { Advice, Customers }
 import ./session
+import ./sheets { Sheets }
 import ./slate { Slate }
 import ./tally { Tally }
 import ./turn { Calendar, Turn }
@@ -10,6 +13,11 @@ view Page() {
     <header>
       <h1>"Market " <em>"With a"</em> " Monkey"</h1>
       <Calendar/>
+      <div class="tools">
+        <button on.click={sheets.open(:choose_market)}>
+          <Icon name={icons.store}/>"Market {session.game.number}"
+        </button>
+      </div>
     </header>
     <div class="stage"><Board/><Advice/></div>
     <aside>
@@ -18,5 +26,6 @@ view Page() {
       <Customers/>
       <Tally count={session.game.bananas}/>
     </aside>
+    <Sheets/>
   </main>
 }

@@ -6,6 +6,7 @@ import ./art/shoppers { seconds_of_trade }
 import ./rules/bananas { Count }
 import ./rules/game as rules
 import ./rules/history { History }
+import ./rules/week { MarketNumber }
 
 pub type Act = trade(sold: Count) | raid(Caper)
 
@@ -13,18 +14,33 @@ pub type Act = trade(sold: Count) | raid(Caper)
 pub data Show { act: Act, before: rules.Game, began: Moment }
 
 // If another tab makes a move, whatever this one was showing is out of date.
-live week = storage.slot("week", History {}, on.outside_change: skip_show())
+live saved = storage.slot("week", History {}, on.outside_change: skip_show())
+live best_scores = storage.slot("best", Map<Int, Int>())
 pub var show: Show? = none
 
-live latest = @week.value.game()
+live latest = @saved.value.game()
 pub live game = @show?.before else @latest
-pub live can_undo = @show is none and @week.value.can_undo()
+pub live can_undo = @show is none and @saved.value.can_undo()
+pub live is_under_way = @latest.phase != :over and not @saved.value.moves.is_empty()
+
+pub fn start(number: MarketNumber) {
+  skip_show()
+  @saved.set(History { number })
+}
+
+pub fn best_at(number: MarketNumber) -> Int? { @best_scores.value.get(number) }
+
+fn record_score() {
+  (number, score) = (@latest.number, @latest.bananas.score())
+  @best_scores.change(it => it[number] = max(score, it.get(number) else score))
+}
 
 // Returns false if the move is against the rules, or a show is still on.
 pub fn play(move: rules.Move) -> Bool {
   if @show is not none { return false }
   before = copy @latest
-  if not @week.change(it => it.add(move)) { return false }
+  if not @saved.change(it => it.add(move)) { return false }
+  if @latest.phase == :over { record_score() }
   if move == :open_market {
     watch(:trade(@latest.bananas.sold - before.bananas.sold), before)
   } else if move == :let_him_try and before.raid() is some(raid) {
@@ -49,5 +65,5 @@ pub fn skip_show() {
 }
 
 pub fn undo() {
-  if @can_undo { @week.change(it => it.undo()) }
+  if @can_undo { @saved.change(it => it.undo()) }
 }

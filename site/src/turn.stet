@@ -3,6 +3,7 @@ import ./hand
 import ./rules/game { Game }
 import ./rules/week { Day }
 import ./session
+import ./sheets
 import ./tiles { TileButtons, Tiles }
 
 pub view Calendar() {
@@ -38,7 +39,6 @@ pub view Turn() {
       <TileButtons/>
       <button
         class="primary"
-        disabled={session.game.phase == :over}
         on.click={if event.click_count <= 1 { go_on() }}
         on.keydown={if event.repeat { event.prevent_default() }}
       >
@@ -52,6 +52,7 @@ pub view Turn() {
 // throw away the player's answer to the monkey.
 pub fn go_on() {
   if session.show is not none { return session.skip_show() }
+  if session.game.phase == :over { return sheets.open(:results) }
   hand.put_down()
   _ = session.play(if session.game.phase == :morning { :open_market } else { :let_him_try })
 }

@@ -1,0 +1,68 @@
+import json
+import test_tabs { BrowserTab, css, role }
+
+import ./player { click_square, end_turn, open_game, place, tally, text_of, tiles }
+
+with test_tabs
+
+fn sit_out_the_week(tab: BrowserTab) {
+  tab.set_frame_rate(1)
+  for _ in 0..7 {
+    end_turn(tab, "Open the market")
+    end_turn(tab, "Let him try")
+  }
+}
+
+// The banana seller sees him cross D5 until Saturday, when he can jump straight from the tree at
+// C5.
+test "an idle week's results add up, day by day, and the next market follows" {
+  set_time_limit(120s)
+  tab = open_game()
+  sit_out_the_week(tab)
+  expect text_of(tab, "td:nth-child(2)") == "6, 6, 6, 6, 6, 6, 6"
+  expect text_of(tab, "td:nth-child(3)") == "1, 1, 1, 1, 1, 0, 0"
+  expect text_of(tab, "td:nth-child(4)") == "5, 10, 10, 15, 15, 25, 25"
+  expect tab.is_visible("You scored -63") and tab.is_visible(role(:img, "0 of 3 stars"))
+  expect text_of(tab, "#sum")
+    == "42 sold, less 105 stolen, with 153 still on display. Your best at market 1 is -63."
+
+  tab.press("escape")
+  expect tab.count(css("dialog")) == 0 and tab.is_disabled("Tile 2: shade cloth")
+  tab.click("See the results")
+  tab.click("Next market")
+  expect tab.count(css("dialog")) == 0 and tally(tab) == "0 sold, 300 on display, 0 stolen"
+  tab.click("Market 2")
+  tab.type("Market number", "1")
+  expect tab.is_visible("Your best there is -63.")
+}
+
+test "a worse week doesn't replace the best score" {
+  set_time_limit(120s)
+  tab = open_game()
+  tab.store(:local, "best", json.encode(Map.of([1], number => (number, 120))))
+  sit_out_the_week(tab)
+  expect text_of(tab, "#sum").ends_with("Your best at market 1 is 120.")
+}
+
+test "choosing a market warns first, refuses a bad number, and empties the hand" {
+  tab = open_game()
+  warning = "This gives up the week that you're playing."
+  tab.click("Market 1")
+  expect not tab.is_visible(warning)
+  tab.click("Cancel")
+  place(tab, "Tile 3: tree", "H2")
+  tab.click("Tile 2: shade cloth")
+  tab.click("Market 1")
+  expect tab.is_visible(warning)
+  tab.type("Market number", "0")
+  expect tab.is_disabled("Start")
+  tab.type("Market number", "3")
+  tab.click("Start")
+  click_square(tab, "B1")
+  expect tiles(tab) == ["Lychee stall", "Shade cloth", "Shade cloth", "Tree", "Mango stall"]
+
+  end_turn(tab, "Open the market")
+  expect text_of(tab, ".news") == "Nothing within his reach joins up with the bananas."
+  tab.click("Call it a night")
+  expect text_of(tab, ".news") == "There was no raid on Monday."
+}

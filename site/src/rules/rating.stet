@@ -1,0 +1,15 @@
+// How a week's score is judged.
+
+// The scores that earn one, two and three stars.
+pub const star_scores = [100, 170, 230]
+
+pub fn stars_for(score: Int) -> Int { star_scores.count(needed => score >= needed) }
+
+pub table verdict(stars: Int) -> Str {
+  0    => "The monkey thanks you for your hospitality."
+  1    => "A fair week, for you and for the monkey."
+  2    => "A fine market. He had to work for his supper."
+  else => "The talk of the town, and one very thin monkey."
+}
+
+expect [-5, 99, 100, 169, 170, 229, 230].map(score => stars_for(score)) == [0, 0, 1, 1, 2, 2, 3]

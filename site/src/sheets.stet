@@ -1,0 +1,28 @@
+// Which dialog is open over the game.
+import ./results { ChooseMarket, Results }
+import ./session
+
+pub type Sheet = results | choose_market
+
+pub var current: Sheet? = none
+
+pub fn open(sheet: Sheet) { @current = sheet }
+
+pub fn close() { @current = none }
+
+live is_over = session.game.phase == :over
+
+// The results come up as the week ends, and go if another tab starts a new one.
+task follow_the_week {
+  restart on @is_over
+
+  if @is_over { open(:results) } else if @current == some(:results) { close() }
+}
+
+pub view Sheets() {
+  match @current {
+    some(:results) => <Results/>
+    some(:choose_market) => <ChooseMarket/>
+    none => {}
+  }
+}
