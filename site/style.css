@@ -42,6 +42,7 @@ h1 em { color: var(--paper); font-size: 0.7em; font-weight: 400 }
 
 .stage { align-self: start; overflow: hidden; border-radius: 14px; box-shadow: 0 8px 30px #0006 }
 #market { display: block; width: 100%; aspect-ratio: 960 / 756; touch-action: manipulation }
+#market:focus-visible { outline: 3px solid var(--banana); outline-offset: -3px }
 #advice {
   display: grid;
   place-content: center;
@@ -136,5 +137,8 @@ dialog { background: var(--paper); color: var(--ink) }
 
 @media (max-width: 52rem) {
   .game { grid-template-columns: minmax(0, 1fr); padding: 0.5rem 0.35rem }
+  .game > header { flex-wrap: wrap; gap: 0.3rem }
   h1 { font-size: 1.2rem }
+  .calendar { order: 1; flex-basis: 100%; justify-content: space-between }
+  #advice { min-height: 3.9rem; font-size: 0.85rem }
 }

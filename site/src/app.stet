@@ -1,6 +1,7 @@
 import icons { Icon }
 
 import ./board { Board }
+import ./keys
 import ./panels { Advice, Customers }
 import ./session
 import ./sheets { Sheets }
@@ -9,7 +10,7 @@ import ./tally { Tally }
 import ./turn { Calendar, Turn }
 
 view Page() {
-  <main class="game light">
+  <main class="game light" on.keydown={keys.press(event)}>
     <header>
       <h1>"Market " <em>"With a"</em> " Monkey"</h1>
       <Calendar/>

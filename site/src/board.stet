@@ -62,7 +62,8 @@ fn square_under(event: PointerEvent) -> Spot? {
 
 // Placing happens on release, so a tile can also be dragged here from the hand.
 fn release(event: PointerEvent) {
-  if event.button != 0 { return }
+  if event.touch { return hand.tap(square_under(event)) }
+  if event.button != 0 or event.ctrl { return }
   hand.aim_at(square_under(event))
   hand.place()
 }
@@ -70,10 +71,14 @@ fn release(event: PointerEvent) {
 pub view Board() {
   <canvas
     id="market"
-    aria-label="The market square"
+    tabindex="0"
+    role="application"
+    aria-label="The market square. Aim with the arrow keys, and press Enter to place a tile."
+    on.keydown.enter.prevent={hand.place()}
+    on.keydown.space.prevent={hand.place()}
     on.mount={await animate(element)}
-    on.pointermove={hand.aim_at(square_under(event))}
-    on.pointerleave={hand.aim_at(none)}
+    on.pointermove={if not event.touch { hand.aim_at(square_under(event)) }}
+    on.pointerleave={if not event.touch { hand.aim_at(none) }}
     on.pointerup={release(event)}
     on.contextmenu.prevent={hand.turn()}
   ></canvas>

@@ -1,12 +1,13 @@
 // The tile that the player has picked up, and the square that it's over.
 import ./rules/grid { Facing, Spot, turned }
-import ./rules/layout { Piece }
+import ./rules/layout { Piece, gate }
 import ./rules/preview as previews
 import ./session
 
 pub var slot: Int? = none
 pub var facing = Facing.south
 pub var aim: Spot? = none
+pub var is_by_touch = false
 
 pub live held: Piece? = piece_in(@slot else -1)?.turned_to(@facing)
 pub live can_turn = @held is some(:stall(_, _))
@@ -33,7 +34,22 @@ pub fn turn() {
   if @can_turn { @facing = turned(@facing) }
 }
 
-pub fn aim_at(spot: Spot?) { @aim = spot }
+pub fn aim_at(spot: Spot?) {
+  @aim = spot
+  @is_by_touch = false
+}
+
+// The first arrow key starts at the gate.
+pub fn nudge(direction: Facing) {
+  aim_at(@aim.map(from => from.ahead(direction) else from) else gate)
+}
+
+// A finger can't hover, so its first tap on a square only tries the tile there.
+pub fn tap(spot: Spot?) {
+  if spot == @aim { place() }
+  @aim = spot
+  @is_by_touch = true
+}
 
 pub fn place() {
   (some(index), some(spot)) = (@slot, @aim) else return

@@ -8,6 +8,7 @@ pub view Advice() {
   <p id="advice" role="status" class.refused={hand.preview?.outcome is some(:cuts_off(_))}>
     if hand.preview is some(tried) {
       {about_preview(session.game, tried)}
+      if hand.is_by_touch and tried.outcome is :fits(_) { " Tap again to place it." }
     } else if hand.aim is some(aim) {
       {about_square(session.game.market.layout, aim)}
     } else if hand.held is some(piece) {

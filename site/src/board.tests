@@ -1,0 +1,42 @@
+import test_tabs { BrowserTab, css, open_blank_tab }
+
+import ./player { advice, hover_over, open_game, pixel_of, tiles }
+
+with test_tabs
+
+fn open_on_a_phone() -> BrowserTab {
+  tab = open_blank_tab()
+  tab.add_touch_screen()
+  tab.resize(360, 740)
+  tab.set_frame_rate(5)
+  tab.visit("/")
+  tab
+}
+
+fn tap_square(tab: BrowserTab, square: Str) {
+  (x, y) = pixel_of(tab, square)
+  tab.finger_down(css("#market"), x, y)
+  tab.finger_up()
+}
+
+test "a finger can't hover, so one tap tries a square and a second places the tile" {
+  tab = open_on_a_phone()
+  expect not tab.overflows_horizontally(css("html"))
+  tab.tap("Tile 3: tree")
+  tap_square(tab, "B1")
+  tap_square(tab, "F6")
+  expect advice(tab) == "Tree at F6: +2 customers a day. Tap again to place it."
+  expect tiles(tab).size == 5
+  tap_square(tab, "F6")
+  expect tiles(tab).size == 4
+}
+
+test "a tile that's dragged off the paving isn't placed" {
+  tab = open_game()
+  tab.click("Tile 3: tree")
+  hover_over(tab, "B1")
+  tab.pointer_down()
+  tab.point_at(css("#market"), 200.0, 20.0)
+  tab.pointer_up()
+  expect tiles(tab).size == 5
+}

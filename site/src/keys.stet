@@ -1,0 +1,48 @@
+// Playing by keyboard.
+import widgets/shortcuts { Command, Listener }
+
+import ./hand
+import ./rules/grid { Facing }
+import ./rules/layout { gate }
+import ./session
+import ./turn
+
+pub type Order = pick(slot: Int) | move(Facing) | turn | put_down | undo | go_on
+
+pub const commands: List<Command<Order>> = [
+  Command { id: :pick(0), label: "Pick up the first tile", keys: "1" },
+  Command { id: :pick(1), label: "The second", keys: "2" },
+  Command { id: :pick(2), label: "The third", keys: "3" },
+  Command { id: :pick(3), label: "The fourth", keys: "4" },
+  Command { id: :pick(4), label: "The fifth", keys: "5" },
+  Command { id: :move(:north), label: "Aim north", keys: "up" },
+  Command { id: :move(:south), label: "Aim south", keys: "down" },
+  Command { id: :move(:west), label: "Aim west", keys: "left" },
+  Command { id: :move(:east), label: "Aim east", keys: "right" },
+  Command { id: :turn, label: "Turn the stall", keys: "r" },
+  Command { id: :put_down, label: "Put the tile down", keys: "escape" },
+  Command { id: :undo, label: "Undo", keys: "u" },
+  Command { id: :go_on, label: "End the turn, or skip", keys: "n" },
+]
+
+var listener = Listener()
+
+pub fn press(event: KeyEvent) {
+  order = @listener.press(event, commands) else return
+  if event.repeat and order is not :move(_) { return }
+  match order {
+    :pick(slot) => {
+      hand.pick_up(slot)
+      hand.aim_at(hand.aim else gate)
+      Window.focus("market")
+    }
+    :move(direction) => {
+      hand.nudge(direction)
+      Window.focus("market")
+    }
+    :turn => hand.turn()
+    :put_down => hand.put_down()
+    :undo => session.undo()
+    :go_on => turn.go_on()
+  }
+}

@@ -1,0 +1,32 @@
+import test_tabs { css }
+
+import ./player { advice, has_tree, open_game, text_of, tiles }
+
+with test_tabs
+
+test "a day can be played with the keyboard alone" {
+  tab = open_game()
+  for key in ["3", "up", "up", "up", "left"] { tab.press(key) }
+  expect advice(tab) == "Tree at D4: no more customers."
+  for key in ["up", "enter"] { tab.press(key) }
+  expect has_tree(tab, "D3")
+  for key in ["u", "1", "r", "space"] { tab.press(key) }
+  expect advice(tab).starts_with("D3: lychee stall, facing west.") and tiles(tab).size == 4
+  for key in ["2", "escape", "up", "enter", "n", "n"] { tab.press(key) }
+  expect tiles(tab).size == 4 and text_of(tab, "#when") == "Monday evening"
+}
+
+test "the aim stops at the edge of the paving" {
+  tab = open_game()
+  for _ in 0..3 { tab.press("down") }
+  expect advice(tab) == "E7: full sun."
+}
+
+test "keys that are typed in a dialog don't reach the game" {
+  tab = open_game()
+  tab.click("Market 1")
+  tab.press_in("Market number", "2")
+  tab.press_in("Cancel", "n")
+  tab.click("Cancel")
+  expect tab.count(css(".tile[aria-pressed=true]")) == 0 and tab.is_visible("Open the market")
+}
