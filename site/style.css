@@ -39,6 +39,7 @@ h1 em { color: var(--paper); font-size: 0.7em; font-weight: 400 }
 .tools { display: flex; gap: 0.3rem; margin-inline-start: auto }
 .tools button { border: 0; background: #ffffff1a; color: var(--paper); box-shadow: none }
 .tools button:hover { background: #ffffff33 }
+.tools button[aria-pressed="true"] { background: var(--banana); color: var(--ink) }
 
 .stage { align-self: start; overflow: hidden; border-radius: 14px; box-shadow: 0 8px 30px #0006 }
 #market { display: block; width: 100%; aspect-ratio: 960 / 756; touch-action: manipulation }
@@ -126,6 +127,11 @@ button.tile[aria-pressed="true"] { border-color: #c2412d; background: #fffbef; b
 .tally li.stolen { color: #ad3320 }
 
 dialog { background: var(--paper); color: var(--ink) }
+.help { width: 40rem; font-size: 0.925rem }
+.help h2 { outline: none }
+.samples { display: grid; grid-template-columns: repeat(auto-fit, minmax(15rem, 1fr)); gap: 0.5rem; padding: 0; list-style: none }
+.samples li { display: flex; align-items: center; gap: 0.5rem; margin: 0; padding: 0.4rem; border-radius: 10px; background: #f5e0b2; font-size: 0.85rem; line-height: 1.3 }
+.samples canvas { flex: none; width: 4rem }
 .results { text-align: center }
 .results h2 { margin: 0; font-size: 1.9rem }
 .results p { margin: 0.3rem 0 }
@@ -134,6 +140,10 @@ dialog { background: var(--paper); color: var(--ink) }
 .stars span { display: grid; justify-items: center }
 .stars svg { width: 3rem; height: 3rem; color: #d5bc8c; stroke-width: 1.2 }
 .stars .earned svg { color: #b98200; fill: var(--banana) }
+
+@media (max-width: 70rem) {
+  .tools span { display: none }
+}
 
 @media (max-width: 52rem) {
   .game { grid-template-columns: minmax(0, 1fr); padding: 0.5rem 0.35rem }

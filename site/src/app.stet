@@ -1,5 +1,3 @@
-import icons { Icon }
-
 import ./board { Board }
 import ./keys
 import ./panels { Advice, Customers }
@@ -7,6 +5,7 @@ import ./session
 import ./sheets { Sheets }
 import ./slate { Slate }
 import ./tally { Tally }
+import ./toolbar { Toolbar }
 import ./turn { Calendar, Turn }
 
 view Page() {
@@ -14,11 +13,7 @@ view Page() {
     <header>
       <h1>"Market " <em>"With a"</em> " Monkey"</h1>
       <Calendar/>
-      <div class="tools">
-        <button on.click={sheets.open(:choose_market)}>
-          <Icon name={icons.store}/>"Market {session.game.number}"
-        </button>
-      </div>
+      <Toolbar/>
     </header>
     <div class="stage"><Board/><Advice/></div>
     <aside>

@@ -2,12 +2,14 @@
 import widgets/shortcuts { Command, Listener }
 
 import ./hand
+import ./picture
 import ./rules/grid { Facing }
 import ./rules/layout { gate }
 import ./session
+import ./sheets
 import ./turn
 
-pub type Order = pick(slot: Int) | move(Facing) | turn | put_down | undo | go_on
+pub type Order = pick(slot: Int) | move(Facing) | turn | put_down | undo | go_on | road | help
 
 pub const commands: List<Command<Order>> = [
   Command { id: :pick(0), label: "Pick up the first tile", keys: "1" },
@@ -23,6 +25,8 @@ pub const commands: List<Command<Order>> = [
   Command { id: :put_down, label: "Put the tile down", keys: "escape" },
   Command { id: :undo, label: "Undo", keys: "u" },
   Command { id: :go_on, label: "End the turn, or skip", keys: "n" },
+  Command { id: :road, label: "Monkey's view", keys: "m" },
+  Command { id: :help, label: "How to play", keys: "?" },
 ]
 
 var listener = Listener()
@@ -44,5 +48,7 @@ pub fn press(event: KeyEvent) {
     :put_down => hand.put_down()
     :undo => session.undo()
     :go_on => turn.go_on()
+    :road => picture.toggle_road()
+    :help => sheets.open(:help)
   }
 }

@@ -1,12 +1,17 @@
 // Works out what the canvas should show, from the game and the tile in the player's hand.
 import ./art/chalk { Diagram, diagram_of }
 import ./art/marks { Marks, marks_at }
+import ./art/road { Foothold, footholds_in }
 import ./art/scene { Scene, scene_of }
 import ./art/shoppers { banana_errands, errands_in }
 import ./hand
 import ./rules/customers { crowd_for }
 import ./rules/game { Game }
 import ./session
+
+pub var shows_road = false
+
+pub fn toggle_road() { @shows_road = not @shows_road }
 
 // The game as it would be with the tile that's being tried.
 live imagined = hand.preview?.game() else session.game
@@ -20,6 +25,7 @@ pub live current = Scene {
   marks: highlights(),
   ghost: hand.preview.map(tried => (tried.spot, tried.piece)),
   diagram: in_chalk(@imagined),
+  road: monkeys_view(@imagined),
   rush: if @act is some(:trade(sold)) { banana_errands(session.game.market, sold) } else { [] },
   caper: if @act is some(:raid(caper)) { caper } else { none },
 }
@@ -36,4 +42,8 @@ fn in_chalk(now: Game) -> Diagram? {
     :evening(:dead_end(route)) => Diagram { route }
     else => none
   }
+}
+
+fn monkeys_view(now: Game) -> List<Foothold>? {
+  if @shows_road and @act is none { footholds_in(now.market.layout, now.day.reach) } else { none }
 }

@@ -1,8 +1,9 @@
 // Which dialog is open over the game.
+import ./help { Help }
 import ./results { ChooseMarket, Results }
 import ./session
 
-pub type Sheet = results | choose_market
+pub type Sheet = results | choose_market | help
 
 pub var current: Sheet? = none
 
@@ -23,6 +24,7 @@ pub view Sheets() {
   match @current {
     some(:results) => <Results/>
     some(:choose_market) => <ChooseMarket/>
+    some(:help) => <Help/>
     none => {}
   }
 }

@@ -32,9 +32,13 @@ view Tile(slot: Int, piece: Piece) {
     on.pointerdown={if not event.touch { hand.pick_up(slot) }}
     on.click={hand.pick_up(slot)}
   >
-    <canvas key={@shown} width="200" height="200" on.mount={paint_tile(element, @shown)}></canvas>
+    <Portrait piece={@shown}/>
     <span>{capitalized(piece_name(piece))}</span>
   </button>
+}
+
+pub view Portrait(piece: Piece) {
+  <canvas key={piece} width="200" height="200" on.mount={paint_tile(element, piece)}></canvas>
 }
 
 fn paint_tile(canvas: HTMLCanvasElement, piece: Piece) {

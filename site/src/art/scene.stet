@@ -13,6 +13,7 @@ import ./ground { paint_mats, paint_shade }
 import ./marks { Marks, paint_ground_marks, paint_no_entry }
 import ./pieces { Look, paint_piece }
 import ./rascal { Pose, paint_monkey }
+import ./road { Foothold, paint_road }
 import ./shoppers { Errand, Shopper, paint_shopper, rushing }
 import ./stage { Point, center, overhead, point, square_at, width }
 
@@ -24,6 +25,7 @@ pub data Scene {
   errands: List<Errand> = [],
   marks: Marks = Marks {},
   diagram: Diagram? = none,
+  road: List<Foothold>? = none,
 
   // The customers who come while the market is open, and the raid while it's under way.
   rush: List<Errand> = [],
@@ -67,7 +69,9 @@ pub fn paint_scene(pen: Pen, lights: Pen, scene: Scene, frame: Frame) {
 }
 
 fn paint_overhead(pen: Pen, scene: Scene, frame: Frame) {
-  if scene.diagram is some(diagram) {
+  if scene.road is some(footholds) {
+    paint_road(pen, footholds)
+  } else if scene.diagram is some(diagram) {
     opacity = if scene.caper is none { 1.0 } else { 0.35 }
     placed(pen, Point {}, opacity: opacity, () => paint_diagram(pen, diagram, frame.sketched))
   }
@@ -84,6 +88,7 @@ fn paint_overhead(pen: Pen, scene: Scene, frame: Frame) {
 
 fn caption(scene: Scene, frame: Frame) -> Text {
   if scene.caper is some(raid) { return raid.caption(frame.show_seconds) }
+  if scene.road is not none { return "HIS ROAD, and how many eyes are on each perch" }
   if frame.sketched < 0.8 { "" } else { scene.diagram?.caption() else "" }
 }
 

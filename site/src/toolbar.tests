@@ -1,0 +1,30 @@
+import test_tabs { BrowserTab, css, wait }
+
+import ./player { color_of, open_game, place }
+
+with test_tabs
+
+// A perch on his road has a ring, which is white if nobody would see him there and otherwise pink.
+fn ring_at(tab: BrowserTab, square: Str) -> Str {
+  ring = color_of(tab, square, right: -13.7, down: -30.0)
+  if ring.r < 220 { "none" } else if ring.g < 200 { "watched" } else { "unseen" }
+}
+
+test "the monkey's view shows what he can reach, and a new tile joins more to it" {
+  tab = open_game()
+  tab.click("Monkey's view")
+  wait(200ms)
+  expect ["C5", "D5", "G3"].map(square => ring_at(tab, square)) == ["unseen", "watched", "none"]
+  place(tab, "Tile 2: shade cloth", "G2")
+  wait(200ms)
+  expect ring_at(tab, "G3") == "unseen"
+}
+
+test "the rules open and close, and leave the held tile alone" {
+  tab = open_game()
+  tab.click("Tile 3: tree")
+  tab.click("How to play")
+  expect tab.count(css("dialog .samples li")) == 4
+  tab.press("escape")
+  expect tab.count(css("dialog")) == 0 and tab.count(css(".tile[aria-pressed=true]")) == 1
+}
