@@ -1,0 +1,57 @@
+// A player who tries every move, and weighs the customers that it brings against tonight's raid.
+// The stars' scores were set by how well it does.
+import ./customers { crowd_for }
+import ./game { Game, Move, dropped_a_witness }
+import ./grid { Facing, all_spots }
+import ./history { History }
+import ./monkey { plan, witnesses }
+import ./rating { stars_for }
+import ./week { MarketNumber }
+
+fn feared_loss(now: Game) -> Int {
+  if now.phase is :evening(_) { return now.raid()?.stolen else 0 }
+  route = plan(now.market.layout, now.day.reach) else return 0
+  max(Int(now.day.armful) - dropped_a_witness * witnesses(now.market.layout, route).size, 0)
+}
+
+fn worth_after(now: Game, move: Move) -> Int? {
+  var after = copy now
+  after.play(move) catch _ { return none }
+  days_left = 7 - after.diary.size
+  days_left * crowd_for(after.market.layout).total() - 2 * feared_loss(after)
+}
+
+// The first tile is always a stall, and it's kept back for the evening.
+fn best_placement(now: Game) -> Move? {
+  var choices = List<(Move, Int)>()
+  for slot in (if now.phase == :morning { 1 } else { 0 })..now.hand.size {
+    sides = if now.hand[slot] is some(:stall(_, _)) { Facing.all.size } else { 1 }
+    for spot in all_spots() {
+      for facing in Facing.all[..sides] {
+        move = Move.place(slot, spot, facing)
+        choices.push((move, worth_after(now, move) else continue))
+      }
+    }
+  }
+
+  choices.max_by(choice => choice.1)?.0
+}
+
+pub fn careful_week(number: MarketNumber) -> History {
+  var now = Game(number), moves = List<Move>()
+  while now.phase != :over {
+    end_of_turn: Move = if now.phase == :morning { :open_market } else { :let_him_try }
+    move = best_placement(now) else end_of_turn
+    now.play(move) catch _ { panic("a move that was tried is refused") }
+    moves.push(move)
+  }
+
+  History { number, moves }
+}
+
+test "care earns at least two stars from each of the openings" {
+  set_time_limit(120s)
+  for number in 1..=3 {
+    expect stars_for(careful_week(number).game().bananas.score()) >= 2
+  }
+}
