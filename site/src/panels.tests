@@ -18,7 +18,7 @@ test "the customers that a tile promises are the ones that it brings" {
   expect customers(tab) == ["6 → 8", "4", "2 → 4", "0"]
   click_square(tab, "F6")
   place(tab, "Tile 5: lantern string", "F3")
-  place(tab, "Tile 1: lychee stall", "B1")
+  place(tab, "Tile 1: lime stall", "B1")
   expect customers(tab) == ["12", "6", "4", "2"]
 }
 
@@ -28,10 +28,10 @@ test "a tile that breaks the shade says so" {
   tab.click("Tile 4: tree")
   hover_over(tab, "A1")
   expect advice(tab) == "Tree at A1: no more customers."
-  tab.click("Tile 1: lychee stall")
+  tab.click("Tile 1: lime stall")
   tab.click("Turn")
   hover_over(tab, "F5")
-  expect advice(tab) == "Lychee stall at F5: +1 customer a day."
+  expect advice(tab) == "Lime stall at F5: +1 customer a day."
   expect customers(tab) == ["8 → 9", "4 → 6", "4 → 3", "0"]
 }
 
@@ -42,7 +42,7 @@ test "a refusal names the stall that would be cut off, and marks it" {
   wait(200ms)
   sign = color_of(tab, "G3", down: -10.0)
   expect (sign.r, sign.g, sign.b) == (214, 40, 40) and customers(tab)[0] == "6"
-  tab.click("Tile 1: lychee stall")
+  tab.click("Tile 1: lime stall")
   hover_over(tab, "C4")
   expect advice(tab).starts_with("Not here: shoppers couldn't reach the counter.")
 }

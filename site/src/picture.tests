@@ -28,7 +28,7 @@ test "the chalk marks the perches on his route and the stallholders who'd see hi
   expect perches.filter(square => is_chalked(tab, square)) == ["A3", "B4", "C5", "D5"]
   expect ["E4", "G3", "B2"].filter(square => is_witness(tab, square)) == ["E4"]
 
-  tab.click("Tile 1: lychee stall")
+  tab.click("Tile 1: lime stall")
   click_square(tab, "B2")
   wait(200ms)
   expect ["E4", "G3", "B2"].filter(square => is_witness(tab, square)) == ["E4", "B2"]

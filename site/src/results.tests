@@ -59,7 +59,7 @@ test "choosing a market warns first, refuses a bad number, and empties the hand"
   tab.type("Market number", "3")
   tab.click("Start")
   click_square(tab, "B1")
-  expect tiles(tab) == ["Lychee stall", "Shade cloth", "Shade cloth", "Tree", "Mango stall"]
+  expect tiles(tab) == ["Coconut stall", "Shade cloth", "Tree", "Tree", "Lantern string"]
 
   end_turn(tab, "Open the market")
   expect text_of(tab, ".news") == "Nothing within his reach joins up with the bananas."

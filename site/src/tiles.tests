@@ -6,7 +6,7 @@ with test_tabs
 
 test "a tile goes from the hand to the square, and Undo brings it back" {
   tab = open_game()
-  expect tiles(tab) == ["Lychee stall", "Shade cloth", "Tree", "Tree", "Lantern string"]
+  expect tiles(tab) == ["Lime stall", "Shade cloth", "Tree", "Tree", "Lantern string"]
   expect tab.is_disabled("Undo") and not has_tree(tab, "C2")
   place(tab, "Tile 3: tree", "C2")
   expect has_tree(tab, "C2") and tiles(tab).size == 4
@@ -30,13 +30,13 @@ test "a second click doesn't place a second tile, and the fourth tile has to wai
   expect tiles(tab).size == 4
   place(tab, "Tile 4: tree", "D2")
   place(tab, "Tile 2: shade cloth", "E2")
-  expect tab.is_disabled("Tile 1: lychee stall")
+  expect tab.is_disabled("Tile 1: lime stall")
 }
 
 test "a stall that faces the wall stays in the hand until it's turned" {
   tab = open_game()
   expect tab.is_disabled("Turn")
-  place(tab, "Tile 1: lychee stall", "B7")
+  place(tab, "Tile 1: lime stall", "B7")
   expect tiles(tab).size == 5 and tab.count(css("[aria-pressed=true].tile")) == 1
   tab.click("Turn")
   click_square(tab, "B7")

@@ -25,9 +25,9 @@ test "a whole day: the bananas are sold, the scheme is shown, and the raid is co
 test "one tile answers the scheme, and does what its preview said" {
   tab = open_game()
   end_turn(tab, "Open the market")
-  tab.click("Tile 1: lychee stall")
+  tab.click("Tile 1: lime stall")
   hover_over(tab, "B2")
-  expect advice(tab) == "Lychee stall at B2: +2 customers a day. It saves 5 bananas tonight."
+  expect advice(tab) == "Lime stall at B2: +2 customers a day. It saves 5 bananas tonight."
   expect text_of(tab, "#odds") == "Seen by 1 → 2, so he'd steal 5 → 0"
   click_square(tab, "B2")
   expect tab.is_disabled("Tile 2: shade cloth")

@@ -49,22 +49,43 @@ const openings: List<List<(Spot, Piece)>> = [
   ],
 ]
 
+// There's always a cloth over the banana counter, for the shade to grow from.
+fn first_pieces(number: MarketNumber) -> List<(Spot, Piece)> {
+  openings[(number - 1) % openings.size] + [(at(4, 4), Piece.cloth)]
+}
+
 pub fn opening(number: MarketNumber) -> Market {
   var market = Market()
-  for (spot, piece) in openings[(number - 1) % openings.size] + [(at(4, 4), Piece.cloth)] {
+  for (spot, piece) in first_pieces(number) {
     market.place(spot, piece) catch _ { panic("an opening breaks the rules at {spot.name()}") }
   }
 
   market
 }
 
-// Every hand has a stall and a cloth, so there's always some answer to the monkey and to the sun.
+// The fruit that the market opens with comes last.
+fn fruit_order(number: MarketNumber) -> List<Fruit> {
+  var fruits = Fruit.all.filter(fruit => fruit != :banana), rng = random.new(number)
+  rng.shuffle(edit fruits)
+  pieces = first_pieces(number)
+  fruits.sorted_by(fruit => pieces.any(it => it.1 is :stall(sold, _) and sold == fruit))
+}
+
+// Every hand has a cloth, and a stall whose fruit hasn't had its turn yet, until all six have.
+// Monday's other tiles are always the same, so that no week starts badly.
 pub fn deal(number: MarketNumber, day: Day) -> List<Piece> {
+  fruits = fruit_order(number)
+  always: List<Piece> = [:stall(fruits[Int(day) % fruits.size], :south), :cloth]
+  if day == :monday { return always + [:tree, :tree, :lanterns] }
+
   var rng = random.stream(number, Int(day))
-  fruits = rng.sample(Fruit.all.filter(fruit => fruit != :banana), 2)
-  bag: List<Piece> = [:stall(fruits[1], :south), :cloth, :cloth, :tree, :tree, :lanterns, :lanterns]
-  always: List<Piece> = [:stall(fruits[0], :south), :cloth]
+  spare = Piece.stall(fruits[rng.below(fruits.size)], :south)
+  bag: List<Piece> = [spare, :cloth, :cloth, :tree, :tree, :lanterns, :lanterns]
   always + rng.sample(bag, 3)
+}
+
+test "a week offers every fruit" (number: MarketNumber) {
+  expect Set.of(Day.all.map(day => deal(number, day)[0])).size == 6
 }
 
 test "every market opens, and every hand has five tiles and no second banana stand" (
