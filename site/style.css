@@ -103,6 +103,7 @@ button.tile[aria-pressed="true"] { border-color: #c2412d; background: #fffbef; b
 .slate b { color: var(--banana) }
 .slate .figure b { color: #9ee6a8 }
 .slate .news { grid-column: 1 / -1; display: grid; align-content: center; min-height: 3.1em; padding-top: 0.3rem; border-top: 1px dashed #ffffff55 }
+#forecast { color: #b9c4c0 }
 #odds { font-weight: 700 }
 .reach { grid-area: 1 / 2 / span 2; align-self: center; width: 3.9rem; fill: #ffffff1c }
 .reach .within { fill: #f1f3ea }
@@ -127,12 +128,17 @@ button.tile[aria-pressed="true"] { border-color: #c2412d; background: #fffbef; b
 .tally li.stolen { color: #ad3320 }
 
 dialog { background: var(--paper); color: var(--ink) }
+.help p { color: inherit }
+:is(.buttons, dialog) button:not(.primary) { background: #f0dcae }
 .help { width: 40rem; font-size: 0.925rem }
 .help h2 { outline: none }
 .samples { display: grid; grid-template-columns: repeat(auto-fit, minmax(15rem, 1fr)); gap: 0.5rem; padding: 0; list-style: none }
 .samples li { display: flex; align-items: center; gap: 0.5rem; margin: 0; padding: 0.4rem; border-radius: 10px; background: #f5e0b2; font-size: 0.85rem; line-height: 1.3 }
 .samples canvas { flex: none; width: 4rem }
 .results { text-align: center }
+.results tr { --row-background: var(--paper) }
+.results :is(th, td) { height: auto; padding: 0.3rem 0.4rem; background: var(--paper) }
+.results .buttons { flex-wrap: wrap }
 .results h2 { margin: 0; font-size: 1.9rem }
 .results p { margin: 0.3rem 0 }
 #sum { color: var(--faint-ink); font-size: 0.875rem }

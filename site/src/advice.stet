@@ -65,8 +65,8 @@ fn about_ground(current: Layout, spot: Spot) -> Str {
 }
 
 pub table about_piece(piece: Piece) -> Str {
-  :stall(_, _) => "A new fruit brings 2 customers, and the stallholder watches the way it faces."
-  :cloth       => "A cloth shades its square. Join it to the shade at the banana counter."
-  :tree        => "A tree shades the four squares beside it. It also hides a monkey, unless it's lit."
-  :lanterns    => "Lanterns light the squares around them. A lit stall sells, and a lit monkey shows."
+  :stall(_, _) => "A new kind of fruit draws customers, and its seller keeps watch ahead."
+  :cloth       => "It shades its own square. Join it to the shade at the banana counter."
+  :tree        => "It shades the four squares beside it, and hides a monkey unless it's lit."
+  :lanterns    => "It lights the squares around it. Lit stalls sell, and a lit monkey shows."
 }

@@ -1,6 +1,7 @@
 // The figures beside the picture.
 import ./advice { about_piece, about_preview, about_square }
 import ./hand
+import ./names { capitalized, piece_name }
 import ./rules/customers { crowd_for, customers_a_fruit }
 import ./session
 
@@ -12,9 +13,10 @@ pub view Advice() {
     } else if hand.aim is some(aim) {
       {about_square(session.game.market.layout, aim)}
     } else if hand.held is some(piece) {
-      {about_piece(piece)}
+      "{capitalized(piece_name(piece))}. {about_piece(piece)}"
     } else {
-      "Everything you add for the shoppers below is a foothold for the monkey above."
+      "Sell all the bananas you can in a week. But whatever pleases the shoppers below is a "
+      "foothold for the monkey above."
     }
   </p>
 }

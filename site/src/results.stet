@@ -58,10 +58,10 @@ fn row_for(entry: Entry) -> DiaryRow {
 
 view Diary(entries: List<Entry>) {
   live columns = [
-    column("day", "Day", sortable: false),
-    column("sold", "Sold", sortable: false, numeric: true),
-    column("seen_by", "Seen by", sortable: false, numeric: true),
-    column("stolen", "Stolen", sortable: false, numeric: true),
+    column("day", "Day", sortable: false, width: 104),
+    column("sold", "Sold", sortable: false, width: 52),
+    column("seen_by", "Seen by", sortable: false, width: 74, numeric: true),
+    column("stolen", "Stolen", sortable: false, width: 62),
   ]
   live rows = entries.map(entry => row_for(entry))
   live table = data_table.table(@rows, row => row.day, @columns, is_paged: false)

@@ -26,6 +26,12 @@ test "an idle week's results add up, day by day, and the next market follows" {
   expect text_of(tab, "#sum")
     == "42 sold, less 105 stolen, with 153 still on display. Your best at market 1 is -63."
 
+  tab.resize(390, 800)
+  stolen = tab.bounding_box(css("th", text: "Stolen"))
+  sheet = tab.bounding_box(css("dialog"))
+  expect stolen.x + stolen.width <= sheet.x + sheet.width
+  tab.resize(1280, 800)
+
   tab.press("escape")
   expect tab.count(css("dialog")) == 0 and tab.is_disabled("Tile 2: shade cloth")
   tab.click("See the results")
@@ -64,5 +70,5 @@ test "choosing a market warns first, refuses a bad number, and empties the hand"
   end_turn(tab, "Open the market")
   expect text_of(tab, ".news") == "Nothing within his reach joins up with the bananas."
   tab.click("Call it a night")
-  expect text_of(tab, ".news") == "There was no raid on Monday."
+  expect text_of(tab, "#last-night") == "There was no raid on Monday."
 }

@@ -4,6 +4,7 @@ import ./names { reach_name }
 import ./panels { Figure }
 import ./rules/game { Entry, Raid, dropped_a_witness }
 import ./rules/grid { Stride, all_spots, at }
+import ./rules/week { Day }
 import ./session
 
 pub view Slate() {
@@ -21,7 +22,12 @@ pub view Slate() {
     } else if session.game.phase is :evening(_) {
       <p class="news">"Nothing within his reach joins up with the bananas."</p>
     } else {
-      <p class="news">{last_night(session.game.diary.last())}</p>
+      <p class="news">
+        <span id="last-night">{last_night(session.game.diary.last())}</span>
+        if session.game.phase == :morning and next_growth(@day) is some(later) {
+          <span id="forecast">"From {later.title} he'll jump {reach_name(later.reach)}."</span>
+        }
+      </p>
     }
   </section>
 }
@@ -35,6 +41,8 @@ view Scheme(raid: Raid, answered: Raid) {
     </span>
   </p>
 }
+
+fn next_growth(today: Day) -> Day? { Day.all.first_where(day => day.reach > today.reach) }
 
 fn last_night(latest: Entry?) -> Text {
   entry = latest else return "He's up on the roofs, waiting to see what you build."

@@ -17,7 +17,7 @@ test "a whole day: the bananas are sold, the scheme is shown, and the raid is co
   end_turn(tab, "Let him try")
   expect tally(tab) == "6 sold, 289 on display, 5 stolen" and text_of(tab, "#score") == "1"
   expect (tab.count(css(".bunch .sold")), tab.count(css(".bunch .stolen"))) == (6, 5)
-  expect text_of(tab, ".news") == "On Monday he was seen by 1, and stole 5."
+  expect text_of(tab, "#last-night") == "On Monday he was seen by 1, and stole 5."
   expect text_of(tab, "[aria-current]") == "Tue" and tiles(tab)[0] == "Melon stall"
   expect tab.is_disabled("Undo")
 }
@@ -76,10 +76,12 @@ fn reach(tab: BrowserTab) -> (Text, Int) {
 test "his reach is stated, and grows on Wednesday" {
   tab = open_game()
   expect reach(tab) == ("1½ squares, 10 bananas", 8)
+  expect text_of(tab, "#forecast") == "From Wednesday he'll jump 2 squares."
   for _ in 0..2 {
     end_turn(tab, "Open the market")
     end_turn(tab, "Let him try")
   }
 
   expect reach(tab) == ("2 squares, 15 bananas", 12)
+  expect text_of(tab, "#forecast") == "From Saturday he'll jump 2½ squares."
 }

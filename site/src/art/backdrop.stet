@@ -98,9 +98,9 @@ fn paint_street(pen: Pen) {
   }
 
   for x in [way_in - 54.0, way_in + 54.0] {
-    slab(pen, "#e9d6b2", x - 10.0, bottom, 20.0, 38.0, corner: 3.0)
-    slab(pen, cream, x - 13.0, bottom - 4.0, 26.0, 9.0, corner: 3.0)
-    disc(pen, "#4c9147", x, bottom - 11.0, 10.0)
+    slab(pen, "#e9d6b2", x - 10.0, bottom + 16.0, 20.0, 24.0, corner: 3.0)
+    slab(pen, cream, x - 13.0, bottom + 14.0, 26.0, 9.0, corner: 3.0)
+    disc(pen, "#4c9147", x, bottom + 8.0, 9.0)
   }
 }
 

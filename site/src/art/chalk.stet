@@ -9,7 +9,7 @@ import ./stage { Point, center, overhead, point, width }
 
 pub const white_chalk = "#fbfbf2"
 pub const pink_chalk = "#ff9db1"
-const yellow_chalk = "#ffe36e"
+pub const yellow_chalk = "#ffe36e"
 const slate = "rgb(24 32 44 / 0.72)"
 
 // A stallholder, and the first perch on the route at which they'd see him.

@@ -45,6 +45,13 @@ fn paint_stall(pen: Pen, fruit: Fruit, facing: Facing, look: Look) {
   }
 
   paint_awning(pen, color, look.breeze)
+  if fruit == :banana { placed(pen, point(0.0, -46.0), () => paint_banana_sign(pen)) }
+}
+
+fn paint_banana_sign(pen: Pen) {
+  oval(pen, cream, 0.0, 0.0, 23.0, 16.0)
+  oval(pen, "#17343a", 0.0, 0.0, 20.5, 13.5)
+  placed(pen, Point {}, scale: 1.7, () => paint_fruit(pen, :banana))
 }
 
 fn paint_awning(pen: Pen, color: Str, breeze: F64) {

@@ -27,7 +27,7 @@ pub fn center(spot: Spot) -> Point {
 
 // Where the monkey's feet go when he's on whatever is at this spot.
 pub fn overhead(spot: Spot) -> Point {
-  if spot.row < 0 { point(center(spot).x, 58.0) } else { center(spot) - point(0.0, 30.0) }
+  if spot.row < 0 { point(center(spot).x, 62.0) } else { center(spot) - point(0.0, 30.0) }
 }
 
 pub fn square_at(place: Point) -> Spot? {
