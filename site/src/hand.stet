@@ -3,6 +3,7 @@ import ./rules/grid { Facing, Spot, turned }
 import ./rules/layout { Piece, gate }
 import ./rules/preview as previews
 import ./session
+import ./sound
 
 pub var slot: Int? = none
 pub var facing = Facing.south
@@ -53,5 +54,10 @@ pub fn tap(spot: Spot?) {
 
 pub fn place() {
   (some(index), some(spot)) = (@slot, @aim) else return
-  if session.play(:place(index, spot, @facing)) { put_down() }
+  if session.play(:place(index, spot, @facing)) {
+    sound.placed()
+    put_down()
+  } else if @held is not none {
+    sound.refused()
+  }
 }

@@ -7,6 +7,7 @@ import ./rules/bananas { Count }
 import ./rules/game as rules
 import ./rules/history { History }
 import ./rules/week { MarketNumber }
+import ./sound
 
 pub type Act = trade(sold: Count) | raid(Caper)
 
@@ -54,6 +55,11 @@ action watch(act: Act, before: rules.Game) {
   restart if running
 
   @show = Show { act, before, began: Clock.now() }
+  match act {
+    :trade(sold) => sound.trade(sold)
+    :raid(antics) => sound.raid(antics.raid)
+  }
+
   seconds = if act is :raid(antics) { antics.length() } else { seconds_of_trade }
   await sleep(Duration.from_ms((seconds * 1000.0).to_int_clamped()))
   @show = none
@@ -61,6 +67,7 @@ action watch(act: Act, before: rules.Game) {
 
 pub fn skip_show() {
   watch.stop()
+  sound.stop()
   @show = none
 }
 

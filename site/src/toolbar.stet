@@ -5,6 +5,7 @@ import widgets/tooltips { Tooltips }
 import ./picture
 import ./session
 import ./sheets
+import ./sound
 
 pub view Toolbar() {
   <div class="tools">
@@ -22,6 +23,9 @@ pub view Toolbar() {
       on.click={sheets.open(:choose_market)}
     >
       <Icon name={icons.store}/><span>"Market {session.game.number}"</span>
+    </button>
+    <button role="switch" aria-label="Sound" aria-checked={sound.is_on} on.click={sound.toggle()}>
+      <Icon name={if sound.is_on { icons.volume_2 } else { icons.volume_x }}/>
     </button>
     <button aria-label="How to play" on.click={sheets.open(:help)}>
       <Icon name={icons.circle_help}/><span>"How to play"</span>

@@ -28,3 +28,11 @@ test "the rules open and close, and leave the held tile alone" {
   tab.press("escape")
   expect tab.count(css("dialog")) == 0 and tab.count(css(".tile[aria-pressed=true]")) == 1
 }
+
+test "the sound stays off after a reload" {
+  tab = open_game()
+  expect tab.attribute("Sound", "aria-checked") == "true"
+  tab.click("Sound")
+  tab.reload()
+  expect tab.attribute("Sound", "aria-checked") == "false"
+}
