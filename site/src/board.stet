@@ -26,21 +26,25 @@ fn pixels_wanted() -> Int {
   (widest / 480.0).ceil().to_int_clamped(1, 4) * 480
 }
 
-// Moves the light and the chalk on toward where the game has got to.
-fn advance(edit frame: Frame, seconds: F64) {
-  elapsed = (seconds - frame.seconds).clamp(0.0, 0.25)
-  frame.seconds = seconds
-  frame.on_display = session.game.bananas.on_display
-  frame.show_seconds =
-    F64(session.show.map(show => (Clock.now() - show.began).ms()) else 0) / 1000.0
-  darkening = if session.game.phase == :morning { -elapsed } else { elapsed }
+// Moves everything that changes gradually on toward where the game has got to.
+fn advance(edit frame: Frame, elapsed: F64) {
+  now = session.game
+  if not Window.matches_media("(prefers-reduced-motion: reduce)") { frame.seconds += elapsed }
+  frame.on_display = now.bananas.on_display
+  frame.show_seconds = session.seconds_into_show()
+  darkening = if now.phase == :morning { -elapsed } else { elapsed }
   frame.dusk = (frame.dusk + darkening * 1.4).clamp(0.0, 1.0)
   has_diagram = picture.current.diagram is not none
   frame.sketched = if has_diagram { min(frame.sketched + elapsed * 0.6, 1.0) } else { 0.0 }
+
+  pieces = now.market.layout.pieces.keys()
+  if pieces.size == frame.piece_count + 1 { frame.landing = pieces.last().map(spot => (spot, 0.0)) }
+  frame.landing = frame.landing.map(((spot, age)) => (spot, age + elapsed))
+  frame.piece_count = pieces.size
 }
 
 fn animate(canvas: HTMLCanvasElement) {
-  var frame = Frame {}
+  var frame = Frame {}, last_time = await Window.next_frame()
   lights = pen_for(document.create_element("canvas"), 240)
   loop {
     pixels = pixels_wanted()
@@ -49,7 +53,10 @@ fn animate(canvas: HTMLCanvasElement) {
     pen = pen_for(canvas, pixels)
     while pixels == pixels_wanted() {
       now = await Window.next_frame()
-      advance(edit frame, now / 1000.0)
+
+      // A hidden tab gets no frames, so a long gap counts as a short one.
+      advance(edit frame, min(now - last_time, 250.0) / 1000.0)
+      last_time = now
       pen.draw_image(backdrop, 0, 0, stage.width, stage.height)
       paint_scene(pen, lights, picture.current, frame)
     }

@@ -1,4 +1,4 @@
-import test_tabs { BrowserTab, wait }
+import test_tabs { BrowserTab, TestColor, wait }
 
 import ./player { click_square, color_of, end_turn, open_game }
 
@@ -19,6 +19,7 @@ fn is_witness(tab: BrowserTab, square: Str) -> Bool {
 }
 
 test "the chalk marks the perches on his route and the stallholders who'd see him, and no others" {
+  set_time_limit(120s)
   tab = open_game()
   perches = ["A3", "B4", "C5", "D5", "E5", "G1", "H6"]
   wait(200ms)
@@ -35,4 +36,26 @@ test "the chalk marks the perches on his route and the stallholders who'd see hi
   end_turn(tab, "Let him try")
   wait(2s)
   expect not is_chalked(tab, "A3")
+}
+
+test "the shoppers stand still for someone who has asked for less motion" {
+  set_time_limit(120s)
+  tab = open_game()
+  wait(400ms)
+  before = glimpse_of_the_gate(tab)
+  wait(2s)
+  expect glimpse_of_the_gate(tab) != before
+
+  tab.set_reduced_motion(true)
+  wait(400ms)
+  still = glimpse_of_the_gate(tab)
+  wait(2s)
+  expect glimpse_of_the_gate(tab) == still
+}
+
+fn glimpse_of_the_gate(tab: BrowserTab) -> List<TestColor> {
+  List.filled_by(
+    25,
+    i => color_of(tab, "E7", right: F64(i % 5) * 12.0 - 24.0, down: F64(i / 5) * 15.0 - 30.0),
+  )
 }

@@ -65,6 +65,10 @@ action watch(act: Act, before: rules.Game) {
   @show = none
 }
 
+pub fn seconds_into_show() -> F64 {
+  F64((Clock.now() - (@show?.began else return 0.0)).ms()) / 1000.0
+}
+
 pub fn skip_show() {
   watch.stop()
   sound.stop()

@@ -45,6 +45,7 @@ pub fn scene_of(layout: Layout) -> Scene {
 
 // What changes from frame to frame.
 pub data Frame {
+  // The time for the breeze and the strolling shoppers, which stands still for reduced motion.
   seconds: F64 = 0.0,
   on_display: Count = crop,
 
@@ -54,6 +55,10 @@ pub data Frame {
 
   // How long the rush or the raid has been going.
   show_seconds: F64 = 0.0,
+
+  // The latest piece to be added to the count, and the seconds since it was.
+  piece_count: Int = 0,
+  landing: (Spot, F64)? = none,
 }
 
 pub fn paint_scene(pen: Pen, lights: Pen, scene: Scene, frame: Frame) {
@@ -115,8 +120,14 @@ fn paint_square(pen: Pen, scene: Scene, frame: Frame, spot: Spot) {
   if scene.ghost is some((tried, piece)) and tried == spot {
     placed(pen, center(spot) - point(0.0, 7.0), opacity: 0.7, () => paint_piece(pen, piece, look))
   } else if scene.layout.pieces.get(spot) is some(piece) {
-    placed(pen, center(spot), () => paint_piece(pen, piece, look))
+    placed(pen, center(spot), scale: bounce(spot, frame), () => paint_piece(pen, piece, look))
   }
+}
+
+// A piece that has just been placed wobbles as it settles.
+fn bounce(spot: Spot, frame: Frame) -> F64 {
+  some((landed, age)) = frame.landing else return 1.0
+  if landed == spot { 1.0 + 0.3 * (-8.0 * age).exp() * (22.0 * age).cos() } else { 1.0 }
 }
 
 fn look_at(spot: Spot, frame: Frame) -> Look {
