@@ -65,6 +65,8 @@ aside { display: grid; gap: 0.6rem; align-content: start }
 #instruction { min-height: 2.7em }
 .buttons { display: flex; gap: 0.4rem }
 .buttons button { padding-inline: 0.6rem }
+.turn .buttons > :not(.primary) { width: 5.1rem }
+.turn .buttons > .skip { width: 10.6rem }
 .buttons .primary { flex: 1 }
 
 .tiles { display: grid; grid-template-columns: repeat(5, minmax(0, 1fr)); gap: 0.35rem }

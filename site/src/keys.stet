@@ -9,7 +9,16 @@ import ./session
 import ./sheets
 import ./turn
 
-pub type Order = pick(slot: Int) | move(Facing) | turn | put_down | undo | go_on | road | help
+pub type Order =
+  | pick(slot: Int)
+  | move(Facing)
+  | turn
+  | put_down
+  | undo
+  | go_on
+  | skip
+  | road
+  | help
 
 pub const commands: List<Command<Order>> = [
   Command { id: :pick(0), label: "Pick up the first tile", keys: "1" },
@@ -24,7 +33,8 @@ pub const commands: List<Command<Order>> = [
   Command { id: :turn, label: "Turn the stall", keys: "r" },
   Command { id: :put_down, label: "Put the tile down", keys: "escape" },
   Command { id: :undo, label: "Undo", keys: "u" },
-  Command { id: :go_on, label: "End the turn, or skip", keys: "n" },
+  Command { id: :go_on, label: "End the turn", keys: "n" },
+  Command { id: :skip, label: "Skip the show", keys: "s" },
   Command { id: :road, label: "Monkey's view", keys: "m" },
   Command { id: :help, label: "How to play", keys: "?" },
 ]
@@ -48,6 +58,7 @@ pub fn press(event: KeyEvent) {
     :put_down => hand.put_down()
     :undo => session.undo()
     :go_on => turn.go_on()
+    :skip => session.skip_show()
     :road => picture.toggle_road()
     :help => sheets.open(:help)
   }

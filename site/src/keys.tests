@@ -12,7 +12,7 @@ test "a day can be played with the keyboard alone" {
   expect has_tree(tab, "D3")
   for key in ["u", "1", "r", "space"] { tab.press(key) }
   expect advice(tab).starts_with("D3: lime stall, facing west.") and tiles(tab).size == 4
-  for key in ["2", "escape", "up", "enter", "n", "n"] { tab.press(key) }
+  for key in ["2", "escape", "up", "enter", "n", "n", "s"] { tab.press(key) }
   expect tiles(tab).size == 4 and text_of(tab, "#when") == "Monday evening"
 }
 

@@ -36,22 +36,27 @@ pub view Turn() {
     </p>
     <Tiles/>
     <div class="buttons">
-      <TileButtons/>
+      // Skip has its own place, so that a click that comes too late doesn't end the next turn.
+      if session.show is none {
+        <TileButtons/>
+      } else {
+        <button class="skip" on.click={session.skip_show()}>"Skip"</button>
+      }
+      // This ignores a double click or a held key, either of which could end two turns.
       <button
         class="primary"
+        aria-disabled={session.show is not none}
         on.click={if event.click_count <= 1 { go_on() }}
         on.keydown={if event.repeat { event.prevent_default() }}
       >
-        {if session.show is none { next_step(session.game) } else { "Skip" }}
+        {next_step(session.game)}
       </button>
     </div>
   </section>
 }
 
-// One button ends every turn, so it ignores a double click or a held key, which would otherwise
-// throw away the player's answer to the monkey.
 pub fn go_on() {
-  if session.show is not none { return session.skip_show() }
+  if session.show is not none { return }
   if session.game.phase == :over { return sheets.open(:results) }
   hand.put_down()
   _ = session.play(if session.game.phase == :morning { :open_market } else { :let_him_try })

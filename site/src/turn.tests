@@ -38,9 +38,21 @@ test "one tile answers the scheme, and does what its preview said" {
 test "a double click opens the market without wasting the answer" {
   tab = open_game()
   tab.double_click("Open the market")
-  tab.double_click("Skip")
+  tab.click("Skip")
   expect text_of(tab, "#when") == "Monday evening"
   expect text_of(tab, "#tiles-left") == "1 tile to place"
+}
+
+test "a click on Skip that comes just too late doesn't send the monkey in" {
+  tab = open_game()
+  tab.set_frame_rate(1)
+  tab.click("Open the market")
+  (skip, row) = (tab.bounding_box("Skip"), tab.bounding_box(css(".turn .buttons")))
+  wait(5s)
+  tab.point_at(css(".turn .buttons"), skip.x - row.x + skip.width - 4.0, skip.height / 2.0)
+  tab.pointer_down()
+  tab.pointer_up()
+  expect text_of(tab, "#tiles-left") == "1 tile to place" and not tab.is_visible("Skip")
 }
 
 test "a show ends by itself, and until then nothing can be placed or taken back" {
@@ -51,7 +63,8 @@ test "a show ends by itself, and until then nothing can be placed or taken back"
   tab.click("Open the market")
   wait(4s)
   expect text_of(tab, "#instruction") == "The gate is open, and 7 customers want a banana."
-  expect tab.is_disabled("Undo") and tab.is_disabled("Tile 3: tree")
+  tab.press("u")
+  expect tiles(tab).size == 4 and tab.is_disabled("Tile 3: tree")
   wait(1s)
   expect tally(tab) == "7 sold, 293 on display, 0 stolen" and not tab.is_disabled("Tile 3: tree")
   tab.click("Let him try")
