@@ -1,0 +1,85 @@
+// Tests of the page as a whole. Each part's own tests are beside it.
+import json
+import test_tabs { BrowserTab, css, role, wait }
+
+import ./player { advice, color_of, end_turn, hover_over, open_game, tally, text_of, tiles }
+import ./rules/careful_player { careful_week }
+import ./rules/history { History }
+
+with test_tabs
+
+fn resume(tab: BrowserTab, week: History) {
+  tab.store(:local, "week", json.encode(week))
+  tab.reload()
+}
+
+test "a full market that sells its last banana ends the week with three stars" {
+  set_time_limit(120s)
+  tab = open_game()
+  week = careful_week(2)
+  expect week.moves.last() == some(:open_market)
+  resume(tab, History { ..week, moves: week.moves[..week.moves.size - 1] })
+  end_turn(tab, "Open the market")
+  expect tally(tab) == "275 sold, 0 on display, 25 stolen"
+  expect tab.is_visible("You scored 250") and tab.is_visible(role(:img, "3 of 3 stars"))
+  tab.click("Play this market again")
+  expect tab.is_visible("Market 2") and text_of(tab, "#when") == "Monday morning"
+}
+
+test "a tile that completes his road says so, and then he uses it" {
+  tab = open_game()
+  resume(tab, History { number: 3 })
+  tab.click("Tile 2: shade cloth")
+
+  // It joins the counter to F4, G5, H4, H5, H6 and I5, which were in the shade already.
+  hover_over(tab, "F5")
+  expect advice(tab) == "Shade cloth at F5: +7 customers a day. It completes a road to the bananas!"
+  tab.pointer_down()
+  tab.pointer_up()
+  end_turn(tab, "Open the market")
+  expect text_of(tab, "#route") == "From the east roofs → I6 → H5 → G4 → F5 → E4"
+}
+
+test "a double click on a quiet night doesn't open the next day's market" {
+  tab = open_game()
+  resume(tab, History { number: 3, moves: [:open_market] })
+  tab.double_click("Call it a night")
+  expect text_of(tab, "#when") == "Tuesday morning" and not tab.is_visible("Skip")
+}
+
+fn is_shouting(tab: BrowserTab, square: Str) -> Bool {
+  bubble = color_of(tab, square, right: 45.0, down: -40.0)
+  (bubble.r, bubble.g, bubble.b) == (255, 255, 255)
+}
+
+test "in the raid, only a stallholder who sees him shouts, and not before he's seen" {
+  set_time_limit(120s)
+  tab = open_game()
+  resume(tab, History { moves: [:open_market] })
+  tab.click("Let him try")
+  wait(1s)
+  expect not is_shouting(tab, "E4")
+  wait(4s)
+  expect is_shouting(tab, "E4") and not is_shouting(tab, "G3")
+}
+
+test "a click that closes a dialog doesn't place the held tile behind it" {
+  tab = open_game()
+  tab.click("Tile 3: tree")
+  tab.click("How to play")
+
+  // This is outside the dialog, over the paving near B2.
+  tab.point_at(css("dialog"), -110.0, 190.0)
+  tab.pointer_down()
+  tab.pointer_up()
+  expect tab.count(css("dialog")) == 0 and tiles(tab).size == 5
+}
+
+test "clicking and typing at random breaks nothing, and loses no banana" {
+  set_time_limit(120s)
+  tab = open_game()
+  tab.set_frame_rate(1)
+  tab.run_random_steps(60)
+  counts = tab.texts(css(".tally li")).map(line => line.cut(' ').0.to_int() else panic("{line}"))
+  expect counts.sum() == 300
+}
