@@ -1,4 +1,3 @@
-import json
 import test_tabs { BrowserTab, css, role }
 
 import ./player { click_square, end_turn, open_game, place, tally, text_of, tiles }
@@ -45,7 +44,7 @@ test "an idle week's results add up, day by day, and the next market follows" {
 test "a worse week doesn't replace the best score" {
   set_time_limit(120s)
   tab = open_game()
-  tab.store(:local, "best", json.encode(Map.of([1], number => (number, 120))))
+  tab.store(:local, "best", `{"by_market":[[1,120]]}`)
   sit_out_the_week(tab)
   expect text_of(tab, "#sum").ends_with("Your best at market 1 is 120.")
 }

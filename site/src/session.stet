@@ -6,6 +6,7 @@ import ./art/shoppers { seconds_of_trade }
 import ./rules/bananas { Count }
 import ./rules/game as rules
 import ./rules/history { History }
+import ./rules/rating { BestScores }
 import ./rules/week { MarketNumber }
 import ./sound
 
@@ -16,7 +17,7 @@ pub data Show { act: Act, before: rules.Game, began: Moment }
 
 // If another tab makes a move, whatever this one was showing is out of date.
 live saved = storage.slot("week", History {}, on.outside_change: skip_show())
-live best_scores = storage.slot("best", Map<Int, Int>())
+live best_scores = storage.slot("best", BestScores {})
 pub var show: Show? = none
 
 live latest = @saved.value.game()
@@ -29,11 +30,11 @@ pub fn start(number: MarketNumber) {
   @saved.set(History { number })
 }
 
-pub fn best_at(number: MarketNumber) -> Int? { @best_scores.value.get(number) }
+pub fn best_at(number: MarketNumber) -> Int? { @best_scores.value.by_market.get(number) }
 
 fn record_score() {
   (number, score) = (@latest.number, @latest.bananas.score())
-  @best_scores.change(it => it[number] = max(score, it.get(number) else score))
+  @best_scores.change(it => it.record(number, score))
 }
 
 // Returns false if the move is against the rules, or a show is still on.
