@@ -57,6 +57,28 @@ pub fn Game.new(number: MarketNumber) -> Game {
 pub fn Game.play(edit self, move: Move) {
   claim if fails { identical(self, old self) }
 
+  // His reach stays as it was stated in the morning, until the raid is over.
+  claim @day == old @day or move == :let_him_try
+
+  // A tile uses up one of the turn's placements, and leaves the chalk and the bananas alone.
+  claim if succeeds and move is :place(_, _, _) {
+    @tiles_left == old @tiles_left - 1 >= 0 and @phase == old @phase and @bananas == old @bananas
+  }
+
+  // Unless it sells out, a day's trade ends with the quietest scheme, and one tile to answer it.
+  claim if succeeds and move == :open_market and @bananas.on_display > 0 {
+    @phase is :evening(scheme)
+      and is_quietest(@market.layout, @day.reach, scheme)
+      and @tiles_left == tiles_in_answer
+  }
+
+  // Nothing is stolen until the player lets him try a route that's in chalk, and then no more than
+  // his armful. No banana that has been sold or stolen ever comes back.
+  claim @bananas.stolen == old @bananas.stolen
+    or (move == :let_him_try and (old @phase) is :evening(:route(_)))
+  claim 0 <= @bananas.stolen - old @bananas.stolen <= (old @day).armful
+  claim @bananas.sold >= old @bananas.sold
+
   match (move, copy @phase) {
     (:place(slot, spot, facing), _) if @tiles_left > 0 => @place(slot, spot, facing)
     (:open_market, :morning) => @open_market()
@@ -66,9 +88,6 @@ pub fn Game.play(edit self, move: Move) {
 }
 
 fn Game.place(edit self, slot: Int, spot: Spot, facing: Facing) {
-  claim if fails { identical(self, old self) } else { @tiles_left == old @tiles_left - 1 }
-  claim @phase == old @phase and @bananas == old @bananas
-
   some(some(piece)) = @hand.get(slot) else fail Mistake.no_such_tile
   @market.place(spot, piece.turned_to(facing))
   @hand[slot] = none
@@ -76,10 +95,6 @@ fn Game.place(edit self, slot: Int, spot: Spot, facing: Facing) {
 }
 
 fn Game.open_market(edit self) {
-  claim @bananas.stolen == old @bananas.stolen
-  claim if @bananas.on_display > 0 { @phase is :evening(_) and @tiles_left == tiles_in_answer }
-  claim if @phase is :evening(scheme) { is_quietest(@market.layout, @day.reach, scheme) }
-
   sold = @bananas.sell(crowd_for(@market.layout).total())
   @diary.push(Entry { day: @day, sold })
   if @bananas.on_display == 0 { return @finish() }
@@ -117,7 +132,6 @@ fn Game.let_him_try(edit self) {
   proved require @phase is :evening(_)
   claim @bananas.sold == old @bananas.sold
   claim @bananas.stolen == old @bananas.stolen + ((old self).raid()?.stolen else 0)
-  claim @bananas.stolen - old @bananas.stolen <= (old @day).armful
 
   if @raid() is some(raid) {
     _ = @bananas.steal(raid.stolen)

@@ -53,6 +53,12 @@ pub fn Spot.squared_distance(self, other: Spot) -> Int {
 }
 
 pub fn Spot.is_within(self, stride: Stride, other: Spot) -> Bool {
+  // No jump clears more columns or rows than it's long, and a shopper never cuts a corner.
+  spec across = (@column - other.column).abs()
+  spec down = (@row - other.row).abs()
+  claim if result { 2 * across <= stride and 2 * down <= stride }
+  claim if stride == one_step { result == (across + down <= 1) }
+
   4 * @squared_distance(other) <= stride * stride
 }
 
