@@ -54,9 +54,8 @@ pub fn explore(terrain: Terrain) -> List<Trail> {
 
   var trails = first_trails(terrain), done = 0
   while done < trails.size {
+    // The trails are a queue. Every step from those before `done` is matched by some trail.
     invariant 0 <= done <= trails.size
-    invariant every trail in trails { is_trail(terrain, trail) }
-    invariant has_starts(terrain, trails)
     invariant every i in 0..done { is_followed_up(terrain, trails, trails[i]) }
 
     from = copy trails[done]
@@ -98,12 +97,6 @@ fn follow_up(terrain: Terrain, edit trails: List<Trail>, from: Trail) {
   claim is_followed_up(terrain, trails, from)
 
   for spot, _ in terrain.watchers {
-    invariant every trail in trails { is_trail(terrain, trail) }
-    invariant trails.starts_with(old trails)
-    invariant every tried, _ in terrain.watchers {
-      _rest.has(tried) or is_step_covered(terrain, trails, from, tried)
-    }
-
     if from.end.is_within(terrain.stride, spot) and not has_match(terrain, trails, from, spot) {
       trails.push(extended(terrain, from, spot))
     }

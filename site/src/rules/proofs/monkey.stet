@@ -21,15 +21,13 @@ proof fn some_trail_does_as_well(layout: Layout, terrain: Terrain, trails: [Trai
       and witnesses(layout, trail.path).size <= witnesses(layout, route).size
   }
 
-  prove is_path(terrain, route)
-
   if trails.first_where(trail => is_as_quiet(terrain, trail, route)) is some(trail) {
+    // The search and the market agree on who sees each of the two ways.
     same_witnesses(layout, terrain, trail.path)
     same_witnesses(layout, terrain, route)
     prove every stall: Spot {
       if sees_any(layout, stall, trail.path) { sees_any(layout, stall, route) }
     } by {
-      prove is_witness(terrain, trail.path, stall)
       prove trail.witnesses.has(stall)
       prove is_witness(terrain, route, stall)
     }

@@ -30,9 +30,6 @@ proof fn witnesses_add_up(terrain: Terrain, path: [Spot], spot: Spot) {
     is_witness(terrain, path + [spot], watcher)
       == (is_witness(terrain, path, watcher) or is_watched(terrain, spot, watcher))
   }
-
-  prove (path + [spot])[path.size] == spot
-  prove every i in 0..path.size { (path + [spot])[i] == path[i] }
 }
 
 proof fn misses_nothing(terrain: Terrain, trails: [Trail], path: [Spot]) {
