@@ -1,6 +1,6 @@
 import test_tabs { BrowserTab, css, open_blank_tab }
 
-import ./player { advice, hover_over, open_game, pixel_of, tiles }
+import ./player { advice, click_square, hover_over, open_game, pixel_of, tiles }
 
 with test_tabs
 
@@ -39,4 +39,14 @@ test "a tile that's dragged off the paving isn't placed" {
   tab.point_at(css("#market"), 200.0, 20.0)
   tab.pointer_up()
   expect tiles(tab).size == 5
+}
+
+test "a right click turns the held stall, and doesn't place it" {
+  tab = open_game()
+  tab.click("Tile 1: lime stall")
+  hover_over(tab, "B7")
+  tab.right_click(css("#market"))
+  expect tiles(tab).size == 5
+  click_square(tab, "B7")
+  expect advice(tab).starts_with("B7: lime stall, facing west.")
 }

@@ -1,6 +1,6 @@
 import test_tabs { BrowserTab, TestColor, wait }
 
-import ./player { click_square, color_of, end_turn, open_game }
+import ./player { click_square, color_of, end_turn, hover_over, open_game, place }
 
 with test_tabs
 
@@ -30,12 +30,51 @@ test "the chalk marks the perches on his route and the stallholders who'd see hi
   expect ["E4", "G3", "B2"].filter(square => is_witness(tab, square)) == ["E4"]
 
   tab.click("Tile 1: lime stall")
+  hover_over(tab, "B2")
+  wait(200ms)
+  expect is_witness(tab, "B2")
   click_square(tab, "B2")
   wait(200ms)
   expect ["E4", "G3", "B2"].filter(square => is_witness(tab, square)) == ["E4", "B2"]
   end_turn(tab, "Let him try")
   wait(2s)
   expect not is_chalked(tab, "A3")
+}
+
+test "with no route, the chalk goes as near to the bananas as he can get" {
+  set_time_limit(120s)
+  tab = open_game()
+  tab.store(:local, "week", `{"number":3,"moves":["open_market"]}`)
+  tab.reload()
+  wait(2s)
+  expect ["I6", "H5", "G4", "A5"].filter(square => is_chalked(tab, square)) == ["I6", "H5", "G4"]
+}
+
+// The paving is sandy, so there's less red in it as the shade deepens.
+fn ground_at(tab: BrowserTab, square: Str) -> Str {
+  red = color_of(tab, square, right: -33.0, down: -20.0).r
+  if red > 230 { "sun" } else if red > 190 { "shade" } else { "unbroken" }
+}
+
+test "shade deepens once it's joined to the banana counter" {
+  tab = open_game()
+  wait(200ms)
+  expect ["G6", "H7", "G7"].map(square => ground_at(tab, square)) == ["shade", "shade", "sun"]
+  place(tab, "Tile 3: tree", "F6")
+  place(tab, "Tile 2: shade cloth", "G5")
+  wait(200ms)
+  expect ["G6", "H7", "G7"].map(square => ground_at(tab, square)) == ["unbroken", "shade", "sun"]
+}
+
+test "a stall's mat lies on the side that it faces" {
+  tab = open_game()
+  tab.click("Tile 1: lime stall")
+  tab.click("Turn")
+  click_square(tab, "D2")
+  wait(1s)
+  lime = TestColor { r: 134, g: 184, b: 46, a: 255 }
+  expect color_of(tab, "D2", right: -49.0, down: 16.0) == lime
+  expect color_of(tab, "D2", right: 49.0, down: 16.0) != lime
 }
 
 test "the shoppers stand still for someone who has asked for less motion" {
