@@ -149,6 +149,11 @@ dialog { background: var(--paper); color: var(--ink) }
 .stars svg { width: 3rem; height: 3rem; color: #d5bc8c; stroke-width: 1.2 }
 .stars .earned svg { color: #b98200; fill: var(--banana) }
 
+/* The panels grow and shrink with the square, so that they all fit beside it. */
+@media (min-width: 52.01rem) {
+  :root { font-size: clamp(0.82rem, min(2dvh, 1.3vw), 1.25rem) }
+}
+
 @media (max-width: 70rem) {
   .tools span { display: none }
 }

@@ -75,7 +75,7 @@ pub view ChooseMarket() {
   <Dialog class="light" aria-label="Choose a market" on.close={sheets.close()}>
     <form on.submit={start(@number else return)}>
       <h2>"Start a new week"</h2>
-      <p>"Each number has its own square and tiles, so a friend can play the same one."</p>
+      <p>"A number always deals the same square and tiles, so a friend can play yours."</p>
       <label>"Market number" <input inputmode="numeric" value={edit @number}/></label>
       if @number.map(chosen => session.best_at(chosen)) is some(some(best)) {
         <p>"Your best there is {best}."</p>
