@@ -39,7 +39,8 @@ The rules are in site/src/rules, and `stet prove` shows that these hold for ever
 
 - **He picks the route seen by the fewest stallholders.** No route within his reach has fewer
   witnesses than the one that he chalks, and he only gives up when there's no route at all
-  (`plan` in monkey.stet, `Game.play` in game.stet). Who can see a given perch is only tested.
+  (`plan` in monkey.stet, `Game.play` in game.stet). Working out who would see a given route is
+  only tested.
 - **He only makes jumps within his reach.** The chalked route goes from a roof to the bananas, lands
   only on roofs and pieces, and has no jump longer than that day's reach (`Game`).
 - **No placement cuts shoppers off from a stall.** Every stall has a walk from the gate to its
