@@ -35,14 +35,33 @@ pub table turned(facing: Facing) -> Facing {
 
 pub fn at(column: Column, row: Row) -> Spot { Spot { column, row } }
 
-pub fn Spot.is_paved(self) -> Bool { 0 <= @column < columns and 0 <= @row }
+pub fn Spot.is_paved(self) -> Bool {
+  claim result == not (@column == -1 or @column == 9 or @row == -1)
+
+  0 <= @column < columns and 0 <= @row
+}
 
 // The paved square at this column and row, if there is one.
 pub fn paved_at(column: Int, row: Int) -> Spot? {
   if 0 <= column < columns and 0 <= row < rows { at(column, row) } else { none }
 }
 
+// How far `other` is ahead of someone who stands here, and how far to one side of them.
+pub spec fn bearing(here: Spot, facing: Facing, other: Spot) -> (Int, Int) {
+  (east, south) = (other.column - here.column, other.row - here.row)
+  match facing {
+    :south => (south, east.abs())
+    :north => (-south, east.abs())
+    :east => (east, south.abs())
+    :west => (-east, south.abs())
+  }
+}
+
 pub fn Spot.ahead(self, facing: Facing) -> Spot? {
+  claim every other: Spot {
+    (result == some(other)) == (other.is_paved() and bearing(self, facing, other) == (1, 0))
+  }
+
   paved_at(@column + facing.across, @row + facing.down)
 }
 
@@ -58,6 +77,11 @@ pub fn Spot.is_within(self, stride: Stride, other: Spot) -> Bool {
   spec down = (@row - other.row).abs()
   claim if result { 2 * across <= stride and 2 * down <= stride }
   claim if stride == one_step { result == (across + down <= 1) }
+
+  // A reach of 1½ adds the diagonals, 2 a gap in a straight line, and 2½ the knight's moves.
+  claim if stride == 3 { result == (across <= 1 and down <= 1) }
+  claim if stride == 4 { result == (across + down <= 2) }
+  claim if stride == 5 { result == (across <= 2 and down <= 2 and across + down <= 3) }
 
   4 * @squared_distance(other) <= stride * stride
 }

@@ -21,6 +21,12 @@ test "lit squares are seen from up to four squares ahead, and never from behind"
   expect view_of(layout, at(2, 0)) == "D1 E1 F1 G1 D2 E2 F2 G2 E3"
 }
 
+test "a lit wedge keeps widening to its far corners, and is never five squares deep" {
+  layout = sketch("....v....\n\n\n.*..*..*.\n\n.*..*..*.")
+  expect view_of(layout, at(4, 0))
+    == "D2 E2 F2 C3 D3 E3 F3 G3 B4 C4 D4 E4 F4 G4 H4 A5 B5 C5 D5 E5 F5 G5 H5 I5"
+}
+
 test "a cloth shades its own square, and a tree the four beside it" {
   layout = sketch("#........\n....T....")
   expect names_where(spot => layout.is_shaded(spot)) == "A1 E1 D2 F2 E3"

@@ -7,6 +7,9 @@ part proofs/monkey
 
 // He can land on any roof, and on anything at all that's been put in the market.
 pub fn is_perch(layout: Layout, spot: Spot) -> Bool {
+  // The one place that he won't land is bare paving.
+  claim result != (spot.is_paved() and layout.pieces.get(spot) is none)
+
   not spot.is_paved() or layout.pieces.has(spot)
 }
 
@@ -16,6 +19,18 @@ pub fn is_hideout(layout: Layout, perch: Spot) -> Bool {
 }
 
 pub fn would_see(layout: Layout, stall: Spot, perch: Spot) -> Bool {
+  claim if result {
+    layout.is_in_view(stall, perch) and perch.is_paved() and perch != stall
+  }
+
+  claim if layout.is_in_view(stall, perch) {
+    result == match layout.pieces.get(perch) {
+      _ if perch == banana_stand => false
+      some(:tree) => layout.is_lit(perch)
+      else => true
+    }
+  }
+
   layout.is_in_view(stall, perch) and not is_hideout(layout, perch)
 }
 
@@ -25,6 +40,14 @@ fn sees_any(layout: Layout, stall: Spot, route: [Spot]) -> Bool {
 
 // The stallholders who would see him somewhere on this route. Each counts once.
 pub fn witnesses(layout: Layout, route: [Spot]) -> List<Spot> {
+  claim every stall: Spot {
+    result.has(stall) == any perch in route { would_see(layout, stall, perch) }
+  }
+
+  claim every later in 0..result.size {
+    every earlier in 0..later { result[earlier] != result[later] }
+  }
+
   layout.stalls().filter(stall => sees_any(layout, stall, route))
 }
 
