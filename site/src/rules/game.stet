@@ -4,9 +4,9 @@ import json { Json }
 import ./bananas { Bananas, Count }
 import ./customers { crowd_for }
 import ./grid { Facing, Spot, Stride }
-import ./layout { Layout, Piece }
+import ./layout { Layout, Piece, banana_stand }
 import ./market { Market }
-import ./monkey { dead_end, is_route, plan, witnesses }
+import ./monkey { dead_end, is_nearest, is_route, is_way, plan, witnesses }
 import ./week { Day, MarketNumber, deal, opening }
 
 pub const tiles_a_morning = 3
@@ -37,7 +37,10 @@ pub type Game {
   pub readonly tiles_left: Int,
   pub readonly diary: List<Entry>,
 }
-  // The route in chalk is still one that he can jump, whatever tile answers it.
+  // Whatever is in chalk is still something that he can jump, whatever tile answers it.
+  claim if @phase is :evening(:dead_end(way)) {
+    is_way(@market.layout, @day.reach, way) and way.last() != banana_stand
+  }
   claim if @phase is :evening(:route(route)) { is_route(@market.layout, @day.reach, route) }
   claim if @phase is :evening(_) { @tiles_left <= tiles_in_answer and @diary.size > 0 }
 
@@ -69,6 +72,7 @@ pub fn Game.play(edit self, move: Move) {
   claim if succeeds and move == :open_market and @bananas.on_display > 0 {
     @phase is :evening(scheme)
       and is_quietest(@market.layout, @day.reach, scheme)
+      and (if scheme is :dead_end(way) { is_nearest(@market.layout, @day.reach, way) })
       and @tiles_left == tiles_in_answer
   }
 

@@ -73,6 +73,18 @@ test "with no route he takes nothing, even if the evening's tile opens one" {
   expect game.bananas.stolen == 0 and game.diary[0].raid is none
 }
 
+test "the chalk for a dead end keeps to the day's reach" {
+  // The stand is three squares from the cloth at E1, and further from everything else.
+  var market = Market()
+  market.place(at(4, 0), :cloth)
+  for day in Day.all {
+    var game = Game { ..Game(1), day, market: copy market }
+    game.play(:open_market)
+    :evening(:dead_end(way)) = game.phase else panic("he found a route on {day.title}")
+    expect way.size == 2 and way[0].row == -1 and way[1] == at(4, 0)
+  }
+}
+
 test "the last banana ends the week early, whether it's sold or stolen" {
   var nearly_empty = Bananas()
   _ = nearly_empty.sell(crop - 6)

@@ -51,13 +51,26 @@ pub fn witnesses(layout: Layout, route: [Spot]) -> List<Spot> {
   layout.stalls().filter(stall => sees_any(layout, stall, route))
 }
 
-// A route goes from a roof to the bananas, and none of its jumps is longer than his reach.
+// A way starts on a roof and goes from perch to perch, by jumps no longer than his reach.
+pub spec fn is_way(layout: Layout, reach: Stride, way: [Spot]) -> Bool {
+  way.size > 0
+    and not way[0].is_paved()
+    and (every spot in way { is_perch(layout, spot) })
+    and (every i in 1..way.size { way[i - 1].is_within(reach, way[i]) })
+}
+
+// A route is a way that ends at the bananas.
 pub spec fn is_route(layout: Layout, reach: Stride, route: [Spot]) -> Bool {
-  route.size > 0
-    and not route[0].is_paved()
-    and route.last() == banana_stand
-    and (every spot in route { is_perch(layout, spot) })
-    and (every i in 1..route.size { route[i - 1].is_within(reach, route[i]) })
+  is_way(layout, reach, route) and route.last() == banana_stand
+}
+
+// No way gets him nearer to the bananas than this one does.
+pub spec fn is_nearest(layout: Layout, reach: Stride, way: [Spot]) -> Bool {
+  way.last() is some(end) and every other: List<Spot> {
+    if is_way(layout, reach, other) and other.last() is some(other_end) {
+      end.squared_distance(banana_stand) <= other_end.squared_distance(banana_stand)
+    }
+  }
 }
 
 // Returns the route that the fewest stallholders would see, and of those one with the fewest jumps.
@@ -107,6 +120,16 @@ pub fn watchers_of(layout: Layout, perch: Spot) -> List<Spot> {
 
 // The shortest way to each perch that he can get to, whoever is watching.
 pub fn road(layout: Layout, reach: Stride) -> List<Trail> {
+  claim every trail in result {
+    is_way(layout, reach, trail.path) and trail.path.last() == trail.end
+  }
+
+  claim every way: List<Spot> {
+    if is_way(layout, reach, way) {
+      any trail in result { way.last() == trail.end }
+    }
+  }
+
   var terrain = overhead(layout, reach)
   for _, edit watchers in terrain.watchers { watchers.clear() }
   explore(terrain)
@@ -114,6 +137,8 @@ pub fn road(layout: Layout, reach: Stride) -> List<Trail> {
 
 // For a night when there's no route: the way to the perch that's nearest to the bananas.
 pub fn dead_end(layout: Layout, reach: Stride) -> List<Spot> {
+  claim is_way(layout, reach, result) and is_nearest(layout, reach, result)
+
   some(nearest) = road(layout, reach).min_by(trail => trail.end.squared_distance(banana_stand))
     else panic("he can always stay on a roof")
   nearest.path
