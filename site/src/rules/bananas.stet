@@ -9,7 +9,7 @@ pub type Bananas {
   pub readonly stolen: Count,
   pub readonly on_display: Count,
 }
-  claim @sold + @stolen + @on_display == crop
+  claim @sold + @stolen + @on_display == 300
 
 pub fn Bananas.new() -> Bananas { Bananas { sold: 0, stolen: 0, on_display: crop } }
 

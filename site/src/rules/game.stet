@@ -5,9 +5,11 @@ import ./bananas { Bananas, Count }
 import ./customers { crowd_for }
 import ./grid { Facing, Spot, Stride }
 import ./layout { Layout, Piece, banana_stand }
-import ./market { Market }
+import ./market { Market, fits }
 import ./monkey { dead_end, is_nearest, is_route, is_way, plan, witnesses }
 import ./week { Day, MarketNumber, deal, opening }
+
+part proofs/game
 
 pub const tiles_a_morning = 3
 pub const tiles_in_answer = 1
@@ -42,9 +44,16 @@ pub type Game {
     is_way(@market.layout, @day.reach, way) and way.last() != banana_stand
   }
   claim if @phase is :evening(:route(route)) { is_route(@market.layout, @day.reach, route) }
-  claim if @phase is :evening(_) { @tiles_left <= tiles_in_answer and @diary.size > 0 }
+  claim match @phase {
+    :morning => 0 <= @tiles_left <= 3
+    :evening(_) => 0 <= @tiles_left <= 1 and @diary.last() is some(today) and today.raid is none
+    :over => @tiles_left == 0
+  }
 
 pub fn Game.new(number: MarketNumber) -> Game {
+  claim result.number == number and result.day == :monday and is_dawn(result)
+  claim result.bananas.on_display == 300 and result.diary.is_empty()
+
   Game {
     number,
     day: :monday,
@@ -58,30 +67,36 @@ pub fn Game.new(number: MarketNumber) -> Game {
 }
 
 pub fn Game.play(edit self, move: Move) {
-  claim if fails { identical(self, old self) }
+  spec before = old self
+
+  // Every fair move is accepted, and any other changes nothing.
+  claim succeeds == is_fair(before, move)
+  claim if fails { identical(self, before) }
+  claim if succeeds {
+    match move {
+      :place(slot, spot, facing) => is_after_placing(before, self, slot, spot, facing)
+      :open_market => is_after_trade(before, self)
+      :let_him_try => is_after_the_night(before, self)
+    }
+  }
 
   // His reach stays as it was stated in the morning, until the raid is over.
   claim @day == old @day or move == :let_him_try
 
-  // A tile uses up one of the turn's placements, and leaves the chalk and the bananas alone.
-  claim if succeeds and move is :place(_, _, _) {
-    @tiles_left == old @tiles_left - 1 >= 0 and @phase == old @phase and @bananas == old @bananas
-  }
-
-  // Unless it sells out, a day's trade ends with the quietest scheme, and one tile to answer it.
-  claim if succeeds and move == :open_market and @bananas.on_display > 0 {
-    @phase is :evening(scheme)
-      and is_quietest(@market.layout, @day.reach, scheme)
-      and (if scheme is :dead_end(way) { is_nearest(@market.layout, @day.reach, way) })
-      and @tiles_left == tiles_in_answer
-  }
-
   // Nothing is stolen until the player lets him try a route that's in chalk, and then no more than
-  // his armful. No banana that has been sold or stolen ever comes back.
+  // his armful. Nothing is sold but when the market opens, and no banana ever comes back.
   claim @bananas.stolen == old @bananas.stolen
     or (move == :let_him_try and (old @phase) is :evening(:route(_)))
   claim 0 <= @bananas.stolen - old @bananas.stolen <= (old @day).armful
+  claim @bananas.sold == old @bananas.sold or move == :open_market
   claim @bananas.sold >= old @bananas.sold
+
+  // What has been built is never moved, and a week that's over stays over.
+  claim every spot, piece in before.market.layout.pieces {
+    @market.layout.pieces.get(spot) == piece
+  }
+
+  claim if before.phase == :over { fails }
 
   match (move, copy @phase) {
     (:place(slot, spot, facing), _) if @tiles_left > 0 => @place(slot, spot, facing)
@@ -92,6 +107,8 @@ pub fn Game.play(edit self, move: Move) {
 }
 
 fn Game.place(edit self, slot: Int, spot: Spot, facing: Facing) {
+  proved require @tiles_left > 0
+
   some(some(piece)) = @hand.get(slot) else fail Mistake.no_such_tile
   @market.place(spot, piece.turned_to(facing))
   @hand[slot] = none
@@ -101,18 +118,9 @@ fn Game.place(edit self, slot: Int, spot: Spot, facing: Facing) {
 fn Game.open_market(edit self) {
   sold = @bananas.sell(crowd_for(@market.layout).total())
   @diary.push(Entry { day: @day, sold })
-  if @bananas.on_display == 0 { return @finish() }
+  if @bananas.on_display == 0 { return @shut() }
   @tiles_left = tiles_in_answer
   @phase = :evening(scheme_for(@market.layout, @day.reach))
-}
-
-// No route is seen by fewer stallholders, and he only gives up if there's no route at all.
-spec fn is_quietest(layout: Layout, reach: Stride, scheme: Scheme) -> Bool {
-  every other: List<Spot> {
-    if is_route(layout, reach, other) {
-      scheme is :route(route) and witnesses(layout, route).size <= witnesses(layout, other).size
-    }
-  }
 }
 
 fn scheme_for(layout: Layout, reach: Stride) -> Scheme {
@@ -125,6 +133,16 @@ fn scheme_for(layout: Layout, reach: Stride) -> Scheme {
 
 // What would happen if he tried his scheme now. It's none if he hasn't got one.
 pub fn Game.raid(self) -> Raid? {
+  claim (result is not none) == (@phase is :evening(:route(_)))
+
+  // He keeps to the chalk, and is seen by whoever is there now, the evening's answer included.
+  claim if result is some(raid) {
+    @phase == :evening(:route(raid.route))
+      and raid.witnesses == witnesses(@market.layout, raid.route)
+      and raid.grabbed == min(Int(@day.armful), @bananas.on_display)
+      and raid.stolen == max(raid.grabbed - 5 * raid.witnesses.size, 0)
+  }
+
   :evening(:route(route)) = @phase else return none
   seen_by = witnesses(@market.layout, route)
   grabbed = min(Int(@day.armful), @bananas.on_display)
@@ -134,23 +152,25 @@ pub fn Game.raid(self) -> Raid? {
 
 fn Game.let_him_try(edit self) {
   proved require @phase is :evening(_)
-  claim @bananas.sold == old @bananas.sold
-  claim @bananas.stolen == old @bananas.stolen + ((old self).raid()?.stolen else 0)
+  claim is_after_the_night(old self, self)
 
-  if @raid() is some(raid) {
+  // The market shuts for the night, and for good unless there's another day's trade to come.
+  tonight = @raid()
+  @shut()
+  if tonight is some(raid) {
     _ = @bananas.steal(raid.stolen)
     @diary[@diary.size - 1].raid = raid
   }
 
-  tomorrow = @day.next() else return @finish()
-  if @bananas.on_display == 0 { return @finish() }
+  tomorrow = @day.next() else return
+  if @bananas.on_display == 0 { return }
   @phase = :morning
   @day = tomorrow
   @hand = deal(@number, tomorrow).map(piece => some(piece))
   @tiles_left = tiles_a_morning
 }
 
-fn Game.finish(edit self) {
+fn Game.shut(edit self) {
   @phase = :over
   @tiles_left = 0
 }

@@ -54,6 +54,19 @@ test "tiles that weren't placed in the morning don't add to the evening's one" {
   expect played([:open_market]).tiles_left == 1
 }
 
+test "every evening has its answer, Sunday's too, and the scheme is tried just once" {
+  var game = Game(1)
+  for column in 0..7 {
+    game.play(:open_market)
+    game.play(:place(1, at(column, 6), :south))
+    expect game.market.layout.pieces.get(at(column, 6)) == some(:cloth)
+    game.play(:let_him_try)
+    expect game.play(:let_him_try) fails Mistake.out_of_turn
+  }
+
+  expect game.phase == :over and game.day == :sunday
+}
+
 test "a refused tile stays in the hand" {
   var game = Game(1)
   expect game.play(:place(2, at(4, 6), :south)) fails Refusal.cuts_off(banana_stand)

@@ -18,6 +18,14 @@ pub spec fn is_reachable(layout: Layout, stall: Spot) -> Bool {
   any walk: List<Spot> { is_walk_to(layout, stall, walk) }
 }
 
+// The square is free, and with the piece on it shoppers could still walk to every stall.
+pub spec fn fits(layout: Layout, spot: Spot, piece: Piece) -> Bool {
+  wanted = layout.plus(spot, piece)
+  spot.is_paved()
+    and not layout.pieces.has(spot)
+    and every stall in wanted.stalls() { is_reachable(wanted, stall) }
+}
+
 pub type Market {
   pub readonly layout: Layout,
 
@@ -39,8 +47,7 @@ pub fn Market.new() -> Market {
 
 pub fn Market.place(edit self, spot: Spot, piece: Piece) {
   spec wanted = (old @layout).plus(spot, piece)
-  spec is_free = spot.is_paved() and not (old @layout).pieces.has(spot)
-  claim succeeds == (is_free and every stall in wanted.stalls() { is_reachable(wanted, stall) })
+  claim succeeds == fits(old @layout, spot, piece)
   claim if fails { identical(self, old self) } else { identical(@layout, wanted) }
 
   if not spot.is_paved() or @layout.pieces.has(spot) { fail Refusal.occupied }

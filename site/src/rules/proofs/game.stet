@@ -1,0 +1,81 @@
+// The rules of each move, as `Game.play` is proved to keep them. The numbers are the README's, and
+// are written out so that a slip in one of the game's constants can't change the rule as well.
+part of game
+
+// A move is fair if it's in turn. A tile must also be in the hand, and fit the market.
+pub spec fn is_fair(game: Game, move: Move) -> Bool {
+  match move {
+    :place(slot, spot, facing) => game.tiles_left > 0
+      and game.hand.get(slot) is some(some(piece))
+      and fits(game.market.layout, spot, piece.turned_to(facing))
+    :open_market => game.phase == :morning
+    :let_him_try => game.phase is :evening(_)
+  }
+}
+
+// Just the chosen tile goes from the hand to the chosen square, and uses up one placement.
+pub spec fn is_after_placing(
+  before: Game,
+  after: Game,
+  slot: Int,
+  spot: Spot,
+  facing: Facing,
+) -> Bool {
+  before.hand.get(slot) is some(some(piece))
+    and identical(after.market.layout, before.market.layout.plus(spot, piece.turned_to(facing)))
+    and after.hand == before.hand.with_item_at(slot, none)
+    and after.tiles_left == before.tiles_left - 1
+    and (after.number, after.day, after.phase) == (before.number, before.day, before.phase)
+    and (after.bananas, after.diary) == (before.bananas, before.diary)
+}
+
+// Each customer buys a banana. Unless that empties the stand, he chalks his scheme, and the player
+// has one tile to answer it.
+spec fn is_after_trade(before: Game, after: Game) -> Bool {
+  sold = after.bananas.sold - before.bananas.sold
+  sold == min(crowd_for(before.market.layout).total(), before.bananas.on_display)
+    and after.bananas.stolen == before.bananas.stolen
+    and after.diary == before.diary + [Entry { day: before.day, sold }]
+    and identical(after.market, before.market)
+    and (after.number, after.day, after.hand) == (before.number, before.day, before.hand)
+    and if after.bananas.on_display == 0 {
+      after.phase == :over
+    } else {
+      after.phase is :evening(scheme)
+        and is_best(after.market.layout, after.day.reach, scheme)
+        and after.tiles_left == 1
+    }
+}
+
+// No route is seen by fewer stallholders. He only gives up if there's no route at all, and then
+// draws a way that gets as near as he can.
+spec fn is_best(layout: Layout, reach: Stride, scheme: Scheme) -> Bool {
+  (if scheme is :dead_end(way) { is_nearest(layout, reach, way) }) and every other: List<Spot> {
+    if is_route(layout, reach, other) {
+      scheme is :route(route) and witnesses(layout, route).size <= witnesses(layout, other).size
+    }
+  }
+}
+
+// He takes what `raid` said that he would, and the scheme is wiped, so he tries it only once.
+spec fn is_after_the_night(before: Game, after: Game) -> Bool {
+  today = before.diary.size - 1
+  after.bananas.stolen == before.bananas.stolen + (before.raid()?.stolen else 0)
+    and after.bananas.sold == before.bananas.sold
+    and before.diary.last() is some(entry)
+    and after.diary == before.diary.with_item_at(today, Entry { ..entry, raid: before.raid() })
+    and identical(after.market, before.market)
+    and after.number == before.number
+    and if before.day == :sunday or after.bananas.on_display == 0 {
+      after.phase == :over and after.day == before.day
+    } else {
+      Int(after.day) == Int(before.day) + 1 and is_dawn(after)
+    }
+}
+
+// A day begins with its own tiles, of which three may be placed.
+spec fn is_dawn(game: Game) -> Bool {
+  game.phase == :morning
+    and game.tiles_left == 3
+    and game.hand == deal(game.number, game.day).map(piece => some(piece))
+}
