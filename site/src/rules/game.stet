@@ -49,6 +49,13 @@ pub type Game {
     :evening(_) => 0 <= @tiles_left <= 1 and @diary.last() is some(today) and today.raid is none
     :over => @tiles_left == 0
   }
+  // However the morning is spent, there's a tile in the hand to answer with.
+  claim @hand.count(tile => tile is not none) >= @tiles_left + Int(@phase == :morning)
+  // The diary has a line for each day's trade, and accounts for every banana that has gone.
+  claim @diary.size == Int(@day) + Int(@phase != :morning)
+  claim every i, entry in @diary { Int(entry.day) == i }
+  claim @diary.sum(entry => entry.sold) == @bananas.sold
+  claim @diary.sum(entry => entry.raid?.stolen else 0) == @bananas.stolen
 
 pub fn Game.new(number: MarketNumber) -> Game {
   claim result.number == number and result.day == :monday and is_dawn(result)
@@ -116,11 +123,17 @@ fn Game.place(edit self, slot: Int, spot: Spot, facing: Facing) {
 }
 
 fn Game.open_market(edit self) {
+  proved require @phase == :morning
+
   sold = @bananas.sell(crowd_for(@market.layout).total())
   @diary.push(Entry { day: @day, sold })
-  if @bananas.on_display == 0 { return @shut() }
-  @tiles_left = tiles_in_answer
-  @phase = :evening(scheme_for(@market.layout, @day.reach))
+  if @bananas.on_display > 0 {
+    @phase = :evening(scheme_for(@market.layout, @day.reach))
+    @tiles_left = tiles_in_answer
+  } else {
+    @phase = :over
+    @tiles_left = 0
+  }
 }
 
 fn scheme_for(layout: Layout, reach: Stride) -> Scheme {
@@ -154,23 +167,18 @@ fn Game.let_him_try(edit self) {
   proved require @phase is :evening(_)
   claim is_after_the_night(old self, self)
 
-  // The market shuts for the night, and for good unless there's another day's trade to come.
-  tonight = @raid()
-  @shut()
-  if tonight is some(raid) {
+  if @raid() is some(raid) {
     _ = @bananas.steal(raid.stolen)
     @diary[@diary.size - 1].raid = raid
   }
 
-  tomorrow = @day.next() else return
-  if @bananas.on_display == 0 { return }
-  @phase = :morning
-  @day = tomorrow
-  @hand = deal(@number, tomorrow).map(piece => some(piece))
-  @tiles_left = tiles_a_morning
-}
-
-fn Game.shut(edit self) {
-  @phase = :over
-  @tiles_left = 0
+  if @bananas.on_display > 0 and @day.next() is some(tomorrow) {
+    @phase = :morning
+    @day = tomorrow
+    @hand = deal(@number, tomorrow).map(piece => some(piece))
+    @tiles_left = tiles_a_morning
+  } else {
+    @phase = :over
+    @tiles_left = 0
+  }
 }

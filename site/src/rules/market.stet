@@ -32,6 +32,9 @@ pub type Market {
   // The way to each stall, which the shoppers in the picture follow.
   pub readonly walks: Map<Spot, List<Spot>>,
 }
+  claim @layout.pieces.get(banana_stand) == some(:stall(:banana, :south))
+  claim every spot, _ in @layout.pieces { spot.is_paved() }
+  claim every stall, _ in @walks { @layout.pieces.get(stall) is some(:stall(_, _)) }
   claim every stall, piece in @layout.pieces {
     if piece is :stall(_, _) {
       @walks.get(stall) is some(walk) and is_walk_to(@layout, stall, walk)
@@ -50,14 +53,40 @@ pub fn Market.place(edit self, spot: Spot, piece: Piece) {
   claim succeeds == fits(old @layout, spot, piece)
   claim if fails { identical(self, old self) } else { identical(@layout, wanted) }
 
+  // A refusal gives the true reason.
+  claim if fails Refusal.cuts_off(stall) {
+    wanted.stalls().has(stall) and not is_reachable(wanted, stall)
+  }
+
+  claim (fails Refusal.occupied) == (not spot.is_paved() or (old @layout).pieces.has(spot))
+
   if not spot.is_paved() or @layout.pieces.has(spot) { fail Refusal.occupied }
   layout = @layout.plus(spot, piece)
   walks = find_walks(layout)
   self = Market { layout, walks }
 }
 
+// Nobody walks round a cloth or lanterns, so neither is ever refused a free square.
+pub proof fn overhead_pieces_fit(market: Market, spot: Spot, piece: Piece) {
+  require spot.is_paved() and not market.layout.pieces.has(spot) and piece is :cloth | :lanterns
+  claim fits(market.layout, spot, piece)
+
+  wanted = market.layout.plus(spot, piece)
+  prove every stall in wanted.stalls() { is_reachable(wanted, stall) } by {
+    prove is_walk_to(wanted, stall, market.walks[stall])
+  }
+}
+
 fn find_walks(layout: Layout) -> Map<Spot, List<Spot>> {
   claim succeeds == every stall in layout.stalls() { is_reachable(layout, stall) }
+  claim if fails problem {
+    problem is :cuts_off(stall) and layout.stalls().has(stall) and not is_reachable(layout, stall)
+  }
+
+  claim if succeeds {
+    every stall, _ in result { layout.stalls().has(stall) }
+  }
+
   claim if succeeds {
     every stall in layout.stalls() {
       result.get(stall) is some(walk) and is_walk_to(layout, stall, walk)

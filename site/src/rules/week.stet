@@ -74,6 +74,8 @@ fn fruit_order(number: MarketNumber) -> List<Fruit> {
 // Every hand has a cloth, and a stall whose fruit hasn't had its turn yet, until all six have.
 // Monday's other tiles are always the same, so that no week starts badly.
 pub fn deal(number: MarketNumber, day: Day) -> List<Piece> {
+  claim result.size == 5 and result[0] is :stall(_, _) and result[1] == :cloth
+
   fruits = fruit_order(number)
   always: List<Piece> = [:stall(fruits[Int(day) % fruits.size], :south), :cloth]
   if day == :monday { return always + [:tree, :tree, :lanterns] }
