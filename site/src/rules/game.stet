@@ -6,7 +6,7 @@ import ./customers { crowd_for }
 import ./grid { Facing, Spot, Stride }
 import ./layout { Layout, Piece, banana_stand }
 import ./market { Market, fits }
-import ./monkey { dead_end, is_nearest, is_route, is_way, plan, witnesses }
+import ./monkey { dead_end, is_as_good, is_nearest, is_route, is_way, plan, witnesses }
 import ./week { Day, MarketNumber, deal, opening }
 
 part proofs/game

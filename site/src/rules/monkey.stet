@@ -73,13 +73,17 @@ pub spec fn is_nearest(layout: Layout, reach: Stride, way: [Spot]) -> Bool {
   }
 }
 
+// It's seen by fewer stallholders than the other, or by as many and has no more jumps.
+pub spec fn is_as_good(layout: Layout, route: [Spot], other: [Spot]) -> Bool {
+  (seen_by, other_seen_by) = (witnesses(layout, route).size, witnesses(layout, other).size)
+  seen_by < other_seen_by or (seen_by == other_seen_by and route.size <= other.size)
+}
+
 // Returns the route that the fewest stallholders would see, and of those one with the fewest jumps.
 pub fn plan(layout: Layout, reach: Stride) -> List<Spot>? {
   claim if result is some(route) { is_route(layout, reach, route) }
   claim every other: List<Spot> {
-    if is_route(layout, reach, other) {
-      result is some(route) and witnesses(layout, route).size <= witnesses(layout, other).size
-    }
+    if is_route(layout, reach, other) { result is some(route) and is_as_good(layout, route, other) }
   }
 
   terrain = overhead(layout, reach)
@@ -87,15 +91,13 @@ pub fn plan(layout: Layout, reach: Stride) -> List<Spot>? {
   raids = trails.filter(trail => trail.end == banana_stand)
   prove every other: List<Spot> {
     if is_route(layout, reach, other) {
-      any raid in raids {
-        witnesses(layout, raid.path).size <= witnesses(layout, other).size
-      }
+      any raid in raids { is_as_good(layout, raid.path, other) }
     }
   } by {
     some_trail_does_as_well(layout, terrain, trails, other)
   }
 
-  raids.map(raid => copy raid.path).min_by(route => witnesses(layout, route).size)
+  raids.map(raid => copy raid.path).min_by(route => (witnesses(layout, route).size, route.size))
 }
 
 fn overhead(layout: Layout, reach: Stride) -> Terrain {

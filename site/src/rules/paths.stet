@@ -37,9 +37,11 @@ pub spec fn is_trail(terrain: Terrain, trail: Trail) -> Bool {
   }
 }
 
-// The trail ends where the path does, and nobody sees it who wouldn't see the path.
+// The trail ends where the path does and is no longer, and nobody sees it who wouldn't see the
+// path.
 pub spec fn is_as_quiet(terrain: Terrain, trail: Trail, path: [Spot]) -> Bool {
   path.last() == trail.end
+    and trail.path.size <= path.size
     and every watcher in trail.witnesses { is_witness(terrain, path, watcher) }
 }
 
@@ -55,7 +57,7 @@ pub fn explore(terrain: Terrain) -> List<Trail> {
   var trails = first_trails(terrain), done = 0
   while done < trails.size {
     // The trails are a queue. Every step from those before `done` is matched by some trail.
-    invariant 0 <= done <= trails.size
+    invariant 0 <= done <= trails.size and is_queued(trails, done)
     invariant every i in 0..done { is_followed_up(terrain, trails, trails[i]) }
 
     from = copy trails[done]
@@ -76,7 +78,7 @@ pub fn explore(terrain: Terrain) -> List<Trail> {
 
 fn first_trails(terrain: Terrain) -> List<Trail> {
   claim every trail in result { is_trail(terrain, trail) }
-  claim has_starts(terrain, result)
+  claim has_starts(terrain, result) and every trail in result { trail.path.size == 1 }
 
   var trails = List<Trail>()
   for spot, watchers in terrain.watchers {
@@ -92,8 +94,10 @@ fn first_trails(terrain: Terrain) -> List<Trail> {
 fn follow_up(terrain: Terrain, edit trails: List<Trail>, from: Trail) {
   proved require is_trail(terrain, from)
   proved require every trail in trails { is_trail(terrain, trail) }
+  proved require every trail in trails { trail.path.size <= from.path.size + 1 }
   claim every trail in trails { is_trail(terrain, trail) }
   claim trails.starts_with(old trails)
+  claim every i in (old trails).size..trails.size { trails[i].path.size == from.path.size + 1 }
   claim is_followed_up(terrain, trails, from)
 
   for spot, _ in terrain.watchers {
@@ -105,6 +109,7 @@ fn follow_up(terrain: Terrain, edit trails: List<Trail>, from: Trail) {
 
 fn has_match(terrain: Terrain, trails: [Trail], from: Trail, spot: Spot) -> Bool {
   proved require terrain.watchers.has(spot)
+  proved require every trail in trails { trail.path.size <= from.path.size + 1 }
   claim result == any other in trails { matches_step(terrain, other, from, spot) }
 
   watchers = terrain.watchers[spot]
@@ -118,6 +123,7 @@ fn extended(terrain: Terrain, from: Trail, spot: Spot) -> Trail {
   proved require is_trail(terrain, from)
   proved require terrain.watchers.has(spot) and from.end.is_within(terrain.stride, spot)
   claim is_trail(terrain, result) and matches_step(terrain, result, from, spot)
+  claim result.path.size == from.path.size + 1
 
   proof witnesses_add_up(terrain, from.path, spot)
   witnesses = from.witnesses.union(Set.of(terrain.watchers[spot]))

@@ -47,12 +47,12 @@ spec fn is_after_trade(before: Game, after: Game) -> Bool {
     }
 }
 
-// No route is seen by fewer stallholders. He only gives up if there's no route at all, and then
-// draws a way that gets as near as he can.
+// No route is quieter, or as quiet and shorter. He only gives up if there's no route at all, and
+// then draws a way that gets as near as he can.
 spec fn is_best(layout: Layout, reach: Stride, scheme: Scheme) -> Bool {
   (if scheme is :dead_end(way) { is_nearest(layout, reach, way) }) and every other: List<Spot> {
     if is_route(layout, reach, other) {
-      scheme is :route(route) and witnesses(layout, route).size <= witnesses(layout, other).size
+      scheme is :route(route) and is_as_good(layout, route, other)
     }
   }
 }

@@ -17,8 +17,7 @@ proof fn some_trail_does_as_well(layout: Layout, terrain: Terrain, trails: [Trai
   }
 
   claim any trail in trails {
-    trail.end == banana_stand
-      and witnesses(layout, trail.path).size <= witnesses(layout, route).size
+    trail.end == banana_stand and is_as_good(layout, trail.path, route)
   }
 
   if trails.first_where(trail => is_as_quiet(terrain, trail, route)) is some(trail) {

@@ -10,9 +10,20 @@ spec fn has_starts(terrain: Terrain, trails: [Trail]) -> Bool {
   }
 }
 
+// The trails are in order of length, and none is more than a step ahead of those still waiting.
+spec fn is_queued(trails: [Trail], done: Int) -> Bool {
+  every later in 0..trails.size {
+    every earlier in 0..later {
+      0 <= trails[later].path.size - trails[earlier].path.size
+        and (earlier < done or trails[later].path.size <= trails[earlier].path.size + 1)
+    }
+  }
+}
+
 // `other` does as well as a step from the end of `from` to `spot`.
 spec fn matches_step(terrain: Terrain, other: Trail, from: Trail, spot: Spot) -> Bool {
   other.end == spot
+    and other.path.size <= from.path.size + 1
     and every one in other.witnesses { from.witnesses.has(one) or is_watched(terrain, spot, one) }
 }
 
