@@ -1,5 +1,6 @@
 // What stands where, and what follows from it on the ground: where shoppers can walk, what's in the
 // shade or the light, and what each stallholder can see.
+import ./distinct { is_each_once }
 import ./grid { Facing, Spot, all_spots, at, bearing, one_step }
 import ./paths { Terrain }
 
@@ -43,9 +44,7 @@ pub fn Layout.stalls(self) -> List<Spot> {
     result.has(spot) == (@pieces.get(spot) is some(:stall(_, _)))
   }
 
-  claim every later in 0..result.size {
-    every earlier in 0..later { result[earlier] != result[later] }
-  }
+  claim is_each_once(result)
 
   @pieces.keys().filter(spot => @pieces.get(spot) is some(:stall(_, _)))
 }
@@ -122,6 +121,7 @@ pub fn Layout.is_in_view(self, stall: Spot, spot: Spot) -> Bool {
 // The given squares as ground to walk on, a step at a time, with nobody watching.
 pub fn footpaths(squares: [Spot], start: Spot) -> Terrain {
   claim every spot: Spot { result.watchers.has(spot) == squares.has(spot) }
+  claim every _, watchers in result.watchers { watchers.is_empty() }
   claim result.starts == [start] and result.stride == one_step
 
   var watchers = Map<Spot, List<Spot>>()

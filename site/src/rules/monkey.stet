@@ -1,4 +1,5 @@
 // The monkey's road, and how he chooses his way along it.
+import ./distinct { is_each_once }
 import ./grid { Spot, Stride, all_spots }
 import ./layout { Layout, banana_stand }
 import ./paths { Terrain, Trail, explore, is_as_quiet, is_path, is_trail, is_witness }
@@ -44,9 +45,7 @@ pub fn witnesses(layout: Layout, route: [Spot]) -> List<Spot> {
     result.has(stall) == any perch in route { would_see(layout, stall, perch) }
   }
 
-  claim every later in 0..result.size {
-    every earlier in 0..later { result[earlier] != result[later] }
-  }
+  claim is_each_once(result)
 
   layout.stalls().filter(stall => sees_any(layout, stall, route))
 }

@@ -45,9 +45,20 @@ pub spec fn is_as_quiet(terrain: Terrain, trail: Trail, path: [Spot]) -> Bool {
     and every watcher in trail.witnesses { is_witness(terrain, path, watcher) }
 }
 
+// A second trail to a spot is only kept if it avoids someone who sees the first.
+pub spec fn has_no_repeats(trails: [Trail]) -> Bool {
+  every later in 0..trails.size {
+    every earlier in 0..later {
+      trails[earlier].end != trails[later].end
+        or any one in trails[earlier].witnesses { not trails[later].witnesses.has(one) }
+    }
+  }
+}
+
 // Returns trails to everywhere that can be reached, with the shortest first.
 pub fn explore(terrain: Terrain) -> List<Trail> {
   claim every trail in result { is_trail(terrain, trail) }
+  claim has_no_repeats(result)
   claim every path: List<Spot> {
     if is_path(terrain, path) {
       any trail in result { is_as_quiet(terrain, trail, path) }
@@ -79,9 +90,12 @@ pub fn explore(terrain: Terrain) -> List<Trail> {
 fn first_trails(terrain: Terrain) -> List<Trail> {
   claim every trail in result { is_trail(terrain, trail) }
   claim has_starts(terrain, result) and every trail in result { trail.path.size == 1 }
+  claim has_no_repeats(result)
 
   var trails = List<Trail>()
   for spot, watchers in terrain.watchers {
+    invariant has_no_repeats(trails) and every trail in trails { not _rest.has(trail.end) }
+
     if terrain.starts.has(spot) {
       trails.push(Trail { path: [spot], end: spot, witnesses: Set.of(watchers) })
     }
@@ -97,6 +111,7 @@ fn follow_up(terrain: Terrain, edit trails: List<Trail>, from: Trail) {
   proved require every trail in trails { trail.path.size <= from.path.size + 1 }
   claim every trail in trails { is_trail(terrain, trail) }
   claim trails.starts_with(old trails)
+  claim if has_no_repeats(old trails) { has_no_repeats(trails) }
   claim every i in (old trails).size..trails.size { trails[i].path.size == from.path.size + 1 }
   claim is_followed_up(terrain, trails, from)
 

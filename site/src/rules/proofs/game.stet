@@ -33,7 +33,8 @@ pub spec fn is_after_placing(
 // has one tile to answer it.
 spec fn is_after_trade(before: Game, after: Game) -> Bool {
   sold = after.bananas.sold - before.bananas.sold
-  sold == min(crowd_for(before.market.layout).total(), before.bananas.on_display)
+  crowd = crowd_for(before.market.layout)
+  sold == min(crowd.variety + crowd.shade + crowd.lanterns, before.bananas.on_display)
     and after.bananas.stolen == before.bananas.stolen
     and after.diary == before.diary + [Entry { day: before.day, sold }]
     and identical(after.market, before.market)
