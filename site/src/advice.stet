@@ -3,8 +3,8 @@ import ./names { capitalized, piece_name }
 import ./rules/customers { crowd_for, unbroken_shade }
 import ./rules/game { Game }
 import ./rules/grid { Spot }
-import ./rules/layout { Layout, Piece }
-import ./rules/monkey { plan, watchers_of }
+import ./rules/layout { Layout, Piece, banana_stand }
+import ./rules/monkey { can_get_to, plan, watchers_of }
 import ./rules/preview { Preview }
 
 pub fn about_preview(before: Game, tried: Preview) -> Text {
@@ -33,6 +33,12 @@ fn about_customers(change: Int) -> Text {
 }
 
 fn about_monkey(before: Game, after: Game) -> Text {
+  // Unless a route is in chalk already, the warning comes just when the tile opens one.
+  claim if before.phase is not :evening(:route(_)) {
+    (result == " It completes a road to the bananas!")
+      == (has_route(after) and not has_route(before))
+  }
+
   if (before.raid(), after.raid()) is (some(unanswered), some(answered)) {
     saved = unanswered.stolen - answered.stolen
     if saved > 0 {
@@ -49,7 +55,11 @@ fn about_monkey(before: Game, after: Game) -> Text {
   }
 }
 
-fn has_route(current: Game) -> Bool { plan(current.market.layout, current.day.reach) is not none }
+fn has_route(current: Game) -> Bool {
+  claim result == can_get_to(current.market.layout, current.day.reach, banana_stand)
+
+  plan(current.market.layout, current.day.reach) is not none
+}
 
 pub fn about_square(current: Layout, spot: Spot) -> Text {
   piece = current.pieces.get(spot) else return "{spot.name()}: {about_ground(current, spot)}."

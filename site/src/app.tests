@@ -1,17 +1,11 @@
 // Tests of the page as a whole. Each part's own tests are beside it.
-import json
 import test_tabs { BrowserTab, css, role, wait }
 
-import ./player { advice, color_of, end_turn, hover_over, open_game, tally, text_of, tiles }
+import ./player { advice, color_of, end_turn, hover_over, idle_days, open_game, resume, tally, text_of, tiles }
 import ./rules/careful_player { careful_week }
 import ./rules/history { History }
 
 with test_tabs
-
-fn resume(tab: BrowserTab, week: History) {
-  tab.store(:local, "week", json.encode(week))
-  tab.reload()
-}
 
 test "a full market that sells its last banana ends the week with three stars" {
   set_time_limit(120s)
@@ -38,6 +32,18 @@ test "a tile that completes his road says so, and then he uses it" {
   tab.pointer_up()
   end_turn(tab, "Open the market")
   expect text_of(tab, "#route") == "From the east roofs → I6 → H5 → G4 → F5 → E4"
+}
+
+test "the warning of a new road goes by the day's reach" {
+  tab = open_game()
+
+  // By Wednesday he can jump from the tree at G4 to the bananas, so F5 completes nothing.
+  for (days, warning) in [(1, " It completes a road to the bananas!"), (2, ""), (5, "")] {
+    resume(tab, History { number: 3, moves: idle_days(days) })
+    tab.click("Tile 2: shade cloth")
+    hover_over(tab, "F5")
+    expect advice(tab) == "Shade cloth at F5: +7 customers a day.{warning}"
+  }
 }
 
 test "a double click on a quiet night doesn't open the next day's market" {

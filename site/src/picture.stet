@@ -1,7 +1,7 @@
 // Works out what the canvas should show, from the game and the tile in the player's hand.
 import ./art/chalk { Diagram, diagram_of }
 import ./art/marks { Marks, marks_at }
-import ./art/road { Foothold, footholds_in }
+import ./art/road { Foothold, footholds_in, is_his_road }
 import ./art/scene { Scene, scene_of }
 import ./art/shoppers { banana_errands, errands_in }
 import ./hand
@@ -45,5 +45,7 @@ fn in_chalk(now: Game) -> Diagram? {
 }
 
 fn monkeys_view(now: Game) -> List<Foothold>? {
+  claim if result is some(footholds) { is_his_road(now.market.layout, now.day.reach, footholds) }
+
   if @shows_road and @act is none { footholds_in(now.market.layout, now.day.reach) } else { none }
 }

@@ -1,5 +1,9 @@
 // Steps that the page tests share. They play market 1, which rules/game.tests has a map of.
+import json
 import test_tabs { BrowserTab, TestColor, css, open_blank_tab, wait }
+
+import ./rules/game { Move }
+import ./rules/history { History }
 
 pub fn open_game() -> BrowserTab {
   tab = open_blank_tab()
@@ -7,6 +11,16 @@ pub fn open_game() -> BrowserTab {
   tab.set_frame_rate(5)
   tab.visit("/")
   tab
+}
+
+pub fn resume(tab: BrowserTab, week: History) {
+  tab.store(:local, "week", json.encode(week))
+  tab.reload()
+}
+
+// The moves of so many days on which nothing is placed.
+pub fn idle_days(days: Size) -> List<Move> {
+  List.filled_by(2 * days, i => if i % 2 == 0 { Move.open_market } else { :let_him_try })
 }
 
 // The canvas pixel that's `right` and `down` from the center of a square such as "C4".

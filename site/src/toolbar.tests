@@ -1,6 +1,9 @@
 import test_tabs { BrowserTab, css, wait }
 
-import ./player { color_of, open_game, place }
+import ./player { color_of, idle_days, open_game, place, resume }
+import ./rules/game { Move }
+import ./rules/grid { at }
+import ./rules/history { History }
 
 with test_tabs
 
@@ -18,6 +21,20 @@ test "the monkey's view shows what he can reach, and a new tile joins more to it
   place(tab, "Tile 2: shade cloth", "G2")
   wait(200ms)
   expect ring_at(tab, "G3") == "unseen"
+}
+
+test "the monkey's view grows with his reach, on Wednesday and again on Saturday" {
+  set_time_limit(120s)
+  tab = open_game()
+
+  // G3 and H6 are each across a gap of one square, and the cloth at F7 is a knight's move away.
+  cloth: List<Move> = [:place(1, at(5, 6), :south)]
+  for (days, expected) in [(1, "C5"), (2, "C5 G3 H6"), (4, "C5 G3 H6"), (5, "C5 G3 H6 F7")] {
+    resume(tab, History { moves: cloth + idle_days(days) })
+    tab.click("Monkey's view")
+    wait(200ms)
+    expect ["C5", "G3", "H6", "F7"].filter(it => ring_at(tab, it) != "none").join(" ") == expected
+  }
 }
 
 test "the rules open and close, and leave the held tile alone" {

@@ -3,7 +3,7 @@ import browser
 
 import ../rules/grid { Spot, Stride }
 import ../rules/layout { Layout, banana_stand }
-import ../rules/monkey { road, watchers_of }
+import ../rules/monkey { can_get_to, road, watchers_of }
 import ./brush { Pen, disc, line, placed, slab }
 import ./chalk { chalk_words, pink_chalk, white_chalk, yellow_chalk }
 import ./stage { height, overhead, point, width }
@@ -11,8 +11,27 @@ import ./stage { height, overhead, point, width }
 // A perch that he can get to, and the places that he could jump to it from.
 pub data Foothold { perch: Spot, from: List<Spot>, watchers: Int }
 
+// There's a foothold for each piece that he can get to, and for nothing else.
+pub spec fn is_his_road(layout: Layout, reach: Stride, footholds: [Foothold]) -> Bool {
+  (every spot: Spot {
+    footholds.any(it => it.perch == spot) == (spot.is_paved() and can_get_to(layout, reach, spot))
+  }) and every foothold in footholds { is_true_to(layout, reach, foothold) }
+}
+
+// It counts the eyes on its perch, and has just the jumps that he could make, roofs aside.
+spec fn is_true_to(layout: Layout, reach: Stride, foothold: Foothold) -> Bool {
+  foothold.watchers == watchers_of(layout, foothold.perch).size and every from: Spot {
+    is_a_jump = from != foothold.perch
+      and can_get_to(layout, reach, from)
+      and from.is_within(reach, foothold.perch)
+    if foothold.from.has(from) { is_a_jump } else { not (is_a_jump and from.is_paved()) }
+  }
+}
+
 pub fn footholds_in(layout: Layout, reach: Stride) -> List<Foothold> {
-  reached = road(layout, reach).map(trail => trail.end)
+  claim is_his_road(layout, reach, result)
+
+  reached = perches_reached(layout, reach)
   reached.filter(spot => spot.is_paved()).map(perch => Foothold {
     perch,
     from: ways_onto(
@@ -23,8 +42,17 @@ pub fn footholds_in(layout: Layout, reach: Stride) -> List<Foothold> {
   })
 }
 
+fn perches_reached(layout: Layout, reach: Stride) -> List<Spot> {
+  claim every spot: Spot { result.has(spot) == can_get_to(layout, reach, spot) }
+
+  road(layout, reach).map(trail => trail.end)
+}
+
 // One roof is as good as another to him, so only the nearest is drawn.
 fn ways_onto(perch: Spot, nearby: [Spot]) -> List<Spot> {
+  claim every way in result { nearby.has(way) }
+  claim every spot in nearby { result.has(spot) or not spot.is_paved() }
+
   var ways = nearby.filter(spot => spot.is_paved())
   roofs = nearby.filter(spot => not spot.is_paved())
   if roofs.min_by(roof => roof.squared_distance(perch)) is some(nearest) { ways.push(nearest) }

@@ -63,6 +63,10 @@ pub spec fn is_route(layout: Layout, reach: Stride, route: [Spot]) -> Bool {
   is_way(layout, reach, route) and route.last() == banana_stand
 }
 
+pub spec fn can_get_to(layout: Layout, reach: Stride, perch: Spot) -> Bool {
+  any way: List<Spot> { is_way(layout, reach, way) and way.last() == perch }
+}
+
 // No way gets him nearer to the bananas than this one does.
 pub spec fn is_nearest(layout: Layout, reach: Stride, way: [Spot]) -> Bool {
   way.last() is some(end) and every other: List<Spot> {
@@ -115,6 +119,7 @@ fn overhead(layout: Layout, reach: Stride) -> Terrain {
 
 pub fn watchers_of(layout: Layout, perch: Spot) -> List<Spot> {
   claim every stall: Spot { result.has(stall) == would_see(layout, stall, perch) }
+  claim is_each_once(result)
 
   layout.stalls().filter(stall => would_see(layout, stall, perch))
 }
