@@ -41,6 +41,20 @@ test "the chalk marks the perches on his route and the stallholders who'd see hi
   expect not is_chalked(tab, "A3")
 }
 
+test "the scheme appears in chalk even if the monkey's view was left on" {
+  set_time_limit(120s)
+  tab = open_game()
+  tab.click("Monkey's view")
+  end_turn(tab, "Open the market")
+  wait(3s)
+  expect is_chalked(tab, "D5") and is_witness(tab, "E4")
+
+  // Having seen it, the player can still look at his road.
+  tab.click("Monkey's view")
+  wait(200ms)
+  expect tab.attribute("Monkey's view", "aria-pressed") == "true" and not is_witness(tab, "E4")
+}
+
 test "with no route, the chalk goes as near to the bananas as he can get" {
   set_time_limit(120s)
   tab = open_game()
