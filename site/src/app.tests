@@ -1,7 +1,9 @@
 // Tests of the page as a whole. Each part's own tests are beside it.
 import test_tabs { BrowserTab, css, role, wait }
 
-import ./player { advice, color_of, end_turn, hover_over, idle_days, open_game, resume, tally, text_of, tiles }
+import ./player {
+  advice, color_of, end_turn, hover_over, idle_days, open_game, resume, tally, text_of, tiles,
+}
 import ./rules/careful_player { careful_week }
 import ./rules/history { History }
 

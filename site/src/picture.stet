@@ -46,6 +46,15 @@ fn highlights() -> Marks {
 }
 
 fn in_chalk(now: Game) -> Diagram? {
+  // The chalk is up all evening and at no other time, and shows the raid that he would make.
+  claim (result is not none) == (now.phase is :evening(_))
+  claim if now.phase is :evening(:dead_end(way)) { result == some(Diagram { route: way }) }
+  claim if now.raid() is some(raid) {
+    result is some(drawn)
+      and drawn.route == raid.route
+      and drawn.sightings.map(it => it.stall) == raid.witnesses
+  }
+
   match now.phase {
     :evening(:route(route)) => diagram_of(now.market.layout, route)
     :evening(:dead_end(route)) => Diagram { route }

@@ -3,7 +3,7 @@ import browser
 
 import ../rules/grid { Spot }
 import ../rules/layout { Layout, banana_stand }
-import ../rules/monkey { would_see }
+import ../rules/monkey { witnesses, would_see }
 import ./brush { Pen, disc, line, placed, words }
 import ./stage { Point, center, overhead, point, width }
 
@@ -19,12 +19,18 @@ pub data Sighting { stall: Spot, perch: Spot }
 pub data Diagram { route: List<Spot>, sightings: List<Sighting> = [] }
 
 pub fn diagram_of(layout: Layout, route: [Spot]) -> Diagram {
-  sightings = layout.stalls()
-    .filter_map(
-      stall => route
-        .first_where(perch => would_see(layout, stall, perch))
-        .map(perch => Sighting { stall, perch })
-    )
+  claim result.route == route
+  claim result.sightings.map(it => it.stall) == witnesses(layout, route)
+  claim every it in result.sightings {
+    route.has(it.perch) and would_see(layout, it.stall, it.perch)
+  }
+
+  sightings = witnesses(layout, route).map(stall => {
+    perch =
+      route.first_where(it => would_see(layout, stall, it)) else panic("a witness saw nothing")
+    Sighting { stall, perch }
+  })
+
   Diagram { route, sightings }
 }
 

@@ -2,7 +2,7 @@
 // saved game can get round the rules.
 import json { Json }
 
-import ./game { Game, Move }
+import ./game { Game, Move, is_fair }
 import ./week { MarketNumber }
 
 pub data History { number: MarketNumber = 1, moves: List<Move> = [] }
@@ -20,6 +20,10 @@ pub fn History.game(self) -> Game {
 
 // Returns false, and records nothing, if the move is against the rules.
 pub fn History.add(edit self, move: Move) -> Bool {
+  claim result == is_fair((old self).game(), move)
+  claim @number == old @number
+  claim @moves == if result { old @moves + [move] } else { old @moves }
+
   var current = @game()
   current.play(move) catch _ { return false }
   @moves.push(move)
@@ -30,5 +34,11 @@ pub fn History.add(edit self, move: Move) -> Bool {
 pub fn History.can_undo(self) -> Bool { @moves.last() is some(:place(_, _, _)) }
 
 pub fn History.undo(edit self) {
+  claim @number == old @number
+  claim match (old @moves).last() {
+    some(:place(slot, spot, facing)) => @moves + [:place(slot, spot, facing)] == old @moves
+    else => @moves == old @moves
+  }
+
   if @can_undo() { _ = @moves.pop() }
 }

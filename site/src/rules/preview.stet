@@ -1,14 +1,24 @@
 // What would come of placing a tile, found by placing it in a copy of the game.
-import ./game { Game }
+import ./game { Game, is_after_placing, is_fair }
 import ./grid { Facing, Spot }
 import ./layout { Piece }
-import ./market { Refusal }
+import ./market { Refusal, is_reachable }
 
 pub type Outcome = fits(after: Game) | cuts_off(stall: Spot)
 pub data Preview { spot: Spot, piece: Piece, outcome: Outcome }
 
 // It's none if the square is taken, or the tile can't be played now.
 pub fn preview_of(current: Game, slot: Int, spot: Spot, facing: Facing) -> Preview? {
+  // It shows a fit just when the move would be accepted, and then what the move would do.
+  claim (result?.outcome is some(:fits(_))) == is_fair(current, :place(slot, spot, facing))
+  claim if result is some(tried) {
+    tried.spot == spot and match tried.outcome {
+      :fits(game) => is_after_placing(current, game, slot, spot, facing)
+        and game.market.layout.pieces.get(spot) == tried.piece
+      :cuts_off(stall) => not is_reachable(current.market.layout.plus(spot, tried.piece), stall)
+    }
+  }
+
   piece = (try (try current.hand.get(slot))).turned_to(facing)
   var after = copy current
   after.play(:place(slot, spot, facing)) catch problem {
