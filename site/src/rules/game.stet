@@ -76,6 +76,8 @@ pub fn Game.new(number: MarketNumber) -> Game {
 pub fn Game.play(edit self, move: Move) {
   spec before = old self
 
+  claim never panics
+
   // Every fair move is accepted, and any other changes nothing.
   claim succeeds == is_fair(before, move)
   claim if fails { identical(self, before) }

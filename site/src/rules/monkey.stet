@@ -145,6 +145,8 @@ pub fn road(layout: Layout, reach: Stride) -> List<Trail> {
 pub fn dead_end(layout: Layout, reach: Stride) -> List<Spot> {
   claim is_way(layout, reach, result) and is_nearest(layout, reach, result)
 
+  // Sitting on a roof is a way, so there's always one to choose.
+  prove is_way(layout, reach, [Spot { column: 0, row: -1 }])
   some(nearest) = road(layout, reach).min_by(trail => trail.end.squared_distance(banana_stand))
     else panic("he can always stay on a roof")
   nearest.path

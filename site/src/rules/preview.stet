@@ -9,6 +9,8 @@ pub data Preview { spot: Spot, piece: Piece, outcome: Outcome }
 
 // It's none if the square is taken, or the tile can't be played now.
 pub fn preview_of(current: Game, slot: Int, spot: Spot, facing: Facing) -> Preview? {
+  claim never panics
+
   // It shows a fit just when the move would be accepted, and then what the move would do.
   claim (result?.outcome is some(:fits(_))) == is_fair(current, :place(slot, spot, facing))
   claim if result is some(tried) {
