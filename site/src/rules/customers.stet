@@ -1,5 +1,4 @@
 // How many customers a layout draws in a day. Each of them buys one banana.
-import ./distinct { is_each_once }
 import ./grid { Spot, one_step }
 import ./layout { Fruit, Layout, banana_stand, footpaths }
 import ./paths { explore, is_path, unwatched_trails_end_apart }
@@ -28,7 +27,7 @@ pub fn fruits_on_sale(layout: Layout) -> List<Fruit> {
       == any _, piece in layout.pieces { piece is :stall(sold, _) and sold == fruit }
   }
 
-  claim is_each_once(result)
+  claim result.all_distinct(it => it)
 
   pieces = layout.pieces.values()
   Fruit.all.filter(fruit => pieces.any(piece => piece is :stall(sold, _) and sold == fruit))
@@ -52,7 +51,7 @@ pub fn unbroken_shade(layout: Layout) -> List<Spot> {
     if is_shady_walk(layout, walk) { result.has(walk[walk.size - 1]) }
   }
 
-  claim is_each_once(result)
+  claim result.all_distinct(it => it)
 
   counter = layout.counter_of(banana_stand) else return []
   shaded = layout.walkways().filter(spot => layout.is_shaded(spot))

@@ -1,6 +1,5 @@
 // What stands where, and what follows from it on the ground: where shoppers can walk, what's in the
 // shade or the light, and what each stallholder can see.
-import ./distinct { is_each_once }
 import ./grid { Facing, Spot, all_spots, at, bearing, one_step }
 import ./paths { Terrain }
 
@@ -44,7 +43,7 @@ pub fn Layout.stalls(self) -> List<Spot> {
     result.has(spot) == (@pieces.get(spot) is some(:stall(_, _)))
   }
 
-  claim is_each_once(result)
+  claim result.all_distinct(it => it)
 
   @pieces.keys().filter(spot => @pieces.get(spot) is some(:stall(_, _)))
 }

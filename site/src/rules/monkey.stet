@@ -1,5 +1,4 @@
 // The monkey's road, and how he chooses his way along it.
-import ./distinct { is_each_once }
 import ./grid { Spot, Stride, all_spots }
 import ./layout { Layout, banana_stand }
 import ./paths { Terrain, Trail, explore, is_as_quiet, is_path, is_trail, is_witness }
@@ -45,7 +44,7 @@ pub fn witnesses(layout: Layout, route: [Spot]) -> List<Spot> {
     result.has(stall) == any perch in route { would_see(layout, stall, perch) }
   }
 
-  claim is_each_once(result)
+  claim result.all_distinct(it => it)
 
   layout.stalls().filter(stall => sees_any(layout, stall, route))
 }
@@ -119,7 +118,7 @@ fn overhead(layout: Layout, reach: Stride) -> Terrain {
 
 pub fn watchers_of(layout: Layout, perch: Spot) -> List<Spot> {
   claim every stall: Spot { result.has(stall) == would_see(layout, stall, perch) }
-  claim is_each_once(result)
+  claim result.all_distinct(it => it)
 
   layout.stalls().filter(stall => would_see(layout, stall, perch))
 }

@@ -67,9 +67,7 @@ proof fn misses_nothing(terrain: Terrain, trails: [Trail], path: [Spot]) {
 pub proof fn unwatched_trails_end_apart(terrain: Terrain, trails: [Trail]) {
   require every _, watchers in terrain.watchers { watchers.is_empty() }
   require has_no_repeats(trails) and every trail in trails { is_trail(terrain, trail) }
-  claim every later in 0..trails.size {
-    every earlier in 0..later { trails[earlier].end != trails[later].end }
-  }
+  claim trails.all_distinct(trail => trail.end)
 
   prove every trail in trails {
     every one: Spot { not trail.witnesses.has(one) }
