@@ -1,4 +1,4 @@
-import ./grid { at }
+import ./grid { Facing, Spot, at }
 
 test "undo takes back tiles, but never the opening of the market" {
   var history = History {}
@@ -12,4 +12,53 @@ test "undo takes back tiles, but never the opening of the market" {
 test "a refused move isn't recorded" {
   var history = History {}
   expect not history.add(:let_him_try) and history.moves.is_empty()
+}
+
+type Slot = Int where 0 <= it < 5
+type Step = place(Slot, Spot, Facing) | end_turn | undo | reload
+type Steps = List<Step> where it.size <= 30
+
+test "a history comes back to the game that was played, through undo and reloads" (
+  number: MarketNumber,
+  steps: Steps,
+) {
+  // The model keeps whole games: the one now, and one from before each of this turn's tiles.
+  var history = History { number }, now = Game(number), earlier = List<Game>()
+  for step in steps {
+    match step {
+      :place(slot, spot, facing) => {
+        before = copy now
+        now.play(:place(slot, spot, facing)) catch _ {
+          expect not history.add(:place(slot, spot, facing))
+          continue
+        }
+
+        expect history.add(:place(slot, spot, facing))
+        earlier.push(before)
+      }
+      :end_turn => {
+        move: Move = if now.phase == :morning { :open_market } else { :let_him_try }
+        expect history.add(move) == (now.phase != :over)
+        if now.phase != :over { now.play(move) }
+        earlier.clear()
+      }
+      :undo => {
+        history.undo()
+        if earlier.pop() is some(before) { now = before }
+      }
+      :reload => history = json.decode<History>(json.encode(history))
+    }
+
+    expect history.can_undo() == not earlier.is_empty()
+  }
+
+  expect history.game() == now
+}
+
+// Players have saves like this in their browsers, so it has to go on meaning the same week.
+test "a week that was saved by the first version is read back" {
+  moves = `[{"place":[0,{"column":1,"row":1},"west"]},"open_market","let_him_try","open_market"]`
+  game = json.decode<History>(`{"number":1,"moves":` + moves + "}").game()
+  expect game.market.layout.pieces.get(at(1, 1)) == some(:stall(:lime, :west))
+  expect game.day == :tuesday and game.phase is :evening(_)
 }
