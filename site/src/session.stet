@@ -37,11 +37,12 @@ fn record_score() {
   @best_scores.change(it => it.record(number, score))
 }
 
-// Returns false if the move is against the rules, or a show is still on.
+// Returns false if the move is against the rules, or a show is still on. A tab that has missed
+// another's moves only catches up, since the player chose this one for a game that has moved on.
 pub fn play(move: rules.Move) -> Bool {
   if @show is not none { return false }
-  before = copy @latest
-  if not @saved.change(it => it.add(move)) { return false }
+  (shown, before) = (copy @saved.value, copy @latest)
+  if not @saved.change(it => it == shown and it.add(move)) { return false }
   if @latest.phase == :over { record_score() }
   if move == :open_market {
     watch(:trade(@latest.bananas.sold - before.bananas.sold), before)
@@ -77,5 +78,8 @@ pub fn skip_show() {
 }
 
 pub fn undo() {
-  if @can_undo { @saved.change(it => it.undo()) }
+  shown = copy @saved.value
+  if @can_undo {
+    @saved.change(it => if it == shown { it.undo() })
+  }
 }

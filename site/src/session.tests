@@ -1,7 +1,9 @@
 import json
-import test_tabs { wait }
+import test_tabs { BrowserTab, wait }
 
-import ./player { click_square, end_turn, has_tree, open_game, place, tally, text_of, tiles }
+import ./player {
+  click_square, end_turn, has_tree, idle_days, open_game, place, resume, tally, text_of, tiles,
+}
 import ./rules/grid { at }
 
 with test_tabs
@@ -25,6 +27,45 @@ test "two tabs play one week, so a tile that's held in both is placed once" {
   wait(200ms)
   click_square(first, "B1")
   expect tiles(first).size == 4 and has_tree(first, "H2") and not has_tree(first, "B1")
+}
+
+// A tab that's frozen in the background isn't told what another one saves.
+fn save_unheard(tab: BrowserTab, week: History) {
+  tab.store(:local, "week", json.encode(week), is_heard: false)
+}
+
+test "a tab that's behind catches up, and doesn't let him try a scheme that it never showed" {
+  tab = open_game()
+  resume(tab, History { moves: [:open_market] })
+  save_unheard(tab, History { moves: idle_days(1) + [:open_market] })
+  tab.click("Let him try")
+  expect text_of(tab, "#when") == "Tuesday evening" and not tab.is_visible("Skip")
+  expect tally(tab) == "12 sold, 283 on display, 5 stolen"
+  end_turn(tab, "Let him try")
+  expect tally(tab) == "12 sold, 273 on display, 15 stolen"
+}
+
+test "a tab that's behind doesn't place a tile from a hand that it never showed" {
+  tab = open_game()
+  save_unheard(tab, History { moves: idle_days(1) })
+  place(tab, "Tile 3: tree", "H2")
+  expect text_of(tab, "#when") == "Tuesday morning" and tiles(tab).size == 5
+}
+
+test "a tab that's behind doesn't open the market in a week that another tab began" {
+  tab = open_game()
+  resume(tab, History { moves: idle_days(2) })
+  save_unheard(tab, History { number: 2 })
+  tab.click("Open the market")
+  expect tab.is_visible("Market 2") and tally(tab) == "0 sold, 300 on display, 0 stolen"
+}
+
+test "a tab that's behind doesn't take back a tile that it never showed" {
+  tab = open_game()
+  place(tab, "Tile 3: tree", "H2")
+  save_unheard(tab, History { moves: [:place(2, at(7, 1), :south), :place(3, at(1, 0), :south)] })
+  tab.click("Undo")
+  expect tiles(tab).size == 3
 }
 
 test "a save that can't be read starts a new week, and one that cheats is held to the rules" {
