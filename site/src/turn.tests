@@ -1,6 +1,9 @@
 import test_tabs { BrowserTab, css, wait }
 
-import ./player { advice, click_square, end_turn, hover_over, open_game, tally, text_of, tiles }
+import ./player {
+  advice, click_square, end_turn, hover_over, open_game, place, resume, tally, text_of, tiles,
+}
+import ./rules/history { History }
 
 with test_tabs
 
@@ -97,4 +100,46 @@ test "his reach is stated, and grows on Wednesday" {
 
   expect reach(tab) == ("2 squares, 15 bananas", 12)
   expect text_of(tab, "#forecast") == "From Saturday he'll jump 2½ squares."
+}
+
+// Each day's reach, armful and dots on the slate, and what he gets away with. The cloths along the
+// street change none of it: the banana seller sees him until Saturday, and then nobody does.
+const days: List<(Text, Text, Int, Int)> = [
+  ("Monday", "1½ squares, 10 bananas", 8, 5),
+  ("Tuesday", "1½ squares, 15 bananas", 8, 10),
+  ("Wednesday", "2 squares, 15 bananas", 12, 10),
+  ("Thursday", "2 squares, 20 bananas", 12, 15),
+  ("Friday", "2 squares, 20 bananas", 12, 15),
+  ("Saturday", "2½ squares, 25 bananas", 20, 25),
+  ("Sunday", "2½ squares, 25 bananas", 20, 25),
+]
+
+test "every evening of the week states his reach, shows his scheme and takes just one answer" {
+  set_time_limit(120s)
+  tab = open_game()
+  tab.set_frame_rate(1)
+  var sold = 0, stolen = 0
+  for i, (day, habits, dots, haul) in days {
+    expect reach(tab) == (habits, dots)
+    end_turn(tab, "Open the market")
+    sold += 6
+    expect text_of(tab, "#when") == "{day} evening" and reach(tab) == (habits, dots)
+    expect text_of(tab, "#odds").ends_with("so he'd steal {haul}")
+    expect tally(tab) == "{sold} sold, {300 - sold - stolen} on display, {stolen} stolen"
+
+    place(tab, "Tile 2: shade cloth", "{"ABCDEFG"[i..i + 1]}7")
+    expect tiles(tab).size == 4 and tab.count(css("button.tile:disabled")) == 4
+    end_turn(tab, "Let him try")
+    stolen += haul
+    expect tally(tab) == "{sold} sold, {300 - sold - stolen} on display, {stolen} stolen"
+  }
+}
+
+test "a night with no route has its one tile too, and a road that it opens isn't used" {
+  tab = open_game()
+  resume(tab, History { number: 3, moves: [:open_market] })
+  place(tab, "Tile 2: shade cloth", "F5")
+  expect tiles(tab).size == 4 and tab.count(css("button.tile:disabled")) == 4
+  tab.click("Call it a night")
+  expect tally(tab) == "5 sold, 295 on display, 0 stolen"
 }

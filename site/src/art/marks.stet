@@ -18,6 +18,9 @@ pub data Marks {
 
 // Shows what the piece at `aim` does, if there's one there.
 pub fn marks_at(layout: Layout, aim: Spot) -> Marks {
+  // The wedge that's drawn is the one that he's judged by.
+  claim every spot: Spot { result.in_view.has(spot) == layout.is_in_view(aim, spot) }
+
   alone = Layout {}.plus(aim, layout.pieces.get(aim) else return Marks { aim })
   Marks {
     in_view: all_spots().filter(spot => layout.is_in_view(aim, spot)),

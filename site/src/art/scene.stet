@@ -36,6 +36,11 @@ pub data Scene {
 }
 
 pub fn scene_of(layout: Layout) -> Scene {
+  claim identical(result.layout, layout) and result.unbroken == unbroken_shade(layout)
+  claim every spot: Spot {
+    result.shaded.has(spot) == (layout.is_walkway(spot) and layout.is_shaded(spot))
+  }
+
   Scene {
     layout,
     shaded: layout.walkways().filter(spot => layout.is_shaded(spot)),

@@ -1,10 +1,12 @@
 fn hand_of(number: MarketNumber, day: Day) -> Text {
-  deal(number, day).map(piece => match piece {
-    :stall(fruit, _) => fruit.name
-    :cloth => "cloth"
-    :tree => "tree"
-    :lanterns => "lanterns"
-  }).join(" ")
+  deal(number, day)
+    .map(piece => match piece {
+      :stall(fruit, _) => fruit.name
+      :cloth => "cloth"
+      :tree => "tree"
+      :lanterns => "lanterns"
+    })
+    .join(" ")
 }
 
 // A save holds only slots and squares, so a change to the deal would rewrite every saved week.
