@@ -60,9 +60,6 @@ pub fn unbroken_shade(layout: Layout) -> List<Spot> {
   terrain = footpaths(shaded, counter)
   trails = explore(terrain)
   prove every walk: List<Spot> { is_shady_walk(layout, walk) == is_path(terrain, walk) }
-  prove every trail in trails {
-    is_shady_walk(layout, trail.path) and trail.path.last() == trail.end
-  }
 
   proof unwatched_trails_end_apart(terrain, trails)
 

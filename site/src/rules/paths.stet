@@ -67,8 +67,10 @@ pub fn explore(terrain: Terrain) -> List<Trail> {
 
   var trails = first_trails(terrain), done = 0
   while done < trails.size {
-    // The trails are a queue. Every step from those before `done` is matched by some trail.
+    // The trails are a queue, with the shortest first.
     invariant 0 <= done <= trails.size and is_queued(trails, done)
+
+    // Every step from those before `done` is matched by some trail.
     invariant every i in 0..done { is_followed_up(terrain, trails, trails[i]) }
 
     from = copy trails[done]
