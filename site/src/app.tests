@@ -5,6 +5,8 @@ import ./player {
   advice, color_of, end_turn, hover_over, idle_days, open_game, resume, tally, text_of, tiles,
 }
 import ./rules/careful_player { careful_week }
+import ./rules/game { Move }
+import ./rules/grid { at }
 import ./rules/history { History }
 
 with test_tabs
@@ -69,6 +71,23 @@ test "in the raid, only a stallholder who sees him shouts, and not before he's s
   expect not is_shouting(tab, "E4")
   wait(4s)
   expect is_shouting(tab, "E4") and not is_shouting(tab, "G3")
+}
+
+test "the stall that answers him shouts too, and is counted the next morning and in the results" {
+  set_time_limit(120s)
+  tab = open_game()
+  monday: List<Move> = [:open_market, :place(0, at(1, 1), :south)]
+  resume(tab, History { moves: monday })
+  tab.click("Let him try")
+  wait(5s)
+  expect is_shouting(tab, "B2") and is_shouting(tab, "E4")
+  tab.click("Skip")
+  expect text_of(tab, "#last-night") == "On Monday he was seen by 2, and left with nothing."
+  tab.click("Open the market")
+  expect text_of(tab, "#instruction") == "The gate is open, and 8 customers want a banana."
+
+  resume(tab, History { moves: monday + [:let_him_try] + idle_days(6) })
+  expect tab.texts(css("tbody tr"))[0] == "Monday 6 2 0"
 }
 
 test "a click that closes a dialog doesn't place the held tile behind it" {

@@ -1,6 +1,9 @@
 import test_tabs { BrowserTab, TestColor, wait }
 
-import ./player { click_square, color_of, end_turn, hover_over, open_game, place }
+import ./player {
+  click_square, color_of, end_turn, hover_over, idle_days, open_game, place, resume,
+}
+import ./rules/history { History }
 
 with test_tabs
 
@@ -89,6 +92,19 @@ test "a stall's mat lies on the side that it faces" {
   lime = TestColor { r: 134, g: 184, b: 46, a: 255 }
   expect color_of(tab, "D2", right: -49.0, down: 16.0) == lime
   expect color_of(tab, "D2", right: 49.0, down: 16.0) != lime
+}
+
+// Whether the last place in the stand's back row has a banana in it.
+fn is_stand_full(tab: BrowserTab) -> Bool {
+  wait(200ms)
+  color_of(tab, "E4", right: 20.0, down: 7.5) == TestColor { r: 255, g: 214, b: 51, a: 255 }
+}
+
+test "the stand empties as the bananas go" {
+  tab = open_game()
+  expect is_stand_full(tab)
+  resume(tab, History { moves: idle_days(6) })
+  expect not is_stand_full(tab)
 }
 
 test "the shoppers stand still for someone who has asked for less motion" {

@@ -1,6 +1,6 @@
 import test_tabs { BrowserTab, css, wait }
 
-import ./player { color_of, idle_days, open_game, place, resume }
+import ./player { click_square, color_of, hover_over, idle_days, open_game, resume }
 import ./rules/game { Move }
 import ./rules/grid { at }
 import ./rules/history { History }
@@ -18,7 +18,13 @@ test "the monkey's view shows what he can reach, and a new tile joins more to it
   tab.click("Monkey's view")
   wait(200ms)
   expect ["C5", "D5", "G3"].map(square => ring_at(tab, square)) == ["unseen", "watched", "none"]
-  place(tab, "Tile 2: shade cloth", "G2")
+
+  // It shows what the tile would join up while it's only being tried.
+  tab.click("Tile 2: shade cloth")
+  hover_over(tab, "G2")
+  wait(200ms)
+  expect ring_at(tab, "G3") == "unseen"
+  click_square(tab, "G2")
   wait(200ms)
   expect ring_at(tab, "G3") == "unseen"
 }

@@ -131,6 +131,7 @@ test "every evening of the week states his reach, shows his scheme and takes jus
     expect tiles(tab).size == 4 and tab.count(css("button.tile:disabled")) == 4
     end_turn(tab, "Let him try")
     stolen += haul
+    expect (tab.count(css(".bunch .sold")), tab.count(css(".bunch .stolen"))) == (sold, stolen)
     expect tally(tab) == "{sold} sold, {300 - sold - stolen} on display, {stolen} stolen"
   }
 }

@@ -10,3 +10,8 @@ test "every last jump onto the bananas is shown, and not just the first that was
   prize = footholds_in(opening(1).layout, 5).first_where(it => it.perch == banana_stand)
   expect prize?.from.map(spot => spot.name()).sorted() == ["C5", "D5", "E5", "G3"]
 }
+
+test "a perch beside the houses is joined to the nearest roof, and only that one" {
+  edge = footholds_in(opening(1).layout, 5).first_where(it => it.perch.name() == "A3")
+  expect edge?.from.filter(spot => not spot.is_paved()) == [Spot { column: -1, row: 2 }]
+}
