@@ -66,6 +66,9 @@ pub fn Spot.ahead(self, facing: Facing) -> Spot? {
 }
 
 pub fn Spot.squared_distance(self, other: Spot) -> Int {
+  spec apart = bearing(self, :east, other)
+  claim result == apart.0 * apart.0 + apart.1 * apart.1
+
   across = @column - other.column
   down = @row - other.row
   across * across + down * down
