@@ -32,36 +32,62 @@ Where the brief was silent, I decided these:
 - Shoppers buy from the square that a stall faces. Stalls and trees block their way.
 - Undo takes back tiles, but not the opening of the market or a raid.
 - The week ends early if the stand is emptied.
+- Monkey's view is drawn in place of the chalk, so it turns itself off when a new scheme is chalked.
+- Monkey's view and the warning that a tile completes a road go by today's reach, not tomorrow's.
+- Tabs share one week. In a tab that has missed another's moves, the next move only catches it up.
 
 ## What's proved
 
 The rules are in site/src/rules, and `stet prove` shows that these hold for every layout and move.
+Its proofs/game.stet says exactly what each move does.
 
-- **He picks the route seen by the fewest stallholders.** No route within his reach has fewer
-  witnesses than the one that he chalks, and he only gives up when there's no route at all
-  (`plan` in monkey.stet, `Game.play` in game.stet). Working out who would see a given route is
-  only tested.
-- **He only makes jumps within his reach.** The chalked route goes from a roof to the bananas, lands
-  only on roofs and pieces, and has no jump longer than that day's reach (`Game`).
-- **No placement cuts shoppers off from a stall.** Every stall has a walk from the gate to its
-  counter, with no diagonal steps (`Market`). The market refuses a piece only if its square is taken
-  or unpaved, or some stall would have no such walk, and a refusal changes nothing (`Market.place`).
-  Which squares can be walked on, and which is a stall's counter, are only tested.
-- **Every banana is counted.** Sold, stolen and on display always add up to 300, and none of them
-  is negative (`Bananas`).
-- **The scheme comes first, and you get one tile to answer it.** Nothing is stolen until you let him
-  try a route that's in chalk, and then no more than his armful (`Game.play`).
+- **He picks the route seen by the fewest stallholders.** When he chalks it, no route within his
+  reach has fewer witnesses, or as many witnesses and fewer jumps. He only gives up when there's no
+  route at all (`plan`, `Game.play`). The witnesses are just those who'd see one of his landings, by
+  the wedge, light and hiding places above, and each counts once (`witnesses`, `would_see`,
+  `Layout.is_in_view`).
+- **He only makes jumps within his reach.** Whatever he chalks starts on a roof, lands only on roofs
+  and pieces, and has no jump longer than that day's reach (`Game`, `Spot.is_within`). That goes for
+  a dead end too, which gets as near to the bananas as he could when he drew it.
+- **No placement cuts shoppers off from a stall.** Every stall has a walk from the gate to the
+  square that it faces, round all stalls and trees and with no diagonal steps (`Market`). The market
+  refuses a piece only if its square is taken or unpaved, or some stall would have no such walk, and
+  it gives the true reason (`Market.place`).
+- **Every banana is counted.** Sold, stolen and on display always add up to 300, none of them is
+  negative, and the days in the results add up to the same totals (`Bananas`, `Game`). Bananas are
+  sold only as the market opens, one to each customer while they last (`Game.play`).
+- **Customers come for variety, unbroken shade and lantern light,** in the numbers above, and no
+  fruit, square or stall counts twice (`crowd_for`, `unbroken_shade`).
+- **The scheme comes first, and you get one tile to answer it.** Every evening begins with one
+  placement, and a tile in your hand to make it with. Nothing is stolen until you let him try a
+  route that's in chalk. He tries it once, and takes his armful, or what's left, less 5 for each
+  witness (`Game.play`, `Game.raid`). A cloth or lanterns fit on any free square
+  (`overhead_pieces_fit`), but it isn't proved that a stall or a tree always has somewhere to go.
+- **Every fair move is accepted, and does only what it says.** A placement adds just the chosen
+  tile, no other move changes the layout, a refused move changes nothing, and no move panics
+  (`Game.play`). Undo only ever drops a last move that's a placement (`History.undo`).
+- **What's handed to the painter agrees with the rules.** That's so of a tile's preview, the route
+  and witnesses in chalk, the wedge of sight, the shade, and the perches and jumps in Monkey's view
+  (`preview_of`, `in_chalk`, `marks_at`, `scene_of`, `monkeys_view`). The warning of a completed
+  road goes by the day's reach too (`has_route`). Which game the page passes them is only tested.
 
-The proofs say nothing of a call that panics or never ends.
+The proofs don't show that the search ends, or how long it takes. Apart from a move and its preview,
+they say nothing of a call that panics. Those in picture.stet rest on Stet's experimental model of a
+page.
 
 ## What's only tested
 
-- The count of customers, the size of his haul, the deal, the stars, Undo and saving.
-- The tie between equally quiet routes, against a search that tries every route on small layouts.
-- All that the page shows and does. The page tests play by mouse, keys and touch, read back the
-  figures, and read the canvas's pixels for pieces, shade, sight, chalk and shouts.
+- Each day's reach and armful, which tiles are dealt, the score and the stars.
+- That the three openings keep the market's rules, which is also checked each time that one is set
+  up.
+- That a saved or undone list of moves replays to the same game, against a model that keeps whole
+  games. A sample save and a week's deal are pinned, since saves depend on them.
+- All that the page shows and does, and two tabs on one week. The page tests play by mouse, keys and
+  touch, answer each of the seven evenings, read back the figures, and read the canvas's pixels for
+  pieces, shade, sight, chalk and shouts.
 
-The look of the page was checked by eye. Nobody has listened to the sounds, or tried a screen reader.
+The look of the page was checked by eye, and no test reads the words on the canvas. Nobody has
+listened to the sounds, or tried a screen reader.
 
 ## The code
 
