@@ -68,6 +68,25 @@ test "a tab that's behind doesn't take back a tile that it never showed" {
   expect tiles(tab).size == 3
 }
 
+test "results that were left open in a tab don't wipe out the week that another tab began" {
+  tab = open_game()
+  resume(tab, History { moves: idle_days(7) })
+  save_unheard(tab, History { number: 2, moves: idle_days(4) })
+  tab.click("Next market")
+  expect text_of(tab, "#when") == "Friday morning" and tab.is_visible("Market 2")
+}
+
+test "a tab that's behind warns of the week that it would give up, and then starts a new one" {
+  tab = open_game()
+  save_unheard(tab, History { number: 2, moves: idle_days(4) })
+  tab.click("Market 1")
+  tab.click("Start")
+  expect text_of(tab, "#when") == "Friday morning"
+  expect tab.is_visible("This gives up the week that you're playing.")
+  tab.click("Start")
+  expect text_of(tab, "#when") == "Monday morning" and tab.is_visible("Market 1")
+}
+
 test "a save that can't be read starts a new week, and one that cheats is held to the rules" {
   tab = open_game()
   tab.store(:local, "week", "\{oops")
