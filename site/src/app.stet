@@ -4,9 +4,14 @@ import ./panels { Advice, Customers }
 import ./session
 import ./sheets { Sheets }
 import ./slate { Slate }
+import ./sound
 import ./tally { Tally }
 import ./toolbar { Toolbar }
 import ./turn { Calendar, Turn }
+
+// The week is only ever saved by way of the check that this tab was showing it. The other two keep
+// the best scores and the sound's switch.
+claim never uses Storage.set except [session.change_week, session.record_score, sound.toggle]
 
 view Page() {
   <main class="game light" on.keydown={keys.press(event)}>

@@ -25,6 +25,13 @@ pub live game = @show?.before else @latest
 pub live can_undo = @show is none and @saved.value.can_undo()
 pub live is_under_way = @latest.phase != :over and not @saved.value.moves.is_empty()
 
+// Returns false if nothing was changed. A tab that has missed another's moves only catches up,
+// since the player chose this change for a week that has moved on.
+fn change_week(make_change: pure fn(edit History) -> Bool) -> Bool {
+  shown = copy @saved.value
+  @saved.change(it => it == shown and make_change(edit it))
+}
+
 pub fn start(number: MarketNumber) {
   skip_show()
   @saved.set(History { number })
@@ -37,12 +44,11 @@ fn record_score() {
   @best_scores.change(it => it.record(number, score))
 }
 
-// Returns false if the move is against the rules, or a show is still on. A tab that has missed
-// another's moves only catches up, since the player chose this one for a game that has moved on.
+// Returns false if the move is against the rules, a show is still on, or this tab was behind.
 pub fn play(move: rules.Move) -> Bool {
   if @show is not none { return false }
-  (shown, before) = (copy @saved.value, copy @latest)
-  if not @saved.change(it => it == shown and it.add(move)) { return false }
+  before = copy @latest
+  if not change_week(week => week.add(move)) { return false }
   if @latest.phase == :over { record_score() }
   if move == :open_market {
     watch(:trade(@latest.bananas.sold - before.bananas.sold), before)
@@ -78,8 +84,5 @@ pub fn skip_show() {
 }
 
 pub fn undo() {
-  shown = copy @saved.value
-  if @can_undo {
-    @saved.change(it => if it == shown { it.undo() })
-  }
+  if @can_undo { _ = change_week(week => { week.undo(); true }) }
 }
