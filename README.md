@@ -35,6 +35,7 @@ Where the brief was silent, I decided these:
 - Monkey's view is drawn in place of the chalk, so it turns itself off when a new scheme is chalked.
 - Monkey's view and the warning that a tile completes a road go by today's reach, not tomorrow's.
 - Tabs share one week. In a tab that has missed another's moves, the next move only catches it up.
+  So does starting a new week.
 
 ## What's proved
 

@@ -12,8 +12,8 @@ import ./session
 import ./sheets
 
 fn start(number: MarketNumber) {
+  if not session.start(number) { return }
   hand.put_down()
-  session.start(number)
   sheets.close()
 }
 

@@ -32,9 +32,13 @@ fn change_week(make_change: pure fn(edit History) -> Bool) -> Bool {
   @saved.change(it => it == shown and make_change(edit it))
 }
 
-pub fn start(number: MarketNumber) {
+// Returns false if this tab was behind, and so hadn't shown the week that would be given up.
+pub fn start(number: MarketNumber) -> Bool {
   skip_show()
-  @saved.set(History { number })
+  change_week(week => {
+    week = History { number }
+    true
+  })
 }
 
 pub fn best_at(number: MarketNumber) -> Int? { @best_scores.value.by_market.get(number) }
@@ -84,5 +88,10 @@ pub fn skip_show() {
 }
 
 pub fn undo() {
-  if @can_undo { _ = change_week(week => { week.undo(); true }) }
+  if @can_undo {
+    _ = change_week(week => {
+      week.undo()
+      true
+    })
+  }
 }

@@ -108,3 +108,16 @@ test "the game goes on when there's no room to save it" {
   place(tab, "Tile 4: tree", "B1")
   expect tiles(tab).size == 3
 }
+
+test "a new week can be started over a save that can't be read, or with no room to save" {
+  tab = open_game()
+  tab.store(:local, "week", "\{oops")
+  tab.reload()
+  for (number, is_full) in [(2, false), (3, true), (4, true)] {
+    tab.set_storage_full(is_full)
+    tab.click("Market {number - 1}")
+    tab.type("Market number", "{number}")
+    tab.click("Start")
+    expect tab.is_visible("Market {number}")
+  }
+}
