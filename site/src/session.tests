@@ -68,6 +68,23 @@ test "a tab that's behind doesn't take back a tile that it never showed" {
   expect tiles(tab).size == 3
 }
 
+test "a tab that catches up from one evening to the next shows the chalk, and not his road" {
+  tab = open_game()
+  resume(tab, History { moves: [:open_market] })
+  tab.click("Monkey's view")
+  save_unheard(tab, History { moves: idle_days(1) + [:open_market] })
+  tab.click("Let him try")
+  expect tab.attribute("Monkey's view", "aria-pressed") == "false"
+}
+
+test "a tree that's held as a tab catches up doesn't turn into the next day's lanterns" {
+  tab = open_game()
+  save_unheard(tab, History { moves: idle_days(1) })
+  place(tab, "Tile 3: tree", "H2")
+  click_square(tab, "H2")
+  expect tiles(tab).size == 5
+}
+
 test "results that were left open in a tab don't wipe out the week that another tab began" {
   tab = open_game()
   resume(tab, History { moves: idle_days(7) })
