@@ -1,5 +1,5 @@
 import json
-import test_tabs { BrowserTab, wait }
+import test_tabs { BrowserTab, css, wait }
 
 import ./player {
   click_square, end_turn, has_tree, idle_days, open_game, place, resume, tally, text_of, tiles,
@@ -83,6 +83,37 @@ test "a tree that's held as a tab catches up doesn't turn into the next day's la
   place(tab, "Tile 3: tree", "H2")
   click_square(tab, "H2")
   expect tiles(tab).size == 5
+}
+
+// Each differs from the first or the second in its day, its time of day, its market or its scheme.
+fn some_turns() -> List<History> {
+  [
+    History {},
+    History { moves: [:open_market] },
+    History { moves: idle_days(1) },
+    History { moves: idle_days(1) + [:open_market] },
+    History { number: 4 },
+    History { number: 4, moves: [:open_market] },
+    History { moves: [:place(2, at(3, 3), :south), :open_market] },
+  ]
+}
+
+test "wherever another tab takes the week, no tile stays held and no new scheme stays hidden" {
+  set_time_limit(120s)
+  tab = open_game()
+  tab.set_frame_rate(1)
+  for from in some_turns()[..2] {
+    for to in some_turns().filter(turn => turn != from) {
+      tab.store(:local, "week", json.encode(from))
+      tab.click("Tile 2: shade cloth")
+      if tab.attribute("Monkey's view", "aria-pressed") == "false" { tab.click("Monkey's view") }
+      expect tab.count(css(".tile[aria-pressed=true]")) == 1
+
+      tab.store(:local, "week", json.encode(to))
+      expect tab.count(css(".tile[aria-pressed=true]")) == 0
+      expect tab.attribute("Monkey's view", "aria-pressed") == "{to.game().phase == :morning}"
+    }
+  }
 }
 
 test "results that were left open in a tab don't wipe out the week that another tab began" {
