@@ -31,6 +31,13 @@ pub fn pick_up(index: Int) {
 
 pub fn put_down() { @slot = none }
 
+// In another turn the slot may have a different tile, which the player never picked up.
+task let_go_when_the_turn_ends {
+  restart on session.turn
+
+  put_down()
+}
+
 pub fn turn() {
   if @can_turn { @facing = turned(@facing) }
 }

@@ -13,13 +13,11 @@ pub var shows_road = false
 
 pub fn toggle_road() { @shows_road = not @shows_road }
 
-live is_evening = session.game.phase is :evening(_)
-
 // His road is drawn in place of the chalk, so it makes way when there's a new scheme to see.
 task make_way_for_the_chalk {
-  restart on @is_evening
+  restart on session.turn
 
-  if @is_evening { @shows_road = false }
+  if session.game.phase is :evening(_) { @shows_road = false }
 }
 
 // The game as it would be with the tile that's being tried.

@@ -22,6 +22,10 @@ pub var show: Show? = none
 
 live latest = @saved.value.game()
 pub live game = @show?.before else @latest
+
+// This changes with each new hand or scheme, even if another tab has moved on by several at once.
+pub live turn = (@game.number, @game.day, @game.phase)
+
 pub live can_undo = @show is none and @saved.value.can_undo()
 pub live is_under_way = @latest.phase != :over and not @saved.value.moves.is_empty()
 

@@ -1,5 +1,4 @@
 // Whose turn it is, the tiles to take it with, and the button that ends it.
-import ./hand
 import ./rules/game { Game }
 import ./rules/week { Day }
 import ./session
@@ -58,7 +57,6 @@ pub view Turn() {
 pub fn go_on() {
   if session.show is not none { return }
   if session.game.phase == :over { return sheets.open(:results) }
-  hand.put_down()
   _ = session.play(if session.game.phase == :morning { :open_market } else { :let_him_try })
 }
 
