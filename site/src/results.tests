@@ -1,6 +1,9 @@
-import test_tabs { BrowserTab, css, role }
+import test_tabs { BrowserTab, becomes_true, css, role, wait }
 
-import ./player { click_square, end_turn, open_game, place, tally, text_of, tiles }
+import ./player {
+  click_square, end_turn, idle_days, open_game, place, resume, tally, text_of, tiles,
+}
+import ./rules/history { History }
 
 with test_tabs
 
@@ -70,4 +73,36 @@ test "choosing a market warns first, refuses a bad number, and empties the hand"
   expect text_of(tab, ".news") == "Nothing within his reach joins up with the bananas."
   tab.click("Call it a night")
   expect text_of(tab, "#last-night") == "There was no raid on Monday."
+}
+
+fn begin_the_last_raid(tab: BrowserTab) {
+  tab.set_frame_rate(1)
+  resume(tab, History { moves: idle_days(6) + [:open_market] })
+  tab.click("Let him try")
+}
+
+fn wait_for_the_week_to_end(tab: BrowserTab) {
+  expect becomes_true(10s, () => tab.count(css(".skip")) == 0)
+}
+
+test "on a phone, a tap on Skip that comes just too late doesn't throw the results away" {
+  tab = open_game()
+  tab.resize(390, 844)
+  begin_the_last_raid(tab)
+  skip = tab.bounding_box("Skip")
+  wait_for_the_week_to_end(tab)
+  sheet = tab.bounding_box(css("dialog"))
+  tab.finger_down(css("dialog"), skip.x + 80.0 - sheet.x, skip.y + 16.0 - sheet.y)
+  tab.finger_up()
+  expect tab.is_visible("You scored -63")
+}
+
+test "a market's number that's typed as the week ends is the one that starts" {
+  tab = open_game()
+  begin_the_last_raid(tab)
+  tab.click("Market 1")
+  tab.type("Market number", "77")
+  wait_for_the_week_to_end(tab)
+  tab.press("enter")
+  expect tab.is_visible("Market 77")
 }
