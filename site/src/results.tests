@@ -106,3 +106,38 @@ test "a market's number that's typed as the week ends is the one that starts" {
   tab.press("enter")
   expect tab.is_visible("Market 77")
 }
+
+test "no key, and no click on any of their buttons, loses the results just as they come up" {
+  set_time_limit(120s)
+  tab = open_game()
+  begin_the_last_raid(tab)
+  tab.focus("Skip")
+  wait_for_the_week_to_end(tab)
+  sheet = tab.bounding_box(css("dialog"))
+  for button in tab.bounding_boxes(css("dialog button")) {
+    tab.point_at(css("dialog"), button.x + 9.0 - sheet.x, button.y + 9.0 - sheet.y)
+    tab.pointer_down()
+    tab.pointer_up()
+    expect tab.is_visible("You scored -63")
+  }
+
+  // Someone who's hurrying the raid along by key may go on for longer.
+  tab.reload()
+  wait(2s)
+  for key in ["enter", "space", "n", "s"] {
+    tab.press(key)
+    expect tab.is_visible("You scored -63")
+  }
+}
+
+test "the results wait for whichever dialog is open as the week ends" {
+  tab = open_game()
+  begin_the_last_raid(tab)
+  tab.click(each("Market 1", "How to play"))
+  opened = tab.name_of(css("dialog"))
+  wait_for_the_week_to_end(tab)
+  expect tab.name_of(css("dialog")) == opened
+  tab.press("escape")
+  tab.click("See the results")
+  expect tab.is_visible("You scored -63")
+}
