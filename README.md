@@ -32,6 +32,7 @@ Where the brief was silent, I decided these:
 - Shoppers buy from the square that a stall faces. Stalls and trees block their way.
 - Undo takes back tiles, but not the opening of the market or a raid.
 - The week ends early if the stand is emptied.
+- The results come up as the week ends, unless another dialog is open. Their buttons wait a second.
 - Monkey's view is drawn in place of the chalk, so it turns itself off when a new scheme is chalked.
 - Monkey's view and the warning that a tile completes a road go by today's reach, not tomorrow's.
 - Tabs share one week. In a tab that has missed another's moves, the next move only catches it up.

@@ -130,10 +130,10 @@ button.tile[aria-pressed="true"] { border-color: #c2412d; background: #fffbef; b
 .tally li.stolen { color: #ad3320 }
 
 dialog { background: var(--paper); color: var(--ink) }
+dialog h2 { outline: none }
 .help p { color: inherit }
 :is(.buttons, dialog) button:not(.primary) { background: #f0dcae }
 .help { width: 40rem; font-size: 0.925rem }
-.help h2 { outline: none }
 .samples { display: grid; grid-template-columns: repeat(auto-fit, minmax(15rem, 1fr)); gap: 0.5rem; padding: 0; list-style: none }
 .samples li { display: flex; align-items: center; gap: 0.5rem; margin: 0; padding: 0.4rem; border-radius: 10px; background: #f5e0b2; font-size: 0.85rem; line-height: 1.3 }
 .samples canvas { flex: none; width: 4rem }

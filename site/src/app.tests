@@ -20,6 +20,7 @@ test "a full market that sells its last banana ends the week with three stars" {
   end_turn(tab, "Open the market")
   expect tally(tab) == "275 sold, 0 on display, 25 stolen"
   expect tab.is_visible("You scored 250") and tab.is_visible(role(:img, "3 of 3 stars"))
+  wait(1s)
   tab.click("Play this market again")
   expect tab.is_visible("Market 2") and text_of(tab, "#when") == "Monday morning"
 }

@@ -21,6 +21,14 @@ pub view Results() {
   live number = session.game.number
   live count = session.game.bananas
   live stars = stars_for(@count.score())
+  var is_new = true
+
+  // The results come up unasked, so a press at first was meant for the raid. For the same reason,
+  // the focus doesn't start on a button.
+  task settle {
+    await sleep(1s)
+    @is_new = false
+  }
 
   <Dialog class="results light" aria-label="The week's results" on.close={sheets.close()}>
     <div class="stars" role="img" aria-label="{@stars} of 3 stars">
@@ -28,7 +36,7 @@ pub view Results() {
         <span class.earned={i < @stars}><Icon name={icons.star}/>"{needed}"</span>
       }
     </div>
-    <h2>"You scored {@count.score()}"</h2>
+    <h2 tabindex="-1" autofocus>"You scored {@count.score()}"</h2>
     <p>{verdict(@stars)}</p>
     <p id="sum">
       "{@count.sold} sold, less {@count.stolen} stolen, with {@count.on_display} still on display. "
@@ -36,8 +44,12 @@ pub view Results() {
     </p>
     <Diary entries={session.game.diary}/>
     <footer class="buttons">
-      <button on.click={start(@number)}>"Play this market again"</button>
-      <button class="primary" autofocus on.click={start(MarketNumber.of(@number + 1) else 1)}>
+      <button disabled={@is_new} on.click={start(@number)}>"Play this market again"</button>
+      <button
+        class="primary"
+        disabled={@is_new}
+        on.click={start(MarketNumber.of(@number + 1) else 1)}
+      >
         "Next market"
       </button>
     </footer>

@@ -37,6 +37,7 @@ test "an idle week's results add up, day by day, and the next market follows" {
   tab.press("escape")
   expect tab.count(css("dialog")) == 0 and tab.is_disabled("Tile 2: shade cloth")
   tab.click("See the results")
+  wait(1s)
   tab.click("Next market")
   expect tab.count(css("dialog")) == 0 and tally(tab) == "0 sold, 300 on display, 0 stolen"
   tab.click("Market 2")

@@ -120,6 +120,7 @@ test "results that were left open in a tab don't wipe out the week that another 
   tab = open_game()
   resume(tab, History { moves: idle_days(7) })
   save_unheard(tab, History { number: 2, moves: idle_days(4) })
+  wait(1s)
   tab.click("Next market")
   expect text_of(tab, "#when") == "Friday morning" and tab.is_visible("Market 2")
 }

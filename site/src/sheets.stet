@@ -13,11 +13,13 @@ pub fn close() { @current = none }
 
 live is_over = session.game.phase == :over
 
-// The results come up as the week ends, and go if another tab starts a new one.
+// The results come up as the week ends, unless another dialog is in use, and go if another tab
+// starts a new one.
 task follow_the_week {
   restart on @is_over
 
-  if @is_over { open(:results) } else if @current == some(:results) { close() }
+  if @is_over and @current is none { open(:results) }
+  if not @is_over and @current == some(:results) { close() }
 }
 
 pub view Sheets() {
