@@ -46,6 +46,13 @@ test "a double click opens the market without wasting the answer" {
   expect text_of(tab, "#tiles-left") == "1 tile to place"
 }
 
+test "a double tap on a quiet night doesn't open the next day's market" {
+  tab = open_game()
+  resume(tab, History { number: 3, moves: [:open_market] })
+  for _ in 0..2 { tab.tap(css(".turn .primary")) }
+  expect text_of(tab, "#when") == "Tuesday morning" and not tab.is_visible("Skip")
+}
+
 test "a click on Skip that comes just too late doesn't send the monkey in" {
   tab = open_game()
   tab.set_frame_rate(1)
