@@ -1,8 +1,10 @@
+import json
 import test_tabs { BrowserTab, css, wait }
 
 import ./player {
   advice, click_square, end_turn, hover_over, open_game, place, resume, tally, text_of, tiles,
 }
+import ./rules/game { Move }
 import ./rules/history { History }
 
 with test_tabs
@@ -51,6 +53,39 @@ test "a double tap on a quiet night doesn't open the next day's market" {
   resume(tab, History { number: 3, moves: [:open_market] })
   for _ in 0..2 { tab.tap(css(".turn .primary")) }
   expect text_of(tab, "#when") == "Tuesday morning" and not tab.is_visible("Skip")
+}
+
+fn press_twice(tab: BrowserTab, way: Str) {
+  button = css(".turn .primary")
+  match way {
+    "click" => tab.double_click(button)
+    "tap" => for _ in 0..2 { tab.tap(button) }
+    else => for _ in 0..2 { tab.press_in(button, way) }
+  }
+}
+
+test "however the button is pressed twice, on any kind of turn, just one turn ends" {
+  set_time_limit(120s)
+  tab = open_game()
+  tab.set_frame_rate(1)
+  turns: List<(History, Move)> = [
+    (History {}, :open_market),
+    (History { moves: [:open_market] }, :let_him_try),
+    (History { number: 3, moves: [:open_market] }, :let_him_try),
+  ]
+  for (week, move) in turns {
+    for way in ["click", "tap", "enter", "space", "n"] {
+      resume(tab, week)
+      press_twice(tab, way)
+      expect tab.stored(:local, "week")
+        == json.encode(History { ..week, moves: week.moves + [move] })
+    }
+  }
+
+  // The next morning is still there to be played.
+  wait(1s)
+  tab.click("Open the market")
+  expect tab.is_visible("Skip")
 }
 
 test "a click on Skip that comes just too late doesn't send the monkey in" {
