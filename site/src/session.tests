@@ -38,9 +38,10 @@ test "a tab that's behind catches up, and doesn't let him try a scheme that it n
   tab = open_game()
   resume(tab, History { moves: [:open_market] })
   save_unheard(tab, History { moves: idle_days(1) + [:open_market] })
-  tab.click("Let him try")
+  for _ in 0..2 { tab.tap("Let him try") }
   expect text_of(tab, "#when") == "Tuesday evening" and not tab.is_visible("Skip")
   expect tally(tab) == "12 sold, 283 on display, 5 stolen"
+  wait(1s)
   end_turn(tab, "Let him try")
   expect tally(tab) == "12 sold, 273 on display, 15 stolen"
 }

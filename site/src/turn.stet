@@ -55,9 +55,18 @@ pub view Turn() {
 }
 
 pub fn go_on() {
-  if session.show is not none { return }
+  if session.show is not none or pause.running { return }
   if session.game.phase == :over { return sheets.open(:results) }
   _ = session.play(if session.game.phase == :morning { :open_market } else { :let_him_try })
+  if session.show is none { pause() }
+}
+
+// After a quiet night, or as a tab catches up, there's no show to take the second half of a double
+// press. That would end a turn that the player hasn't seen.
+action pause() {
+  restart if running
+
+  await sleep(500ms)
 }
 
 fn time_of_day(now: Game) -> Text {
