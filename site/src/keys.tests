@@ -1,6 +1,7 @@
-import test_tabs { css }
+import test_tabs { css, wait }
 
-import ./player { advice, has_tree, open_game, text_of, tiles }
+import ./player { advice, has_tree, open_game, resume, text_of, tiles }
+import ./rules/history { History }
 
 with test_tabs
 
@@ -29,4 +30,28 @@ test "keys that are typed in a dialog don't reach the game" {
   tab.press_in("Cancel", "n")
   tab.click("Cancel")
   expect tab.count(css(".tile[aria-pressed=true]")) == 0 and tab.is_visible("Open the market")
+}
+
+test "a held Tab goes on past the button that ends the turn" {
+  tab = open_game()
+  tab.focus("Tile 5: lantern string")
+  tab.key_down("tab")
+  expect tab.is_focused("Open the market")
+  tab.key_repeat("tab")
+  expect not tab.is_focused("Open the market")
+}
+
+test "a held key ends only one turn" {
+  tab = open_game()
+  resume(tab, History { number: 3, moves: [:open_market] })
+  key = each("enter", "space", "n")
+  tab.focus("Call it a night")
+  tab.key_down(key)
+  for _ in 0..2 {
+    wait(1s)
+    tab.key_repeat(key)
+  }
+
+  tab.key_up(key)
+  expect text_of(tab, "#when") == "Tuesday morning" and not tab.is_visible("Skip")
 }
