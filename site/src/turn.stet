@@ -41,12 +41,11 @@ pub view Turn() {
       } else {
         <button class="skip" on.click={session.skip_show()}>"Skip"</button>
       }
-      // This ignores a double click or a held key, either of which could end two turns.
+      // This ignores the rest of a double click, however slow, which could end two turns.
       <button
         class="primary"
         aria-disabled={session.show is not none}
         on.click={if event.click_count <= 1 { go_on() }}
-        on.keydown={if event.repeat { event.prevent_default() }}
       >
         {next_step(session.game)}
       </button>
