@@ -50,3 +50,21 @@ test "a right click turns the held stall, and doesn't place it" {
   click_square(tab, "B7")
   expect advice(tab).starts_with("B7: lime stall, facing west.")
 }
+
+test "a double click on a dialog's button doesn't place the held tile behind it" {
+  tab = open_game()
+  tab.click("Tile 2: shade cloth")
+  tab.click("Market 1")
+  tab.double_click("Cancel")
+  expect tiles(tab).size == 5
+}
+
+test "sliding off a button and onto the market doesn't place the held tile" {
+  tab = open_game()
+  tab.click("Tile 1: lime stall")
+  tab.hover("Turn")
+  tab.pointer_down()
+  hover_over(tab, "H2")
+  tab.pointer_up()
+  expect tiles(tab).size == 5
+}
