@@ -68,3 +68,22 @@ test "sliding off a button and onto the market doesn't place the held tile" {
   tab.pointer_up()
   expect tiles(tab).size == 5
 }
+
+test "a press places a tile only if it began on a tile or on the market" {
+  set_time_limit(120s)
+  tab = open_game()
+  tab.click("Tile 2: shade cloth")
+  others =
+    css("header > *, #advice, .panel:not(.turn), .turn > h2, #instruction, .turn .buttons > *")
+  page = tab.bounding_box(css("main"))
+  for part in tab.bounding_boxes(others) {
+    tab.point_at(css("main"), part.x + 9.0 - page.x, part.y + 9.0 - page.y)
+    tab.pointer_down()
+    hover_over(tab, "H2")
+    tab.pointer_up()
+    expect tiles(tab).size == 5
+  }
+
+  click_square(tab, "H2")
+  expect tiles(tab).size == 4
+}
