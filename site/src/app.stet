@@ -1,4 +1,5 @@
 import ./board { Board }
+import ./hand
 import ./keys
 import ./panels { Advice, Customers }
 import ./session
@@ -14,7 +15,7 @@ import ./turn { Calendar, Turn }
 claim never uses Storage.set except [session.change_week, session.record_score, sound.toggle]
 
 view Page() {
-  <main class="game light" on.keydown={keys.press(event)}>
+  <main class="game light" on.keydown={keys.press(event)} on.pointerup={hand.loosen()}>
     <header>
       <h1>"Market " <em>"With a"</em> " Monkey"</h1>
       <Calendar/>

@@ -70,7 +70,7 @@ fn square_under(event: PointerEvent) -> Spot? {
 // Placing happens on release, so a tile can also be dragged here from the hand.
 fn release(event: PointerEvent) {
   if event.touch { return hand.tap(square_under(event)) }
-  if event.button != 0 or event.ctrl { return }
+  if event.button != 0 or event.ctrl or not hand.is_gripping { return }
   hand.aim_at(square_under(event))
   hand.place()
 }
@@ -84,6 +84,9 @@ pub view Board() {
     on.keydown.enter.prevent={hand.place()}
     on.keydown.space.prevent={hand.place()}
     on.mount={await animate(element)}
+    on.pointerdown={hand.grip()}
+    // The first half of a double click may have closed a dialog that was over this square.
+    on.mousedown={if event.click_count > 1 { hand.loosen() }}
     on.pointermove={if not event.touch { hand.aim_at(square_under(event)) }}
     on.pointerleave={if not event.touch { hand.aim_at(none) }}
     on.pointerup={release(event)}

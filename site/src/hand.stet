@@ -10,6 +10,9 @@ pub var facing = Facing.south
 pub var aim: Spot? = none
 pub var is_by_touch = false
 
+// Whether the pointer went down on a tile or on the market, and hasn't come up yet.
+pub var is_gripping = false
+
 pub live held: Piece? = piece_in(@slot else -1)?.turned_to(@facing)
 pub live can_turn = @held is some(:stall(_, _))
 pub live preview = try_held_tile()
@@ -32,11 +35,15 @@ pub fn pick_up(index: Int) {
 pub fn put_down() { @slot = none }
 
 // In another turn the slot may have a different tile, which the player never picked up.
-task let_go_when_the_turn_ends {
+task put_down_when_the_turn_ends {
   restart on session.turn
 
   put_down()
 }
+
+pub fn grip() { @is_gripping = true }
+
+pub fn loosen() { @is_gripping = false }
 
 pub fn turn() {
   if @can_turn { @facing = turned(@facing) }

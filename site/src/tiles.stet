@@ -29,12 +29,17 @@ view Tile(slot: Int, piece: Piece) {
     aria-label="Tile {slot + 1}: {piece_name(piece)}"
     aria-pressed={@is_held}
     disabled={hand.piece_in(slot) is none}
-    on.pointerdown={if not event.touch { hand.pick_up(slot) }}
+    on.pointerdown={if not event.touch { start_drag(slot) }}
     on.click={hand.pick_up(slot)}
   >
     <Portrait piece={@shown}/>
     <span>{capitalized(piece_name(piece))}</span>
   </button>
+}
+
+fn start_drag(slot: Int) {
+  hand.pick_up(slot)
+  hand.grip()
 }
 
 pub view Portrait(piece: Piece) {
