@@ -186,3 +186,15 @@ test "a night with no route has its one tile too, and a road that it opens isn't
   tab.click("Call it a night")
   expect tally(tab) == "5 sold, 295 on display, 0 stolen"
 }
+
+test "once the tile of a quiet night has opened a road, the page stops saying that there's none" {
+  tab = open_game()
+  resume(tab, History { number: 3, moves: [:open_market] })
+  place(tab, "Tile 2: shade cloth", "F5")
+  expect text_of(tab, ".news") == "There's a road to the bananas now, but he keeps to the chalk."
+  expect text_of(tab, "#instruction") == "Your tile is in place, and tonight is still safe."
+
+  tab.click("Undo")
+  place(tab, "Tile 2: shade cloth", "A1")
+  expect text_of(tab, ".news") == "Nothing within his reach joins up with the bananas."
+}
