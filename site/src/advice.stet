@@ -55,6 +55,15 @@ fn about_monkey(before: Game, after: Game) -> Text {
   }
 }
 
+// What the slate says on a night when his chalk stops short.
+pub fn about_dead_end(now: Game) -> Str {
+  // The player is told that nothing joins up just when that's so of the market as it stands.
+  claim (result == "Nothing within his reach joins up with the bananas.")
+    == not can_get_to(now.market.layout, now.day.reach, banana_stand)
+
+  "Nothing within his reach joins up with the bananas."
+}
+
 fn has_route(current: Game) -> Bool {
   claim result == can_get_to(current.market.layout, current.day.reach, banana_stand)
 

@@ -1,4 +1,5 @@
 // The monkey's slate, which states his reach and spells out his scheme.
+import ./advice { about_dead_end }
 import ./hand
 import ./names { reach_name }
 import ./panels { Figure }
@@ -20,7 +21,7 @@ pub view Slate() {
     if session.game.raid() is some(raid) {
       <Scheme raid={raid} answered={hand.preview?.game()?.raid() else raid}/>
     } else if session.game.phase is :evening(_) {
-      <p class="news">"Nothing within his reach joins up with the bananas."</p>
+      <p class="news">{about_dead_end(session.game)}</p>
     } else {
       <p class="news">
         <span id="last-night">{last_night(session.game.diary.last())}</span>

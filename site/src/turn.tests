@@ -5,6 +5,7 @@ import ./player {
   advice, click_square, end_turn, hover_over, open_game, place, resume, tally, text_of, tiles,
 }
 import ./rules/game { Move }
+import ./rules/grid { at }
 import ./rules/history { History }
 
 with test_tabs
@@ -197,4 +198,16 @@ test "once the tile of a quiet night has opened a road, the page stops saying th
   tab.click("Undo")
   place(tab, "Tile 2: shade cloth", "A1")
   expect text_of(tab, ".news") == "Nothing within his reach joins up with the bananas."
+}
+
+test "on every kind of turn, the instruction changes when the last tile has been placed" {
+  var now = each(Game(1), Game(3))
+  if each(false, true) { now.play(:open_market) }
+  invitation = instruction(now)
+  while now.tiles_left > 0 {
+    expect instruction(now) == invitation
+    now.play(:place(now.tiles_left, at(now.tiles_left, 0), :south))
+  }
+
+  expect instruction(now) != invitation
 }
