@@ -61,7 +61,11 @@ pub fn about_dead_end(now: Game) -> Str {
   claim (result == "Nothing within his reach joins up with the bananas.")
     == not can_get_to(now.market.layout, now.day.reach, banana_stand)
 
-  "Nothing within his reach joins up with the bananas."
+  if has_route(now) {
+    "There's a road to the bananas now, but he keeps to the chalk."
+  } else {
+    "Nothing within his reach joins up with the bananas."
+  }
 }
 
 fn has_route(current: Game) -> Bool {

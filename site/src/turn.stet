@@ -85,8 +85,9 @@ fn instruction(now: Game) -> Str {
       "He'll keep to the chalk. Face a stall at his route, or light it with lanterns."
     (:evening(:route(_)), false) =>
       "Your answer is in place, and it stays for the rest of the week."
-    (:evening(:dead_end(_)), _) =>
+    (:evening(:dead_end(_)), true) =>
       "He can't find a way, so tonight is safe. The evening's tile is yours to spend."
+    (:evening(:dead_end(_)), false) => "Your tile is in place, and tonight is still safe."
     (:over, _) => "The market has shut for the week."
   }
 }
