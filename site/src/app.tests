@@ -17,7 +17,9 @@ test "a full market that sells its last banana ends the week with three stars" {
   week = careful_week(2)
   expect week.moves.last() == some(:open_market)
   resume(tab, History { ..week, moves: week.moves[..week.moves.size - 1] })
-  end_turn(tab, "Open the market")
+  tab.click("Open the market")
+  expect text_of(tab, "#instruction") == "The gate is open, and 61 customers want a banana."
+  tab.click("Skip")
   expect tally(tab) == "275 sold, 0 on display, 25 stolen"
   expect tab.is_visible("You scored 250") and tab.is_visible(role(:img, "3 of 3 stars"))
   wait(1s)
