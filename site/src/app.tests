@@ -27,6 +27,21 @@ test "a full market that sells its last banana ends the week with three stars" {
   expect tab.is_visible("Market 2") and text_of(tab, "#when") == "Monday morning"
 }
 
+test "each morning of a busy week announces the customers that the panel promised" {
+  set_time_limit(120s)
+  tab = open_game()
+  tab.set_frame_rate(1)
+  week = careful_week(2)
+  for i, move in week.moves {
+    if move != :open_market { continue }
+    resume(tab, History { ..week, moves: week.moves[..i] })
+    promised = text_of(tab, ".customers h2 .figure")
+    tab.click("Open the market")
+    expect text_of(tab, "#instruction")
+      == "The gate is open, and {promised} customers want a banana."
+  }
+}
+
 test "a tile that completes his road says so, and then he uses it" {
   tab = open_game()
   resume(tab, History { number: 3 })
