@@ -1,4 +1,5 @@
 // Whose turn it is, the tiles to take it with, and the button that ends it.
+import ./rules/customers { crowd_for }
 import ./rules/game { Game }
 import ./rules/week { Day }
 import ./session
@@ -26,9 +27,7 @@ pub view Turn() {
     </h2>
     <p id="instruction">
       match session.show?.act {
-        some(
-          :trade(sold)
-        ) => "The gate is open, and {sold.with_noun("customer wants", "customers want")} a banana."
+        some(:trade(_)) => "{announcement(session.game)}"
         some(:raid(_)) => "Here he comes…"
         none => "{instruction(session.game)}"
       }
@@ -74,6 +73,11 @@ fn time_of_day(now: Game) -> Text {
     :evening(_) => "{now.day.title} evening"
     :over => "Closing time"
   }
+}
+
+fn announcement(now: Game) -> Text {
+  crowd = crowd_for(now.market.layout).total()
+  "The gate is open, and {crowd.with_noun("customer wants", "customers want")} a banana."
 }
 
 fn instruction(now: Game) -> Str {
