@@ -77,6 +77,7 @@ pub fn Game.play(edit self, move: Move) {
   spec before = old self
 
   claim never panics
+  claim terminates
 
   // Every fair move is accepted, and any other changes nothing.
   claim succeeds == is_fair(before, move)

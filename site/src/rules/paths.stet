@@ -57,6 +57,7 @@ pub spec fn has_no_repeats(trails: [Trail]) -> Bool {
 
 // Returns trails to everywhere that can be reached, with the shortest first.
 pub fn explore(terrain: Terrain) -> List<Trail> {
+  claim terminates
   claim every trail in result { is_trail(terrain, trail) }
   claim has_no_repeats(result)
   claim every path: List<Spot> {
@@ -73,8 +74,15 @@ pub fn explore(terrain: Terrain) -> List<Trail> {
     // Every step from those before `done` is matched by some trail.
     invariant every i in 0..done { is_followed_up(terrain, trails, trails[i]) }
 
+    // No trail crosses itself, so they can't go on getting longer.
+    invariant every trail in trails { never_turns_back(trails, trail) }
+    decreases (room_to_grow(trails, done), waiting_at_this_length(trails, done))
+
     from = copy trails[done]
+    proof fits_the_grid(from.path)
+    spec before = trails
     follow_up(terrain, edit trails, from)
+    proof the_queue_moves_on(before, trails, done)
     done += 1
   }
 
@@ -111,15 +119,23 @@ fn follow_up(terrain: Terrain, edit trails: List<Trail>, from: Trail) {
   proved require is_trail(terrain, from)
   proved require every trail in trails { is_trail(terrain, trail) }
   proved require every trail in trails { trail.path.size <= from.path.size + 1 }
+  proved require never_turns_back(trails, from)
+  proved require every trail in trails { never_turns_back(trails, trail) }
   claim every trail in trails { is_trail(terrain, trail) }
   claim trails.starts_with(old trails)
   claim if has_no_repeats(old trails) { has_no_repeats(trails) }
   claim every i in (old trails).size..trails.size { trails[i].path.size == from.path.size + 1 }
   claim is_followed_up(terrain, trails, from)
+  claim every trail in trails { never_turns_back(trails, trail) }
 
   for spot, _ in terrain.watchers {
+    invariant never_turns_back(trails, from)
+    invariant every trail in trails { never_turns_back(trails, trail) }
+
     if from.end.is_within(terrain.stride, spot) and not has_match(terrain, trails, from, spot) {
-      trails.push(extended(terrain, from, spot))
+      next = extended(terrain, from, spot)
+      proof a_new_step_is_to_a_new_spot(terrain, trails, from, next)
+      trails.push(next)
     }
   }
 }
@@ -140,7 +156,8 @@ fn extended(terrain: Terrain, from: Trail, spot: Spot) -> Trail {
   proved require is_trail(terrain, from)
   proved require terrain.watchers.has(spot) and from.end.is_within(terrain.stride, spot)
   claim is_trail(terrain, result) and matches_step(terrain, result, from, spot)
-  claim result.path.size == from.path.size + 1
+  claim result.path == from.path + [spot]
+  claim every one in from.witnesses { result.witnesses.has(one) }
 
   proof witnesses_add_up(terrain, from.path, spot)
   witnesses = from.witnesses.union(Set.of(terrain.watchers[spot]))

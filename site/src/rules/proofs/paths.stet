@@ -73,3 +73,68 @@ pub proof fn unwatched_trails_end_apart(terrain: Terrain, trails: [Trail]) {
     every one: Spot { not trail.witnesses.has(one) }
   }
 }
+
+// The trail doesn't cross itself. Nor can a step from it, since each of its spots is the end of a
+// trail that's at least as quiet.
+spec fn never_turns_back(trails: [Trail], trail: Trail) -> Bool {
+  trail.path.all_distinct(it => it) and every spot in trail.path { is_settled(trails, trail, spot) }
+}
+
+spec fn is_settled(trails: [Trail], trail: Trail, spot: Spot) -> Bool {
+  any other in trails {
+    other.end == spot and every one in other.witnesses { trail.witnesses.has(one) }
+  }
+}
+
+// With the roofs, there are 11 columns of 8 spots.
+proof fn fits_the_grid(path: [Spot]) {
+  require path.all_distinct(it => it)
+  claim path.size <= 88
+
+  pigeonhole_in_range(path, spot => (spot.column + 1) * 8 + spot.row + 1, 0, 88)
+}
+
+proof fn a_new_step_is_to_a_new_spot(terrain: Terrain, trails: [Trail], from: Trail, next: Trail) {
+  require never_turns_back(trails, from) and next.path == from.path + [next.end]
+  require every one in from.witnesses { next.witnesses.has(one) }
+  require every trail in trails { never_turns_back(trails, trail) }
+  require every trail in trails { trail.path.size <= from.path.size + 1 }
+  require not any other in trails { matches_step(terrain, other, from, next.end) }
+  claim never_turns_back(trails + [next], from)
+  claim every trail in trails + [next] { never_turns_back(trails + [next], trail) }
+
+  prove not is_settled(trails, from, next.end)
+  prove not from.path.has(next.end)
+  prove next.path.all_distinct(it => it)
+  prove is_settled(trails + [next], next, next.end)
+  prove every spot in from.path { is_settled(trails + [next], next, spot) }
+  prove never_turns_back(trails + [next], next)
+  prove every trail in trails { never_turns_back(trails + [next], trail) }
+}
+
+// How much longer the next trail in the queue could get, and how many of its length are waiting.
+spec fn room_to_grow(trails: [Trail], done: Int) -> Int {
+  if 0 <= done < trails.size { max(89 - trails[done].path.size, 0) } else { 0 }
+}
+
+spec fn waiting_at_this_length(trails: [Trail], done: Int) -> Int {
+  if 0 <= done < trails.size {
+    trails[done..].count(trail => trail.path.size == trails[done].path.size)
+  } else {
+    0
+  }
+}
+
+proof fn the_queue_moves_on(before: [Trail], after: [Trail], done: Int) {
+  require 0 <= done < before.size and is_queued(before, done) and before[done].path.size <= 88
+  require after.starts_with(before)
+  require every i in before.size..after.size { after[i].path.size == before[done].path.size + 1 }
+  claim room_to_grow(after, done + 1) < room_to_grow(before, done)
+    or (room_to_grow(after, done + 1) == room_to_grow(before, done)
+      and waiting_at_this_length(after, done + 1) < waiting_at_this_length(before, done))
+
+  length = before[done].path.size
+  prove after[done + 1..] == before[done + 1..] + after[before.size..]
+  prove after[before.size..].count(trail => trail.path.size == length) == 0
+  prove before[done..] == [before[done]] + before[done + 1..]
+}
