@@ -61,6 +61,7 @@ fn in_chalk(now: Game) -> Diagram? {
 }
 
 fn monkeys_view(now: Game) -> List<Foothold>? {
+  claim (result is not none) == (@shows_road and @act is none)
   claim if result is some(footholds) { is_his_road(now.market.layout, now.day.reach, footholds) }
 
   if @shows_road and @act is none { footholds_in(now.market.layout, now.day.reach) } else { none }

@@ -18,13 +18,15 @@ pub spec fn is_his_road(layout: Layout, reach: Stride, footholds: [Foothold]) ->
   }) and every foothold in footholds { is_true_to(layout, reach, foothold) }
 }
 
-// It counts the eyes on its perch, and has just the jumps that he could make, roofs aside.
+// It counts the eyes on its perch, and has just the jumps that he could make, except that one roof
+// may stand for them all.
 spec fn is_true_to(layout: Layout, reach: Stride, foothold: Foothold) -> Bool {
   foothold.watchers == watchers_of(layout, foothold.perch).size and every from: Spot {
     is_a_jump = from != foothold.perch
       and can_get_to(layout, reach, from)
       and from.is_within(reach, foothold.perch)
-    if foothold.from.has(from) { is_a_jump } else { not (is_a_jump and from.is_paved()) }
+    stands_in = not from.is_paved() and foothold.from.any(other => not other.is_paved())
+    if foothold.from.has(from) { is_a_jump } else { not is_a_jump or stands_in }
   }
 }
 
@@ -52,6 +54,7 @@ fn perches_reached(layout: Layout, reach: Stride) -> List<Spot> {
 fn ways_onto(perch: Spot, nearby: [Spot]) -> List<Spot> {
   claim every way in result { nearby.has(way) }
   claim every spot in nearby { result.has(spot) or not spot.is_paved() }
+  claim result.any(way => not way.is_paved()) == nearby.any(spot => not spot.is_paved())
 
   var ways = nearby.filter(spot => spot.is_paved())
   roofs = nearby.filter(spot => not spot.is_paved())

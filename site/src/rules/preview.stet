@@ -11,13 +11,22 @@ pub data Preview { spot: Spot, piece: Piece, outcome: Outcome }
 pub fn preview_of(current: Game, slot: Int, spot: Spot, facing: Facing) -> Preview? {
   claim never panics
 
+  // Any tile that may be played can be tried on any free square, so no refusal goes unexplained.
+  spec tile = current.hand.get(slot) else none
+  spec is_free = spot.is_paved() and not current.market.layout.pieces.has(spot)
+  claim (result is not none) == (current.tiles_left > 0 and tile is not none and is_free)
+  claim if result is some(tried) { tried.piece == tile?.turned_to(facing) }
+
   // It shows a fit just when the move would be accepted, and then what the move would do.
   claim (result?.outcome is some(:fits(_))) == is_fair(current, :place(slot, spot, facing))
   claim if result is some(tried) {
     tried.spot == spot and match tried.outcome {
       :fits(game) => is_after_placing(current, game, slot, spot, facing)
         and game.market.layout.pieces.get(spot) == tried.piece
-      :cuts_off(stall) => not is_reachable(current.market.layout.plus(spot, tried.piece), stall)
+      :cuts_off(stall) => {
+        wanted = current.market.layout.plus(spot, tried.piece)
+        wanted.stalls().has(stall) and not is_reachable(wanted, stall)
+      }
     }
   }
 
