@@ -1,5 +1,5 @@
 import ./bananas { crop }
-import ./grid { at }
+import ./grid { all_spots, at }
 import ./layout { banana_stand }
 import ./market { Refusal }
 
@@ -65,6 +65,29 @@ test "every evening has its answer, Sunday's too, and the scheme is tried just o
   }
 
   expect game.phase == :over and game.day == :sunday
+}
+
+// The README puts this to the owner as an open question.
+test "a player who walls the shoppers in and keeps only stalls has no answer, but can play on" {
+  walling_in: List<Move> = [
+    :place(0, at(3, 6), :east), :place(2, at(5, 6), :south), :place(3, at(5, 5), :south),
+    :open_market, :let_him_try,
+    :place(0, at(5, 4), :west), :place(2, at(3, 4), :south),
+    :open_market, :let_him_try,
+  ]
+  all_but_stalls = [1, 3, 4].map(slot => Move.place(slot, at(slot, 0), :south))
+  var game = played(walling_in + all_but_stalls + [:open_market], number: 3)
+  expect game.tiles_left == 1 and game.raid() is not none
+  for slot in [0, 2] {
+    for spot in all_spots() {
+      for facing in Facing.all {
+        expect game.play(:place(slot, spot, facing)) fails Refusal.occupied | Refusal.cuts_off(_)
+      }
+    }
+  }
+
+  game.play(:let_him_try)
+  expect game.day == :thursday
 }
 
 test "a refused tile stays in the hand" {
