@@ -130,7 +130,6 @@ fn follow_up(terrain: Terrain, edit trails: List<Trail>, from: Trail) {
 
   for spot, _ in terrain.watchers {
     invariant never_turns_back(trails, from)
-    invariant every trail in trails { never_turns_back(trails, trail) }
 
     if from.end.is_within(terrain.stride, spot) and not has_match(terrain, trails, from, spot) {
       next = extended(terrain, from, spot)

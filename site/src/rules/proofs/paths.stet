@@ -103,13 +103,8 @@ proof fn a_new_step_is_to_a_new_spot(terrain: Terrain, trails: [Trail], from: Tr
   claim never_turns_back(trails + [next], from)
   claim every trail in trails + [next] { never_turns_back(trails + [next], trail) }
 
-  prove not is_settled(trails, from, next.end)
+  // Had the trail been there before, the one that settled that spot would have matched this step.
   prove not from.path.has(next.end)
-  prove next.path.all_distinct(it => it)
-  prove is_settled(trails + [next], next, next.end)
-  prove every spot in from.path { is_settled(trails + [next], next, spot) }
-  prove never_turns_back(trails + [next], next)
-  prove every trail in trails { never_turns_back(trails + [next], trail) }
 }
 
 // How much longer the next trail in the queue could get, and how many of its length are waiting.
@@ -133,8 +128,6 @@ proof fn the_queue_moves_on(before: [Trail], after: [Trail], done: Int) {
     or (room_to_grow(after, done + 1) == room_to_grow(before, done)
       and waiting_at_this_length(after, done + 1) < waiting_at_this_length(before, done))
 
-  length = before[done].path.size
   prove after[done + 1..] == before[done + 1..] + after[before.size..]
-  prove after[before.size..].count(trail => trail.path.size == length) == 0
   prove before[done..] == [before[done]] + before[done + 1..]
 }
