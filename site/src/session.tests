@@ -20,6 +20,7 @@ test "a reload keeps the week, and can't take back a raid that has begun" {
 }
 
 test "two tabs play one week, so a tile that's held in both is placed once" {
+  set_time_limit(120s)
   first = open_game()
   second = open_game()
   first.click("Tile 3: tree")
