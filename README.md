@@ -9,6 +9,19 @@ trees and lantern strings bring customers, and every one of them is a foothold f
 
 It's written in Stet, whose pages are experimental. It has only been tried in Chromium.
 
+## Questions for the owner
+
+- **Should the evening's tile always have somewhere to go?** A player who walls the shoppers in, and
+  keeps back only stalls, has no answer that night, though the page offers one tile. It takes five
+  tiles in market 3 (rules/game.tests). The week goes on. The game could instead refuse the morning
+  tile that leaves no answer, which would change some saved weeks, or deal a spare tile.
+- **Should an evening's warning of a road go by tomorrow's reach?** It goes by today's, though he
+  can't use that road until tomorrow. So in market 3 on Tuesday evening it warns against a cloth at
+  F5, when by Wednesday he has a road either way.
+- **Should it be possible to shut him out after Tuesday?** Every opening has a route by Wednesday's
+  reach, and nothing that's built can be removed. So from then on he raids every night, and no tile
+  draws the warning. Sparser openings would keep that choice alive, but change every saved week.
+
 ## How to play
 
 1. **Morning.** Place up to three of your five tiles, and open the market. You get 2 customers for
@@ -36,7 +49,8 @@ Where the brief was silent, I decided these:
 - Monkey's view is drawn in place of the chalk, so it turns itself off when a new scheme is chalked.
 - Monkey's view and the warning that a tile completes a road go by today's reach, not tomorrow's.
 - Tabs share one week. In a tab that has missed another's moves, the next move only catches it up.
-  So does starting a new week.
+  So does starting a new week. A held tile is put down when the turn changes, in whichever tab.
+- After a night with no raid, the next turn can't be ended for half a second.
 
 ## What's proved
 
@@ -64,16 +78,21 @@ Its proofs/game.stet says exactly what each move does.
   placement, and a tile in your hand to make it with. Nothing is stolen until you let him try a
   route that's in chalk. He tries it once, and takes his armful, or what's left, less 5 for each
   witness (`Game.play`, `Game.raid`). A cloth or lanterns fit on any free square
-  (`overhead_pieces_fit`), but it isn't proved that a stall or a tree always has somewhere to go.
+  (`overhead_pieces_fit`). A stall may have nowhere to go, as the first question says, and it isn't
+  proved that a tree always has.
 - **Every fair move is accepted, and does only what it says.** A placement adds just the chosen
-  tile, no other move changes the layout, a refused move changes nothing, and no move panics
-  (`Game.play`). Undo only ever drops a last move that's a placement (`History.undo`).
+  tile, no other move changes the layout, a refused move changes nothing, and no move panics or
+  hangs (`Game.play`). Undo only ever drops a last move that's a placement (`History.undo`).
 - **What's handed to the painter agrees with the rules.** That's so of a tile's preview, the route
   and witnesses in chalk, the wedge of sight, the shade, and the perches and jumps in Monkey's view
   (`preview_of`, `in_chalk`, `marks_at`, `scene_of`, `monkeys_view`). The warning of a completed
-  road goes by the day's reach too (`has_route`). Which game the page passes them is only tested.
+  road goes by the day's reach too (`has_route`), and the slate says that nothing joins up only when
+  that's so (`about_dead_end`). Which game the page passes them is only tested.
 
-The proofs don't show that the search ends, or how long it takes. Apart from a move and its preview,
+The compiler also checks that the page saves nothing but through `change_week`, `record_score` and
+the sound's switch (app.stet). That `change_week` stops a tab that's behind is only tested.
+
+The proofs show that the search ends, but not how long it takes. Apart from a move and its preview,
 they say nothing of a call that panics. Those in picture.stet rest on Stet's experimental model of a
 page.
 
@@ -86,10 +105,10 @@ page.
   games. A sample save and a week's deal are pinned, since saves depend on them.
 - All that the page shows and does, and two tabs on one week. The page tests play by mouse, keys and
   touch, answer each of the seven evenings, read back the figures, and read the canvas's pixels for
-  pieces, shade, sight, chalk and shouts.
+  pieces, shade, sight, chalk and shouts. They also try presses that are doubled, held or late.
 
-The look of the page was checked by eye, and no test reads the words on the canvas. Nobody has
-listened to the sounds, or tried a screen reader.
+The look of the page was checked by eye. The canvas's captions are tested as text, but no test reads
+them off the canvas. Nobody has listened to the sounds, or tried a screen reader.
 
 ## The code
 
