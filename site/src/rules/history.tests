@@ -1,4 +1,6 @@
 import ./grid { Facing, Spot, at }
+import ./layout { Piece }
+import ./walled_in { walled_in_evening }
 
 test "undo takes back tiles, but never the opening of the market" {
   var history = History {}
@@ -61,4 +63,25 @@ test "a week that was saved by the first version is read back" {
   game = json.decode<History>(`{"number":1,"moves":` + moves + "}").game()
   expect game.market.layout.pieces.get(at(1, 1)) == some(:stall(:lime, :west))
   expect game.day == :tuesday and game.phase is :evening(_)
+}
+
+// These figures come from the version that had no spare tiles.
+test "a saved week with two unanswerable nights opens with the same layout and bananas" {
+  wednesday = walled_in_evening([1, 3, 4])
+  later: List<Move> = [
+    :let_him_try,
+    :place(1, at(0, 0), :south), :place(2, at(2, 0), :south), :place(3, at(5, 0), :south),
+    :open_market, :let_him_try,
+    :open_market, :place(1, at(6, 0), :south), :let_him_try,
+  ]
+  game = History { ..wednesday, moves: wednesday.moves + later }.game()
+  built: List<(Text, Piece)> = [
+    ("D7", :stall(:coconut, :east)), ("F7", :tree), ("F6", :tree),
+    ("F5", :stall(:melon, :west)), ("D5", :tree),
+    ("B1", :cloth), ("D1", :lanterns), ("E1", :cloth),
+    ("A1", :cloth), ("C1", :cloth), ("F1", :tree),
+    ("G1", :cloth),
+  ]
+  expect game.market.layout.pieces.map((spot, piece) => (spot.name(), piece))[8..] == built
+  expect (game.bananas.sold, game.bananas.stolen, game.bananas.on_display) == (66, 60, 174)
 }
