@@ -2,6 +2,7 @@ import ./bananas { crop }
 import ./grid { all_spots, at }
 import ./layout { banana_stand }
 import ./market { Refusal }
+import ./walled_in { walled_in_evening }
 
 // Market 1 opens like this, and Monday's hand is a stall, a cloth, two trees and lanterns.
 //
@@ -67,16 +68,8 @@ test "every evening has its answer, Sunday's too, and the scheme is tried just o
   expect game.phase == :over and game.day == :sunday
 }
 
-// The README puts this to the owner as an open question.
-test "a player who walls the shoppers in and keeps only stalls has no answer, but can play on" {
-  walling_in: List<Move> = [
-    :place(0, at(3, 6), :east), :place(2, at(5, 6), :south), :place(3, at(5, 5), :south),
-    :open_market, :let_him_try,
-    :place(0, at(5, 4), :west), :place(2, at(3, 4), :south),
-    :open_market, :let_him_try,
-  ]
-  all_but_stalls = [1, 3, 4].map(slot => Move.place(slot, at(slot, 0), :south))
-  var game = played(walling_in + all_but_stalls + [:open_market], number: 3)
+test "a player who walls the shoppers in can place no stall, but can play on" {
+  var game = walled_in_evening([1, 3, 4]).game()
   expect game.tiles_left == 1 and game.raid() is not none
   for slot in [0, 2] {
     for spot in all_spots() {
@@ -88,6 +81,17 @@ test "a player who walls the shoppers in and keeps only stalls has no answer, bu
 
   game.play(:let_him_try)
   expect game.day == :thursday
+}
+
+test "when no tile fits, spare lanterns take the first empty place, and can answer him" {
+  var game = walled_in_evening([1, 3, 4]).game()
+  expect game.hand
+    == [some(:stall(:mango, :south)), some(:lanterns), some(:stall(:plum, :south)), none, none]
+  expect game.raid()?.stolen == 15
+  game.play(:place(1, at(5, 3), :south))
+  expect game.raid()?.witnesses == [at(2, 5), at(3, 6)] and game.tiles_left == 0
+  game.play(:let_him_try)
+  expect counts(game) == (42, 10, 248)
 }
 
 test "a refused tile stays in the hand" {
