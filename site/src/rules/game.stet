@@ -5,7 +5,7 @@ import ./bananas { Bananas, Count }
 import ./customers { crowd_for }
 import ./grid { Facing, Spot, Stride }
 import ./layout { Layout, Piece, banana_stand }
-import ./market { Market, fits }
+import ./market { Market, fits, fits_somewhere }
 import ./monkey { dead_end, is_as_good, is_nearest, is_route, is_way, plan, witnesses }
 import ./week { Day, MarketNumber, deal, opening }
 
@@ -51,6 +51,8 @@ pub type Game {
   }
   // However the morning is spent, there's a tile in the hand to answer with.
   claim @hand.count(tile => tile is not none) >= @tiles_left + Int(@phase == :morning)
+  // Until the evening's tile has been placed, there's one in the hand that really can be.
+  claim if @phase is :evening(_) and @tiles_left > 0 { has_a_fit(@market.layout, @hand) }
   // The diary has a line for each day's trade, and accounts for every banana that has gone.
   claim @diary.size == Int(@day) + Int(@phase != :morning)
   claim every i, entry in @diary { Int(entry.day) == i }

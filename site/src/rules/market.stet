@@ -1,6 +1,6 @@
 // A market is a layout in which shoppers can reach every stall. This is the only file that can make
 // or change one.
-import ./grid { Spot, one_step }
+import ./grid { Facing, Spot, one_step }
 import ./layout { Layout, Piece, banana_stand, footpaths, gate }
 import ./paths { explore, is_path }
 
@@ -24,6 +24,12 @@ pub spec fn fits(layout: Layout, spot: Spot, piece: Piece) -> Bool {
   spot.is_paved()
     and not layout.pieces.has(spot)
     and every stall in wanted.stalls() { is_reachable(wanted, stall) }
+}
+
+pub spec fn fits_somewhere(layout: Layout, piece: Piece) -> Bool {
+  any spot: Spot {
+    any facing: Facing { fits(layout, spot, piece.turned_to(facing)) }
+  }
 }
 
 pub type Market {

@@ -1,5 +1,5 @@
-// A week in market 3 whose first five tiles leave the shoppers just D6, E5, E6 and E7. From then on,
-// no stall fits anywhere.
+// A week in market 3 whose first five tiles leave the shoppers just D6, E5, E6 and E7. From then
+// on, no stall fits anywhere.
 //
 //       ABCDEFGHI
 //     4 ....B.T..

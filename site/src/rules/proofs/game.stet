@@ -13,6 +13,10 @@ pub spec fn is_fair(game: Game, move: Move) -> Bool {
   }
 }
 
+spec fn has_a_fit(layout: Layout, hand: [Piece?]) -> Bool {
+  any tile in hand { tile is some(piece) and fits_somewhere(layout, piece) }
+}
+
 // Just the chosen tile goes from the hand to the chosen square, and uses up one placement.
 pub spec fn is_after_placing(
   before: Game,
