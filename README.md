@@ -11,10 +11,6 @@ It's written in Stet, whose pages are experimental. It has only been tried in Ch
 
 ## Questions for the owner
 
-- **Should the evening's tile always have somewhere to go?** A player who walls the shoppers in, and
-  keeps back only stalls, has no answer that night, though the page offers one tile. It takes five
-  tiles in market 3 (rules/game.tests). The week goes on. The game could instead refuse the morning
-  tile that leaves no answer, which would change some saved weeks, or deal a spare tile.
 - **Should an evening's warning of a road go by tomorrow's reach?** It goes by today's, though he
   can't use that road until tomorrow. So in market 3 on Tuesday evening it warns against a cloth at
   F5, when by Wednesday he has a road either way.
@@ -35,6 +31,14 @@ Your score is bananas sold, less bananas stolen. Click a tile and then a square,
 On a touch screen, tap once to try a square and again to place. R or a right click turns a stall,
 and ? lists the other keys. **Monkey's view** shows what joins up overhead. The week is saved in the
 browser, and a market's number always deals the same tiles.
+
+The owner has settled these:
+
+- **The evening's tile always has somewhere to go.** If, as an evening begins, no tile in your hand
+  fits on any square in any facing, a spare lantern string goes in the hand's first empty place.
+  It's an ordinary tile, uses the evening's one placement, and isn't carried to the next day. Quiet
+  nights are no different. If any tile fits, however useless, there's no spare.
+- **A saved week always opens with the layout and bananas that it had.**
 
 Where the brief was silent, I decided these:
 
@@ -75,11 +79,10 @@ Its proofs/game.stet says exactly what each move does.
 - **Customers come for variety, unbroken shade and lantern light,** in the numbers above, and no
   fruit, square or stall counts twice (`crowd_for`, `unbroken_shade`).
 - **The scheme comes first, and you get one tile to answer it.** Every evening begins with one
-  placement, and a tile in your hand to make it with. Nothing is stolen until you let him try a
-  route that's in chalk. He tries it once, and takes his armful, or what's left, less 5 for each
-  witness (`Game.play`, `Game.raid`). A cloth or lanterns fit on any free square
-  (`overhead_pieces_fit`). A stall may have nowhere to go, as the first question says, and it isn't
-  proved that a tree always has.
+  placement, and a tile in your hand that the market will take (`Game`). You get a spare just when
+  nothing else in your hand fits. Nothing is stolen until you let him try a route that's in chalk.
+  He tries it once, and takes his armful, or what's left, less 5 for each witness (`Game.play`,
+  `Game.raid`). A cloth or lanterns fit on any free square (`overhead_pieces_fit`).
 - **Every fair move is accepted, and does only what it says.** A placement adds just the chosen
   tile, no other move changes the layout, a refused move changes nothing, and no move panics or
   hangs (`Game.play`). Undo only ever drops a last move that's a placement (`History.undo`).

@@ -1,6 +1,10 @@
 import test_tabs { css }
 
-import ./player { click_square, has_tree, hover_over, open_game, place, tiles }
+import ./player {
+  click_square, end_turn, has_tree, hover_over, open_game, place, resume, tally, text_of, tiles,
+}
+import ./rules/history { History }
+import ./rules/walled_in { walled_in_evening }
 
 with test_tabs
 
@@ -41,4 +45,31 @@ test "a stall that faces the wall stays in the hand until it's turned" {
   tab.click("Turn")
   click_square(tab, "B7")
   expect tiles(tab).size == 4
+}
+
+test "a spare is an ordinary tile, which outlasts a reload and an undo, but not the night" {
+  set_time_limit(120s)
+  tab = open_game()
+  week = walled_in_evening([1, 3, 4])
+  resume(tab, History { ..week, moves: week.moves[..week.moves.size - 1] })
+  expect tiles(tab) == ["Mango stall", "Plum stall"]
+  end_turn(tab, "Open the market")
+  with_spare: List<Text> = ["Mango stall", "Lantern string", "Plum stall"]
+  for is_reloaded in [false, true] {
+    if is_reloaded { tab.reload() }
+    expect tiles(tab) == with_spare
+    expect text_of(tab, "#route") == "From the east roofs → H5 → G4 → E4"
+    expect text_of(tab, "#odds") == "Seen by 0, so he'd steal 15"
+  }
+
+  place(tab, "Tile 2: lantern string", "F4")
+  expect text_of(tab, "#odds") == "Seen by 2, so he'd steal 5"
+  expect text_of(tab, "#tiles-left") == "0 tiles to place"
+  tab.click("Undo")
+  expect tiles(tab) == with_spare
+
+  place(tab, "Tile 2: lantern string", "F4")
+  end_turn(tab, "Let him try")
+  expect tally(tab) == "42 sold, 248 on display, 10 stolen"
+  expect tiles(tab) == ["Lime stall", "Shade cloth", "Shade cloth", "Tree", "Mango stall"]
 }

@@ -5,7 +5,7 @@ import ./bananas { Bananas, Count }
 import ./customers { crowd_for }
 import ./grid { Facing, Spot, Stride }
 import ./layout { Layout, Piece, banana_stand }
-import ./market { Market, fits, fits_somewhere }
+import ./market { Market, fits, fits_somewhere, overhead_pieces_have_room }
 import ./monkey { dead_end, is_as_good, is_nearest, is_route, is_way, plan, witnesses }
 import ./week { Day, MarketNumber, deal, opening }
 
@@ -38,6 +38,9 @@ pub type Game {
   pub readonly hand: List<Piece?>,
   pub readonly tiles_left: Int,
   pub readonly diary: List<Entry>,
+
+  // Whether this evening began with a spare, because no tile in the hand would fit.
+  pub readonly got_spare: Bool = false,
 }
   // Whatever is in chalk is still something that he can jump, whatever tile answers it.
   claim if @phase is :evening(:dead_end(way)) {
@@ -53,6 +56,14 @@ pub type Game {
   claim @hand.count(tile => tile is not none) >= @tiles_left + Int(@phase == :morning)
   // Until the evening's tile has been placed, there's one in the hand that really can be.
   claim if @phase is :evening(_) and @tiles_left > 0 { has_a_fit(@market.layout, @hand) }
+  // Four tiles a day never fill the market, and the second tile is a cloth until it's placed. So if
+  // no tile fits, there's a square for a spare, and a place for it in the hand.
+  claim @market.layout.pieces.size + @tiles_left + Int(@phase == :morning)
+    <= 9 + 4 * (Int(@day) + 1)
+  claim if @phase == :morning { @hand.get(1) is some(none) | some(some(:cloth)) }
+  claim if @got_spare {
+    @phase is :evening(_) and (@tiles_left == 0 or @hand.has(some(:lanterns)))
+  }
   // The diary has a line for each day's trade, and accounts for every banana that has gone.
   claim @diary.size == Int(@day) + Int(@phase != :morning)
   claim every i, entry in @diary { Int(entry.day) == i }
@@ -130,11 +141,17 @@ fn Game.place(edit self, slot: Int, spot: Spot, facing: Facing) {
 fn Game.open_market(edit self) {
   proved require @phase == :morning
 
+  proof overhead_pieces_have_room(@market)
   sold = @bananas.sell(crowd_for(@market.layout).total())
   @diary.push(Entry { day: @day, sold })
   if @bananas.on_display > 0 {
     @phase = :evening(scheme_for(@market.layout, @day.reach))
     @tiles_left = tiles_in_answer
+    @got_spare = not @hand.any(tile => tile is some(piece) and @market.has_room_for(piece))
+    if @got_spare {
+      gap = @hand.find(none) else panic("a full hand has a cloth, which always fits")
+      @hand[gap] = some(:lanterns)
+    }
   } else {
     @phase = :over
     @tiles_left = 0
@@ -177,6 +194,7 @@ fn Game.let_him_try(edit self) {
     @diary[@diary.size - 1].raid = raid
   }
 
+  @got_spare = false
   if @bananas.on_display > 0 and @day.next() is some(tomorrow) {
     @phase = :morning
     @day = tomorrow

@@ -94,6 +94,42 @@ test "when no tile fits, spare lanterns take the first empty place, and can answ
   expect counts(game) == (42, 10, 248)
 }
 
+test "any tile that fits, however useless, means that there's no spare" {
+  game = walled_in_evening([1, 3]).game()
+  expect game.hand
+    == [some(:stall(:mango, :south)), none, some(:stall(:plum, :south)), none, some(:cloth)]
+  expect not game.got_spare
+}
+
+test "a spare isn't carried to the next day, whether or not it's placed" {
+  var game = walled_in_evening([1, 3, 4]).game()
+  expect game.got_spare
+  if each(false, true) { game.play(:place(1, at(5, 3), :south)) }
+  game.play(:let_him_try)
+  expect game.hand == deal(3, :thursday).map(piece => some(piece)) and not game.got_spare
+}
+
+// An evening with just these trees and the banana stand, which is sparser than any opening.
+pub fn evening_among(trees: [Spot], day: Day, hand: [Piece?]) -> Game {
+  var market = Market()
+  for spot in trees { market.place(spot, :tree) }
+  var game = Game { ..Game(1), day, market, hand }
+  game.play(:open_market)
+  game
+}
+
+pub const avenue: List<Spot> = [at(3, 4), at(3, 5), at(3, 6), at(5, 4), at(5, 5), at(5, 6)]
+
+test "a quiet night has a spare too, but not if a stall fits on one square in one facing" {
+  hand: List<Piece?> = [none, none, some(:stall(:plum, :south)), none, some(:stall(:lime, :south))]
+  closed = evening_among(avenue, :monday, hand)
+  expect closed.phase is :evening(:dead_end(_)) and closed.got_spare
+  expect closed.hand[0] == some(:lanterns) and closed.hand[1..] == hand[1..]
+
+  // A stall can stand in the gap at F7, if it faces west.
+  expect evening_among(avenue[..5], :monday, hand).hand == hand
+}
+
 test "a refused tile stays in the hand" {
   var game = Game(1)
   expect game.play(:place(2, at(4, 6), :south)) fails Refusal.cuts_off(banana_stand)

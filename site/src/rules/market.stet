@@ -1,8 +1,8 @@
 // A market is a layout in which shoppers can reach every stall. This is the only file that can make
 // or change one.
-import ./grid { Facing, Spot, one_step }
+import ./grid { Facing, Spot, all_spots, at, one_step }
 import ./layout { Layout, Piece, banana_stand, footpaths, gate }
-import ./paths { explore, is_path }
+import ./paths { explore, fits_the_grid, is_path }
 
 pub type Refusal = occupied | cuts_off(stall: Spot)
 
@@ -72,6 +72,79 @@ pub fn Market.place(edit self, spot: Spot, piece: Piece) {
   self = Market { layout, walks }
 }
 
+// Whether any square would take this piece, facing any way.
+pub fn Market.has_room_for(self, piece: Piece) -> Bool {
+  claim result == fits_somewhere(@layout, piece)
+
+  proof fits_the_grid(@layout.pieces.keys())
+
+  // A stall is only tried where it faces a square that shoppers can get to already. In a market
+  // that's walled in, that saves some 200 searches each time that the evening is replayed.
+  reached = open_to_shoppers(@layout)
+  spots = all_spots()
+  for i, spot in spots {
+    invariant every tried in spots[..i] {
+      every facing: Facing { not fits(@layout, tried, piece.turned_to(facing)) }
+    }
+
+    for j, facing in Facing.all {
+      invariant every tried in Facing.all[..j] { not fits(@layout, spot, piece.turned_to(tried)) }
+
+      faces_shoppers = spot.ahead(facing) is some(counter) and reached.has(counter)
+      if piece is :stall(_, _) and not faces_shoppers { continue }
+      if @would_take(spot, piece.turned_to(facing)) { return true }
+    }
+  }
+
+  prove every spot: Spot { spots.has(spot) }
+  prove every spot: Spot {
+    every facing: Facing { not fits(@layout, spot, piece.turned_to(facing)) }
+  } by {
+    prove spots.has(spot)
+  }
+
+  false
+}
+
+// The squares that shoppers can walk to from the gate.
+fn open_to_shoppers(layout: Layout) -> List<Spot> {
+  // A new stall opens no way for them, so it only fits if it faces one of these.
+  claim every spot: Spot {
+    every piece: Piece {
+      if piece is :stall(_, facing) and fits(layout, spot, piece) {
+        spot.ahead(facing) is some(counter) and result.has(counter)
+      }
+    }
+  }
+
+  terrain = footpaths(layout.walkways(), gate)
+  trails = explore(terrain)
+  prove every spot: Spot {
+    every piece: Piece {
+      if piece is :stall(_, facing) and fits(layout, spot, piece) {
+        any trail in trails { trail.end == spot.ahead(facing) }
+      }
+    }
+  } by {
+    wanted = layout.plus(spot, piece)
+    prove wanted.stalls().has(spot)
+    prove is_reachable(wanted, spot)
+    prove every walk: List<Spot> {
+      if is_walk_to(wanted, spot, walk) { is_path(terrain, walk) }
+    }
+  }
+
+  trails.map(trail => trail.end)
+}
+
+fn Market.would_take(self, spot: Spot, piece: Piece) -> Bool {
+  claim result == fits(@layout, spot, piece)
+
+  var trial = copy self
+  trial.place(spot, piece) catch _ { return false }
+  true
+}
+
 // Nobody walks round a cloth or lanterns, so neither is ever refused a free square.
 pub proof fn overhead_pieces_fit(market: Market, spot: Spot, piece: Piece) {
   require spot.is_paved() and not market.layout.pieces.has(spot) and piece is :cloth | :lanterns
@@ -80,6 +153,20 @@ pub proof fn overhead_pieces_fit(market: Market, spot: Spot, piece: Piece) {
   wanted = market.layout.plus(spot, piece)
   prove every stall in wanted.stalls() { is_reachable(wanted, stall) } by {
     prove is_walk_to(wanted, stall, market.walks[stall])
+  }
+}
+
+// There are 63 squares, so with fewer pieces than that, a cloth or lanterns can go somewhere.
+pub proof fn overhead_pieces_have_room(market: Market) {
+  require market.layout.pieces.size < 63
+  claim fits_somewhere(market.layout, :cloth) and fits_somewhere(market.layout, :lanterns)
+
+  squares = range_list(0, 63).map(i => at(i % 9, i / 9))
+  if squares.first_where(spot => not market.layout.pieces.has(spot)) is some(free) {
+    overhead_pieces_fit(market, free, Piece.cloth.turned_to(:south))
+    overhead_pieces_fit(market, free, Piece.lanterns.turned_to(:south))
+  } else {
+    pigeonhole(squares, it => it, market.layout.pieces.keys())
   }
 }
 

@@ -55,6 +55,8 @@ fn first_pieces(number: MarketNumber) -> List<(Spot, Piece)> {
 }
 
 pub fn opening(number: MarketNumber) -> Market {
+  claim result.layout.pieces.size <= 9
+
   var market = Market()
   for (spot, piece) in first_pieces(number) {
     market.place(spot, piece) catch _ { panic("an opening breaks the rules at {spot.name()}") }

@@ -31,6 +31,7 @@ pub spec fn is_after_placing(
     and after.tiles_left == before.tiles_left - 1
     and (after.number, after.day, after.phase) == (before.number, before.day, before.phase)
     and (after.bananas, after.diary) == (before.bananas, before.diary)
+    and after.got_spare == before.got_spare
 }
 
 // Each customer buys a banana. Unless that empties the stand, he chalks his scheme, and the player
@@ -42,14 +43,27 @@ spec fn is_after_trade(before: Game, after: Game) -> Bool {
     and after.bananas.stolen == before.bananas.stolen
     and after.diary == before.diary + [Entry { day: before.day, sold }]
     and identical(after.market, before.market)
-    and (after.number, after.day, after.hand) == (before.number, before.day, before.hand)
+    and (after.number, after.day) == (before.number, before.day)
     and if after.bananas.on_display == 0 {
-      after.phase == :over
+      after.phase == :over and after.hand == before.hand
     } else {
       after.phase is :evening(scheme)
         and is_best(after.market.layout, after.day.reach, scheme)
         and after.tiles_left == 1
+        and has_the_evenings_hand(before, after)
     }
+}
+
+// The hand stays as it is if any of its tiles fits. If none does, its first empty place gets
+// lanterns.
+spec fn has_the_evenings_hand(before: Game, after: Game) -> Bool {
+  if has_a_fit(before.market.layout, before.hand) {
+    not after.got_spare and after.hand == before.hand
+  } else {
+    after.got_spare
+      and before.hand.find(none) is some(gap)
+      and after.hand == before.hand.with_item_at(gap, some(:lanterns))
+  }
 }
 
 // No route is quieter, or as quiet and shorter. He only gives up if there's no route at all, and

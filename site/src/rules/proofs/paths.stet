@@ -87,7 +87,7 @@ spec fn is_settled(trails: [Trail], trail: Trail, spot: Spot) -> Bool {
 }
 
 // With the roofs, there are 11 columns of 8 spots.
-proof fn fits_the_grid(path: [Spot]) {
+pub proof fn fits_the_grid(path: [Spot]) {
   require path.all_distinct(it => it)
   claim path.size <= 88
 
