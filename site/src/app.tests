@@ -68,6 +68,17 @@ test "the warning of a new road goes by the day's reach" {
   }
 }
 
+test "the evening's warning goes by tomorrow's reach, since he can't use a new road tonight" {
+  tab = open_game()
+  for (days, warning) in [(0, " It completes a road to the bananas!"), (1, "")] {
+    resume(tab, History { number: 3, moves: idle_days(days) + [:open_market] })
+    tab.click("Tile 2: shade cloth")
+    hover_over(tab, "F5")
+    expect advice(tab) == "Shade cloth at F5: +7 customers a day.{warning}"
+    expect text_of(tab, ".news") == "Nothing within his reach joins up with the bananas."
+  }
+}
+
 test "a double click on a quiet night doesn't open the next day's market" {
   tab = open_game()
   resume(tab, History { number: 3, moves: [:open_market] })
