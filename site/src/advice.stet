@@ -6,6 +6,7 @@ import ./rules/grid { Spot }
 import ./rules/layout { Layout, Piece, banana_stand }
 import ./rules/monkey { can_get_to, plan, watchers_of }
 import ./rules/preview { Preview }
+import ./rules/week { Day }
 
 pub fn about_preview(before: Game, tried: Preview) -> Text {
   match tried.outcome {
@@ -33,11 +34,13 @@ fn about_customers(change: Int) -> Text {
 }
 
 fn about_monkey(before: Game, after: Game) -> Text {
-  // Unless a route is in chalk already, the warning comes just when the tile opens one.
-  claim if before.phase is not :evening(:route(_)) {
-    (result == " It completes a road to the bananas!")
-      == (has_route(after) and not has_route(before))
-  }
+  // The warning comes just when heeding it would leave him with no road the next time that he
+  // plans. That's today if it's morning, and otherwise tomorrow, if the week has one.
+  spec next_plan = Day.all.get(Int(before.day) + Int(before.phase != :morning))
+  claim (result == " It completes a road to the bananas!")
+    == (next_plan is some(day)
+      and can_get_to(after.market.layout, day.reach, banana_stand)
+      and not can_get_to(before.market.layout, day.reach, banana_stand))
 
   if (before.raid(), after.raid()) is (some(unanswered), some(answered)) {
     saved = unanswered.stolen - answered.stolen
