@@ -11,9 +11,6 @@ It's written in Stet, whose pages are experimental. It has only been tried in Ch
 
 ## Questions for the owner
 
-- **Should an evening's warning of a road go by tomorrow's reach?** It goes by today's, though he
-  can't use that road until tomorrow. So in market 3 on Tuesday evening it warns against a cloth at
-  F5, when by Wednesday he has a road either way.
 - **Should it be possible to shut him out after Tuesday?** Every opening has a route by Wednesday's
   reach, and nothing that's built can be removed. So from then on he raids every night, and no tile
   draws the warning. Sparser openings would keep that choice alive, but change every saved week.
@@ -38,6 +35,9 @@ The owner has settled these:
   fits on any square in any facing, a spare lantern string goes in the hand's first empty place.
   It's an ordinary tile, uses the evening's one placement, and isn't carried to the next day. Quiet
   nights are no different. If any tile fits, however useless, there's no spare.
+- **The evening's warning that a tile completes a road goes by tomorrow's reach.** It comes just
+  when he'd have a road tomorrow with the tile, and none without it, so never on Sunday evening. The
+  morning's warning, the slate and Monkey's view go by today's reach.
 - **A saved week always opens with the layout and bananas that it had.**
 
 Where the brief was silent, I decided these:
@@ -51,7 +51,6 @@ Where the brief was silent, I decided these:
 - The week ends early if the stand is emptied.
 - The results come up as the week ends, unless another dialog is open. Their buttons wait a second.
 - Monkey's view is drawn in place of the chalk, so it turns itself off when a new scheme is chalked.
-- Monkey's view and the warning that a tile completes a road go by today's reach, not tomorrow's.
 - Tabs share one week. In a tab that has missed another's moves, the next move only catches it up.
   So does starting a new week. A held tile is put down when the turn changes, in whichever tab.
 - After a night with no raid, the next turn can't be ended for half a second.
@@ -89,8 +88,8 @@ Its proofs/game.stet says exactly what each move does.
 - **What's handed to the painter agrees with the rules.** That's so of a tile's preview, the route
   and witnesses in chalk, the wedge of sight, the shade, and the perches and jumps in Monkey's view
   (`preview_of`, `in_chalk`, `marks_at`, `scene_of`, `monkeys_view`). The warning of a completed
-  road goes by the day's reach too (`has_route`), and the slate says that nothing joins up only when
-  that's so (`about_dead_end`). Which game the page passes them is only tested.
+  road comes just when the rule above says (`about_monkey`), and the slate says that nothing joins
+  up only when that's so (`about_dead_end`). Which game the page passes them is only tested.
 
 The compiler also checks that the page saves nothing but through `change_week`, `record_score` and
 the sound's switch (app.stet). That `change_week` stops a tab that's behind is only tested.

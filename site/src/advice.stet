@@ -2,7 +2,7 @@
 import ./names { capitalized, piece_name }
 import ./rules/customers { crowd_for, unbroken_shade }
 import ./rules/game { Game }
-import ./rules/grid { Spot }
+import ./rules/grid { Spot, Stride }
 import ./rules/layout { Layout, Piece, banana_stand }
 import ./rules/monkey { can_get_to, plan, watchers_of }
 import ./rules/preview { Preview }
@@ -42,20 +42,20 @@ fn about_monkey(before: Game, after: Game) -> Text {
       and can_get_to(after.market.layout, day.reach, banana_stand)
       and not can_get_to(before.market.layout, day.reach, banana_stand))
 
-  if (before.raid(), after.raid()) is (some(unanswered), some(answered)) {
-    saved = unanswered.stolen - answered.stolen
-    if saved > 0 {
-      return " It saves {saved.with_noun("banana", "bananas")} tonight."
-    }
-
-    return if unanswered.stolen > 0 { " It won't trouble him tonight." } else { "" }
+  if completes_a_road(before, after.market.layout) { return " It completes a road to the bananas!" }
+  (some(unanswered), some(answered)) = (before.raid(), after.raid()) else return ""
+  saved = unanswered.stolen - answered.stolen
+  if saved > 0 {
+    return " It saves {saved.with_noun("banana", "bananas")} tonight."
   }
 
-  if has_route(after) and not has_route(before) {
-    " It completes a road to the bananas!"
-  } else {
-    ""
-  }
+  if unanswered.stolen > 0 { " It won't trouble him tonight." } else { "" }
+}
+
+// He keeps to the chalk, so a road that's built in the evening is no use to him until tomorrow.
+fn completes_a_road(before: Game, wanted: Layout) -> Bool {
+  day = if before.phase == :morning { before.day } else { before.day.next() else return false }
+  not has_route(before.market.layout, day.reach) and has_route(wanted, day.reach)
 }
 
 // What the slate says on a night when his chalk stops short.
@@ -64,17 +64,17 @@ pub fn about_dead_end(now: Game) -> Str {
   claim (result == "Nothing within his reach joins up with the bananas.")
     == not can_get_to(now.market.layout, now.day.reach, banana_stand)
 
-  if has_route(now) {
+  if has_route(now.market.layout, now.day.reach) {
     "There's a road to the bananas now, but he keeps to the chalk."
   } else {
     "Nothing within his reach joins up with the bananas."
   }
 }
 
-fn has_route(current: Game) -> Bool {
-  claim result == can_get_to(current.market.layout, current.day.reach, banana_stand)
+fn has_route(current: Layout, reach: Stride) -> Bool {
+  claim result == can_get_to(current, reach, banana_stand)
 
-  plan(current.market.layout, current.day.reach) is not none
+  plan(current, reach) is not none
 }
 
 pub fn about_square(current: Layout, spot: Spot) -> Text {

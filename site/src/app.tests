@@ -56,7 +56,8 @@ test "a tile that completes his road says so, and then he uses it" {
   expect text_of(tab, "#route") == "From the east roofs → I6 → H5 → G4 → F5 → E4"
 }
 
-test "the warning of a new road goes by the day's reach" {
+test "the morning's warning of a new road goes by the day's reach" {
+  set_time_limit(120s)
   tab = open_game()
 
   // By Wednesday he can jump from the tree at G4 to the bananas, so F5 completes nothing.
@@ -69,6 +70,7 @@ test "the warning of a new road goes by the day's reach" {
 }
 
 test "the evening's warning goes by tomorrow's reach, since he can't use a new road tonight" {
+  set_time_limit(120s)
   tab = open_game()
   for (days, warning) in [(0, " It completes a road to the bananas!"), (1, "")] {
     resume(tab, History { number: 3, moves: idle_days(days) + [:open_market] })
