@@ -9,12 +9,6 @@ trees and lantern strings bring customers, and every one of them is a foothold f
 
 It's written in Stet, whose pages are experimental. It has only been tried in Chromium.
 
-## Questions for the owner
-
-- **Should it be possible to shut him out after Tuesday?** Every opening has a route by Wednesday's
-  reach, and nothing that's built can be removed. So from then on he raids every night, and no tile
-  draws the warning. Sparser openings would keep that choice alive, but change every saved week.
-
 ## How to play
 
 1. **Morning.** Place up to three of your five tiles, and open the market. You get 2 customers for
@@ -38,6 +32,7 @@ The owner has settled these:
 - **The evening's warning that a tile completes a road goes by tomorrow's reach.** It comes just
   when he'd have a road tomorrow with the tile, and none without it, so never on Sunday evening. The
   morning's warning, the slate and Monkey's view go by today's reach.
+- **He can't be shut out after Tuesday.** Every opening has a road at Wednesday's reach.
 - **A saved week always opens with the layout and bananas that it had.**
 
 Where the brief was silent, I decided these:

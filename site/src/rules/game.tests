@@ -198,3 +198,7 @@ test "however a week is played, it ends, and the diary adds up" (
   expect game.diary.sum(entry => entry.sold) == game.bananas.sold
   expect game.diary.sum(entry => entry.raid?.stolen else 0) == game.bananas.stolen
 }
+
+test "in every market he has a road by Wednesday" (number: MarketNumber) {
+  expect plan(opening(number).layout, Day.wednesday.reach) is not none
+}
