@@ -33,6 +33,8 @@ The owner has settled these:
   when he'd have a road tomorrow with the tile, and none without it, so never on Sunday evening. The
   morning's warning, the slate and Monkey's view go by today's reach.
 - **He can't be shut out after Tuesday.** Every opening has a road at Wednesday's reach.
+- **The evening's instruction suggests only what's in your hand and fits somewhere.** If that's just
+  cloths and trees, it says that none of your tiles can trouble him. It says why a spare is there.
 - **A saved week always opens with the layout and bananas that it had.**
 
 Where the brief was silent, I decided these:
@@ -85,6 +87,10 @@ Its proofs/game.stet says exactly what each move does.
   (`preview_of`, `in_chalk`, `marks_at`, `scene_of`, `monkeys_view`). The warning of a completed
   road comes just when the rule above says (`about_monkey`), and the slate says that nothing joins
   up only when that's so (`about_dead_end`). Which game the page passes them is only tested.
+- **The suggested answer is one that you can make.** It names a stall, or lanterns, just when you
+  hold one that fits somewhere, and otherwise says that no tile can trouble him (`about_answer`).
+  That's true, since a cloth or a tree never changes who sees his route
+  (`cloths_and_trees_are_harmless`). It isn't promised that a suggested tile will catch him.
 
 The compiler also checks that the page saves nothing but through `change_week`, `record_score` and
 the sound's switch (app.stet). That `change_week` stops a tab that's behind is only tested.

@@ -4,6 +4,7 @@ import ./rules/customers { crowd_for, unbroken_shade }
 import ./rules/game { Game }
 import ./rules/grid { Spot, Stride }
 import ./rules/layout { Layout, Piece, banana_stand }
+import ./rules/market { fits_somewhere }
 import ./rules/monkey { can_get_to, plan, watchers_of }
 import ./rules/preview { Preview }
 import ./rules/week { Day }
@@ -56,6 +57,30 @@ fn about_monkey(before: Game, after: Game) -> Text {
 fn completes_a_road(before: Game, wanted: Layout) -> Bool {
   day = if before.phase == :morning { before.day } else { before.day.next() else return false }
   not has_route(before.market.layout, day.reach) and has_route(wanted, day.reach)
+}
+
+// What the player could do about a route that's in chalk.
+pub fn about_answer(now: Game) -> Str {
+  spec has_a_stall = any tile in now.hand {
+    tile is some(piece) and piece is :stall(_, _) and fits_somewhere(now.market.layout, piece)
+  }
+
+  spec has_lanterns = now.hand.has(some(:lanterns)) and fits_somewhere(now.market.layout, :lanterns)
+  claim result.contains("stall") == has_a_stall
+  claim result.contains("lantern") == has_lanterns
+  claim (result == "None of your tiles can trouble him tonight.")
+    == not (has_a_stall or has_lanterns)
+
+  can_watch = now.hand.any(
+    tile => tile is some(piece) and piece is :stall(_, _) and now.market.has_room_for(piece)
+  )
+  can_light = now.hand.has(some(:lanterns)) and now.market.has_room_for(:lanterns)
+  match (can_watch, can_light) {
+    (true, true) => "Face a stall at his route, or light it with lanterns."
+    (true, false) => "Face a stall at his route."
+    (false, true) => "Light his route with lanterns."
+    (false, false) => "None of your tiles can trouble him tonight."
+  }
 }
 
 // What the slate says on a night when his chalk stops short.

@@ -1,4 +1,5 @@
 // Whose turn it is, the tiles to take it with, and the button that ends it.
+import ./advice { about_answer }
 import ./rules/customers { crowd_for }
 import ./rules/game { Game }
 import ./rules/week { Day }
@@ -80,15 +81,17 @@ fn announcement(now: Game) -> Text {
   "The gate is open, and {crowd.with_noun("customer wants", "customers want")} a banana."
 }
 
-fn instruction(now: Game) -> Str {
+fn instruction(now: Game) -> Text {
+  spare = "No tile of yours would fit, so here's a spare lantern string."
   match (now.phase, now.tiles_left > 0) {
     (:morning, true) =>
       "Pick a tile, then a square. Keep a good one back to answer the monkey tonight."
     (:morning, false) => "That's the morning's work done. Open up, and see who comes."
-    (:evening(:route(_)), true) =>
-      "He'll keep to the chalk. Face a stall at his route, or light it with lanterns."
+    (:evening(:route(_)), true) if now.got_spare => "{spare} {about_answer(now)}"
+    (:evening(:route(_)), true) => "He'll keep to the chalk. {about_answer(now)}"
     (:evening(:route(_)), false) =>
       "Your answer is in place, and it stays for the rest of the week."
+    (:evening(:dead_end(_)), true) if now.got_spare => "{spare} He can't find a way tonight."
     (:evening(:dead_end(_)), true) =>
       "He can't find a way, so tonight is safe. The evening's tile is yours to spend."
     (:evening(:dead_end(_)), false) => "Your tile is in place, and tonight is still safe."

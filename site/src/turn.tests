@@ -4,9 +4,10 @@ import test_tabs { BrowserTab, css, wait }
 import ./player {
   advice, click_square, end_turn, hover_over, open_game, place, resume, tally, text_of, tiles,
 }
-import ./rules/game { Move }
+import ./rules/game { Move, avenue, evening_among }
 import ./rules/grid { at }
 import ./rules/history { History }
+import ./rules/walled_in { walled_in_evening }
 
 with test_tabs
 
@@ -210,4 +211,40 @@ test "on every kind of turn, the instruction changes when the last tile has been
   }
 
   expect instruction(now) != invitation
+}
+
+test "the evening's instruction suggests only what's in the hand and fits, and explains a spare" {
+  set_time_limit(120s)
+  (stall, lanterns) = (Move.place(0, at(7, 1), :south), Move.place(4, at(8, 0), :south))
+  chalk = "He'll keep to the chalk."
+  evenings: List<(History, Text)> = [
+    (
+      History { moves: [:open_market] },
+      "{chalk} Face a stall at his route, or light it with lanterns.",
+    ),
+    (History { moves: [lanterns, :open_market] }, "{chalk} Face a stall at his route."),
+    (History { moves: [stall, :open_market] }, "{chalk} Light his route with lanterns."),
+    (
+      History { moves: [stall, lanterns, :open_market] },
+      "{chalk} None of your tiles can trouble him tonight.",
+    ),
+
+    // Each of these hands has two stalls that fit nowhere.
+    (walled_in_evening([1, 4]), "{chalk} Light his route with lanterns."),
+    (walled_in_evening([1, 3]), "{chalk} None of your tiles can trouble him tonight."),
+    (
+      walled_in_evening([1, 3, 4]),
+      "No tile of yours would fit, so here's a spare lantern string. Light his route with lanterns.",
+    ),
+  ]
+  tab = open_game()
+  for (week, expected) in evenings {
+    resume(tab, week)
+    expect text_of(tab, "#instruction") == expected
+  }
+}
+
+test "a quiet night's instruction explains a spare too" {
+  expect instruction(evening_among(avenue, :monday, [some(:stall(:plum, :south)), none]))
+    == "No tile of yours would fit, so here's a spare lantern string. He can't find a way tonight."
 }

@@ -1,6 +1,6 @@
 // The monkey's road, and how he chooses his way along it.
 import ./grid { Spot, Stride, all_spots }
-import ./layout { Layout, banana_stand }
+import ./layout { Layout, Piece, banana_stand }
 import ./paths { Terrain, Trail, explore, is_as_quiet, is_path, is_trail, is_witness }
 
 part proofs/monkey
@@ -47,6 +47,14 @@ pub fn witnesses(layout: Layout, route: [Spot]) -> List<Spot> {
   claim result.all_distinct(it => it)
 
   layout.stalls().filter(stall => sees_any(layout, stall, route))
+}
+
+// A cloth or a tree on a free square changes nobody's view of a perch that was there already.
+pub proof fn cloths_and_trees_are_harmless(layout: Layout, spot: Spot, piece: Piece, perch: Spot) {
+  require piece is :cloth | :tree and not is_perch(layout, spot) and is_perch(layout, perch)
+  claim every stall: Spot {
+    would_see(layout.plus(spot, piece), stall, perch) == would_see(layout, stall, perch)
+  }
 }
 
 // A way starts on a roof and goes from perch to perch, by jumps no longer than his reach.
