@@ -35,6 +35,7 @@ The owner has settled these:
 - **He can't be shut out after Tuesday.** Every opening has a road at Wednesday's reach.
 - **The evening's instruction suggests only what's in your hand and fits somewhere.** If that's just
   cloths and trees, it says that none of your tiles can trouble him. It says why a spare is there.
+- **A tile that's held over a taken square is refused,** and the line says what's there.
 - **A saved week always opens with the layout and bananas that it had.**
 
 Where the brief was silent, I decided these:

@@ -12,6 +12,7 @@ import ./rules/week { Day }
 pub fn about_preview(before: Game, tried: Preview) -> Text {
   match tried.outcome {
     :cuts_off(stall) => about_refusal(before.market.layout, tried, stall)
+    :taken(occupant) => "Not here: there's already a {piece_name(occupant)} at {tried.spot.name()}."
     :fits(after) => {
       change = crowd_for(after.market.layout).total() - crowd_for(before.market.layout).total()
       title = "{capitalized(piece_name(tried.piece))} at {tried.spot.name()}"

@@ -6,7 +6,11 @@ import ./rules/customers { crowd_for, customers_a_fruit }
 import ./session
 
 pub view Advice() {
-  <p id="advice" role="status" class.refused={hand.preview?.outcome is some(:cuts_off(_))}>
+  <p
+    id="advice"
+    role="status"
+    class.refused={hand.preview?.outcome is some(:cuts_off(_) | :taken(_))}
+  >
     if hand.preview is some(tried) {
       {about_preview(session.game, tried)}
       if hand.is_by_touch and tried.outcome is :fits(_) { " Tap again to place it." }

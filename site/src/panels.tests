@@ -1,6 +1,9 @@
 import test_tabs { BrowserTab, css, wait }
 
-import ./player { advice, click_square, color_of, hover_over, open_game, place }
+import ./player {
+  advice, click_square, color_of, has_tree, hover_over, open_game, place, resume, tiles,
+}
+import ./rules/history { History }
 
 with test_tabs
 
@@ -45,6 +48,21 @@ test "a refusal names the stall that would be cut off, and marks it" {
   tab.click("Tile 1: lime stall")
   hover_over(tab, "C4")
   expect advice(tab).starts_with("Not here: shoppers couldn't reach the counter.")
+}
+
+test "a tile that's held over a taken square is refused, and the line says what's there" {
+  tab = open_game()
+  resume(tab, History { number: 3 })
+  place(tab, "Tile 2: shade cloth", "G4")
+  expect advice(tab) == "Not here: there's already a tree at G4."
+  expect tab.count(css("#advice.refused")) == 1 and has_tree(tab, "G4") and tiles(tab).size == 5
+  hover_over(tab, "C6")
+  expect advice(tab) == "Not here: there's already a plum stall at C6."
+
+  tab.press("escape")
+  hover_over(tab, "G4")
+  expect advice(tab) == "G4: tree. Nobody would see a monkey up there."
+  expect tab.count(css("#advice.refused")) == 0
 }
 
 test "pointing at a square describes it, and at a stall shows what its holder sees" {

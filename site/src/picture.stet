@@ -7,6 +7,8 @@ import ./art/shoppers { banana_errands, errands_in }
 import ./hand
 import ./rules/customers { crowd_for }
 import ./rules/game { Game }
+import ./rules/grid { Spot }
+import ./rules/layout { Piece }
 import ./session
 
 pub var shows_road = false
@@ -30,11 +32,17 @@ pub live current = Scene {
   ..scene_of(@imagined.market.layout),
   errands: @errands,
   marks: highlights(),
-  ghost: hand.preview.map(tried => (tried.spot, tried.piece)),
+  ghost: ghost(),
   diagram: in_chalk(@imagined),
   road: monkeys_view(@imagined),
   rush: if @act is some(:trade(sold)) { banana_errands(session.game.market, sold) } else { [] },
   caper: if @act is some(:raid(caper)) { caper } else { none },
+}
+
+// The held tile would be painted in place of what's on its square, so a taken one doesn't show it.
+fn ghost() -> (Spot, Piece)? {
+  tried = try hand.preview
+  if tried.outcome is :taken(_) { none } else { (tried.spot, tried.piece) }
 }
 
 fn highlights() -> Marks {

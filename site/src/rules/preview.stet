@@ -4,17 +4,16 @@ import ./grid { Facing, Spot }
 import ./layout { Piece }
 import ./market { Refusal, is_reachable }
 
-pub type Outcome = fits(after: Game) | cuts_off(stall: Spot)
+pub type Outcome = fits(after: Game) | cuts_off(stall: Spot) | taken(occupant: Piece)
 pub data Preview { spot: Spot, piece: Piece, outcome: Outcome }
 
-// It's none if the square is taken, or the tile can't be played now.
+// It's none if the spot is a roof, or the tile can't be played now.
 pub fn preview_of(current: Game, slot: Int, spot: Spot, facing: Facing) -> Preview? {
   claim never panics
 
-  // Any tile that may be played can be tried on any free square, so no refusal goes unexplained.
+  // Any tile that may be played can be tried on any square, so no refusal goes unexplained.
   spec tile = current.hand.get(slot) else none
-  spec is_free = spot.is_paved() and not current.market.layout.pieces.has(spot)
-  claim (result is not none) == (current.tiles_left > 0 and tile is not none and is_free)
+  claim (result is not none) == (current.tiles_left > 0 and tile is not none and spot.is_paved())
   claim if result is some(tried) { tried.piece == tile?.turned_to(facing) }
 
   // It shows a fit just when the move would be accepted, and then what the move would do.
@@ -25,8 +24,11 @@ pub fn preview_of(current: Game, slot: Int, spot: Spot, facing: Facing) -> Previ
         and game.market.layout.pieces.get(spot) == tried.piece
       :cuts_off(stall) => {
         wanted = current.market.layout.plus(spot, tried.piece)
-        wanted.stalls().has(stall) and not is_reachable(wanted, stall)
+        wanted.stalls().has(stall)
+          and not is_reachable(wanted, stall)
+          and not current.market.layout.pieces.has(spot)
       }
+      :taken(occupant) => current.market.layout.pieces.get(spot) == occupant
     }
   }
 
@@ -35,6 +37,10 @@ pub fn preview_of(current: Game, slot: Int, spot: Spot, facing: Facing) -> Previ
   after.play(:place(slot, spot, facing)) catch problem {
     match problem {
       Refusal(:cuts_off(stall)) => return Preview { spot, piece, outcome: :cuts_off(stall) }
+      Refusal(:occupied) => {
+        occupant = try current.market.layout.pieces.get(spot)
+        return Preview { spot, piece, outcome: :taken(occupant) }
+      }
       else => return none
     }
   }
