@@ -111,8 +111,10 @@ page.
   touch, answer each of the seven evenings, read back the figures, and read the canvas's pixels for
   pieces, shade, sight, chalk and shouts. They also try presses that are doubled, held or late.
 
-The look of the page was checked by eye. The canvas's captions are tested as text, but no test reads
-them off the canvas. Nobody has listened to the sounds, or tried a screen reader.
+The counts in Monkey's view and the street's captions are read off the pixels too (reader.tests).
+That knows a digit by its shape, but a word only by its length, so the spelling is tested as text.
+
+The look of the page was checked by eye. Nobody has listened to the sounds, or tried a screen reader.
 
 ## The code
 

@@ -3,6 +3,7 @@ import test_tabs { BrowserTab, TestColor, wait }
 import ./player {
   click_square, color_of, end_turn, hover_over, idle_days, open_game, place, resume,
 }
+import ./reader { expect_caption }
 import ./rules/history { History }
 
 with test_tabs
@@ -65,6 +66,19 @@ test "with no route, the chalk goes as near to the bananas as he can get" {
   tab.reload()
   wait(2s)
   expect ["I6", "H5", "G4", "A5"].filter(square => is_chalked(tab, square)) == ["I6", "H5", "G4"]
+}
+
+test "the street shows the plan once it's drawn, and then the haul" {
+  set_time_limit(120s)
+  tab = open_game()
+  end_turn(tab, "Open the market")
+  wait(2s)
+  expect_caption(tab, "THE PLAN: 5 jumps, seen by 1")
+  tab.click("Let him try")
+  wait(1s)
+  expect_caption(tab, "")
+  wait(5s)
+  expect_caption(tab, "He got away with 5!")
 }
 
 // The paving is sandy, so there's less red in it as the shade deepens.

@@ -1,6 +1,7 @@
 import test_tabs { BrowserTab, css, wait }
 
 import ./player { click_square, color_of, hover_over, idle_days, open_game, resume }
+import ./reader { number_on }
 import ./rules/game { Move }
 import ./rules/grid { at }
 import ./rules/history { History }
@@ -27,6 +28,21 @@ test "the monkey's view shows what he can reach, and a new tile joins more to it
   click_square(tab, "G2")
   wait(200ms)
   expect ring_at(tab, "G3") == "unseen"
+}
+
+test "the monkey's view labels each perch with how many stallholders would see it" {
+  set_time_limit(120s)
+  tab = open_game()
+  tab.click("Monkey's view")
+  wait(200ms)
+  perches = ["A3", "B4", "C5", "G1", "D5", "E5"]
+  expect perches.map(square => number_on(tab, square)) == ["0", "0", "0", "0", "1", "2"]
+
+  // A stall at C3 would see B4, the lit tree at C5, and both cloths.
+  tab.click("Tile 1: lime stall")
+  hover_over(tab, "C3")
+  wait(200ms)
+  expect perches.map(square => number_on(tab, square)) == ["0", "1", "1", "0", "2", "3"]
 }
 
 test "the monkey's view grows with his reach, on Wednesday and again on Saturday" {
