@@ -3,7 +3,7 @@ import test_tabs { BrowserTab, TestColor, wait }
 import ./player {
   click_square, color_of, end_turn, hover_over, idle_days, open_game, place, resume,
 }
-import ./reader { expect_caption }
+import ./reader { expect_caption, number_on, patch_at }
 import ./rules/history { History }
 
 with test_tabs
@@ -66,6 +66,27 @@ test "with no route, the chalk goes as near to the bananas as he can get" {
   tab.reload()
   wait(2s)
   expect ["I6", "H5", "G4", "A5"].filter(square => is_chalked(tab, square)) == ["I6", "H5", "G4"]
+}
+
+test "a line of sight never covers a landing's number" {
+  set_time_limit(120s)
+  tab = open_game()
+  end_turn(tab, "Open the market")
+  wait(2s)
+  tab.click("Tile 1: lime stall")
+
+  // The first two are just above the landing that they see. The others see A3, past the rest.
+  for (square, turns) in [("B3", 0), ("D4", 0), ("E6", 1), ("D6", 0), ("C4", 0)] {
+    for _ in 0..turns { tab.click("Turn") }
+    hover_over(tab, square)
+    wait(200ms)
+    expect is_witness(tab, square)
+    for i, landing in ["A3", "B4", "C5", "D5"] {
+      expect number_on(tab, landing) == "{i + 1}"
+      inside = patch_at(tab, landing, 20, 22, down: -30.0).flat_map(column => column)
+      expect inside.count(color => color.r > 190 and color.r > color.g + 50) == 0
+    }
+  }
 }
 
 test "the street shows the plan once it's drawn, and then the haul" {

@@ -59,19 +59,22 @@ const digits = """
 
 const holes = [1, 0, 0, 0, 1, 0, 1, 0, 2, 1]
 
-// By Euler's formula, from the dots, the pairs of neighbors and the blocks of four.
+// By Euler's formula. Going along the rows, each dot that begins a new stroke takes one off, and
+// each gap at which two strokes meet adds one. Dots that touch at a corner are joined.
 fn holes_in(mark: Ink) -> Int {
   var count = 1
   for x, column in mark {
     for y, dot in column {
-      if not dot { continue }
-      (west, north) = (x > 0 and mark[x - 1][y], y > 0 and column[y - 1])
-      count += Int(west) + Int(north) - 1 - Int(west and north and mark[x - 1][y - 1])
+      if not dot or has_dot(mark, x, y - 1) { continue }
+      is_joined_west = has_dot(mark, x - 1, y) or has_dot(mark, x - 1, y - 1)
+      count += Int(is_joined_west) + Int(has_dot(mark, x + 1, y - 1)) - 1
     }
   }
 
   count
 }
+
+fn has_dot(mark: Ink, x: Int, y: Int) -> Bool { mark.get(x)?.get(y) == true }
 
 fn digit_in(mark: Ink) -> Int {
   top = mark.filter_map(column => column.find(true)).min() else panic("a mark has ink")

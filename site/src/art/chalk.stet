@@ -1,16 +1,18 @@
 // The monkey's scheme, sketched in chalk over the market.
 import browser
+import math { tau }
 
 import ../rules/grid { Spot }
 import ../rules/layout { Layout, banana_stand }
 import ../rules/monkey { witnesses, would_see }
 import ./brush { Pen, disc, line, placed, words }
-import ./stage { Point, center, overhead, point, width }
+import ./stage { Point, center, height, overhead, point, width }
 
 pub const white_chalk = "#fbfbf2"
 pub const pink_chalk = "#ff9db1"
 pub const yellow_chalk = "#ffe36e"
 const slate = "rgb(24 32 44 / 0.72)"
+const landing_radius = 17.0
 
 // A stallholder, and the first perch on the route at which they'd see him.
 pub data Sighting { stall: Spot, perch: Spot }
@@ -51,6 +53,7 @@ pub fn paint_diagram(pen: Pen, diagram: Diagram, drawn: F64) {
   }
 
   placed(pen, Point {}, opacity: (strokes - F64(route.size - 1)).clamp(0.0, 1.0), () => {
+    keep_off_the_landings(pen, route[1..])
     for sighting in diagram.sightings { paint_sighting(pen, sighting) }
     last = route[route.size - 1]
     if last != banana_stand {
@@ -83,13 +86,25 @@ fn paint_jump(pen: Pen, from: Point, to: Point) {
 }
 
 fn paint_landing(pen: Pen, perch: Spot, number: Int) {
-  disc(pen, slate, 0.0, 0.0, 17.0)
+  disc(pen, slate, 0.0, 0.0, landing_radius)
   if perch == banana_stand {
     chalk_line(pen, yellow_chalk, "M-14-15L15 14M14-14L-15 15")
   } else {
     chalk_line(pen, white_chalk, "M3-17C-24-19-23 19 0 17C23 17 23-17-5-14")
     chalk_words(pen, white_chalk, 20, "{number}", point(0.0, 1.0))
   }
+}
+
+// Until the pen is put back, it can't paint inside these landings' rings.
+fn keep_off_the_landings(pen: Pen, perches: [Spot]) {
+  pen.begin_path()
+  pen.rect(0, 0, width, height)
+  for middle in perches.map(perch => overhead(perch)) {
+    pen.move_to(middle.x + landing_radius, middle.y)
+    pen.arc(middle.x, middle.y, landing_radius, 0, tau)
+  }
+
+  pen.clip(:evenodd)
 }
 
 fn paint_sighting(pen: Pen, sighting: Sighting) {
