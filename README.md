@@ -36,7 +36,8 @@ The owner has settled these:
 - **The evening's instruction suggests only what's in your hand and fits somewhere.** If that's just
   cloths and trees, it says that none of your tiles can trouble him. It says why a spare is there.
 - **A tile that's held over a taken square is refused,** and the line says what's there.
-- **No line of sight covers a landing's number.**
+- **At night the row and column labels are easy to read,** and no line of sight covers a landing's
+  number.
 - **A saved week always opens with the layout and bananas that it had.**
 
 Where the brief was silent, I decided these:

@@ -3,7 +3,8 @@ import test_tabs { BrowserTab, TestColor, wait }
 import ./player {
   click_square, color_of, end_turn, hover_over, idle_days, open_game, place, resume,
 }
-import ./reader { expect_caption, number_on, patch_at }
+import ./reader { expect_caption, number_in, number_on, patch_at }
+import ./rules/grid { at }
 import ./rules/history { History }
 
 with test_tabs
@@ -100,6 +101,31 @@ test "the street shows the plan once it's drawn, and then the haul" {
   expect_caption(tab, "")
   wait(5s)
   expect_caption(tab, "He got away with 5!")
+}
+
+// A good share of it is very light, and a good share very dark.
+fn stands_out(patch: [List<TestColor>]) -> Bool {
+  colors = patch.flat_map(column => column)
+  colors.count(color => color.r > 200 and color.g > 180) > colors.size / 16
+    and colors.count(color => color.r < 90 and color.g < 75) > colors.size / 3
+}
+
+test "at night the rows' and columns' names stand out, even by lanterns and in the monkey's view" {
+  set_time_limit(120s)
+  tab = open_game()
+  resume(tab, History { moves: [:place(4, at(0, 6), :south), :open_market] })
+  if each(false, true) { tab.click("Monkey's view") }
+  wait(2s)
+  for column in "ABCDEFGHI".chars {
+    expect stands_out(patch_at(tab, "{column}7", 14, 18, down: 60.0))
+  }
+
+  for row in 1..=7 {
+    for (column, right) in [("A", -54.0), ("I", 54.0)] {
+      name = patch_at(tab, "{column}{row}", 14, 18, right: right, down: -1.0)
+      expect stands_out(name) and number_in(name) == "{row}"
+    }
+  }
 }
 
 // The paving is sandy, so there's less red in it as the shade deepens.

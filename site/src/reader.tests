@@ -96,11 +96,13 @@ fn digit_in(mark: Ink) -> Int {
     else panic("some digit is nearest")
 }
 
-fn number_in(ink: Ink) -> Text { marks_in(ink, 1).map(mark => "{digit_in(mark)}").join("") }
+pub fn number_in(patch: [List<TestColor>]) -> Text {
+  marks_in(ink_in(patch), 1).map(mark => "{digit_in(mark)}").join("")
+}
 
 // The number in the ring on a perch.
 pub fn number_on(tab: BrowserTab, square: Str) -> Text {
-  number_in(ink_in(patch_at(tab, square, 13, 17, down: -30.0)))
+  number_in(patch_at(tab, square, 13, 17, down: -30.0))
 }
 
 // Expects the street to have these words, each about as long as it should be, and just these

@@ -4,7 +4,7 @@ import browser
 import ../rules/grid { all_spots, column_letter, columns, rows, at }
 import ../rules/layout { gate }
 import ./brush { Pen, cream, dark_wood, disc, line, oval, placed, shape, slab, words }
-import ./stage { bottom, center, height, left, point, right, scatter, top, width }
+import ./stage { Point, bottom, center, height, left, point, right, scatter, top, width }
 
 const eaves = 64.0
 const house_colors: List<Text> = ["#f0b35c", "#5fb0a8", "#e98a76", "#f5dfb0", "#8aa5d6"]
@@ -104,15 +104,36 @@ fn paint_street(pen: Pen) {
   }
 }
 
-fn paint_square_names(pen: Pen) {
-  font = "700 14px Georgia, serif"
+// The columns are named along the street, and the rows down both sides.
+fn square_names() -> List<(Text, Point)> {
+  var names = List<(Text, Point)>()
   for column in 0..columns {
-    words(pen, "#7d5a35", font, column_letter(column), center(at(column, 0)).x, bottom + 22.0)
+    names.push((column_letter(column), point(center(at(column, 0)).x, bottom + 22.0)))
   }
 
   for row in 0..rows {
     for x in [left - 10.0, right + 10.0] {
-      words(pen, "#7d5a35", font, "{row + 1}", x, center(at(0, row)).y)
+      names.push(("{row + 1}", point(x, center(at(0, row)).y)))
     }
+  }
+
+  names
+}
+
+fn paint_square_names(pen: Pen) {
+  for (name, place) in square_names() {
+    words(pen, "#7d5a35", "700 14px Georgia, serif", name, place.x, place.y)
+  }
+}
+
+// The dusk swallows the backdrop's names, so these are painted over it. Each has a dark plate,
+// which keeps it clear of lantern light and chalk.
+pub fn paint_night_names(pen: Pen, depth: F64) {
+  if depth <= 0.0 { return }
+  for (name, place) in square_names() {
+    placed(pen, place, opacity: depth, () => {
+      slab(pen, "#2b2838", -10.0, -12.0, 20.0, 22.0, corner: 4.0)
+      words(pen, "#ffe2a8", "700 18px sans-serif", name, 0.0, 0.0)
+    })
   }
 }

@@ -5,6 +5,7 @@ import ../rules/bananas { Count, crop }
 import ../rules/customers { unbroken_shade }
 import ../rules/grid { Spot, at, columns, rows }
 import ../rules/layout { Layout, Piece, banana_stand }
+import ./backdrop { paint_night_names }
 import ./brush { Pen, placed }
 import ./caper { Caper, paint_commotion }
 import ./chalk { Diagram, paint_caption, paint_diagram }
@@ -86,6 +87,7 @@ fn paint_overhead(pen: Pen, scene: Scene, frame: Frame) {
     placed(pen, Point {}, opacity: opacity, () => paint_diagram(pen, diagram, frame.sketched))
   }
 
+  paint_night_names(pen, frame.dusk)
   if scene.caper is some(raid) {
     paint_commotion(pen, raid, frame.show_seconds)
     paint_monkey(pen, raid.pose(frame.show_seconds), frame.seconds)
