@@ -5,7 +5,7 @@ import ./rules/game { Game }
 import ./rules/grid { Spot, Stride }
 import ./rules/layout { Layout, Piece, banana_stand }
 import ./rules/market { fits_somewhere }
-import ./rules/monkey { can_get_to, plan, watchers_of }
+import ./rules/monkey { can_get_to, is_route, plan, watchers_of }
 import ./rules/preview { Preview }
 import ./rules/week { Day }
 
@@ -57,6 +57,12 @@ fn about_monkey(before: Game, after: Game) -> Text {
 // He keeps to the chalk, so a road that's built in the evening is no use to him until tomorrow.
 fn completes_a_road(before: Game, wanted: Layout) -> Bool {
   day = if before.phase == :morning { before.day } else { before.day.next() else return false }
+  if before.phase is :evening(:route(route)) {
+    // His reach never shrinks, so he'll still have this route, and there's no need to search.
+    prove is_route(before.market.layout, day.reach, route)
+    return false
+  }
+
   not has_route(before.market.layout, day.reach) and has_route(wanted, day.reach)
 }
 
