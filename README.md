@@ -106,15 +106,16 @@ page.
 
 - Each day's reach and armful, which tiles are dealt, the score and the stars.
 - That the three openings keep the market's rules, which is also checked each time that one is set
-  up.
+  up, and that each has a road by Wednesday.
 - That a saved or undone list of moves replays to the same game, against a model that keeps whole
-  games. A sample save and a week's deal are pinned, since saves depend on them.
+  games. Two sample saves and a week's deal are pinned, since saves depend on them.
 - All that the page shows and does, and two tabs on one week. The page tests play by mouse, keys and
   touch, answer each of the seven evenings, read back the figures, and read the canvas's pixels for
   pieces, shade, sight, chalk and shouts. They also try presses that are doubled, held or late.
 
-The counts in Monkey's view and the street's captions are read off the pixels too (reader.tests).
-That knows a digit by its shape, but a word only by its length, so the spelling is tested as text.
+The counts in Monkey's view, the landings' numbers, the night's row labels and the street's captions
+are read off the pixels too (reader.tests). That knows a digit by its shape, but a word only by its
+length, so a caption's spelling is tested as text, and the column labels only for their contrast.
 
 The look of the page was checked by eye. Nobody has listened to the sounds, or tried a screen reader.
 

@@ -164,6 +164,8 @@ pub proof fn overhead_pieces_have_room(market: Market) {
   squares = range_list(0, 63).map(i => at(i % 9, i / 9))
   if squares.first_where(spot => not market.layout.pieces.has(spot)) is some(free) {
     overhead_pieces_fit(market, free, Piece.cloth.turned_to(:south))
+
+    // The same square would do for lanterns.
     overhead_pieces_fit(market, free, Piece.lanterns.turned_to(:south))
   } else {
     pigeonhole(squares, it => it, market.layout.pieces.keys())
