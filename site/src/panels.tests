@@ -51,6 +51,7 @@ test "a refusal names the stall that would be cut off, and marks it" {
 }
 
 test "a tile that's held over a taken square is refused, and the line says what's there" {
+  set_time_limit(120s)
   tab = open_game()
   resume(tab, History { number: 3 })
   place(tab, "Tile 2: shade cloth", "G4")

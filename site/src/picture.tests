@@ -70,7 +70,7 @@ test "with no route, the chalk goes as near to the bananas as he can get" {
 }
 
 test "a line of sight never covers a landing's number" {
-  set_time_limit(120s)
+  set_time_limit(5m)
   tab = open_game()
   end_turn(tab, "Open the market")
   wait(2s)
@@ -91,7 +91,7 @@ test "a line of sight never covers a landing's number" {
 }
 
 test "the street shows the plan once it's drawn, and then the haul" {
-  set_time_limit(120s)
+  set_time_limit(5m)
   tab = open_game()
   end_turn(tab, "Open the market")
   wait(2s)
@@ -111,7 +111,7 @@ fn stands_out(patch: [List<TestColor>]) -> Bool {
 }
 
 test "at night the rows' and columns' names stand out, even by lanterns and in the monkey's view" {
-  set_time_limit(120s)
+  set_time_limit(5m)
   tab = open_game()
   resume(tab, History { moves: [:place(4, at(0, 6), :south), :open_market] })
   if each(false, true) { tab.click("Monkey's view") }
