@@ -11,20 +11,34 @@ It's written in Stet, whose pages are experimental. It has only been tried in Ch
 
 ## How to play
 
-1. **Morning.** Place up to three of your five tiles, and open the market. You get 2 customers for
-   each kind of fruit, 1 for each square of shade that's joined to the banana counter, and 1 for
-   each stall in lantern light. Each buys a banana.
+1. **Morning.** Place up to three of your five tiles, and open the market. One of the three may be a
+   move of a standing piece instead. You get 2 customers for each kind of fruit, 1 for each square
+   of shade that's joined to the banana counter, and 1 for each stall in lantern light. Each buys a
+   banana. The slate forecasts tonight's raid.
 2. **Evening.** The monkey chalks out his route from the roofs to the banana stand.
 3. **Your answer.** Place one more tile, and let him try. He grabs an armful, and drops 5 for each
    stallholder who sees him. His reach and his armful grow through the week.
 
-Your score is bananas sold, less bananas stolen. Click a tile and then a square, or drag it there.
-On a touch screen, tap once to try a square and again to place. R or a right click turns a stall,
-and ? lists the other keys. **Monkey's view** shows what joins up overhead. The week is saved in the
-browser, and a market's number always deals the same tiles.
+Your score is bananas sold, less bananas stolen, and stars come at 120, 200 and 250. Click a tile
+and then a square, or drag it there. On a touch screen, tap once to try a square and again to place.
+With nothing held, a click, a drag, Enter or a second tap picks up a standing piece. R or a right
+click turns a stall, and ? lists the other keys. **Monkey's view** shows what joins up overhead. The
+week is saved in the browser, and a market's number always deals the same tiles.
 
 The owner has settled these:
 
+- **Once each morning, any piece but the banana stand may be moved** to a free square, or a stall
+  turned where it stands. That uses a placement, and no tile. Only the finished layout is judged,
+  with the old square empty, and it's refused for a tile's reasons, in a tile's words. If a piece
+  can't be picked up, the line says why. Leaving one exactly as it was costs nothing.
+- **Until a piece is placed, nothing has changed.** It shows faded on its old square, and the
+  previews show the market after the move. A stall starts with the facing that it had. Picking up a
+  tile, Undo or a change of turn puts it down.
+- **The forecast is exactly what happens if you open at once and give no answer.** It counts the
+  day's sales first, and doesn't give away his route. It says that you'll sell out, or else that he
+  has no road, or else how many would see him and what he'd steal.
+- **In the morning, the line for a tile or a move adds the first of these that's true:** it
+  completes a road, it breaks his road, or he'd steal so many less or more. No raid counts as 0.
 - **The evening's tile always has somewhere to go.** If, as an evening begins, no tile in your hand
   fits on any square in any facing, a spare lantern string goes in the hand's first empty place.
   It's an ordinary tile, uses the evening's one placement, and isn't carried to the next day. Quiet
@@ -32,12 +46,13 @@ The owner has settled these:
 - **The evening's warning that a tile completes a road goes by tomorrow's reach.** It comes just
   when he'd have a road tomorrow with the tile, and none without it, so never on Sunday evening. The
   morning's warning, the slate and Monkey's view go by today's reach.
-- **He can't be shut out after Tuesday.** Every opening has a road at Wednesday's reach.
+- **He can be shut out on any night,** but after Tuesday that takes a move, since every opening has
+  a road at Wednesday's reach.
 - **The evening's instruction suggests only what's in your hand and fits somewhere.** If that's just
   cloths and trees, it says that none of your tiles can trouble him. It says why a spare is there.
 - **A tile that's held over a taken square is refused,** and the line says what's there.
-- **At night the row and column labels are easy to read,** and no line of sight covers a landing's
-  number.
+- **At night the row and column labels are easy to read,** and so are the corner marks of the square
+  that you aim at. No line of sight covers a landing's number.
 - **A saved week always opens with the layout and bananas that it had.**
 
 Where the brief was silent, I decided these:
@@ -47,7 +62,7 @@ Where the brief was silent, I decided these:
   landings are seen, and not those on a roof, on the banana stand or in an unlit tree.
 - Of two routes with equally few witnesses, he takes the one with fewer jumps.
 - Shoppers buy from the square that a stall faces. Stalls and trees block their way.
-- Undo takes back tiles, but not the opening of the market or a raid.
+- Undo takes back tiles and moves, but not the opening of the market or a raid.
 - The week ends early if the stand is emptied.
 - The results come up as the week ends, unless another dialog is open. Their buttons wait a second.
 - Monkey's view is drawn in place of the chalk, so it turns itself off when a new scheme is chalked.
