@@ -1,3 +1,4 @@
+import ./busy_week { busy_saturday }
 import ./grid { Facing, Spot, at }
 import ./layout { Piece }
 import ./walled_in { walled_in_evening }
@@ -84,4 +85,18 @@ test "a saved week with two unanswerable nights opens with the same layout and b
   ]
   expect game.market.layout.pieces.map((spot, piece) => (spot.name(), piece))[8..] == built
   expect (game.bananas.sold, game.bananas.stolen, game.bananas.on_display) == (66, 60, 174)
+}
+
+// These figures come from the version in which no piece could be moved.
+test "a busy week that was saved before moves opens with the same layout and bananas" {
+  game = json.decode<History>(json.encode(busy_saturday())).game()
+  built: List<(Text, Piece)> = [
+    ("F6", :tree), ("D7", :tree), ("G1", :stall(:lychee, :east)),
+    ("H2", :stall(:plum, :north)), ("C5", :cloth), ("B4", :cloth),
+    ("A4", :tree), ("F2", :stall(:coconut, :west)), ("I6", :cloth),
+    ("H3", :stall(:lime, :south)), ("G4", :cloth), ("C3", :cloth),
+    ("D4", :tree), ("A1", :stall(:mango, :south)), ("C1", :cloth),
+  ]
+  expect game.market.layout.pieces.map((spot, piece) => (spot.name(), piece))[8..] == built
+  expect (game.bananas.sold, game.bananas.stolen, game.bananas.on_display) == (176, 70, 54)
 }
