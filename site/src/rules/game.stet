@@ -15,10 +15,19 @@ pub const tiles_a_morning = 3
 pub const tiles_in_answer = 1
 pub const dropped_a_witness = 5
 
-pub type Move = place(slot: Int, spot: Spot, facing: Facing) | open_market | let_him_try
+// A shift is what the player calls moving a piece. One to the same square turns a stall.
+pub type Move =
+  | place(slot: Int, spot: Spot, facing: Facing)
+  | shift(from: Spot, to: Spot, facing: Facing)
+  | open_market
+  | let_him_try
+
 pub Move is Json
 
-pub type Mistake = out_of_turn | no_such_tile
+pub type Mistake = out_of_turn | no_such_tile | no_change
+
+// Why nothing can be picked up from a square.
+pub type Hindrance = no_piece | banana_stand | not_morning | has_shifted | no_placements
 
 // What he has drawn in chalk. If he found no route to the bananas, it's as far as he got.
 pub type Scheme = route(List<Spot>) | dead_end(List<Spot>)
@@ -41,6 +50,9 @@ pub type Game {
 
   // Whether this evening began with a spare, because no tile in the hand would fit.
   pub readonly got_spare: Bool = false,
+
+  // Whether a piece has been shifted today.
+  pub readonly has_shifted: Bool = false,
 }
   // Whatever is in chalk is still something that he can jump, whatever tile answers it.
   claim if @phase is :evening(:dead_end(way)) {
@@ -98,6 +110,7 @@ pub fn Game.play(edit self, move: Move) {
   claim if succeeds {
     match move {
       :place(slot, spot, facing) => is_after_placing(before, self, slot, spot, facing)
+      :shift(from, to, facing) => is_after_shifting(before, self, from, to, facing)
       :open_market => is_after_trade(before, self)
       :let_him_try => is_after_the_night(before, self)
     }
@@ -114,15 +127,30 @@ pub fn Game.play(edit self, move: Move) {
   claim @bananas.sold == old @bananas.sold or move == :open_market
   claim @bananas.sold >= old @bananas.sold
 
-  // What has been built is never moved, and a week that's over stays over.
+  // What has been built stays as it is, but for the one piece that a shift names, and that isn't
+  // lost or doubled.
   claim every spot, piece in before.market.layout.pieces {
     @market.layout.pieces.get(spot) == piece
+      or (move is :shift(from, to, facing)
+        and spot == from
+        and @market.layout.pieces.get(to) == piece.turned_to(facing))
   }
 
+  claim move is :place(_, _, _) or @market.layout.pieces.size == before.market.layout.pieces.size
+
+  // A shift comes only in the morning, and there's no other until the next day.
+  claim if succeeds and move is :shift(_, _, _) {
+    before.phase == :morning and not before.has_shifted and @has_shifted
+  }
+
+  claim if before.has_shifted and @day == before.day { @has_shifted }
+
+  // A week that's over stays over.
   claim if before.phase == :over { fails }
 
   match (move, copy @phase) {
     (:place(slot, spot, facing), _) if @tiles_left > 0 => @place(slot, spot, facing)
+    (:shift(from, to, facing), _) => @shift(from, to, facing)
     (:open_market, :morning) => @open_market()
     (:let_him_try, :evening(_)) => @let_him_try()
     else => fail Mistake.out_of_turn
@@ -135,6 +163,40 @@ fn Game.place(edit self, slot: Int, spot: Spot, facing: Facing) {
   some(some(piece)) = @hand.get(slot) else fail Mistake.no_such_tile
   @market.place(spot, piece.turned_to(facing))
   @hand[slot] = none
+  @tiles_left -= 1
+}
+
+// It's none if the piece on this square may be shifted now.
+pub fn Game.hindrance_at(self, spot: Spot) -> Hindrance? {
+  claim (result is none) == may_shift(self, spot)
+
+  // The reason that's given is a true one.
+  claim match result {
+    some(:no_piece) => not @market.layout.pieces.has(spot)
+    some(:banana_stand) => spot == banana_stand
+    some(:not_morning) => @phase != :morning
+    some(:has_shifted) => @has_shifted
+    some(:no_placements) => @phase == :morning and @tiles_left == 0
+    none => true
+  }
+
+  if not @market.layout.pieces.has(spot) { return :no_piece }
+  if spot == banana_stand { return :banana_stand }
+  if @phase != :morning { return :not_morning }
+  if @has_shifted { return :has_shifted }
+  if @tiles_left == 0 { :no_placements } else { none }
+}
+
+fn Game.shift(edit self, from: Spot, to: Spot, facing: Facing) {
+  if @hindrance_at(from) is some(hindrance) { fail hindrance }
+  piece = @market.layout.pieces[from]
+  if to == from and piece.turned_to(facing) == piece { fail Mistake.no_change }
+
+  // With its old square empty, the piece is judged as any tile would be.
+  var market = @market.without(from)
+  market.place(to, piece.turned_to(facing))
+  @market = market
+  @has_shifted = true
   @tiles_left -= 1
 }
 
@@ -200,6 +262,7 @@ fn Game.let_him_try(edit self) {
     @day = tomorrow
     @hand = deal(@number, tomorrow).map(piece => some(piece))
     @tiles_left = tiles_a_morning
+    @has_shifted = false
   } else {
     @phase = :over
     @tiles_left = 0

@@ -177,6 +177,64 @@ test "the last banana ends the week early, whether it's sold or stolen" {
   expect robbed.phase == :over and counts(robbed) == (297, 3, 0)
 }
 
+const tree_to_f6 = Move.shift(at(2, 4), at(5, 5), :south)
+
+test "a shift uses a placement and no tile, and leaves the old square empty" {
+  game = played([tree_to_f6])
+  expect game.market.layout == Game(1).market.layout.minus(at(2, 4)).plus(at(5, 5), :tree)
+  expect game.tiles_left == 2 and game.hand == Game(1).hand
+}
+
+test "there's one shift a day, in a morning that has a placement left, and never of the stand" {
+  cloth = Move.shift(at(3, 4), at(0, 0), :south)
+  var game = played([tree_to_f6])
+  expect game.play(cloth) fails Hindrance.has_shifted
+  game = played([:open_market])
+  expect game.play(cloth) fails Hindrance.not_morning
+  game = played([1, 2, 3].map(slot => Move.place(slot, at(slot, 0), :south)))
+  expect game.play(cloth) fails Hindrance.no_placements
+
+  game = played([tree_to_f6, :open_market, :let_him_try])
+  expect game.play(:shift(banana_stand, banana_stand, :north)) fails Hindrance.banana_stand
+  expect game.play(:shift(at(2, 4), at(0, 0), :south)) fails Hindrance.no_piece
+  expect game.play(cloth) succeeds
+}
+
+test "a stall may turn where it stands, but leaving a piece as it was isn't a move" {
+  var game = Game(1)
+  expect game.play(:shift(at(6, 2), at(6, 2), :south)) fails Mistake.no_change
+  expect game.play(:shift(at(2, 4), at(2, 4), :west)) fails Mistake.no_change
+  game.play(:shift(at(6, 2), at(6, 2), :west))
+  expect game.market.layout.pieces.get(at(6, 2)) == some(:stall(:mango, :west))
+}
+
+test "a shift is judged as a tile is, with the old square empty" {
+  var game = Game(1)
+  expect game.play(:shift(at(7, 5), at(6, 3), :south)) fails Refusal.cuts_off(at(6, 2))
+  expect game.play(:shift(at(7, 5), at(3, 4), :south)) fails Refusal.occupied
+  expect game.play(:shift(at(7, 5), at(9, 5), :south)) fails Refusal.occupied
+  expect game.play(:shift(at(6, 2), at(6, 1), :north)) fails Refusal.cuts_off(at(6, 1))
+  expect game == Game(1)
+  expect game.play(:shift(at(6, 2), at(6, 3), :north)) succeeds
+}
+
+test "with the cloth gone from the banana counter, no shade is joined to it" {
+  expect counts(played([:shift(at(4, 4), at(0, 0), :south), :open_market])) == (4, 0, 296)
+}
+
+test "with a shift on each of three mornings, he's shut out even on Sunday" {
+  var game = Game(3)
+  for (from, to) in [(at(3, 1), at(0, 0)), (at(6, 3), at(8, 0)), (at(2, 5), at(0, 6))] {
+    for move in [Move.shift(from, to, :east), :open_market, :let_him_try] { game.play(move) }
+  }
+
+  for i in 0..7 {
+    game.play(if i % 2 == 0 { :open_market } else { :let_him_try })
+  }
+
+  expect game.day == :sunday and game.phase is :evening(:dead_end(_))
+}
+
 type Slot = Int where 0 <= it < 5
 
 test "however a week is played, it ends, and the diary adds up" (

@@ -30,13 +30,15 @@ pub fn History.add(edit self, move: Move) -> Bool {
   true
 }
 
-// Only a tile can be taken back. Once the player has seen the scheme or the raid, it stands.
-pub fn History.can_undo(self) -> Bool { @moves.last() is some(:place(_, _, _)) }
+// Only a tile or a shift can be taken back. Once the player has seen the scheme or the raid, it
+// stands.
+pub fn History.can_undo(self) -> Bool { @moves.last() is some(:place(_, _, _) | :shift(_, _, _)) }
 
 pub fn History.undo(edit self) {
   claim @number == old @number
   claim match (old @moves).last() {
     some(:place(slot, spot, facing)) => @moves + [:place(slot, spot, facing)] == old @moves
+    some(:shift(from, to, facing)) => @moves + [:shift(from, to, facing)] == old @moves
     else => @moves == old @moves
   }
 

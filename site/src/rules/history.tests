@@ -18,26 +18,34 @@ test "a refused move isn't recorded" {
 }
 
 type Slot = Int where 0 <= it < 5
-type Step = place(Slot, Spot, Facing) | end_turn | undo | reload
+type Step = place(Slot, Spot, Facing) | shift(piece: u8, Spot, Facing) | end_turn | undo | reload
 type Steps = List<Step> where it.size <= 30
+
+fn try_in_both(move: Move, edit history: History, edit now: Game, edit earlier: List<Game>) {
+  before = copy now
+  now.play(move) catch _ {
+    expect not history.add(move)
+    return
+  }
+
+  expect history.add(move)
+  earlier.push(before)
+}
 
 test "a history comes back to the game that was played, through undo and reloads" (
   number: MarketNumber,
   steps: Steps,
 ) {
-  // The model keeps whole games: the one now, and one from before each of this turn's tiles.
+  // The model keeps whole games: the one now, and one from before each of this turn's placements.
   var history = History { number }, now = Game(number), earlier = List<Game>()
   for step in steps {
     match step {
-      :place(slot, spot, facing) => {
-        before = copy now
-        now.play(:place(slot, spot, facing)) catch _ {
-          expect not history.add(:place(slot, spot, facing))
-          continue
-        }
-
-        expect history.add(:place(slot, spot, facing))
-        earlier.push(before)
+      :place(slot, spot, facing) =>
+        try_in_both(:place(slot, spot, facing), edit history, edit now, edit earlier)
+      :shift(piece, to, facing) => {
+        standing = now.market.layout.pieces.keys()
+        move = Move.shift(standing[piece % standing.size], to, facing)
+        try_in_both(move, edit history, edit now, edit earlier)
       }
       :end_turn => {
         move: Move = if now.phase == :morning { :open_market } else { :let_him_try }
@@ -64,6 +72,13 @@ test "a week that was saved by the first version is read back" {
   game = json.decode<History>(`{"number":1,"moves":` + moves + "}").game()
   expect game.market.layout.pieces.get(at(1, 1)) == some(:stall(:lime, :west))
   expect game.day == :tuesday and game.phase is :evening(_)
+}
+
+test "a shift is read back from a save" {
+  moves = `[{"shift":[{"column":6,"row":2},{"column":6,"row":3},"north"]}]`
+  game = json.decode<History>(`{"number":1,"moves":` + moves + "}").game()
+  expect game.market.layout.pieces.get(at(6, 3)) == some(:stall(:mango, :north))
+  expect not game.market.layout.pieces.has(at(6, 2)) and game.has_shifted
 }
 
 // These figures come from the version that had no spare tiles.

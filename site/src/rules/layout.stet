@@ -38,6 +38,15 @@ pub fn Layout.plus(self, spot: Spot, piece: Piece) -> Layout {
   Layout { pieces }
 }
 
+pub fn Layout.minus(self, spot: Spot) -> Layout {
+  claim result.pieces.get(spot) is none
+  claim every other: Spot {
+    other == spot or result.pieces.get(other) == @pieces.get(other)
+  }
+
+  Layout { pieces: @pieces.filter((other, _) => other != spot) }
+}
+
 pub fn Layout.stalls(self) -> List<Spot> {
   claim every spot: Spot {
     result.has(spot) == (@pieces.get(spot) is some(:stall(_, _)))

@@ -72,6 +72,14 @@ pub fn Market.place(edit self, spot: Spot, piece: Piece) {
   self = Market { layout, walks }
 }
 
+// The market with this square emptied. That's in nobody's way, so the other walks stay as they are.
+pub fn Market.without(self, spot: Spot) -> Market {
+  proved require spot != banana_stand
+  claim identical(result.layout, @layout.minus(spot))
+
+  Market { layout: @layout.minus(spot), walks: @walks.filter((stall, _) => stall != spot) }
+}
+
 // Whether any square would take this piece, facing any way.
 pub fn Market.has_room_for(self, piece: Piece) -> Bool {
   claim result == fits_somewhere(@layout, piece)

@@ -49,7 +49,7 @@ const openings: List<List<(Spot, Piece)>> = [
   ],
 ]
 
-// There's always a cloth over the banana counter, for the shade to grow from.
+// Every week starts with a cloth over the banana counter, for the shade to grow from.
 fn first_pieces(number: MarketNumber) -> List<(Spot, Piece)> {
   openings[(number - 1) % openings.size] + [(at(4, 4), Piece.cloth)]
 }

@@ -2,15 +2,29 @@
 // are written out so that a slip in one of the game's constants can't change the rule as well.
 part of game
 
-// A move is fair if it's in turn. A tile must also be in the hand, and fit the market.
+// A move is fair if it's in turn. A tile must also be in the hand, and fit the market. A shifted
+// piece must end up somehow different, and fit the market that it has left.
 pub spec fn is_fair(game: Game, move: Move) -> Bool {
   match move {
     :place(slot, spot, facing) => game.tiles_left > 0
       and game.hand.get(slot) is some(some(piece))
       and fits(game.market.layout, spot, piece.turned_to(facing))
+    :shift(from, to, facing) => may_shift(game, from)
+      and game.market.layout.pieces.get(from) is some(piece)
+      and (to != from or piece.turned_to(facing) != piece)
+      and fits(game.market.layout.minus(from), to, piece.turned_to(facing))
     :open_market => game.phase == :morning
     :let_him_try => game.phase is :evening(_)
   }
+}
+
+// Any piece but the banana stand may be shifted, once in a morning that has a placement left.
+pub spec fn may_shift(game: Game, from: Spot) -> Bool {
+  game.phase == :morning
+    and game.tiles_left > 0
+    and not game.has_shifted
+    and game.market.layout.pieces.has(from)
+    and from != banana_stand
 }
 
 spec fn has_a_fit(layout: Layout, hand: [Piece?]) -> Bool {
@@ -31,7 +45,26 @@ pub spec fn is_after_placing(
     and after.tiles_left == before.tiles_left - 1
     and (after.number, after.day, after.phase) == (before.number, before.day, before.phase)
     and (after.bananas, after.diary) == (before.bananas, before.diary)
-    and after.got_spare == before.got_spare
+    and (after.got_spare, after.has_shifted) == (before.got_spare, before.has_shifted)
+}
+
+// Just the chosen piece goes to the chosen square. That uses up one placement and the day's shift,
+// and no tile.
+pub spec fn is_after_shifting(
+  before: Game,
+  after: Game,
+  from: Spot,
+  to: Spot,
+  facing: Facing,
+) -> Bool {
+  rest = before.market.layout.minus(from)
+  before.market.layout.pieces.get(from) is some(piece)
+    and identical(after.market.layout, rest.plus(to, piece.turned_to(facing)))
+    and after.hand == before.hand
+    and after.tiles_left == before.tiles_left - 1
+    and after.has_shifted
+    and (after.number, after.day, after.phase) == (before.number, before.day, before.phase)
+    and (after.bananas, after.diary) == (before.bananas, before.diary)
 }
 
 // Each customer buys a banana. Unless that empties the stand, he chalks his scheme, and the player
@@ -92,9 +125,10 @@ spec fn is_after_the_night(before: Game, after: Game) -> Bool {
     }
 }
 
-// A day begins with its own tiles, of which three may be placed.
+// A day begins with its own tiles, of which three may be placed, and with its shift unused.
 spec fn is_dawn(game: Game) -> Bool {
   game.phase == :morning
     and game.tiles_left == 3
+    and not game.has_shifted
     and game.hand == deal(game.number, game.day).map(piece => some(piece))
 }
