@@ -1,5 +1,5 @@
 // A player who tries every move, and weighs the customers that it brings against tonight's raid.
-// The stars' scores were set by how well it does.
+// It shows that the stars can be earned.
 import ./customers { crowd_for }
 import ./game { Game, Move, dropped_a_witness }
 import ./grid { Facing, all_spots }
@@ -22,7 +22,7 @@ fn worth_after(now: Game, move: Move) -> Int? {
 }
 
 // The first tile is always a stall, and it's kept back for the evening.
-fn best_placement(now: Game) -> Move? {
+fn best_placement(now: Game, may_shift: Bool) -> Move? {
   var choices = List<(Move, Int)>()
   for slot in (if now.phase == :morning { 1 } else { 0 })..now.hand.size {
     sides = if now.hand[slot] is some(:stall(_, _)) { Facing.all.size } else { 1 }
@@ -34,14 +34,25 @@ fn best_placement(now: Game) -> Move? {
     }
   }
 
+  for from, piece in now.market.layout.pieces {
+    if not may_shift or now.hindrance_at(from) is not none { continue }
+    sides = if piece is :stall(_, _) { Facing.all.size } else { 1 }
+    for to in all_spots() {
+      for facing in Facing.all[..sides] {
+        move = Move.shift(from, to, facing)
+        choices.push((move, worth_after(now, move) else continue))
+      }
+    }
+  }
+
   choices.max_by(choice => choice.1)?.0
 }
 
-pub fn careful_week(number: MarketNumber) -> History {
+pub fn careful_week(number: MarketNumber, may_shift: Bool = false) -> History {
   var now = Game(number), moves = List<Move>()
   while now.phase != :over {
     end_of_turn: Move = if now.phase == :morning { :open_market } else { :let_him_try }
-    move = best_placement(now) else end_of_turn
+    move = best_placement(now, may_shift) else end_of_turn
     now.play(move) catch _ { panic("a move that was tried is refused") }
     moves.push(move)
   }
@@ -52,6 +63,11 @@ pub fn careful_week(number: MarketNumber) -> History {
 test "care earns at least two stars from each of the openings" {
   set_time_limit(120s)
   for number in 1..=3 {
-    expect stars_for(careful_week(number).game().bananas.score()) >= 2
+    expect stars_for(careful_week(number, may_shift: true).game().bananas.score()) >= 2
   }
+}
+
+test "care scores at least 170 from each of the openings, even with no piece moved" {
+  set_time_limit(120s)
+  for number in 1..=3 { expect careful_week(number).game().bananas.score() >= 170 }
 }

@@ -4,7 +4,7 @@ import json { Json }
 import ./week { MarketNumber }
 
 // The scores that earn one, two and three stars.
-pub const star_scores = [100, 170, 230]
+pub const star_scores = [120, 200, 250]
 
 pub fn stars_for(score: Int) -> Int { star_scores.count(needed => score >= needed) }
 
@@ -22,4 +22,4 @@ pub fn BestScores.record(edit self, number: MarketNumber, score: Int) {
   @by_market[number] = max(score, @by_market.get(number) else score)
 }
 
-expect [-5, 99, 100, 169, 170, 229, 230].map(score => stars_for(score)) == [0, 0, 1, 1, 2, 2, 3]
+expect [-5, 119, 120, 199, 200, 249, 250].map(score => stars_for(score)) == [0, 0, 1, 1, 2, 2, 3]
