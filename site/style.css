@@ -106,7 +106,7 @@ button.tile[aria-pressed="true"] { border-color: #c2412d; background: #fffbef; b
 .slate .figure b { color: #9ee6a8 }
 .slate .news { grid-column: 1 / -1; display: grid; align-content: center; min-height: 3.1em; padding-top: 0.3rem; border-top: 1px dashed #ffffff55 }
 #forecast { color: #b9c4c0 }
-#odds { font-weight: 700 }
+#odds, #tonight { font-weight: 700 }
 .reach { grid-area: 1 / 2 / span 2; align-self: center; width: 3.9rem; fill: #ffffff1c }
 .reach .within { fill: #f1f3ea }
 .reach .monkey { fill: var(--banana) }

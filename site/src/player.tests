@@ -62,6 +62,7 @@ pub fn tiles(tab: BrowserTab) -> List<Text> { tab.texts(css("button.tile")) }
 
 pub fn text_of(tab: BrowserTab, selector: Str) -> Text { tab.texts(css(selector)).join(", ") }
 pub fn advice(tab: BrowserTab) -> Text { text_of(tab, "#advice") }
+pub fn forecast(tab: BrowserTab) -> Text { text_of(tab, "#tonight") }
 pub fn tally(tab: BrowserTab) -> Text { text_of(tab, ".tally li") }
 
 // Ends the turn, and skips the show that follows.

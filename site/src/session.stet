@@ -4,6 +4,7 @@ import storage
 import ./art/caper { Caper, caper_of }
 import ./art/shoppers { seconds_of_trade }
 import ./rules/bananas { Count }
+import ./rules/forecast { forecast_for }
 import ./rules/game as rules
 import ./rules/history { History }
 import ./rules/rating { BestScores }
@@ -22,6 +23,7 @@ pub var show: Show? = none
 
 live latest = @saved.value.game()
 pub live game = @show?.before else @latest
+pub live forecast = forecast_for(@game)
 
 // This changes with each new hand or scheme, even if another tab has moved on by several at once.
 pub live turn = (@game.number, @game.day, @game.phase)

@@ -1,8 +1,9 @@
-// The monkey's slate, which states his reach and spells out his scheme.
+// The monkey's slate, which states his reach, forecasts his raid and spells out his scheme.
 import ./advice { about_dead_end }
 import ./hand
 import ./names { reach_name }
 import ./panels { Figure }
+import ./rules/forecast { Forecast }
 import ./rules/game { Entry, Raid, dropped_a_witness }
 import ./rules/grid { Stride, all_spots, at }
 import ./rules/week { Day }
@@ -25,6 +26,7 @@ pub view Slate() {
     } else {
       <p class="news">
         <span id="last-night">{last_night(session.game.diary.last())}</span>
+        if session.forecast is some(forecast) { <span id="tonight">{tonight(forecast)}</span> }
         if session.game.phase == :morning and next_growth(@day) is some(later) {
           <span id="forecast">"From {later.title} he'll jump {reach_name(later.reach)}."</span>
         }
@@ -41,6 +43,14 @@ view Scheme(raid: Raid, answered: Raid) {
       ", so he'd steal " <Figure now={raid.stolen} then={answered.stolen} is_loss={true}/>
     </span>
   </p>
+}
+
+fn tonight(forecast: Forecast) -> Text {
+  match forecast {
+    :sold_out => "You'll sell out today, so there'll be no raid."
+    :no_road => "Tonight he has no road."
+    :raid(seen_by, stolen) => "Tonight he'd be seen by {seen_by}, and steal {stolen}."
+  }
 }
 
 fn next_growth(today: Day) -> Day? { Day.all.first_where(day => day.reach > today.reach) }

@@ -69,7 +69,7 @@ pub spec fn is_after_shifting(
 
 // Each customer buys a banana. Unless that empties the stand, he chalks his scheme, and the player
 // has one tile to answer it.
-spec fn is_after_trade(before: Game, after: Game) -> Bool {
+pub spec fn is_after_trade(before: Game, after: Game) -> Bool {
   sold = after.bananas.sold - before.bananas.sold
   crowd = crowd_for(before.market.layout)
   sold == min(crowd.variety + crowd.shade + crowd.lanterns, before.bananas.on_display)
@@ -110,7 +110,7 @@ spec fn is_best(layout: Layout, reach: Stride, scheme: Scheme) -> Bool {
 }
 
 // He takes what `raid` said that he would, and the scheme is wiped, so he tries it only once.
-spec fn is_after_the_night(before: Game, after: Game) -> Bool {
+pub spec fn is_after_the_night(before: Game, after: Game) -> Bool {
   today = before.diary.size - 1
   after.bananas.stolen == before.bananas.stolen + (before.raid()?.stolen else 0)
     and after.bananas.sold == before.bananas.sold
