@@ -1,6 +1,7 @@
 // The line under the picture, which says what's at the pointer or what a tile would do there.
 import ./names { capitalized, piece_name }
 import ./rules/customers { crowd_for, unbroken_shade }
+import ./rules/forecast { Forecast, forecast_for }
 import ./rules/game { Game }
 import ./rules/grid { Spot, Stride }
 import ./rules/layout { Layout, Piece, banana_stand }
@@ -9,14 +10,17 @@ import ./rules/monkey { can_get_to, is_route, plan, watchers_of }
 import ./rules/preview { Preview }
 import ./rules/week { Day }
 
-pub fn about_preview(before: Game, tried: Preview) -> Text {
+// The forecast is passed in, since it takes a search that's too slow to repeat for every square.
+pub fn about_preview(before: Game, forecast: Forecast?, tried: Preview) -> Text {
+  proved require forecast == forecast_for(before)
+
   match tried.outcome {
     :cuts_off(stall) => about_refusal(before.market.layout, tried, stall)
     :taken(occupant) => "Not here: there's already a {piece_name(occupant)} at {tried.spot.name()}."
     :fits(after) => {
       change = crowd_for(after.market.layout).total() - crowd_for(before.market.layout).total()
       title = "{capitalized(piece_name(tried.piece))} at {tried.spot.name()}"
-      "{title}: {about_customers(change)}.{about_monkey(before, after)}"
+      "{title}: {about_customers(change)}.{about_monkey(before, forecast, after)}"
     }
   }
 }
@@ -35,7 +39,10 @@ fn about_customers(change: Int) -> Text {
   "{sign}{change.abs().with_noun("customer", "customers")} a day"
 }
 
-fn about_monkey(before: Game, after: Game) -> Text {
+fn about_monkey(before: Game, forecast: Forecast?, after: Game) -> Text {
+  proved require forecast == forecast_for(before)
+  proved require (after.day, after.phase) == (before.day, before.phase)
+
   // The warning comes just when heeding it would leave him with no road the next time that he
   // plans. That's today if it's morning, and otherwise tomorrow, if the week has one.
   spec next_plan = Day.all.get(Int(before.day) + Int(before.phase != :morning))
@@ -43,6 +50,10 @@ fn about_monkey(before: Game, after: Game) -> Text {
     == (next_plan is some(day)
       and can_get_to(after.market.layout, day.reach, banana_stand)
       and not can_get_to(before.market.layout, day.reach, banana_stand))
+
+  if (forecast, forecast_for(after)) is (some(now), some(then)) {
+    return about_tonight(before, now, after, then)
+  }
 
   if completes_a_road(before, after.market.layout) { return " It completes a road to the bananas!" }
   (some(unanswered), some(answered)) = (before.raid(), after.raid()) else return ""
@@ -54,9 +65,46 @@ fn about_monkey(before: Game, after: Game) -> Text {
   if unanswered.stolen > 0 { " It won't trouble him tonight." } else { "" }
 }
 
+// What a morning's placement does to his road, or else to the forecast.
+fn about_tonight(before: Game, now: Forecast, after: Game, then: Forecast) -> Text {
+  proved require forecast_for(before) == some(now) and forecast_for(after) == some(then)
+  spec had_a_road = can_get_to(before.market.layout, before.day.reach, banana_stand)
+  spec has_a_road = can_get_to(after.market.layout, after.day.reach, banana_stand)
+  claim result
+    == if has_a_road and not had_a_road {
+      " It completes a road to the bananas!"
+    } else if then.loss() < now.loss() {
+      " He'd steal {now.loss() - then.loss()} less tonight."
+    } else if then.loss() > now.loss() {
+      " He'd steal {then.loss() - now.loss()} more tonight."
+    } else {
+      ""
+    }
+
+  if not has_road_today(before, now) and has_road_today(after, then) {
+    return " It completes a road to the bananas!"
+  }
+
+  change = then.loss() - now.loss()
+  if change == 0 { return "" }
+  " He'd steal {change.abs()} {if change < 0 { "less" } else { "more" }} tonight."
+}
+
+// The forecast has searched already, unless the stand would sell out.
+fn has_road_today(morning: Game, forecast: Forecast) -> Bool {
+  proved require forecast_for(morning) == some(forecast)
+  claim result == can_get_to(morning.market.layout, morning.day.reach, banana_stand)
+
+  match forecast {
+    :sold_out => has_route(morning.market.layout, morning.day.reach)
+    :no_road => false
+    :raid(_, _) => true
+  }
+}
+
 // He keeps to the chalk, so a road that's built in the evening is no use to him until tomorrow.
 fn completes_a_road(before: Game, wanted: Layout) -> Bool {
-  day = if before.phase == :morning { before.day } else { before.day.next() else return false }
+  day = before.day.next() else return false
   if before.phase is :evening(:route(route)) {
     // His reach never shrinks, so he'll still have this route, and there's no need to search.
     prove is_route(before.market.layout, day.reach, route)

@@ -5,7 +5,8 @@ import ./rules/history { History }
 import ./rules/preview { preview_of }
 
 fn advice_on(now: Game, slot: Int, spot: Spot) -> Text {
-  about_preview(now, preview_of(now, slot, spot, :south) else panic("the tile can't be tried"))
+  tried = preview_of(now, slot, spot, :south) else panic("the tile can't be tried")
+  about_preview(now, forecast_for(now), tried)
 }
 
 test "an answer is credited with just the bananas that it saves" {

@@ -8,7 +8,7 @@ with test_tabs
 test "a day can be played with the keyboard alone" {
   tab = open_game()
   for key in ["3", "up", "up", "up", "left"] { tab.press(key) }
-  expect advice(tab) == "Tree at D4: no more customers."
+  expect advice(tab) == "Tree at D4: no more customers. He'd steal 5 more tonight."
   for key in ["up", "enter"] { tab.press(key) }
   expect has_tree(tab, "D3")
   for key in ["u", "1", "r", "space"] { tab.press(key) }

@@ -12,7 +12,7 @@ pub view Advice() {
     class.refused={hand.preview?.outcome is some(:cuts_off(_) | :taken(_))}
   >
     if hand.preview is some(tried) {
-      {about_preview(session.game, tried)}
+      {about_preview(session.game, session.forecast, tried)}
       if hand.is_by_touch and tried.outcome is :fits(_) { " Tap again to place it." }
     } else if hand.aim is some(aim) {
       {about_square(session.game.market.layout, aim)}

@@ -34,7 +34,7 @@ test "a tile that breaks the shade says so" {
   tab.click("Tile 1: lime stall")
   tab.click("Turn")
   hover_over(tab, "F5")
-  expect advice(tab) == "Lime stall at F5: +1 customer a day."
+  expect advice(tab) == "Lime stall at F5: +1 customer a day. He'd steal 5 less tonight."
   expect customers(tab) == ["8 → 9", "4 → 6", "4 → 3", "0"]
 }
 

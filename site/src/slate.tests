@@ -1,6 +1,10 @@
-import test_tabs { css }
+import test_tabs { css, role }
 
-import ./player { end_turn, forecast, hover_over, idle_days, open_game, place, resume, text_of }
+import ./player {
+  advice, click_square, end_turn, forecast, hover_over, idle_days, open_game, place, resume, tally,
+  text_of,
+}
+import ./rules/busy_week { busy_saturday }
 import ./rules/history { History }
 
 with test_tabs
@@ -31,4 +35,40 @@ test "the forecast goes by the day's reach, and there's none when the week is ov
     resume(tab, History { number: 3, moves: idle_days(days) })
     expect forecast(tab) == expected
   }
+}
+
+test "a morning's tile says what it would do to the forecast, if anything" {
+  tab = open_game()
+  tab.click("Tile 2: shade cloth")
+  hover_over(tab, "D4")
+  expect advice(tab) == "Shade cloth at D4: +2 customers a day. He'd steal 5 more tonight."
+  tab.click("Tile 1: lime stall")
+  hover_over(tab, "H2")
+  expect advice(tab) == "Lime stall at H2: +2 customers a day."
+  tab.click("Turn")
+  hover_over(tab, "F5")
+  expect advice(tab) == "Lime stall at F5: +2 customers a day. He'd steal 5 less tonight."
+}
+
+test "as the stand runs low, each new customer leaves him less, until there's no raid" {
+  set_time_limit(120s)
+  tab = open_game()
+  resume(tab, busy_saturday())
+  expect tally(tab) == "176 sold, 54 on display, 70 stolen"
+  expect text_of(tab, ".customers h2 .figure") == "50"
+  expect forecast(tab) == "Tonight he'd be seen by 0, and steal 4."
+  tab.click("Tile 5: tree")
+  hover_over(tab, "D2")
+  expect advice(tab) == "Tree at D2: +3 customers a day. He'd steal 3 less tonight."
+  click_square(tab, "D2")
+  tab.click("Tile 2: shade cloth")
+  hover_over(tab, "G7")
+  expect advice(tab) == "Shade cloth at G7: +1 customer a day. He'd steal 1 less tonight."
+  click_square(tab, "G7")
+  expect forecast(tab) == "You'll sell out today, so there'll be no raid."
+
+  end_turn(tab, "Open the market")
+  expect tally(tab) == "230 sold, 0 on display, 70 stolen"
+  expect tab.is_visible("You scored 160") and tab.is_visible(role(:img, "1 of 3 stars"))
+  expect text_of(tab, ".stars span") == "120, 200, 250"
 }
