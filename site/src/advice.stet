@@ -1,4 +1,4 @@
-// The line under the picture, which says what's at the pointer or what a tile would do there.
+// The line under the picture, which says what's at the pointer or what a piece would do there.
 import ./names { capitalized, piece_name }
 import ./rules/customers { crowd_for, unbroken_shade }
 import ./rules/forecast { Forecast, forecast_for }
@@ -17,16 +17,31 @@ pub fn about_preview(before: Game, forecast: Forecast?, tried: Preview) -> Text 
   match tried.outcome {
     :cuts_off(stall) => about_refusal(before.market.layout, tried, stall)
     :taken(occupant) => "Not here: there's already a {piece_name(occupant)} at {tried.spot.name()}."
+    :unchanged => about_lifted(tried.spot, tried.piece)
     :fits(after) => {
       change = crowd_for(after.market.layout).total() - crowd_for(before.market.layout).total()
-      title = "{capitalized(piece_name(tried.piece))} at {tried.spot.name()}"
-      "{title}: {about_customers(change)}.{about_monkey(before, forecast, after)}"
+      "{title_of(tried)}: {about_customers(change)}.{about_monkey(before, forecast, after)}"
     }
   }
 }
 
+fn title_of(tried: Preview) -> Text {
+  name = capitalized(piece_name(tried.piece))
+  match (tried.from, tried.piece) {
+    (none, _) => "{name} at {tried.spot.name()}"
+    (some(from), :stall(_, facing)) if from == tried.spot =>
+      "{name} at {from.name()}, turned {facing.name}"
+    (some(from), _) => "{name} from {from.name()} to {tried.spot.name()}"
+  }
+}
+
+pub fn about_lifted(from: Spot, piece: Piece) -> Text {
+  choices = if piece is :stall(_, _) { "Move it, turn it," } else { "Move it," }
+  "You've picked up the {piece_name(piece)} at {from.name()}. {choices} or put it back at no cost."
+}
+
 fn about_refusal(current: Layout, tried: Preview, stall: Spot) -> Text {
-  if current.pieces.get(stall) is some(piece) {
+  if stall != tried.spot and current.pieces.get(stall) is some(piece) {
     "Not here: it would cut shoppers off from the {piece_name(piece)} at {stall.name()}."
   } else {
     "Not here: shoppers couldn't reach the counter. Turn the {piece_name(tried.piece)}, or move it."
@@ -73,6 +88,8 @@ fn about_tonight(before: Game, now: Forecast, after: Game, then: Forecast) -> Te
   claim result
     == if has_a_road and not had_a_road {
       " It completes a road to the bananas!"
+    } else if had_a_road and not has_a_road {
+      " It breaks his road to the bananas!"
     } else if then.loss() < now.loss() {
       " He'd steal {now.loss() - then.loss()} less tonight."
     } else if then.loss() > now.loss() {
@@ -81,13 +98,14 @@ fn about_tonight(before: Game, now: Forecast, after: Game, then: Forecast) -> Te
       ""
     }
 
-  if not has_road_today(before, now) and has_road_today(after, then) {
-    return " It completes a road to the bananas!"
-  }
-
   change = then.loss() - now.loss()
-  if change == 0 { return "" }
-  " He'd steal {change.abs()} {if change < 0 { "less" } else { "more" }} tonight."
+  match (has_road_today(before, now), has_road_today(after, then)) {
+    (false, true) => " It completes a road to the bananas!"
+    (true, false) => " It breaks his road to the bananas!"
+    _ if change < 0 => " He'd steal {-change} less tonight."
+    _ if change > 0 => " He'd steal {change} more tonight."
+    else => ""
+  }
 }
 
 // The forecast has searched already, unless the stand would sell out.

@@ -1,8 +1,8 @@
 import ./player { idle_days }
-import ./rules/game { evening_among }
-import ./rules/grid { at }
+import ./rules/game { evening_among, with_bananas_left }
+import ./rules/grid { Facing, at }
 import ./rules/history { History }
-import ./rules/preview { preview_of }
+import ./rules/preview { preview_of, preview_of_shift }
 
 fn advice_on(now: Game, slot: Int, spot: Spot) -> Text {
   tried = preview_of(now, slot, spot, :south) else panic("the tile can't be tried")
@@ -31,4 +31,42 @@ test "an evening warns of a road that only tomorrow's reach would open, but Sund
 test "a perch is described with all of the stallholders who watch it" {
   expect about_square(Game(1).market.layout, at(4, 4))
     == "E5: shade cloth. 2 stallholders would see a monkey up there."
+}
+
+fn advice_on_shift(now: Game, from: Spot, to: Spot, facing: Facing = :south) -> Text {
+  tried = preview_of_shift(now, from, to, facing) else panic("the piece can't be tried")
+  about_preview(now, forecast_for(now), tried)
+}
+
+test "a move's line says where from and where to, or which way a stall is turned" {
+  mango = at(6, 2)
+  expect advice_on_shift(Game(1), mango, mango, facing: :west)
+    == "Mango stall at G3, turned west: no more customers. He'd steal 5 less tonight."
+  expect advice_on_shift(Game(1), mango, at(6, 3), facing: :north)
+    == "Mango stall from G3 to G4: no more customers."
+  expect advice_on_shift(Game(1), mango, mango)
+    == "You've picked up the mango stall at G3. Move it, turn it, or put it back at no cost."
+  expect advice_on_shift(Game(1), at(3, 4), at(3, 3))
+    == "Shade cloth from D5 to D4: +2 customers a day. He'd steal 5 more tonight."
+}
+
+test "a stall that's turned to face a tree is refused in the same words as a tile" {
+  now = History { moves: [:place(2, at(7, 2), :south)] }.game()
+  expect advice_on_shift(now, at(6, 2), at(6, 2), facing: :east)
+    == "Not here: shoppers couldn't reach the counter. Turn the mango stall, or move it."
+}
+
+test "a road that's broken or completed is reported even on a day that sells out" {
+  expect advice_on_shift(with_bananas_left(Game(1), 6), at(2, 4), at(5, 5))
+    == "Tree from C5 to F6: +2 customers a day. It breaks his road to the bananas!"
+  expect advice_on(with_bananas_left(Game(3), 5), 1, at(5, 4))
+    == "Shade cloth at F5: +7 customers a day. It completes a road to the bananas!"
+}
+
+test "selling out isn't mistaken for breaking his road, and no raid counts as nothing stolen" {
+  saturday = History { moves: idle_days(5) }.game()
+  expect advice_on_shift(with_bananas_left(saturday, 8), at(7, 5), at(5, 5))
+    == "Tree from H6 to F6: +2 customers a day. He'd steal 2 less tonight."
+  expect advice_on_shift(with_bananas_left(saturday, 6), at(4, 4), at(8, 0))
+    == "Shade cloth from E5 to I1: −2 customers a day. He'd steal 2 more tonight."
 }

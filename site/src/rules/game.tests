@@ -118,6 +118,12 @@ pub fn evening_among(trees: [Spot], day: Day, hand: [Piece?]) -> Game {
   game
 }
 
+pub fn with_bananas_left(game: Game, on_display: Count) -> Game {
+  var bananas = Bananas()
+  _ = bananas.sell(crop - on_display)
+  Game { ..game, bananas }
+}
+
 pub const avenue: List<Spot> = [at(3, 4), at(3, 5), at(3, 6), at(5, 4), at(5, 5), at(5, 6)]
 
 test "a quiet night has a spare too, but not if a stall fits on one square in one facing" {

@@ -1,11 +1,13 @@
-// What would come of placing a tile, found by placing it in a copy of the game.
-import ./game { Game, is_after_placing, is_fair }
+// What would come of placing a tile or shifting a piece, found by doing it in a copy of the game.
+import ./game { Game, Mistake, Move, is_after_placing, is_after_shifting, is_fair, may_shift }
 import ./grid { Facing, Spot }
 import ./layout { Piece }
 import ./market { Refusal, is_reachable }
 
-pub type Outcome = fits(after: Game) | cuts_off(stall: Spot) | taken(occupant: Piece)
-pub data Preview { spot: Spot, piece: Piece, outcome: Outcome }
+pub type Outcome = fits(after: Game) | cuts_off(stall: Spot) | taken(occupant: Piece) | unchanged
+
+// `from` is where a shifted piece stands now, and is none for a tile.
+pub data Preview { spot: Spot, piece: Piece, outcome: Outcome, from: Spot? = none }
 
 // It's none if the spot is a roof, or the tile can't be played now.
 pub fn preview_of(current: Game, slot: Int, spot: Spot, facing: Facing) -> Preview? {
@@ -14,7 +16,7 @@ pub fn preview_of(current: Game, slot: Int, spot: Spot, facing: Facing) -> Previ
   // Any tile that may be played can be tried on any square, so no refusal goes unexplained.
   spec tile = current.hand.get(slot) else none
   claim (result is not none) == (current.tiles_left > 0 and tile is not none and spot.is_paved())
-  claim if result is some(tried) { tried.piece == tile?.turned_to(facing) }
+  claim if result is some(tried) { tried.piece == tile?.turned_to(facing) and tried.from is none }
 
   // It shows a fit just when the move would be accepted, and then what the move would do.
   claim (result?.outcome is some(:fits(_))) == is_fair(current, :place(slot, spot, facing))
@@ -29,26 +31,58 @@ pub fn preview_of(current: Game, slot: Int, spot: Spot, facing: Facing) -> Previ
           and not current.market.layout.pieces.has(spot)
       }
       :taken(occupant) => current.market.layout.pieces.get(spot) == occupant
+      :unchanged => false
     }
   }
 
   piece = (try (try current.hand.get(slot))).turned_to(facing)
-  var after = copy current
-  after.play(:place(slot, spot, facing)) catch problem {
-    match problem {
-      Refusal(:cuts_off(stall)) => return Preview { spot, piece, outcome: :cuts_off(stall) }
-      Refusal(:occupied) => {
-        occupant = try current.market.layout.pieces.get(spot)
-        return Preview { spot, piece, outcome: :taken(occupant) }
+  Preview { spot, piece, outcome: try outcome_of(current, :place(slot, spot, facing), spot) }
+}
+
+// It's none if the spot is a roof, or the piece can't be shifted now.
+pub fn preview_of_shift(current: Game, from: Spot, spot: Spot, facing: Facing) -> Preview? {
+  claim never panics
+
+  spec standing = current.market.layout.pieces.get(from)
+  spec rest = current.market.layout.minus(from)
+  claim (result is not none) == (may_shift(current, from) and spot.is_paved())
+  claim if result is some(tried) {
+    tried.piece == standing?.turned_to(facing) and tried.from == from
+  }
+
+  // It shows a fit just when the move would be accepted, and gives any refusal's true reason.
+  claim (result?.outcome is some(:fits(_))) == is_fair(current, :shift(from, spot, facing))
+  claim if result is some(tried) {
+    tried.spot == spot and match tried.outcome {
+      :fits(game) => is_after_shifting(current, game, from, spot, facing)
+      :cuts_off(stall) => {
+        wanted = rest.plus(spot, tried.piece)
+        wanted.stalls().has(stall) and not is_reachable(wanted, stall) and not rest.pieces.has(spot)
       }
+      :taken(occupant) => rest.pieces.get(spot) == occupant
+      :unchanged => spot == from and tried.piece == standing
+    }
+  }
+
+  piece = (try current.market.layout.pieces.get(from)).turned_to(facing)
+  Preview { spot, piece, outcome: try outcome_of(current, :shift(from, spot, facing), spot), from }
+}
+
+fn outcome_of(current: Game, move: Move, spot: Spot) -> Outcome? {
+  var after = copy current
+  after.play(move) catch problem {
+    match problem {
+      Refusal(:cuts_off(stall)) => return :cuts_off(stall)
+      Refusal(:occupied) => return :taken(try current.market.layout.pieces.get(spot))
+      Mistake(:no_change) => return :unchanged
       else => return none
     }
   }
 
-  Preview { spot, piece, outcome: :fits(after) }
+  :fits(after)
 }
 
-// The game as it would be, if the tile fits.
+// The game as it would be, if the piece fits.
 pub fn Preview.game(self) -> Game? {
   if @outcome is :fits(after) { after } else { none }
 }
