@@ -2,7 +2,7 @@
 import ./names { capitalized, piece_name }
 import ./rules/customers { crowd_for, unbroken_shade }
 import ./rules/forecast { Forecast, forecast_for }
-import ./rules/game { Game }
+import ./rules/game { Game, Hindrance }
 import ./rules/grid { Spot, Stride }
 import ./rules/layout { Layout, Piece, banana_stand }
 import ./rules/market { fits_somewhere }
@@ -38,6 +38,14 @@ fn title_of(tried: Preview) -> Text {
 pub fn about_lifted(from: Spot, piece: Piece) -> Text {
   choices = if piece is :stall(_, _) { "Move it, turn it," } else { "Move it," }
   "You've picked up the {piece_name(piece)} at {from.name()}. {choices} or put it back at no cost."
+}
+
+pub table about_hindrance(hindrance: Hindrance) -> Str {
+  :no_piece => "There's nothing there to move."
+  :banana_stand => "The banana stand can't be moved."
+  :not_morning => "Pieces can only be moved in the morning, before the market opens."
+  :has_shifted => "You've already moved a piece today."
+  :no_placements => "Moving a piece takes a placement, and you've used all three this morning."
 }
 
 fn about_refusal(current: Layout, tried: Preview, stall: Spot) -> Text {

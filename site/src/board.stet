@@ -38,9 +38,10 @@ fn advance(edit frame: Frame, elapsed: F64) {
   frame.sketched = if has_diagram { min(frame.sketched + elapsed * 0.6, 1.0) } else { 0.0 }
 
   pieces = now.market.layout.pieces.keys()
-  if pieces.size == frame.piece_count + 1 { frame.landing = pieces.last().map(spot => (spot, 0.0)) }
+  placements = pieces.size + Int(now.has_shifted)
+  if placements == frame.placements + 1 { frame.landing = pieces.last().map(spot => (spot, 0.0)) }
   frame.landing = frame.landing.map(((spot, age)) => (spot, age + elapsed))
-  frame.piece_count = pieces.size
+  frame.placements = placements
 }
 
 fn animate(canvas: HTMLCanvasElement) {
@@ -80,9 +81,9 @@ pub view Board() {
     id="market"
     tabindex="0"
     role="application"
-    aria-label="The market square. Aim with the arrow keys, and press Enter to place a tile."
-    on.keydown.enter.prevent={hand.place()}
-    on.keydown.space.prevent={hand.place()}
+    aria-label="The market square. Aim with the arrow keys, and press Enter to pick up or place a piece."
+    on.keydown.enter.prevent={if not event.repeat { hand.lift_or_place() }}
+    on.keydown.space.prevent={if not event.repeat { hand.lift_or_place() }}
     on.mount={await animate(element)}
     on.pointerdown={hand.grip()}
     // The first half of a double click may have closed a dialog that was over this square.

@@ -1,9 +1,13 @@
-// The tile that the player has picked up, and the square that it's over.
+// The tile or standing piece that the player has picked up, and the square that it's over.
+import ./rules/game { Hindrance, Move }
 import ./rules/grid { Facing, Spot, turned }
 import ./rules/layout { Piece, gate }
 import ./rules/preview as previews
 import ./session
 import ./sound
+
+// A piece that's picked up from the market, as it stands there, and the way that it's held.
+pub data Lifted { from: Spot, piece: Piece, facing: Facing }
 
 pub var slot: Int? = none
 pub var facing = Facing.south
@@ -13,12 +17,39 @@ pub var is_by_touch = false
 // Whether the pointer went down on a tile or on the market, and hasn't come up yet.
 pub var is_gripping = false
 
-pub live held: Piece? = piece_in(@slot else -1)?.turned_to(@facing)
-pub live can_turn = @held is some(:stall(_, _))
-pub live preview = try_held_tile()
+var last_lifted: Lifted? = none
 
-fn try_held_tile() -> previews.Preview? {
+// The square whose piece the player has just failed to pick up.
+var stuck: Spot? = none
+
+pub live lifted = still_lifted()
+pub live hindrance = hindrance_at(@stuck)
+
+pub live held: Piece? =
+  @lifted.map(it => it.piece.turned_to(it.facing)) else piece_in(@slot else -1)?.turned_to(@facing)
+
+pub live can_turn = @held is some(:stall(_, _))
+pub live preview = try_held_piece()
+
+// The market may open, or another tab may take the piece away or use up the day's move.
+fn still_lifted() -> Lifted? {
+  it = try @last_lifted
+  is_there = session.game.market.layout.pieces.get(it.from) == it.piece
+  if is_there and hindrance_at(it.from) is none { it } else { none }
+}
+
+// The page still shows the morning while the customers come, but the market has opened.
+fn hindrance_at(spot: Spot?) -> Hindrance? {
+  found = session.game.hindrance_at(try spot)
+  if found is none and session.show is not none { :not_morning } else { found }
+}
+
+fn try_held_piece() -> previews.Preview? {
   if @held is none { return none }
+  if @lifted is some(it) {
+    return previews.preview_of_shift(session.game, it.from, try @aim, it.facing)
+  }
+
   previews.preview_of(session.game, try @slot, try @aim, @facing)
 }
 
@@ -29,10 +60,37 @@ pub fn piece_in(index: Int) -> Piece? {
 }
 
 pub fn pick_up(index: Int) {
-  if piece_in(index) is not none { @slot = index }
+  if piece_in(index) is none { return }
+  put_down()
+  @slot = index
 }
 
-pub fn put_down() { @slot = none }
+fn lift(from: Spot) {
+  piece = session.game.market.layout.pieces.get(from) else return
+  put_down()
+  if hindrance_at(from) is not none {
+    @stuck = from
+    return sound.refused()
+  }
+
+  @last_lifted = Lifted {
+    from,
+    piece,
+    facing: if piece is :stall(_, side) { side } else { :south },
+  }
+}
+
+pub fn put_down() {
+  @slot = none
+  @last_lifted = none
+  @stuck = none
+}
+
+// A held tile outlasts an undo, but a standing piece doesn't.
+pub fn undo() {
+  @last_lifted = none
+  session.undo()
+}
 
 // In another turn the slot may have a different tile, which the player never picked up.
 task put_down_when_the_turn_ends {
@@ -41,15 +99,28 @@ task put_down_when_the_turn_ends {
   put_down()
 }
 
+// A piece that has slipped out of the hand doesn't come back to it if another tab undoes the cause.
+task forget_a_lost_piece {
+  restart on @lifted
+
+  if @lifted is none { @last_lifted = none }
+}
+
 pub fn grip() { @is_gripping = true }
 
 pub fn loosen() { @is_gripping = false }
 
 pub fn turn() {
-  if @can_turn { @facing = turned(@facing) }
+  if not @can_turn { return }
+  if edit @last_lifted is some(it) {
+    it.facing = turned(it.facing)
+  } else {
+    @facing = turned(@facing)
+  }
 }
 
 pub fn aim_at(spot: Spot?) {
+  if spot != @aim { @stuck = none }
   @aim = spot
   @is_by_touch = false
 }
@@ -66,9 +137,19 @@ pub fn tap(spot: Spot?) {
   @is_by_touch = true
 }
 
+pub fn lift_or_place() {
+  if @held is none { lift(@aim else return) } else { place() }
+}
+
 pub fn place() {
-  (some(index), some(spot)) = (@slot, @aim) else return
-  if session.play(:place(index, spot, @facing)) {
+  spot = @aim else return
+  if @preview?.outcome is some(:unchanged) { return put_down() }
+  move: Move = match @lifted {
+    some(it) => :shift(it.from, spot, it.facing)
+    none => :place(@slot else return, spot, @facing)
+  }
+
+  if session.play(move) {
     sound.placed()
     put_down()
   } else if @held is not none {

@@ -31,7 +31,7 @@ pub const commands: List<Command<Order>> = [
   Command { id: :move(:west), label: "Aim west", keys: "left" },
   Command { id: :move(:east), label: "Aim east", keys: "right" },
   Command { id: :turn, label: "Turn the stall", keys: "r" },
-  Command { id: :put_down, label: "Put the tile down", keys: "escape" },
+  Command { id: :put_down, label: "Put down what you're holding", keys: "escape" },
   Command { id: :undo, label: "Undo", keys: "u" },
   Command { id: :go_on, label: "End the turn", keys: "n" },
   Command { id: :skip, label: "Skip the show", keys: "s" },
@@ -56,7 +56,7 @@ pub fn press(event: KeyEvent) {
     }
     :turn => hand.turn()
     :put_down => hand.put_down()
-    :undo => session.undo()
+    :undo => hand.undo()
     :go_on => turn.go_on()
     :skip => session.skip_show()
     :road => picture.toggle_road()

@@ -1,5 +1,5 @@
 // The figures beside the picture.
-import ./advice { about_piece, about_preview, about_square }
+import ./advice { about_hindrance, about_lifted, about_piece, about_preview, about_square }
 import ./hand
 import ./names { capitalized, piece_name }
 import ./rules/customers { crowd_for, customers_a_fruit }
@@ -9,11 +9,15 @@ pub view Advice() {
   <p
     id="advice"
     role="status"
-    class.refused={hand.preview?.outcome is some(:cuts_off(_) | :taken(_))}
+    class.refused={hand.hindrance is not none or hand.preview?.outcome is some(:cuts_off(_) | :taken(_))}
   >
     if hand.preview is some(tried) {
       {about_preview(session.game, session.forecast, tried)}
       if hand.is_by_touch and tried.outcome is :fits(_) { " Tap again to place it." }
+    } else if hand.lifted is some(lifted) {
+      {about_lifted(lifted.from, lifted.piece)}
+    } else if hand.hindrance is some(hindrance) {
+      {about_hindrance(hindrance)}
     } else if hand.aim is some(aim) {
       {about_square(session.game.market.layout, aim)}
     } else if hand.held is some(piece) {
@@ -42,7 +46,7 @@ pub view Customers() {
   </section>
 }
 
-// A number, and what it would become with the tile that's being tried.
+// A number, and what it would become with the piece that's being tried.
 pub view Figure(now: Int, then: Int, is_loss: Bool = false) {
   <span class="figure">
     "{now}"

@@ -1,4 +1,4 @@
-// Works out what the canvas should show, from the game and the tile in the player's hand.
+// Works out what the canvas should show, from the game and the piece in the player's hand.
 import ./art/chalk { Diagram, diagram_of }
 import ./art/marks { Marks, marks_at }
 import ./art/road { Foothold, footholds_in, is_his_road }
@@ -22,7 +22,7 @@ task make_way_for_the_chalk {
   if session.game.phase is :evening(_) { @shows_road = false }
 }
 
-// The game as it would be with the tile that's being tried.
+// The game as it would be with the piece that's being tried.
 live imagined = hand.preview?.game() else session.game
 
 live act = session.show?.act
@@ -33,16 +33,17 @@ pub live current = Scene {
   errands: @errands,
   marks: highlights(),
   ghost: ghost(),
+  faded: hand.lifted.map(it => (it.from, it.piece)),
   diagram: in_chalk(@imagined),
   road: monkeys_view(@imagined),
   rush: if @act is some(:trade(sold)) { banana_errands(session.game.market, sold) } else { [] },
   caper: if @act is some(:raid(caper)) { caper } else { none },
 }
 
-// The held tile would be painted in place of what's on its square, so a taken one doesn't show it.
+// The held piece would be painted in place of what's on its square, so a taken one doesn't show it.
 fn ghost() -> (Spot, Piece)? {
   tried = try hand.preview
-  if tried.outcome is :taken(_) { none } else { (tried.spot, tried.piece) }
+  if tried.outcome is :taken(_) | :unchanged { none } else { (tried.spot, tried.piece) }
 }
 
 fn highlights() -> Marks {

@@ -56,7 +56,7 @@ pub view TileButtons() {
   <button disabled={not hand.can_turn} on.click={hand.turn()}>
     <Icon name={icons.rotate_cw}/>"Turn"
   </button>
-  <button disabled={not session.can_undo} on.click={session.undo()}>
+  <button disabled={not session.can_undo} on.click={hand.undo()}>
     <Icon name={icons.undo_2}/>"Undo"
   </button>
 }

@@ -32,8 +32,9 @@ pub data Scene {
   rush: List<Errand> = [],
   caper: Caper? = none,
 
-  // The tile that the player is trying out.
+  // The piece that the player is trying out, and the one that they've picked up from the market.
   ghost: (Spot, Piece)? = none,
+  faded: (Spot, Piece)? = none,
 }
 
 pub fn scene_of(layout: Layout) -> Scene {
@@ -62,8 +63,8 @@ pub data Frame {
   // How long the rush or the raid has been going.
   show_seconds: F64 = 0.0,
 
-  // The latest piece to be added to the count, and the seconds since it was.
-  piece_count: Int = 0,
+  // The count of pieces and today's move, the latest piece to add to it, and the seconds since.
+  placements: Int = 0,
   landing: (Spot, F64)? = none,
 }
 
@@ -126,6 +127,8 @@ fn paint_square(pen: Pen, scene: Scene, frame: Frame, spot: Spot) {
   look = look_at(spot, frame)
   if scene.ghost is some((tried, piece)) and tried == spot {
     placed(pen, center(spot) - point(0.0, 7.0), opacity: 0.7, () => paint_piece(pen, piece, look))
+  } else if scene.faded is some((from, piece)) and from == spot {
+    placed(pen, center(spot), opacity: 0.25, () => paint_piece(pen, piece, look))
   } else if scene.layout.pieces.get(spot) is some(piece) {
     placed(pen, center(spot), scale: bounce(spot, frame), () => paint_piece(pen, piece, look))
   }

@@ -1,0 +1,193 @@
+// Moving a standing piece. These play by the keys, and board.tests has the mouse and the finger.
+import test_tabs { BrowserTab, css, wait }
+
+import ./player {
+  advice, click_square, end_turn, forecast, has_tree, hover_over, idle_days, open_game, resume,
+  tally, text_of, tiles,
+}
+import ./rules/history { History }
+
+with test_tabs
+
+fn enter_on(tab: BrowserTab, square: Str) {
+  hover_over(tab, square)
+  tab.press_in(css("#market"), "enter")
+}
+
+fn is_holding(tab: BrowserTab) -> Bool {
+  hover_over(tab, "I1")
+  advice(tab) != "I1: full sun."
+}
+
+test "a move breaks his road and uses a placement, outlasts a reload, and can be undone" {
+  set_time_limit(120s)
+  tab = open_game()
+  enter_on(tab, "C5")
+  expect advice(tab) == "You've picked up the tree at C5. Move it, or put it back at no cost."
+  hover_over(tab, "F6")
+  expect advice(tab) == "Tree from C5 to F6: +2 customers a day. It breaks his road to the bananas!"
+  expect forecast(tab) == "Tonight he'd be seen by 1, and steal 5."
+  expect tab.stored(:local, "week") is none
+  click_square(tab, "F6")
+  for is_reloaded in [false, true] {
+    if is_reloaded { tab.reload() }
+    expect has_tree(tab, "F6") and not has_tree(tab, "C5")
+    expect text_of(tab, ".customers h2 .figure") == "8" and tiles(tab).size == 5
+    expect text_of(tab, "#tiles-left") == "2 tiles to place"
+    expect forecast(tab) == "Tonight he has no road."
+    enter_on(tab, "D5")
+    expect advice(tab) == "You've already moved a piece today." and not is_holding(tab)
+  }
+
+  tab.click("Undo")
+  expect has_tree(tab, "C5") and not has_tree(tab, "F6")
+  expect text_of(tab, "#tiles-left") == "3 tiles to place"
+  enter_on(tab, "D5")
+  expect is_holding(tab)
+}
+
+test "nothing moves once the market has opened, but the next morning has a move of its own" {
+  set_time_limit(120s)
+  tab = open_game()
+  enter_on(tab, "C5")
+  click_square(tab, "F6")
+  end_turn(tab, "Open the market")
+  expect tally(tab) == "8 sold, 292 on display, 0 stolen"
+  expect text_of(tab, ".news") == "Nothing within his reach joins up with the bananas."
+  enter_on(tab, "F6")
+  expect advice(tab) == "Pieces can only be moved in the morning, before the market opens."
+  expect tab.count(css("#advice.refused")) == 1 and not is_holding(tab)
+
+  tab.click("Call it a night")
+  enter_on(tab, "F6")
+  hover_over(tab, "C5")
+  expect advice(tab)
+    == "Tree from F6 to C5: −2 customers a day. It completes a road to the bananas!"
+}
+
+test "a stall that's put back as it was costs nothing, and one that's turned catches him" {
+  set_time_limit(120s)
+  tab = open_game()
+  enter_on(tab, "G3")
+  enter_on(tab, "G3")
+  expect text_of(tab, "#tiles-left") == "3 tiles to place"
+  expect tab.is_disabled("Undo") and not is_holding(tab)
+
+  enter_on(tab, "G3")
+  tab.press("r")
+  expect advice(tab)
+    == "Mango stall at G3, turned west: no more customers. He'd steal 5 less tonight."
+  enter_on(tab, "G3")
+  expect forecast(tab) == "Tonight he'd be seen by 2, and steal 0."
+  end_turn(tab, "Open the market")
+  end_turn(tab, "Let him try")
+  expect text_of(tab, "#last-night") == "On Monday he was seen by 2, and left with nothing."
+}
+
+test "a stall starts with the facing that it had, and leaves the tiles' facing alone" {
+  tab = open_game()
+  resume(tab, History { number: 2 })
+  enter_on(tab, "F3")
+  expect advice(tab).starts_with("You've picked up the melon stall at F3.")
+  for _ in 0..2 { tab.click("Turn") }
+  hover_over(tab, "F3")
+  expect advice(tab).starts_with("Melon stall at F3, turned west:")
+  player.place(tab, "Tile 1: lychee stall", "C3")
+  expect advice(tab).starts_with("C3: lychee stall, facing south.")
+}
+
+test "a move is refused in a tile's words, and judged with its old square empty" {
+  set_time_limit(120s)
+  tab = open_game()
+  enter_on(tab, "H6")
+  click_square(tab, "G4")
+  expect advice(tab) == "Not here: it would cut shoppers off from the mango stall at G3."
+  click_square(tab, "D5")
+  expect advice(tab) == "Not here: there's already a shade cloth at D5."
+  expect tab.stored(:local, "week") == `{"number":1,"moves":[]}`
+
+  tab.press("escape")
+  enter_on(tab, "G3")
+  for _ in 0..2 { tab.press("r") }
+  click_square(tab, "G2")
+  expect advice(tab)
+    == "Not here: shoppers couldn't reach the counter. Turn the mango stall, or move it."
+  click_square(tab, "G4")
+  expect advice(tab).starts_with("G4: mango stall, facing north.")
+}
+
+test "the banana stand can't be picked up, and nor can anything after three tiles" {
+  tab = open_game()
+  enter_on(tab, "E4")
+  expect advice(tab) == "The banana stand can't be moved." and not is_holding(tab)
+  player.place(tab, "Tile 2: shade cloth", "A1")
+  player.place(tab, "Tile 3: tree", "B1")
+  player.place(tab, "Tile 4: tree", "C1")
+  enter_on(tab, "C5")
+  expect advice(tab) == "Moving a piece takes a placement, and you've used all three this morning."
+  expect not is_holding(tab)
+}
+
+test "a move shuts him out on Wednesday, and the evening's tile can let him back in" {
+  tab = open_game()
+  resume(tab, History { number: 3, moves: idle_days(2) })
+  enter_on(tab, "H5")
+  hover_over(tab, "F5")
+  expect advice(tab)
+    == "Shade cloth from H5 to F5: +3 customers a day. It breaks his road to the bananas!"
+  click_square(tab, "F5")
+  end_turn(tab, "Open the market")
+  expect tally(tab).starts_with("18 sold") and tab.is_visible("Call it a night")
+  tab.click("Tile 2: shade cloth")
+  hover_over(tab, "H5")
+  expect advice(tab) == "Shade cloth at H5: +4 customers a day. It completes a road to the bananas!"
+}
+
+test "a tile, Undo or Escape puts a piece down, but a held tile outlasts Undo" {
+  set_time_limit(120s)
+  tab = open_game()
+  player.place(tab, "Tile 3: tree", "A1")
+  player.place(tab, "Tile 4: tree", "B1")
+  for key in ["escape", "u"] {
+    enter_on(tab, "C5")
+    expect is_holding(tab)
+    tab.press(key)
+    expect not is_holding(tab)
+  }
+
+  enter_on(tab, "C5")
+  tab.click("Undo")
+  expect tiles(tab).size == 5 and not is_holding(tab)
+
+  player.place(tab, "Tile 3: tree", "A1")
+  enter_on(tab, "C5")
+  tab.click("Tile 2: shade cloth")
+  tab.click("Undo")
+  hover_over(tab, "I1")
+  expect advice(tab) == "Shade cloth at I1: no more customers."
+}
+
+test "opening the market puts a piece down, and none comes up while the customers are served" {
+  tab = open_game()
+  enter_on(tab, "C5")
+  tab.click("Open the market")
+  expect not is_holding(tab)
+  enter_on(tab, "C5")
+  expect advice(tab) == "Pieces can only be moved in the morning, before the market opens."
+  tab.click("Skip")
+  end_turn(tab, "Let him try")
+  expect not is_holding(tab)
+}
+
+test "a held Enter picks a piece up once, and doesn't pick up the one that it has just placed" {
+  tab = open_game()
+  tab.click("Tile 3: tree")
+  tab.focus(css("#market"))
+  for (square, holds) in [("A1", false), ("C5", true)] {
+    hover_over(tab, square)
+    tab.key_down("enter")
+    tab.key_repeat("enter")
+    tab.key_up("enter")
+    expect is_holding(tab) == holds
+  }
+}
