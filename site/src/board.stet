@@ -68,12 +68,14 @@ fn square_under(event: PointerEvent) -> Spot? {
   stage.square_at(stage.point(event.x, event.y) * (stage.width / event.width))
 }
 
+fn is_main_button(event: PointerEvent) -> Bool {
+  not event.touch and event.button == 0 and not event.ctrl
+}
+
 // Placing happens on release, so a tile can also be dragged here from the hand.
 fn release(event: PointerEvent) {
   if event.touch { return hand.tap(square_under(event)) }
-  if event.button != 0 or event.ctrl or not hand.is_gripping { return }
-  hand.aim_at(square_under(event))
-  hand.place()
+  if is_main_button(event) and hand.is_gripping { hand.let_go(square_under(event)) }
 }
 
 pub view Board() {
@@ -85,10 +87,11 @@ pub view Board() {
     on.keydown.enter.prevent={if not event.repeat { hand.lift_or_place() }}
     on.keydown.space.prevent={if not event.repeat { hand.lift_or_place() }}
     on.mount={await animate(element)}
-    on.pointerdown={hand.grip()}
+    on.pointerdown={if is_main_button(event) { hand.press_on(square_under(event)) }}
+    on.pointercancel={hand.loosen()}
     // The first half of a double click may have closed a dialog that was over this square.
     on.mousedown={if event.click_count > 1 { hand.loosen() }}
-    on.pointermove={if not event.touch { hand.aim_at(square_under(event)) }}
+    on.pointermove={if not event.touch { hand.point_at(square_under(event)) }}
     on.pointerleave={if not event.touch { hand.aim_at(none) }}
     on.pointerup={release(event)}
     on.contextmenu.prevent={hand.turn()}

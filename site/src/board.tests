@@ -1,6 +1,6 @@
 import test_tabs { BrowserTab, css, open_blank_tab }
 
-import ./player { advice, click_square, hover_over, open_game, pixel_of, tiles }
+import ./player { advice, click_square, has_tree, hover_over, open_game, pixel_of, tiles }
 
 with test_tabs
 
@@ -86,4 +86,98 @@ test "a press places a tile only if it began on a tile or on the market" {
 
   click_square(tab, "H2")
   expect tiles(tab).size == 4
+}
+
+fn drag_between(tab: BrowserTab, from: Str, to: Str) {
+  hover_over(tab, from)
+  tab.pointer_down()
+  hover_over(tab, to)
+  tab.pointer_up()
+}
+
+test "a piece is moved by two clicks, or by a drag" {
+  tab = open_game()
+  if each(false, true) {
+    drag_between(tab, "C5", "F6")
+  } else {
+    click_square(tab, "C5")
+    click_square(tab, "F6")
+  }
+
+  expect has_tree(tab, "F6") and not has_tree(tab, "C5") and tiles(tab).size == 5
+}
+
+test "a second click puts a piece back, and so does a drag that comes home" {
+  tab = open_game()
+  for _ in 0..2 { click_square(tab, "C5") }
+  expect advice(tab).starts_with("C5: tree.")
+  tab.pointer_down()
+  hover_over(tab, "F6")
+  expect advice(tab).starts_with("Tree from C5 to F6:")
+  hover_over(tab, "C5")
+  tab.pointer_up()
+  expect advice(tab).starts_with("C5: tree.") and tab.is_disabled("Undo")
+}
+
+test "a drag picks up only the piece that it began on, and says why if it can't" {
+  tab = open_game()
+  drag_between(tab, "A1", "C5")
+  expect advice(tab).starts_with("C5: tree.")
+  drag_between(tab, "E4", "C5")
+  expect advice(tab) == "The banana stand can't be moved."
+  hover_over(tab, "A1")
+  expect advice(tab) == "A1: full sun."
+
+  // One that's dropped on a taken square stays in the hand.
+  drag_between(tab, "C5", "D5")
+  hover_over(tab, "F6")
+  expect advice(tab).starts_with("Tree from C5 to F6:")
+}
+
+test "a double click picks up or places just once, and a right click picks up nothing" {
+  tab = open_game()
+  tab.click("Tile 3: tree")
+  hover_over(tab, "H2")
+  tab.double_click(css("#market"))
+  expect advice(tab).starts_with("H2: tree.")
+  hover_over(tab, "G3")
+  tab.right_click(css("#market"))
+  expect advice(tab).starts_with("G3: mango stall, facing south.")
+  hover_over(tab, "G3")
+  tab.double_click(css("#market"))
+  expect advice(tab).starts_with("You've picked up the mango stall at G3.")
+  hover_over(tab, "G3")
+  tab.right_click(css("#market"))
+  expect advice(tab).starts_with("Mango stall at G3, turned west:")
+}
+
+test "one tap describes a piece and a second picks it up, or says why not" {
+  set_time_limit(120s)
+  tab = open_on_a_phone()
+  tap_square(tab, "C5")
+  expect advice(tab) == "C5: tree. Nobody would see a monkey up there. Tap again to pick it up."
+  tap_square(tab, "C5")
+  expect advice(tab).starts_with("You've picked up the tree at C5.")
+  tap_square(tab, "F6")
+  expect advice(tab).ends_with("It breaks his road to the bananas! Tap again to place it.")
+  tap_square(tab, "F6")
+  expect has_tree(tab, "F6") and not has_tree(tab, "C5")
+
+  // The tap that placed it doesn't count toward picking it up.
+  tap_square(tab, "F6")
+  expect advice(tab) == "F6: tree. Nobody would see a monkey up there."
+  tap_square(tab, "F6")
+  expect advice(tab) == "You've already moved a piece today."
+  tap_square(tab, "A1")
+  expect advice(tab) == "A1: full sun."
+}
+
+test "a finger turns a stall where it stands, or puts it back" {
+  tab = open_on_a_phone()
+  for _ in 0..3 { tap_square(tab, "G3") }
+  expect advice(tab).starts_with("G3: mango stall, facing south.") and tab.is_disabled("Undo")
+  for _ in 0..2 { tap_square(tab, "G3") }
+  tab.tap("Turn")
+  tap_square(tab, "G3")
+  expect advice(tab).starts_with("G3: mango stall, facing west.")
 }

@@ -19,6 +19,10 @@ pub var is_gripping = false
 
 var last_lifted: Lifted? = none
 
+// The squares where a press began, and where a finger last tapped, with nothing held.
+var pressed: Spot? = none
+var tapped: Spot? = none
+
 // The square whose piece the player has just failed to pick up.
 var stuck: Spot? = none
 
@@ -29,6 +33,7 @@ pub live held: Piece? =
   @lifted.map(it => it.piece.turned_to(it.facing)) else piece_in(@slot else -1)?.turned_to(@facing)
 
 pub live can_turn = @held is some(:stall(_, _))
+pub live would_tap_lift = @tapped is not none and hindrance_at(@tapped) is none
 pub live preview = try_held_piece()
 
 // The market may open, or another tab may take the piece away or use up the day's move.
@@ -83,6 +88,7 @@ fn lift(from: Spot) {
 pub fn put_down() {
   @slot = none
   @last_lifted = none
+  @tapped = none
   @stuck = none
 }
 
@@ -108,7 +114,31 @@ task forget_a_lost_piece {
 
 pub fn grip() { @is_gripping = true }
 
-pub fn loosen() { @is_gripping = false }
+pub fn loosen() {
+  @is_gripping = false
+  @pressed = none
+}
+
+// A press on a piece picks it up as it ends, or as it's dragged off the square. By then it's known
+// whether it was the second half of a double click.
+pub fn press_on(spot: Spot?) {
+  grip()
+  @pressed = if @held is none { spot } else { none }
+}
+
+pub fn point_at(spot: Spot?) {
+  if @pressed is some(from) and spot != from {
+    @pressed = none
+    if @held is none { lift(from) }
+  }
+
+  aim_at(spot)
+}
+
+pub fn let_go(spot: Spot?) {
+  point_at(spot)
+  if @pressed is not none { lift_or_place() } else { place() }
+}
 
 pub fn turn() {
   if not @can_turn { return }
@@ -120,8 +150,10 @@ pub fn turn() {
 }
 
 pub fn aim_at(spot: Spot?) {
-  if spot != @aim { @stuck = none }
+  // The reason that a piece won't come up stays on show for the rest of a drag.
+  if spot != @aim and not @is_gripping { @stuck = none }
   @aim = spot
+  @tapped = none
   @is_by_touch = false
 }
 
@@ -130,10 +162,14 @@ pub fn nudge(direction: Facing) {
   aim_at(@aim.map(from => from.ahead(direction) else from) else gate)
 }
 
-// A finger can't hover, so its first tap on a square only tries the tile there.
+// A finger can't hover, so its first tap on a square only tries the held piece there, or describes
+// what's there already.
 pub fn tap(spot: Spot?) {
-  if spot == @aim { place() }
+  is_second = spot == if @held is none { @tapped } else { @aim }
+  @tapped = if @held is none { spot } else { none }
+  @stuck = none
   @aim = spot
+  if is_second { lift_or_place() }
   @is_by_touch = true
 }
 
@@ -141,7 +177,7 @@ pub fn lift_or_place() {
   if @held is none { lift(@aim else return) } else { place() }
 }
 
-pub fn place() {
+fn place() {
   spot = @aim else return
   if @preview?.outcome is some(:unchanged) { return put_down() }
   move: Move = match @lifted {

@@ -1,4 +1,4 @@
-// Moving a standing piece. These play by the keys, and board.tests has the mouse and the finger.
+// Moving a standing piece. These pick it up by Enter, and board.tests has the mouse and the finger.
 import test_tabs { BrowserTab, css, wait }
 
 import ./player {

@@ -20,6 +20,7 @@ pub view Advice() {
       {about_hindrance(hindrance)}
     } else if hand.aim is some(aim) {
       {about_square(session.game.market.layout, aim)}
+      if hand.would_tap_lift { " Tap again to pick it up." }
     } else if hand.held is some(piece) {
       "{capitalized(piece_name(piece))}. {about_piece(piece)}"
     } else {
