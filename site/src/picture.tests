@@ -144,6 +144,55 @@ test "shade deepens once it's joined to the banana counter" {
   expect ["G6", "H7", "G7"].map(square => ground_at(tab, square)) == ["unbroken", "shade", "sun"]
 }
 
+test "a piece that's picked up shows faded on its old square, wherever it's held" {
+  tab = open_game()
+  wait(200ms)
+  standing = color_of(tab, "H6", down: -8.0).r
+  click_square(tab, "H6")
+
+  // These are its own square, a free one, a taken one and one that would cut a stall off.
+  for square in ["H6", "A1", "C5", "G4"] {
+    hover_over(tab, square)
+    wait(200ms)
+    expect standing + 30
+      < color_of(tab, "H6", down: -8.0).r
+      < color_of(tab, "B2", down: -8.0).r - 30
+  }
+
+  tab.press("escape")
+  wait(200ms)
+  expect color_of(tab, "H6", down: -8.0).r < standing + 30
+}
+
+// The light is orange and a stallholder's view is white, so they take blue from the paving or add
+// it.
+fn mark_at(tab: BrowserTab, square: Str) -> Str {
+  blue = color_of(tab, square, right: -33.0, down: 10.0).b
+  if blue < 150 { "lit" } else if blue > 203 { "seen" } else { "plain" }
+}
+
+test "the shade, light and sight are shown as they would be after a move" {
+  set_time_limit(120s)
+  tab = open_game()
+  click_square(tab, "H6")
+  hover_over(tab, "F6")
+  wait(200ms)
+  expect ["H7", "F7", "G6"].map(square => ground_at(tab, square)) == ["sun", "shade", "shade"]
+  expect ground_at(tab, "F5") == "unbroken"
+
+  tab.press("escape")
+  click_square(tab, "B4")
+  hover_over(tab, "D2")
+  wait(200ms)
+  expect ["C3", "A5", "E1"].map(square => mark_at(tab, square)) == ["lit", "plain", "lit"]
+
+  tab.press("escape")
+  click_square(tab, "G3")
+  tab.press("r")
+  wait(200ms)
+  expect ["E2", "I5"].map(square => mark_at(tab, square)) == ["seen", "plain"]
+}
+
 test "a stall's mat lies on the side that it faces" {
   tab = open_game()
   tab.click("Tile 1: lime stall")

@@ -2,7 +2,8 @@ import json
 import test_tabs { BrowserTab, css, wait }
 
 import ./player {
-  click_square, end_turn, has_tree, idle_days, open_game, place, resume, tally, text_of, tiles,
+  advice, click_square, end_turn, has_tree, hover_over, idle_days, open_game, place, resume, tally,
+  text_of, tiles,
 }
 import ./rules/grid { at }
 
@@ -30,6 +31,33 @@ test "two tabs play one week, so a tile that's held in both is placed once" {
   expect tiles(first).size == 4 and has_tree(first, "H2") and not has_tree(first, "B1")
 }
 
+test "two tabs share the day's one move, so a piece that's held in the other is put down" {
+  set_time_limit(120s)
+  first = open_game()
+  second = open_game()
+  click_square(first, "H6")
+  click_square(second, "C5")
+  click_square(second, "F6")
+  wait(200ms)
+  click_square(first, "B1")
+  expect has_tree(first, "F6") and has_tree(first, "H6") and not has_tree(first, "B1")
+
+  second.click("Undo")
+  expect has_tree(first, "C5") and advice(first) == "B1: full sun."
+}
+
+test "a held piece outlasts another tab's tile, but doesn't turn into one that takes its square" {
+  tab = open_game()
+  tree = rules.Move.place(2, at(7, 1), :south)
+  resume(tab, History { moves: [tree] })
+  click_square(tab, "H2")
+  hover_over(tab, "B1")
+  tab.store(:local, "week", json.encode(History { moves: [tree, :place(1, at(8, 6), :south)] }))
+  expect advice(tab) == "Tree from H2 to B1: no more customers."
+  tab.store(:local, "week", json.encode(History { moves: [:place(1, at(7, 1), :south)] }))
+  expect advice(tab) == "B1: full sun."
+}
+
 // A tab that's frozen in the background isn't told what another one saves.
 fn save_unheard(tab: BrowserTab, week: History) {
   tab.store(:local, "week", json.encode(week), is_heard: false)
@@ -52,6 +80,15 @@ test "a tab that's behind doesn't place a tile from a hand that it never showed"
   save_unheard(tab, History { moves: idle_days(1) })
   place(tab, "Tile 3: tree", "H2")
   expect text_of(tab, "#when") == "Tuesday morning" and tiles(tab).size == 5
+}
+
+test "a tab that's behind doesn't move a piece in a morning that it never showed" {
+  tab = open_game()
+  save_unheard(tab, History { moves: idle_days(1) })
+  click_square(tab, "C5")
+  for _ in 0..2 { click_square(tab, "F6") }
+  expect text_of(tab, "#when") == "Tuesday morning" and has_tree(tab, "C5")
+  expect text_of(tab, "#tiles-left") == "3 tiles to place"
 }
 
 test "a tab that's behind doesn't open the market in a week that another tab began" {

@@ -30,6 +30,16 @@ test "the monkey's view shows what he can reach, and a new tile joins more to it
   expect ring_at(tab, "G3") == "unseen"
 }
 
+test "the monkey's view shows his road as it would be after a move" {
+  tab = open_game()
+  tab.click("Monkey's view")
+  click_square(tab, "C5")
+  hover_over(tab, "G2")
+  wait(200ms)
+  expect ["B4", "C5", "D5", "G3"].map(square => ring_at(tab, square))
+    == ["unseen", "none", "none", "unseen"]
+}
+
 test "the monkey's view labels each perch with how many stallholders would see it" {
   set_time_limit(120s)
   tab = open_game()
