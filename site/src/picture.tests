@@ -128,6 +128,29 @@ test "at night the rows' and columns' names stand out, even by lanterns and in t
   }
 }
 
+// Counts the corner marks that are pale, with a dark edge.
+fn pale_corners(tab: BrowserTab, square: Str) -> Int {
+  [(-1.0, -1.0), (1.0, -1.0), (-1.0, 1.0), (1.0, 1.0)].count(((right, down)) => {
+    stroke = color_of(tab, square, right: 42.0 * right, down: 28.0 * down)
+    edge = patch_at(tab, square, 5, 1, right: 38.5 * right, down: 28.0 * down)
+    stroke.r > 230 and stroke.b > 200 and edge.any(column => column[0].r < 110)
+  })
+}
+
+test "at night the aim's corner marks stand out, even by lanterns and in the monkey's view" {
+  set_time_limit(120s)
+  tab = open_game()
+  resume(tab, History { moves: [:open_market] })
+  if each(false, true) { tab.click("Monkey's view") }
+  wait(2s)
+  for square in ["H2", "B3", "H6"] {
+    expect pale_corners(tab, square) == 0
+    hover_over(tab, square)
+    wait(200ms)
+    expect pale_corners(tab, square) == 4
+  }
+}
+
 // The paving is sandy, so there's less red in it as the shade deepens.
 fn ground_at(tab: BrowserTab, square: Str) -> Str {
   red = color_of(tab, square, right: -33.0, down: -20.0).r

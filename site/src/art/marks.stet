@@ -7,6 +7,8 @@ import ./brush { Pen, cream, disc, ink, line, placed, shape, tint_square }
 import ./ground { outline }
 import ./stage { center }
 
+const corners = "M-42-22v-15h15M42-22v-15h-15M-42 22v15h15M42 22v15h-15"
+
 pub data Marks {
   in_view: List<Spot> = [],
   lit: List<Spot> = [],
@@ -40,8 +42,17 @@ pub fn paint_ground_marks(pen: Pen, marks: Marks) {
   outline(pen, "white", marks.in_view)
   aim = marks.aim else return
   if marks.cut_off is not none { tint_square(pen, "rgb(215 40 40 / 0.4)", aim) }
-  corners = "M-42-22v-15h15M42-22v-15h-15M-42 22v15h15M42 22v15h-15"
   placed(pen, center(aim), () => line(pen, ink, 4.0, corners))
+}
+
+// The dusk swallows the ground's corner marks, so these are painted over it. Their dark edge keeps
+// them clear in lantern light.
+pub fn paint_night_corners(pen: Pen, marks: Marks, depth: F64) {
+  if depth <= 0.0 { return }
+  placed(pen, center(marks.aim else return), opacity: depth, () => {
+    line(pen, ink, 8.0, corners)
+    line(pen, cream, 4.5, corners)
+  })
 }
 
 pub fn paint_no_entry(pen: Pen, marks: Marks) {

@@ -11,7 +11,7 @@ import ./caper { Caper, paint_commotion }
 import ./chalk { Diagram, paint_caption, paint_diagram }
 import ./dusk { paint_dusk }
 import ./ground { paint_mats, paint_shade }
-import ./marks { Marks, paint_ground_marks, paint_no_entry }
+import ./marks { Marks, paint_ground_marks, paint_night_corners, paint_no_entry }
 import ./pieces { Look, paint_piece }
 import ./rascal { Pose, paint_monkey }
 import ./road { Foothold, paint_road }
@@ -89,6 +89,7 @@ fn paint_overhead(pen: Pen, scene: Scene, frame: Frame) {
   }
 
   paint_night_names(pen, frame.dusk)
+  paint_night_corners(pen, scene.marks, frame.dusk)
   if scene.caper is some(raid) {
     paint_commotion(pen, raid, frame.show_seconds)
     paint_monkey(pen, raid.pose(frame.show_seconds), frame.seconds)
