@@ -21,7 +21,11 @@ pub view Help() {
       <b>"bananas sold, less bananas stolen"</b> "."
     </p>
     <ol>
-      <li><b>"Morning. "</b> "Place up to {tiles_a_morning} tiles, and open the market."</li>
+      <li>
+        <b>"Morning. "</b> "Place up to {tiles_a_morning} tiles, and open the market. The slate "
+        "forecasts what he'd steal tonight, after the day's sales, if you opened now and gave no "
+        "answer."
+      </li>
       <li>
         <b>"Evening. "</b> "The monkey chalks out a route from the roofs to the bananas, over "
         "anything that's been built. He picks the one that the fewest stallholders would see."
@@ -31,6 +35,11 @@ pub view Help() {
         "{dropped_a_witness} bananas for each stallholder who sees him land on a perch."
       </li>
     </ol>
+    <p>
+      <b>"Moving a piece. "</b> "Once each morning, instead of one of the {tiles_a_morning} tiles, you may "
+      "move any piece but the banana stand to a free square, or turn a stall where it stands. With "
+      "nothing held, click it, drag it or tap it twice. Putting it back as it was costs nothing."
+    </p>
     <ul class="samples">
       for i, piece in samples key i {
         <li>
@@ -47,7 +56,7 @@ pub view Help() {
     </p>
     <details>
       <summary>"Keys"</summary>
-      <p>"Enter places a tile, and a right click also turns a stall."</p>
+      <p>"Enter picks up a piece or places what you hold. A right click also turns a stall."</p>
       <shortcuts.Sheet commands={keys.commands}/>
     </details>
     <footer><button class="primary" on.click={sheets.close()}>"To market"</button></footer>

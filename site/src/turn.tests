@@ -213,6 +213,22 @@ test "on every kind of turn, the instruction changes when the last tile has been
   expect instruction(now) != invitation
 }
 
+test "the instruction mentions moving just while a piece can still be moved" {
+  shift = Move.shift(at(2, 4), at(5, 5), :south)
+  three_tiles: List<Move> = [1, 2, 3].map(slot => Move.place(slot, at(slot, 0), :south))
+  turns: List<(List<Move>, Bool)> = [
+    ([], true),
+    (three_tiles[..2], true),
+    (three_tiles, false),
+    ([shift], false),
+    ([:open_market], false),
+    ([shift, :open_market, :let_him_try], true),
+  ]
+  for (moves, may_move) in turns {
+    expect instruction(History { moves }.game()).contains("move") == may_move
+  }
+}
+
 test "the evening's instruction suggests only what's in the hand and fits, and explains a spare" {
   set_time_limit(120s)
   (stall, lanterns) = (Move.place(0, at(7, 1), :south), Move.place(4, at(8, 0), :south))
