@@ -129,7 +129,7 @@ fn paint_square(pen: Pen, scene: Scene, frame: Frame, spot: Spot) {
   if scene.ghost is some((tried, piece)) and tried == spot {
     placed(pen, center(spot) - point(0.0, 7.0), opacity: 0.7, () => paint_piece(pen, piece, look))
   } else if scene.faded is some((from, piece)) and from == spot {
-    placed(pen, center(spot), opacity: 0.25, () => paint_piece(pen, piece, look))
+    placed(pen, center(spot), opacity: 0.33, () => paint_piece(pen, piece, look))
   } else if scene.layout.pieces.get(spot) is some(piece) {
     placed(pen, center(spot), scale: bounce(spot, frame), () => paint_piece(pen, piece, look))
   }
