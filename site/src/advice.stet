@@ -13,6 +13,9 @@ import ./rules/week { Day }
 // The forecast is passed in, since it takes a search that's too slow to repeat for every square.
 pub fn about_preview(before: Game, forecast: Forecast?, tried: Preview) -> Text {
   proved require forecast == forecast_for(before)
+  proved require if tried.outcome is :fits(after) {
+    (after.day, after.phase) == (before.day, before.phase)
+  }
 
   match tried.outcome {
     :cuts_off(stall) => about_refusal(before.market.layout, tried, stall)
@@ -41,10 +44,10 @@ pub fn about_lifted(from: Spot, piece: Piece) -> Text {
 }
 
 pub table about_hindrance(hindrance: Hindrance) -> Str {
-  :no_piece => "There's nothing there to move."
-  :banana_stand => "The banana stand can't be moved."
-  :not_morning => "Pieces can only be moved in the morning, before the market opens."
-  :has_shifted => "You've already moved a piece today."
+  :no_piece      => "There's nothing there to move."
+  :banana_stand  => "The banana stand can't be moved."
+  :not_morning   => "Pieces can only be moved in the morning, before the market opens."
+  :has_shifted   => "You've already moved a piece today."
   :no_placements => "Moving a piece takes a placement, and you've used all three this morning."
 }
 
@@ -74,7 +77,8 @@ fn about_monkey(before: Game, forecast: Forecast?, after: Game) -> Text {
       and can_get_to(after.market.layout, day.reach, banana_stand)
       and not can_get_to(before.market.layout, day.reach, banana_stand))
 
-  if (forecast, forecast_for(after)) is (some(now), some(then)) {
+  if before.phase == :morning {
+    (some(now), some(then)) = (forecast, forecast_for(after)) else panic("a morning has a forecast")
     return about_tonight(before, now, after, then)
   }
 

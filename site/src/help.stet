@@ -36,7 +36,8 @@ pub view Help() {
       </li>
     </ol>
     <p>
-      <b>"Moving a piece. "</b> "Once each morning, instead of one of the {tiles_a_morning} tiles, you may "
+      <b>"Moving a piece. "</b>
+      "Once each morning, instead of one of the {tiles_a_morning} tiles, you may "
       "move any piece but the banana stand to a free square, or turn a stall where it stands. With "
       "nothing held, click it, drag it or tap it twice. Putting it back as it was costs nothing."
     </p>

@@ -9,7 +9,9 @@ pub view Advice() {
   <p
     id="advice"
     role="status"
-    class.refused={hand.hindrance is not none or hand.preview?.outcome is some(:cuts_off(_) | :taken(_))}
+    class.refused={
+      hand.hindrance is not none or hand.preview?.outcome is some(:cuts_off(_) | :taken(_))
+    }
   >
     if hand.preview is some(tried) {
       {about_preview(session.game, session.forecast, tried)}

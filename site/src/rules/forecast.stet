@@ -7,6 +7,8 @@ import ./monkey { plan, witnesses }
 pub type Forecast = sold_out | no_road | raid(seen_by: Int, stolen: Count)
 
 pub fn forecast_for(now: Game) -> Forecast? {
+  claim never panics
+  claim terminates
   claim (result is not none) == (now.phase == :morning)
 
   if now.phase != :morning { return none }

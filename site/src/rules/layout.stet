@@ -40,6 +40,7 @@ pub fn Layout.plus(self, spot: Spot, piece: Piece) -> Layout {
 
 pub fn Layout.minus(self, spot: Spot) -> Layout {
   claim result.pieces.get(spot) is none
+  claim result.pieces.size == @pieces.size - Int(@pieces.has(spot))
   claim every other: Spot {
     other == spot or result.pieces.get(other) == @pieces.get(other)
   }

@@ -16,7 +16,9 @@ pub fn preview_of(current: Game, slot: Int, spot: Spot, facing: Facing) -> Previ
   // Any tile that may be played can be tried on any square, so no refusal goes unexplained.
   spec tile = current.hand.get(slot) else none
   claim (result is not none) == (current.tiles_left > 0 and tile is not none and spot.is_paved())
-  claim if result is some(tried) { tried.piece == tile?.turned_to(facing) and tried.from is none }
+  claim if result is some(tried) {
+    tried.piece == tile?.turned_to(facing) and tried.from is none
+  }
 
   // It shows a fit just when the move would be accepted, and then what the move would do.
   claim (result?.outcome is some(:fits(_))) == is_fair(current, :place(slot, spot, facing))
