@@ -66,14 +66,20 @@ Where the brief was silent, I decided these:
 - The week ends early if the stand is emptied.
 - The results come up as the week ends, unless another dialog is open. Their buttons wait a second.
 - Monkey's view is drawn in place of the chalk, so it turns itself off when a new scheme is chalked.
-- Tabs share one week. In a tab that has missed another's moves, the next move only catches it up.
+- Tabs share one week. In a tab that has missed another's play, the next action only catches it up.
   So does starting a new week. A held tile is put down when the turn changes, in whichever tab.
+  A piece is also put down if another tab takes it away, or leaves no move to make.
+- Undo takes back the last placement as well as putting a piece down. A held tile stays in the hand.
+- The slate's forecast is of the market as it stands, and not of what's being tried. A road that's
+  completed or broken is reported even on a day that will sell out.
+- A double click or a held Enter counts once, so it doesn't pick up what it has just placed.
 - After a night with no raid, the next turn can't be ended for half a second.
 
 ## What's proved
 
-The rules are in site/src/rules, and `stet prove` shows that these hold for every layout and move.
-Its proofs/game.stet says exactly what each move does.
+The rules are in site/src/rules, and `stet prove` shows that these hold for every layout and action.
+Its proofs/game.stet says exactly what each action does. The code calls any action a `Move`, and
+moving a piece a shift.
 
 - **He picks the route seen by the fewest stallholders.** When he chalks it, no route within his
   reach has fewer witnesses, or as many witnesses and fewer jumps. He only gives up when there's no
@@ -83,7 +89,7 @@ Its proofs/game.stet says exactly what each move does.
 - **He only makes jumps within his reach.** Whatever he chalks starts on a roof, lands only on roofs
   and pieces, and has no jump longer than that day's reach (`Game`, `Spot.is_within`). That goes for
   a dead end too, which gets as near to the bananas as he could when he drew it.
-- **No placement cuts shoppers off from a stall.** Every stall has a walk from the gate to the
+- **No tile or move cuts shoppers off from a stall.** Every stall has a walk from the gate to the
   square that it faces, round all stalls and trees and with no diagonal steps (`Market`). The market
   refuses a piece only if its square is taken or unpaved, or some stall would have no such walk, and
   it gives the true reason (`Market.place`).
@@ -97,14 +103,23 @@ Its proofs/game.stet says exactly what each move does.
   nothing else in your hand fits. Nothing is stolen until you let him try a route that's in chalk.
   He tries it once, and takes his armful, or what's left, less 5 for each witness (`Game.play`,
   `Game.raid`). A cloth or lanterns fit on any free square (`overhead_pieces_fit`).
-- **Every fair move is accepted, and does only what it says.** A placement adds just the chosen
-  tile, no other move changes the layout, a refused move changes nothing, and no move panics or
-  hangs (`Game.play`). Undo only ever drops a last move that's a placement (`History.undo`).
-- **What's handed to the painter agrees with the rules.** That's so of a tile's preview, the route
-  and witnesses in chalk, the wedge of sight, the shade, and the perches and jumps in Monkey's view
-  (`preview_of`, `in_chalk`, `marks_at`, `scene_of`, `monkeys_view`). The warning of a completed
-  road comes just when the rule above says (`about_monkey`), and the slate says that nothing joins
-  up only when that's so (`about_dead_end`). Which game the page passes them is only tested.
+- **Every fair action is accepted, and does only what it says.** Placing a tile adds just that
+  tile, only that and a move change the layout, a refused action changes nothing, and none panics or
+  hangs (`Game.play`). Undo only ever drops a last action that's a tile or a move (`History.undo`).
+- **A move shifts or turns just one piece, at most once a day and only in the morning.** It never
+  adds or loses a piece, or touches the banana stand. It uses one placement and no tile, and is
+  judged as a tile would be with the old square empty (`Game.play`). A reason that the rules give
+  for not picking a piece up is a true one (`Game.hindrance_at`).
+- **The forecast is exactly what happens if you open at once and give no answer:** the stand sells
+  out, or his chalk stops short, or just that many see him and he steals just that many
+  (`forecast_comes_true`). The slate's wording of it is only tested.
+- **What's handed to the painter agrees with the rules.** That's so of a tile's or a move's preview,
+  the route and witnesses in chalk, the wedge of sight, the shade, and the perches and jumps in
+  Monkey's view (`preview_of`, `preview_of_shift`, `in_chalk`, `marks_at`, `scene_of`,
+  `monkeys_view`). The warning of a completed road comes just when the rule above says
+  (`about_monkey`), the morning's line ends with the first sentence that's true (`about_tonight`),
+  and the slate says that nothing joins up only when that's so (`about_dead_end`). Which game the
+  page passes them is only tested.
 - **The suggested answer is one that you can make.** It names a stall, or lanterns, just when you
   hold one that fits somewhere, and otherwise says that no tile can trouble him (`about_answer`).
   That's true, since a cloth or a tree never changes who sees his route
@@ -113,24 +128,29 @@ Its proofs/game.stet says exactly what each move does.
 The compiler also checks that the page saves nothing but through `change_week`, `record_score` and
 the sound's switch (app.stet). That `change_week` stops a tab that's behind is only tested.
 
-The proofs show that the search ends, but not how long it takes. Apart from a move and its preview,
-they say nothing of a call that panics. Those in picture.stet rest on Stet's experimental model of a
-page.
+The proofs show that the search ends, but not how long it takes. Apart from an action, its preview
+and the forecast, they say nothing of a call that panics. Those in picture.stet rest on Stet's
+experimental model of a page, and so does the proof that the line is given an up-to-date forecast.
 
 ## What's only tested
 
 - Each day's reach and armful, which tiles are dealt, the score and the stars.
 - That the three openings keep the market's rules, which is also checked each time that one is set
   up, and that each has a road by Wednesday.
-- That a saved or undone list of moves replays to the same game, against a model that keeps whole
-  games. Two sample saves and a week's deal are pinned, since saves depend on them.
+- That a saved or undone list of actions replays to the same game, against a model that keeps whole
+  games. Four sample saves, three of them from before moves, and a week's deal are pinned, since
+  saves depend on them.
 - All that the page shows and does, and two tabs on one week. The page tests play by mouse, keys and
-  touch, answer each of the seven evenings, read back the figures, and read the canvas's pixels for
-  pieces, shade, sight, chalk and shouts. They also try presses that are doubled, held or late.
+  touch, move pieces, answer each of the seven evenings, read back the figures, and read the
+  canvas's pixels for pieces, shade, light, sight, corner marks, chalk and shouts. They also try
+  presses that are doubled, held or late.
 
 The counts in Monkey's view, the landings' numbers, the night's row labels and the street's captions
 are read off the pixels too (reader.tests). That knows a digit by its shape, but a word only by its
 length, so a caption's spelling is tested as text, and the column labels only for their contrast.
+
+Aiming costs one search for his route each time that the square changes. Measured by hand, that's
+about 20 ms in the hardest market that I could find, with 15 stalls, and far less in a usual one.
 
 The look of the page was checked by eye. Nobody has listened to the sounds, or tried a screen reader.
 
@@ -142,5 +162,5 @@ The look of the page was checked by eye. Nobody has listened to the sounds, or t
 - site/src has the state (session, hand, picture and sheets) and the views.
 
 The page uses Stet's look, icons, dialog, tooltips, shortcuts and extra/data_table. It leaves out
-extra/undo, because the saved list of moves already is the history, and toasts, because a refusal
+extra/undo, because the saved list of actions already is the history, and toasts, because a refusal
 has to show while you're still aiming, in the line under the picture.
