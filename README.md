@@ -9,6 +9,15 @@ trees and lantern strings bring customers, and every one of them is a foothold f
 
 It's written in Stet, whose pages are experimental. It has only been tried in Chromium.
 
+## A question for the owner
+
+**May an evening's move take away a piece that his chalk lands on?** The ticket lets any piece but
+the banana stand move, and says that he doesn't plan again. But he lands only on roofs and pieces,
+by jumps within his reach, and with that piece gone he'd have to land on bare paving or jump too
+far. I kept that rule: **a piece under his chalk can't leave its square that evening,** even if the
+chalk stops short, and the line says why. A stall there can still be turned. To allow such a move,
+we'd need to know what he does at the gap. If he gave up, one move could stop nearly any raid.
+
 ## How to play
 
 1. **Morning.** Place up to three of your five tiles, and open the market. One of the three may be a
@@ -16,8 +25,9 @@ It's written in Stet, whose pages are experimental. It has only been tried in Ch
    of shade that's joined to the banana counter, and 1 for each stall in lantern light. Each buys a
    banana. The slate forecasts tonight's raid.
 2. **Evening.** The monkey chalks out his route from the roofs to the banana stand.
-3. **Your answer.** Place one more tile, and let him try. He grabs an armful, and drops 5 for each
-   stallholder who sees him. His reach and his armful grow through the week.
+3. **Your answer.** Place one more tile, or move a piece if you haven't today, and let him try. He
+   grabs an armful, and drops 5 for each stallholder who sees him. His reach and his armful grow
+   through the week.
 
 Your score is bananas sold, less bananas stolen, and stars come at 120, 200 and 250. Click a tile
 and then a square, or drag it there. On a touch screen, tap once to try a square and again to place.
@@ -27,10 +37,16 @@ week is saved in the browser, and a market's number always deals the same tiles.
 
 The owner has settled these:
 
-- **Once each morning, any piece but the banana stand may be moved** to a free square, or a stall
-  turned where it stands. That uses a placement, and no tile. Only the finished layout is judged,
-  with the old square empty, and it's refused for a tile's reasons, in a tile's words. If a piece
-  can't be picked up, the line says why. Leaving one exactly as it was costs nothing.
+- **Once a day, any piece but the banana stand may be moved** to a free square, or a stall turned
+  where it stands. That uses a placement, and no tile. Only the finished layout is judged, with the
+  old square empty, and it's refused for a tile's reasons, in a tile's words. Leaving a piece exactly
+  as it was costs nothing.
+- **The day's move can be saved for the evening,** quiet nights included, where it uses the one
+  placement. He doesn't plan again, and is seen by whoever is watching after the move. While both
+  are unused, the instruction ends "You may move a piece instead."
+- **If a piece can't be picked up, the line says why.** That the day's move has gone comes before
+  having no placement left. Nothing can be picked up while customers are served, during the raid, or
+  once the week is over.
 - **Until a piece is placed, nothing has changed.** It shows faded on its old square, and the
   previews show the market after the move. A stall starts with the facing that it had. Picking up a
   tile, Undo or a change of turn puts it down.
@@ -39,6 +55,8 @@ The owner has settled these:
   has no road, or else how many would see him and what he'd steal.
 - **In the morning, the line for a tile or a move adds the first of these that's true:** it
   completes a road, it breaks his road, or he'd steal so many less or more. No raid counts as 0.
+- **In the evening, a move's line ends as a tile's does,** unless he'd steal more, and then it says
+  how many more. The slate previews it as it does a tile.
 - **The evening's tile always has somewhere to go.** If, as an evening begins, no tile in your hand
   fits on any square in any facing, a spare lantern string goes in the hand's first empty place.
   It's an ordinary tile, uses the evening's one placement, and isn't carried to the next day. Quiet
@@ -69,6 +87,8 @@ Where the brief was silent, I decided these:
 - Tabs share one week. In a tab that has missed another's play, the next action only catches it up.
   So does starting a new week. A held tile is put down when the turn changes, in whichever tab.
   A piece is also put down if another tab takes it away, or leaves no move to make.
+- While customers are served, during the raid and once the week is over, that's the reason given for
+  not picking a piece up, even if the day's move has gone too.
 - Undo takes back the last placement as well as putting a piece down. A held tile stays in the hand.
 - The slate's forecast is of the market as it stands, and not of what's being tried. A road that's
   completed or broken is reported even on a day that will sell out.
