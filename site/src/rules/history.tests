@@ -115,3 +115,19 @@ test "a busy week that was saved before moves opens with the same layout and ban
   expect game.market.layout.pieces.map((spot, piece) => (spot.name(), piece))[8..] == built
   expect (game.bananas.sold, game.bananas.stolen, game.bananas.on_display) == (176, 70, 54)
 }
+
+// These figures come from the version in which pieces moved only in the morning.
+test "a week that was saved with morning moves opens with the same layout and bananas" {
+  moves: List<Move> = [
+    :shift(at(6, 2), at(6, 2), :west), :open_market, :place(0, at(1, 1), :south), :let_him_try,
+    :shift(at(2, 4), at(5, 5), :south), :open_market, :let_him_try,
+    :place(1, at(5, 4), :south), :shift(at(1, 3), at(5, 2), :south), :open_market, :let_him_try,
+  ]
+  game = json.decode<History>(json.encode(History { moves })).game()
+  built: List<(Text, Piece)> = [
+    ("G3", :stall(:mango, :west)), ("B2", :stall(:lime, :south)), ("F6", :tree),
+    ("F5", :cloth), ("F3", :lanterns),
+  ]
+  expect game.market.layout.pieces.map((spot, piece) => (spot.name(), piece))[6..] == built
+  expect (game.bananas.sold, game.bananas.stolen, game.bananas.on_display) == (28, 10, 262)
+}
