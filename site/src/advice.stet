@@ -46,6 +46,9 @@ pub fn about_lifted(from: Spot, piece: Piece) -> Text {
 pub table about_hindrance(hindrance: Hindrance) -> Str {
   :no_piece      => "There's nothing there to move."
   :banana_stand  => "The banana stand can't be moved."
+  :trading       => "Pieces can't be moved while customers are being served."
+  :raiding       => "Pieces can't be moved during the raid."
+  :week_over     => "The week is over, so nothing more can be moved."
   :not_morning   => "Pieces can only be moved in the morning, before the market opens."
   :has_shifted   => "You've already moved a piece today."
   :no_placements => "Moving a piece takes a placement, and you've used all three this morning."

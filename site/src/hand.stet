@@ -43,10 +43,15 @@ fn still_lifted() -> Lifted? {
   if is_there and hindrance_at(it.from) is none { it } else { none }
 }
 
-// The page still shows the morning while the customers come, but the market has opened.
+// During a show the page still has the game from before it, but that turn has ended.
 fn hindrance_at(spot: Spot?) -> Hindrance? {
   found = session.game.hindrance_at(try spot)
-  if found is none and session.show is not none { :not_morning } else { found }
+  if found is some(:no_piece | :banana_stand) { return found }
+  match session.show?.act {
+    some(:trade(_)) => :trading
+    some(:raid(_)) => :raiding
+    none => found
+  }
 }
 
 fn try_held_piece() -> previews.Preview? {

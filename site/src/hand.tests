@@ -5,6 +5,8 @@ import ./player {
   advice, click_square, end_turn, forecast, has_tree, hover_over, idle_days, open_game, resume,
   tally, text_of, tiles,
 }
+import ./rules/game { Move }
+import ./rules/grid { at }
 import ./rules/history { History }
 
 with test_tabs
@@ -173,10 +175,24 @@ test "opening the market puts a piece down, and none comes up while the customer
   tab.click("Open the market")
   expect not is_holding(tab)
   enter_on(tab, "C5")
-  expect advice(tab) == "Pieces can only be moved in the morning, before the market opens."
+  expect advice(tab) == "Pieces can't be moved while customers are being served."
   tab.click("Skip")
   end_turn(tab, "Let him try")
   expect not is_holding(tab)
+}
+
+test "nothing comes up during the raid or once the week is over, whether or not the move has gone" {
+  set_time_limit(120s)
+  tab = open_game()
+  morning: List<Move> = if each(false, true) { [:shift(at(6, 0), at(5, 0), :south)] } else { [] }
+  resume(tab, History { moves: idle_days(6) + morning + [:open_market] })
+  tab.click("Let him try")
+  enter_on(tab, "H6")
+  expect advice(tab) == "Pieces can't be moved during the raid." and not is_holding(tab)
+  tab.click("Skip")
+  tab.press("escape")
+  enter_on(tab, "H6")
+  expect advice(tab) == "The week is over, so nothing more can be moved." and not is_holding(tab)
 }
 
 test "a held Enter picks a piece up once, and doesn't pick up the one that it has just placed" {

@@ -26,8 +26,17 @@ pub Move is Json
 
 pub type Mistake = out_of_turn | no_such_tile | no_change
 
-// Why nothing can be picked up from a square.
-pub type Hindrance = no_piece | banana_stand | not_morning | has_shifted | no_placements
+// Why nothing can be picked up from a square. Trade and the raid take no time in the rules, so only
+// the page, which shows them, gives those two reasons.
+pub type Hindrance =
+  | no_piece
+  | banana_stand
+  | trading
+  | raiding
+  | week_over
+  | not_morning
+  | has_shifted
+  | no_placements
 
 // What he has drawn in chalk. If he found no route to the bananas, it's as far as he got.
 pub type Scheme = route(List<Spot>) | dead_end(List<Spot>)
@@ -174,6 +183,8 @@ pub fn Game.hindrance_at(self, spot: Spot) -> Hindrance? {
   claim match result {
     some(:no_piece) => not @market.layout.pieces.has(spot)
     some(:banana_stand) => spot == banana_stand
+    some(:trading | :raiding) => false
+    some(:week_over) => @phase == :over
     some(:not_morning) => @phase != :morning
     some(:has_shifted) => @has_shifted
     some(:no_placements) => @phase == :morning and @tiles_left == 0
@@ -182,6 +193,7 @@ pub fn Game.hindrance_at(self, spot: Spot) -> Hindrance? {
 
   if not @market.layout.pieces.has(spot) { return :no_piece }
   if spot == banana_stand { return :banana_stand }
+  if @phase == :over { return :week_over }
   if @phase != :morning { return :not_morning }
   if @has_shifted { return :has_shifted }
   if @tiles_left == 0 { :no_placements } else { none }
