@@ -20,7 +20,8 @@ pub fn about_preview(before: Game, forecast: Forecast?, tried: Preview) -> Text 
   match tried.outcome {
     :cuts_off(stall) => about_refusal(before.market.layout, tried, stall)
     :taken(occupant) => "Not here: there's already a {piece_name(occupant)} at {tried.spot.name()}."
-    :unchanged => about_lifted(tried.spot, tried.piece)
+    :under_chalk => "Not here: his chalk lands on the {piece_name(tried.piece)}, so it can only be turned tonight."
+    :unchanged => about_lifted(before, tried.spot, tried.piece)
     :fits(after) => {
       change = crowd_for(after.market.layout).total() - crowd_for(before.market.layout).total()
       "{title_of(tried)}: {about_customers(change)}.{about_monkey(before, forecast, after)}"
@@ -38,8 +39,13 @@ fn title_of(tried: Preview) -> Text {
   }
 }
 
-pub fn about_lifted(from: Spot, piece: Piece) -> Text {
-  choices = if piece is :stall(_, _) { "Move it, turn it," } else { "Move it," }
+pub fn about_lifted(now: Game, from: Spot, piece: Piece) -> Text {
+  choices = match piece {
+    :stall(_, _) if now.is_under_chalk(from) => "His chalk lands on it, so just turn it,"
+    :stall(_, _) => "Move it, turn it,"
+    else => "Move it,"
+  }
+
   "You've picked up the {piece_name(piece)} at {from.name()}. {choices} or put it back at no cost."
 }
 
@@ -49,9 +55,10 @@ pub table about_hindrance(hindrance: Hindrance) -> Str {
   :trading       => "Pieces can't be moved while customers are being served."
   :raiding       => "Pieces can't be moved during the raid."
   :week_over     => "The week is over, so nothing more can be moved."
-  :not_morning   => "Pieces can only be moved in the morning, before the market opens."
   :has_shifted   => "You've already moved a piece today."
   :no_placements => "Moving a piece takes a placement, and you've used all three this morning."
+  :has_answered  => "Moving a piece takes a placement, and you've used this evening's."
+  :under_chalk   => "His chalk lands on that piece, so it can't be moved tonight."
 }
 
 fn about_refusal(current: Layout, tried: Preview, stall: Spot) -> Text {

@@ -48,7 +48,7 @@ test "a move breaks his road and uses a placement, outlasts a reload, and can be
   expect is_holding(tab)
 }
 
-test "nothing moves once the market has opened, but the next morning has a move of its own" {
+test "a morning's move leaves none for the evening, but the next morning has a move of its own" {
   set_time_limit(120s)
   tab = open_game()
   enter_on(tab, "C5")
@@ -57,7 +57,7 @@ test "nothing moves once the market has opened, but the next morning has a move 
   expect tally(tab) == "8 sold, 292 on display, 0 stolen"
   expect text_of(tab, ".news") == "Nothing within his reach joins up with the bananas."
   enter_on(tab, "F6")
-  expect advice(tab) == "Pieces can only be moved in the morning, before the market opens."
+  expect advice(tab) == "You've already moved a piece today."
   expect tab.count(css("#advice.refused")) == 1 and not is_holding(tab)
 
   tab.click("Call it a night")
@@ -206,4 +206,28 @@ test "a held Enter picks a piece up once, and doesn't pick up the one that it ha
     tab.key_up("enter")
     expect is_holding(tab) == holds
   }
+}
+
+test "a piece under his chalk can't be picked up, unless it's a stall, which can only be turned" {
+  set_time_limit(120s)
+  tab = open_game()
+
+  // His route in market 2 is by F1, G2 and the melon stall at F3.
+  resume(tab, History { number: 2, moves: [:open_market] })
+  enter_on(tab, "F1")
+  expect advice(tab) == "His chalk lands on that piece, so it can't be moved tonight."
+  expect not is_holding(tab)
+
+  enter_on(tab, "F3")
+  expect advice(tab)
+    == "You've picked up the melon stall at F3. "
+      + "His chalk lands on it, so just turn it, or put it back at no cost."
+  click_square(tab, "C3")
+  expect advice(tab)
+    == "Not here: his chalk lands on the melon stall, so it can only be turned tonight."
+  expect tab.count(css("#advice.refused")) == 1 and tab.is_disabled("Undo")
+  for _ in 0..2 { tab.press("r") }
+  click_square(tab, "F3")
+  expect advice(tab).starts_with("F3: melon stall, facing west.")
+  expect text_of(tab, "#route") == "From the north roofs → F1 → G2 → F3 → E4"
 }

@@ -10,14 +10,15 @@ pub view Advice() {
     id="advice"
     role="status"
     class.refused={
-      hand.hindrance is not none or hand.preview?.outcome is some(:cuts_off(_) | :taken(_))
+      hand.hindrance is not none
+        or hand.preview?.outcome is some(:cuts_off(_) | :taken(_) | :under_chalk)
     }
   >
     if hand.preview is some(tried) {
       {about_preview(session.game, session.forecast, tried)}
       if hand.is_by_touch and tried.outcome is :fits(_) { " Tap again to place it." }
     } else if hand.lifted is some(lifted) {
-      {about_lifted(lifted.from, lifted.piece)}
+      {about_lifted(session.game, lifted.from, lifted.piece)}
     } else if hand.hindrance is some(hindrance) {
       {about_hindrance(hindrance)}
     } else if hand.aim is some(aim) {

@@ -41,9 +41,14 @@ pub live current = Scene {
 }
 
 // The held piece would be painted in place of what's on its square, so a taken one doesn't show it.
+// Nor does any other, if the piece can't leave its own.
 fn ghost() -> (Spot, Piece)? {
   tried = try hand.preview
-  if tried.outcome is :taken(_) | :unchanged { none } else { (tried.spot, tried.piece) }
+  if tried.outcome is :taken(_) | :under_chalk | :unchanged {
+    none
+  } else {
+    (tried.spot, tried.piece)
+  }
 }
 
 fn highlights() -> Marks {

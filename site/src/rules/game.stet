@@ -34,9 +34,10 @@ pub type Hindrance =
   | trading
   | raiding
   | week_over
-  | not_morning
   | has_shifted
   | no_placements
+  | has_answered
+  | under_chalk
 
 // What he has drawn in chalk. If he found no route to the bananas, it's as far as he got.
 pub type Scheme = route(List<Spot>) | dead_end(List<Spot>)
@@ -63,7 +64,7 @@ pub type Game {
   // Whether a piece has been shifted today.
   pub readonly has_shifted: Bool = false,
 }
-  // Whatever is in chalk is still something that he can jump, whatever tile answers it.
+  // Whatever is in chalk is still something that he can jump, whatever answers it.
   claim if @phase is :evening(:dead_end(way)) {
     is_way(@market.layout, @day.reach, way) and way.last() != banana_stand
   }
@@ -75,7 +76,7 @@ pub type Game {
   }
   // However the morning is spent, there's a tile in the hand to answer with.
   claim @hand.count(tile => tile is not none) >= @tiles_left + Int(@phase == :morning)
-  // Until the evening's tile has been placed, there's one in the hand that really can be.
+  // Until the evening's placement is used, there's a tile in the hand that really can be placed.
   claim if @phase is :evening(_) and @tiles_left > 0 { has_a_fit(@market.layout, @hand) }
   // Four tiles a day never fill the market, and the second tile is a cloth until it's placed. So if
   // no tile fits, there's a square for a spare, and a place for it in the hand.
@@ -147,11 +148,8 @@ pub fn Game.play(edit self, move: Move) {
 
   claim move is :place(_, _, _) or @market.layout.pieces.size == before.market.layout.pieces.size
 
-  // A shift comes only in the morning, and there's no other until the next day.
-  claim if succeeds and move is :shift(_, _, _) {
-    before.phase == :morning and not before.has_shifted and @has_shifted
-  }
-
+  // After a shift, there's no other until the next day.
+  claim if succeeds and move is :shift(_, _, _) { not before.has_shifted and @has_shifted }
   claim if before.has_shifted and @day == before.day { @has_shifted }
 
   // A week that's over stays over.
@@ -185,18 +183,30 @@ pub fn Game.hindrance_at(self, spot: Spot) -> Hindrance? {
     some(:banana_stand) => spot == banana_stand
     some(:trading | :raiding) => false
     some(:week_over) => @phase == :over
-    some(:not_morning) => @phase != :morning
     some(:has_shifted) => @has_shifted
     some(:no_placements) => @phase == :morning and @tiles_left == 0
+    some(:has_answered) => @phase is :evening(_) and @tiles_left == 0 and not @has_shifted
+    some(:under_chalk) => lands_on(@phase, spot)
     none => true
   }
 
-  if not @market.layout.pieces.has(spot) { return :no_piece }
+  piece = @market.layout.pieces.get(spot) else return :no_piece
   if spot == banana_stand { return :banana_stand }
   if @phase == :over { return :week_over }
-  if @phase != :morning { return :not_morning }
   if @has_shifted { return :has_shifted }
-  if @tiles_left == 0 { :no_placements } else { none }
+  if @tiles_left == 0 {
+    return if @phase == :morning { :no_placements } else { :has_answered }
+  }
+
+  // A stall can be turned without leaving its square.
+  if @is_under_chalk(spot) and piece is not :stall(_, _) { :under_chalk } else { none }
+}
+
+// He doesn't plan again, so whatever his chalk lands on has to stay there for him.
+pub fn Game.is_under_chalk(self, spot: Spot) -> Bool {
+  claim result == lands_on(@phase, spot)
+
+  @phase is :evening(:route(way) | :dead_end(way)) and way.has(spot)
 }
 
 fn Game.shift(edit self, from: Spot, to: Spot, facing: Facing) {
@@ -207,6 +217,7 @@ fn Game.shift(edit self, from: Spot, to: Spot, facing: Facing) {
   // With its old square empty, the piece is judged as any tile would be.
   var market = @market.without(from)
   market.place(to, piece.turned_to(facing))
+  if to != from and @is_under_chalk(from) { fail Hindrance.under_chalk }
   @market = market
   @has_shifted = true
   @tiles_left -= 1

@@ -191,12 +191,16 @@ test "a shift uses a placement and no tile, and leaves the old square empty" {
   expect game.tiles_left == 2 and game.hand == Game(1).hand
 }
 
-test "there's one shift a day, in a morning that has a placement left, and never of the stand" {
+test "there's one shift a day, in a turn that has a placement left, and never of the stand" {
   cloth = Move.shift(at(3, 4), at(0, 0), :south)
   var game = played([tree_to_f6])
   expect game.play(cloth) fails Hindrance.has_shifted
-  game = played([:open_market])
-  expect game.play(cloth) fails Hindrance.not_morning
+  game.play(:open_market)
+  expect game.play(cloth) fails Hindrance.has_shifted
+  game.play(:place(2, at(7, 1), :south))
+  expect game.play(cloth) fails Hindrance.has_shifted
+  game = played([:open_market, :place(2, at(7, 1), :south)])
+  expect game.play(cloth) fails Hindrance.has_answered
   game = played([1, 2, 3].map(slot => Move.place(slot, at(slot, 0), :south)))
   expect game.play(cloth) fails Hindrance.no_placements
 
@@ -239,6 +243,52 @@ test "with a shift on each of three mornings, he's shut out even on Sunday" {
   }
 
   expect game.day == :sunday and game.phase is :evening(:dead_end(_))
+}
+
+const mango_west = Move.shift(at(6, 2), at(6, 2), :west)
+
+test "a shift that's saved for the evening is its one answer, and he doesn't plan again" {
+  var game = played([:open_market, mango_west])
+  expect game.phase == played([:open_market]).phase and game.hand == Game(1).hand
+  expect game.play(:place(1, at(0, 0), :south)) fails Mistake.out_of_turn
+  expect game.play(:shift(at(7, 5), at(5, 5), :south)) fails Hindrance.has_shifted
+  game.play(:let_him_try)
+  expect counts(game) == (6, 0, 294) and game.tiles_left == 3
+  expect game.play(:shift(at(6, 2), at(6, 2), :south)) succeeds
+}
+
+test "three tiles in the morning leave the shift for the evening, but not the banana stand's" {
+  var game = played([1, 2, 3].map(slot => Move.place(slot, at(slot, 0), :south)) + [:open_market])
+  expect game.play(:shift(banana_stand, banana_stand, :west)) fails Hindrance.banana_stand
+  expect game.play(mango_west) succeeds
+}
+
+test "a shift can answer in place of a spare, which is dealt all the same" {
+  var game = walled_in_evening([1, 3, 4]).game()
+  game.play(:shift(at(3, 0), at(5, 3), :south))
+  expect game.hand[1] == some(:lanterns) and game.raid()?.witnesses == [at(2, 5), at(3, 6)]
+  expect game.play(:place(1, at(0, 0), :south)) fails Mistake.out_of_turn
+}
+
+test "just the pieces that his chalk lands on have to stay, even if it stops short" {
+  for (number, expected) in [(1, "A3 B4 C5 D5"), (2, "F1 G2 F3"), (3, "I6 H5 G4")] {
+    evening = played([:open_market], number: number)
+    staying = evening.market.layout.pieces.keys().filter(from => {
+      var game = copy evening
+      game.play(:shift(from, at(0, 6), :north)) catch problem {
+        return problem is Hindrance(:under_chalk)
+      }
+
+      false
+    })
+
+    expect staying.map(spot => spot.name()).join(" ") == expected
+  }
+}
+
+test "a stall that his chalk lands on can still be turned" {
+  game = played([:open_market, :shift(at(5, 2), at(5, 2), :west)], number: 2)
+  expect game.raid()?.route.has(at(5, 2)) == true and game.tiles_left == 0
 }
 
 type Slot = Int where 0 <= it < 5

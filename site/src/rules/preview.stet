@@ -1,10 +1,17 @@
 // What would come of placing a tile or shifting a piece, found by doing it in a copy of the game.
-import ./game { Game, Mistake, Move, is_after_placing, is_after_shifting, is_fair, may_shift }
+import ./game {
+  Game, Hindrance, Mistake, Move, is_after_placing, is_after_shifting, is_fair, lands_on, may_shift,
+}
 import ./grid { Facing, Spot }
 import ./layout { Piece }
 import ./market { Refusal, is_reachable }
 
-pub type Outcome = fits(after: Game) | cuts_off(stall: Spot) | taken(occupant: Piece) | unchanged
+pub type Outcome =
+  | fits(after: Game)
+  | cuts_off(stall: Spot)
+  | taken(occupant: Piece)
+  | under_chalk
+  | unchanged
 
 // `from` is where a shifted piece stands now, and is none for a tile.
 pub data Preview { spot: Spot, piece: Piece, outcome: Outcome, from: Spot? = none }
@@ -33,7 +40,7 @@ pub fn preview_of(current: Game, slot: Int, spot: Spot, facing: Facing) -> Previ
           and not current.market.layout.pieces.has(spot)
       }
       :taken(occupant) => current.market.layout.pieces.get(spot) == occupant
-      :unchanged => false
+      :under_chalk | :unchanged => false
     }
   }
 
@@ -62,11 +69,13 @@ pub fn preview_of_shift(current: Game, from: Spot, spot: Spot, facing: Facing) -
         wanted.stalls().has(stall) and not is_reachable(wanted, stall) and not rest.pieces.has(spot)
       }
       :taken(occupant) => rest.pieces.get(spot) == occupant
+      :under_chalk => spot != from and lands_on(current.phase, from)
       :unchanged => spot == from and tried.piece == standing
     }
   }
 
-  piece = (try current.market.layout.pieces.get(from)).turned_to(facing)
+  if current.hindrance_at(from) is not none { return none }
+  piece = current.market.layout.pieces[from].turned_to(facing)
   Preview { spot, piece, outcome: try outcome_of(current, :shift(from, spot, facing), spot), from }
 }
 
@@ -76,6 +85,7 @@ fn outcome_of(current: Game, move: Move, spot: Spot) -> Outcome? {
     match problem {
       Refusal(:cuts_off(stall)) => return :cuts_off(stall)
       Refusal(:occupied) => return :taken(try current.market.layout.pieces.get(spot))
+      Hindrance(:under_chalk) => return :under_chalk
       Mistake(:no_change) => return :unchanged
       else => return none
     }

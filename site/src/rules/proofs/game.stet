@@ -3,7 +3,8 @@
 part of game
 
 // A move is fair if it's in turn. A tile must also be in the hand, and fit the market. A shifted
-// piece must end up somehow different, and fit the market that it has left.
+// piece must end up somehow different, fit the market that it has left, and take no landing from
+// his chalk.
 pub spec fn is_fair(game: Game, move: Move) -> Bool {
   match move {
     :place(slot, spot, facing) => game.tiles_left > 0
@@ -13,18 +14,29 @@ pub spec fn is_fair(game: Game, move: Move) -> Bool {
       and game.market.layout.pieces.get(from) is some(piece)
       and (to != from or piece.turned_to(facing) != piece)
       and fits(game.market.layout.minus(from), to, piece.turned_to(facing))
+      and (to == from or not lands_on(game.phase, from))
     :open_market => game.phase == :morning
     :let_him_try => game.phase is :evening(_)
   }
 }
 
-// Any piece but the banana stand may be shifted, once in a morning that has a placement left.
+// Any piece but the banana stand may be shifted, once a day, in a turn that has a placement left.
+// Under his chalk that leaves just the stalls, which can turn.
 pub spec fn may_shift(game: Game, from: Spot) -> Bool {
-  game.phase == :morning
+  game.phase is :morning | :evening(_)
     and game.tiles_left > 0
     and not game.has_shifted
-    and game.market.layout.pieces.has(from)
+    and game.market.layout.pieces.get(from) is some(piece)
     and from != banana_stand
+    and (piece is :stall(_, _) or not lands_on(game.phase, from))
+}
+
+pub spec fn lands_on(phase: Phase, spot: Spot) -> Bool {
+  match phase {
+    :evening(:route(route)) => route.has(spot)
+    :evening(:dead_end(way)) => way.has(spot)
+    :morning | :over => false
+  }
 }
 
 spec fn has_a_fit(layout: Layout, hand: [Piece?]) -> Bool {
@@ -49,7 +61,7 @@ pub spec fn is_after_placing(
 }
 
 // Just the chosen piece goes to the chosen square. That uses up one placement and the day's shift,
-// and no tile.
+// and no tile. The phase holds his scheme, so he doesn't plan again.
 pub spec fn is_after_shifting(
   before: Game,
   after: Game,
@@ -65,10 +77,11 @@ pub spec fn is_after_shifting(
     and after.has_shifted
     and (after.number, after.day, after.phase) == (before.number, before.day, before.phase)
     and (after.bananas, after.diary) == (before.bananas, before.diary)
+    and after.got_spare == before.got_spare
 }
 
 // Each customer buys a banana. Unless that empties the stand, he chalks his scheme, and the player
-// has one tile to answer it.
+// has one placement to answer it. A shift that's unused is kept for the evening.
 pub spec fn is_after_trade(before: Game, after: Game) -> Bool {
   sold = after.bananas.sold - before.bananas.sold
   crowd = crowd_for(before.market.layout)
@@ -76,7 +89,8 @@ pub spec fn is_after_trade(before: Game, after: Game) -> Bool {
     and after.bananas.stolen == before.bananas.stolen
     and after.diary == before.diary + [Entry { day: before.day, sold }]
     and identical(after.market, before.market)
-    and (after.number, after.day) == (before.number, before.day)
+    and (after.number, after.day, after.has_shifted)
+      == (before.number, before.day, before.has_shifted)
     and if after.bananas.on_display == 0 {
       after.phase == :over and after.hand == before.hand
     } else {
