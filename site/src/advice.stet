@@ -1,5 +1,6 @@
 // The line under the picture, which says what's at the pointer or what a piece would do there.
 import ./names { capitalized, piece_name }
+import ./rules/bananas { Count }
 import ./rules/customers { crowd_for, unbroken_shade }
 import ./rules/forecast { Forecast, forecast_for }
 import ./rules/game { Game, Hindrance }
@@ -94,12 +95,19 @@ fn about_monkey(before: Game, forecast: Forecast?, after: Game) -> Text {
 
   if completes_a_road(before, after.market.layout) { return " It completes a road to the bananas!" }
   (some(unanswered), some(answered)) = (before.raid(), after.raid()) else return ""
-  saved = unanswered.stolen - answered.stolen
+  about_haul(unanswered.stolen, answered.stolen)
+}
+
+// What an evening's placement does to the raid that's in chalk. A move can take a watcher or a
+// light off his route, and so leave him more.
+fn about_haul(unanswered: Count, answered: Count) -> Text {
+  saved = unanswered - answered
+  if saved < 0 { return " He'd steal {-saved} more tonight." }
   if saved > 0 {
     return " It saves {saved.with_noun("banana", "bananas")} tonight."
   }
 
-  if unanswered.stolen > 0 { " It won't trouble him tonight." } else { "" }
+  if unanswered > 0 { " It won't trouble him tonight." } else { "" }
 }
 
 // What a morning's placement does to his road, or else to the forecast.

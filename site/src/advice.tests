@@ -70,3 +70,27 @@ test "selling out isn't mistaken for breaking his road, and no raid counts as no
   expect advice_on_shift(with_bananas_left(saturday, 6), at(4, 4), at(8, 0))
     == "Shade cloth from E5 to I1: −2 customers a day. He'd steal 2 more tonight."
 }
+
+test "an evening's move ends as a tile's does, and not as a morning's, unless he'd steal more" {
+  (mango, far_tree) = (at(6, 2), at(7, 5))
+  monday = History { moves: [:open_market] }.game()
+  expect advice_on_shift(monday, mango, mango, facing: :west)
+    == "Mango stall at G3, turned west: no more customers. It saves 5 bananas tonight."
+
+  // In the morning he'd have planned again, and gone by D4 unseen.
+  expect advice_on_shift(monday, far_tree, at(3, 3))
+    == "Tree from H6 to D4: no more customers. It won't trouble him tonight."
+
+  // With a stall at B2 he'd steal nothing, so there's nothing to say until it looks away.
+  watched = History { moves: [:place(0, at(1, 1), :south), :open_market] }.game()
+  expect advice_on_shift(watched, far_tree, at(8, 0)) == "Tree from H6 to I1: no more customers."
+  expect advice_on_shift(watched, at(1, 1), at(1, 1), facing: :north)
+    == "Lime stall at B2, turned north: no more customers. He'd steal 5 more tonight."
+}
+
+test "when the stand is nearly empty, a move that looks away costs just what he could take" {
+  var evening = with_bananas_left(History { moves: [:place(0, at(1, 1), :south)] }.game(), 16)
+  evening.play(:open_market)
+  expect advice_on_shift(evening, at(1, 1), at(1, 1), facing: :north)
+    == "Lime stall at B2, turned north: no more customers. He'd steal 3 more tonight."
+}
