@@ -31,15 +31,17 @@ pub view Help() {
         "anything that's been built. He picks the one that the fewest stallholders would see."
       </li>
       <li>
-        <b>"Your answer. "</b> "Place one more tile. He keeps to the chalk, and drops "
-        "{dropped_a_witness} bananas for each stallholder who sees him land on a perch."
+        <b>"Your answer. "</b> "Place one more tile, or move a piece if you haven't today. He keeps "
+        "to the chalk, and drops {dropped_a_witness} bananas for each stallholder who sees him land "
+        "on a perch."
       </li>
     </ol>
     <p>
       <b>"Moving a piece. "</b>
-      "Once each morning, instead of one of the {tiles_a_morning} tiles, you may "
+      "Once a day, instead of one of the morning's tiles or the evening's, you may "
       "move any piece but the banana stand to a free square, or turn a stall where it stands. With "
-      "nothing held, click it, drag it or tap it twice. Putting it back as it was costs nothing."
+      "nothing held, click it, drag it or tap it twice. Putting it back as it was costs nothing. "
+      "In the evening, a piece that his chalk lands on can't leave its square."
     </p>
     <ul class="samples">
       for i, piece in samples key i {

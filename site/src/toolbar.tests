@@ -74,7 +74,10 @@ test "the rules open and close, and leave the held tile alone" {
   tab.click("Tile 3: tree")
   tab.click("How to play")
   expect tab.count(css("dialog .samples li")) == 4
-  expect ["Moving a piece.", "The slate forecasts"].all(words => tab.has_text(css("dialog"), words))
+  for words in ["Moving a piece.", "The slate forecasts", "or move a piece if you haven't today"] {
+    expect tab.has_text(css("dialog"), words)
+  }
+
   tab.press("escape")
   expect tab.count(css("dialog")) == 0 and tab.count(css(".tile[aria-pressed=true]")) == 1
 }

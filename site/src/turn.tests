@@ -221,7 +221,11 @@ test "the instruction mentions moving just while a piece can still be moved" {
     (three_tiles[..2], true),
     (three_tiles, false),
     ([shift], false),
-    ([:open_market], false),
+    ([:open_market], true),
+    (three_tiles + [:open_market], true),
+    ([shift, :open_market], false),
+    ([:open_market, three_tiles[0]], false),
+    ([:open_market, :shift(at(7, 5), at(5, 5), :south)], false),
     ([shift, :open_market, :let_him_try], true),
   ]
   for (moves, may_move) in turns {
@@ -256,11 +260,30 @@ test "the evening's instruction suggests only what's in the hand and fits, and e
   tab = open_game()
   for (week, expected) in evenings {
     resume(tab, week)
-    expect text_of(tab, "#instruction") == expected
+    expect text_of(tab, "#instruction") == "{expected} You may move a piece instead."
   }
 }
 
 test "a quiet night's instruction explains a spare too" {
   expect instruction(evening_among(avenue, :monday, [some(:stall(:plum, :south)), none]))
     == "No tile of yours would fit, so here's a spare lantern string. He can't find a way tonight."
+      + " You may move a piece instead."
+}
+
+test "a quiet night's instruction offers the move, and doesn't call a move a tile" {
+  (shift, tile) = (Move.shift(at(3, 1), at(0, 0), :south), Move.place(1, at(8, 0), :south))
+  safe = "He can't find a way, so tonight is safe. The evening's tile is yours to spend."
+  turns: List<(List<Move>, Text)> = [
+    ([:open_market], "{safe} You may move a piece instead."),
+    ([shift, :open_market], safe),
+    ([:open_market, shift], "Your move is made, and tonight is still safe."),
+    ([shift, :open_market, tile], "Your tile is in place, and tonight is still safe."),
+    (
+      [:open_market, shift, :let_him_try, :open_market, tile],
+      "Your tile is in place, and tonight is still safe.",
+    ),
+  ]
+  for (moves, expected) in turns {
+    expect instruction(History { number: 3, moves }.game()) == expected
+  }
 }

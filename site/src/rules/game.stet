@@ -61,8 +61,9 @@ pub type Game {
   // Whether this evening began with a spare, because no tile in the hand would fit.
   pub readonly got_spare: Bool = false,
 
-  // Whether a piece has been shifted today.
+  // Whether a piece has been shifted today, and whether that was the evening's answer.
   pub readonly has_shifted: Bool = false,
+  pub readonly answered_by_shift: Bool = false,
 }
   // Whatever is in chalk is still something that he can jump, whatever answers it.
   claim if @phase is :evening(:dead_end(way)) {
@@ -86,6 +87,7 @@ pub type Game {
   claim if @got_spare {
     @phase is :evening(_) and (@tiles_left == 0 or @hand.has(some(:lanterns)))
   }
+  claim if @answered_by_shift { @has_shifted and @phase != :morning and @tiles_left == 0 }
   // The diary has a line for each day's trade, and accounts for every banana that has gone.
   claim @diary.size == Int(@day) + Int(@phase != :morning)
   claim every i, entry in @diary { Int(entry.day) == i }
@@ -220,6 +222,7 @@ fn Game.shift(edit self, from: Spot, to: Spot, facing: Facing) {
   if to != from and @is_under_chalk(from) { fail Hindrance.under_chalk }
   @market = market
   @has_shifted = true
+  @answered_by_shift = @phase != :morning
   @tiles_left -= 1
 }
 
@@ -286,6 +289,7 @@ fn Game.let_him_try(edit self) {
     @hand = deal(@number, tomorrow).map(piece => some(piece))
     @tiles_left = tiles_a_morning
     @has_shifted = false
+    @answered_by_shift = false
   } else {
     @phase = :over
     @tiles_left = 0

@@ -58,6 +58,7 @@ pub spec fn is_after_placing(
     and (after.number, after.day, after.phase) == (before.number, before.day, before.phase)
     and (after.bananas, after.diary) == (before.bananas, before.diary)
     and (after.got_spare, after.has_shifted) == (before.got_spare, before.has_shifted)
+    and not after.answered_by_shift
 }
 
 // Just the chosen piece goes to the chosen square. That uses up one placement and the day's shift,
@@ -75,6 +76,7 @@ pub spec fn is_after_shifting(
     and after.hand == before.hand
     and after.tiles_left == before.tiles_left - 1
     and after.has_shifted
+    and after.answered_by_shift == (before.phase != :morning)
     and (after.number, after.day, after.phase) == (before.number, before.day, before.phase)
     and (after.bananas, after.diary) == (before.bananas, before.diary)
     and after.got_spare == before.got_spare
