@@ -21,6 +21,12 @@ fn is_holding(tab: BrowserTab) -> Bool {
   advice(tab) != "I1: full sun."
 }
 
+// The dusk hides a piece's colors, so in the evening this goes by the line.
+fn stands_at(tab: BrowserTab, square: Str, piece: Str) -> Bool {
+  hover_over(tab, square)
+  advice(tab).starts_with("{square}: {piece}")
+}
+
 test "a move breaks his road and uses a placement, outlasts a reload, and can be undone" {
   set_time_limit(120s)
   tab = open_game()
@@ -230,4 +236,133 @@ test "a piece under his chalk can't be picked up, unless it's a stall, which can
   click_square(tab, "F3")
   expect advice(tab).starts_with("F3: melon stall, facing west.")
   expect text_of(tab, "#route") == "From the north roofs → F1 → G2 → F3 → E4"
+}
+
+test "the day's move can answer him in the evening, and the next morning has its own" {
+  set_time_limit(120s)
+  tab = open_game()
+  end_turn(tab, "Open the market")
+  expect text_of(tab, "#instruction")
+    == "He'll keep to the chalk. "
+      + "Face a stall at his route, or light it with lanterns. You may move a piece instead."
+  enter_on(tab, "G3")
+  tab.press("r")
+  expect advice(tab)
+    == "Mango stall at G3, turned west: no more customers. It saves 5 bananas tonight."
+  expect text_of(tab, "#odds") == "Seen by 1 → 2, so he'd steal 5 → 0"
+  enter_on(tab, "G3")
+  expect tiles(tab).size == 5 and tab.count(css("button.tile:disabled")) == 5
+  expect text_of(tab, "#tiles-left") == "0 tiles to place"
+  enter_on(tab, "H6")
+  expect advice(tab) == "You've already moved a piece today."
+
+  end_turn(tab, "Let him try")
+  expect text_of(tab, "#last-night") == "On Monday he was seen by 2, and left with nothing."
+  expect text_of(tab, "#tiles-left") == "3 tiles to place"
+  enter_on(tab, "G3")
+  expect is_holding(tab)
+}
+
+test "an evening's move is refused, saved and undone as a morning's is, and sells nothing" {
+  set_time_limit(120s)
+  tab = open_game()
+  end_turn(tab, "Open the market")
+  click_square(tab, "H6")
+  click_square(tab, "G4")
+  expect advice(tab) == "Not here: it would cut shoppers off from the mango stall at G3."
+  hover_over(tab, "F6")
+  expect advice(tab) == "Tree from H6 to F6: +2 customers a day. It won't trouble him tonight."
+  click_square(tab, "F6")
+  for is_reloaded in [false, true] {
+    if is_reloaded { tab.reload() }
+    expect stands_at(tab, "F6", "tree") and not stands_at(tab, "H6", "tree")
+    expect text_of(tab, ".customers h2 .figure") == "8" and tally(tab).starts_with("6 sold")
+    expect text_of(tab, "#tiles-left") == "0 tiles to place"
+  }
+
+  tab.click("Undo")
+  expect stands_at(tab, "H6", "tree") and not stands_at(tab, "F6", "tree")
+  expect text_of(tab, "#when") == "Monday evening"
+  tab.click("Tile 3: tree")
+  expect is_holding(tab)
+  tab.press("escape")
+  enter_on(tab, "G3")
+  expect advice(tab).starts_with("You've picked up the mango stall at G3. Move it, turn it,")
+}
+
+test "after a morning's move, the evening doesn't offer another, but still takes a tile" {
+  set_time_limit(120s)
+  tab = open_game()
+  enter_on(tab, "H6")
+  enter_on(tab, "F6")
+  end_turn(tab, "Open the market")
+  expect not text_of(tab, "#instruction").contains("mov")
+  enter_on(tab, "G3")
+  expect advice(tab) == "You've already moved a piece today." and not is_holding(tab)
+  player.place(tab, "Tile 3: tree", "H2")
+  expect tiles(tab).size == 4
+  enter_on(tab, "G3")
+  expect advice(tab) == "You've already moved a piece today."
+}
+
+test "the evening's tile leaves no placement for a move" {
+  tab = open_game()
+  end_turn(tab, "Open the market")
+  player.place(tab, "Tile 3: tree", "H2")
+  enter_on(tab, "G3")
+  expect advice(tab) == "Moving a piece takes a placement, and you've used this evening's."
+  expect not is_holding(tab)
+}
+
+test "an evening's move that takes a watcher off his route lets him steal what it said" {
+  set_time_limit(120s)
+  tab = open_game()
+  mango_west: List<Move> = [:shift(at(6, 2), at(6, 2), :west)]
+  resume(tab, History { moves: mango_west + idle_days(1) + [:open_market] })
+  expect text_of(tab, "#odds") == "Seen by 2, so he'd steal 5"
+  enter_on(tab, "G3")
+  for _ in 0..3 { tab.press("r") }
+  expect advice(tab)
+    == "Mango stall at G3, turned south: no more customers. He'd steal 5 more tonight."
+  expect text_of(tab, "#odds") == "Seen by 2 → 1, so he'd steal 5 → 10"
+  expect tab.count(css("#odds .worse")) == 2
+  enter_on(tab, "G3")
+  expect text_of(tab, "#odds") == "Seen by 1, so he'd steal 10"
+  end_turn(tab, "Let him try")
+  expect text_of(tab, "#last-night") == "On Tuesday he was seen by 1, and stole 10."
+}
+
+test "a quiet night's move can complete a road, which he doesn't use tonight" {
+  tab = open_game()
+  resume(tab, History { number: 3, moves: [:open_market] })
+  enter_on(tab, "D2")
+  hover_over(tab, "F4")
+  expect advice(tab)
+    == "Tree from D2 to F4: +6 customers a day. It completes a road to the bananas!"
+  click_square(tab, "F4")
+  expect text_of(tab, ".news") == "There's a road to the bananas now, but he keeps to the chalk."
+  tab.click("Call it a night")
+  expect tally(tab) == "5 sold, 295 on display, 0 stolen"
+}
+
+test "a stall that's moved across the market in the evening sees him from its new square" {
+  set_time_limit(120s)
+  tab = open_game()
+  resume(tab, History { number: 3, moves: idle_days(2) + [:open_market] })
+  expect text_of(tab, "#odds") == "Seen by 0, so he'd steal 15"
+  enter_on(tab, "C6")
+  hover_over(tab, "F5")
+  expect advice(tab) == "Plum stall from C6 to F5: no more customers. It saves 5 bananas tonight."
+  click_square(tab, "F5")
+  end_turn(tab, "Let him try")
+  expect tally(tab) == "15 sold, 275 on display, 10 stolen"
+}
+
+test "ending the evening puts a piece down, even on a quiet night that has no show" {
+  tab = open_game()
+  resume(tab, History { number: each(1, 3), moves: [:open_market] })
+  enter_on(tab, "E5")
+  expect is_holding(tab)
+  tab.press("n")
+  expect not is_holding(tab)
 }

@@ -46,6 +46,21 @@ test "the chalk marks the perches on his route and the stallholders who'd see hi
   expect not is_chalked(tab, "A3")
 }
 
+test "an evening's move shows who would see him after it, and leaves the chalk where it was" {
+  set_time_limit(120s)
+  tab = open_game()
+  resume(tab, History { moves: [:open_market] })
+  wait(3s)
+  click_square(tab, "G3")
+  hover_over(tab, "B2")
+  for is_placed in [false, true] {
+    if is_placed { click_square(tab, "B2") }
+    wait(200ms)
+    expect ["E4", "G3", "B2"].filter(square => is_witness(tab, square)) == ["E4", "B2"]
+    expect ["A3", "B4", "C5", "D5"].all(square => is_chalked(tab, square))
+  }
+}
+
 test "the scheme appears in chalk even if the monkey's view was left on" {
   set_time_limit(120s)
   tab = open_game()

@@ -46,6 +46,27 @@ test "two tabs share the day's one move, so a piece that's held in the other is 
   expect has_tree(first, "C5") and advice(first) == "B1: full sun."
 }
 
+test "two tabs share the evening's one placement, whether it's a tile or a move" {
+  set_time_limit(120s)
+  first = open_game()
+  end_turn(first, "Open the market")
+  second = open_game()
+  click_square(first, "H6")
+  place(second, "Tile 3: tree", "H2")
+  wait(200ms)
+  click_square(first, "B1")
+  expect advice(first) == "B1: full sun." and tiles(first).size == 4
+
+  first.click("Undo")
+  first.click("Tile 3: tree")
+  click_square(second, "H6")
+  click_square(second, "F6")
+  wait(200ms)
+  click_square(first, "B1")
+  expect advice(first) == "B1: full sun." and tiles(first).size == 5
+  expect text_of(first, "#tiles-left") == "0 tiles to place"
+}
+
 test "a held piece outlasts another tab's tile, but doesn't turn into one that takes its square" {
   tab = open_game()
   tree = rules.Move.place(2, at(7, 1), :south)

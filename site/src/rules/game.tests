@@ -316,3 +316,29 @@ test "however a week is played, it ends, and the diary adds up" (
 test "in every market he has a road by Wednesday" (number: MarketNumber) {
   expect plan(opening(number).layout, Day.wednesday.reach) is not none
 }
+
+test "whatever is moved in the evening, he lands only on perches, and steals what was said" (
+  number: MarketNumber,
+  attempts: List<(u8, Spot, Facing)>,
+) {
+  var game = Game(number), left = attempts.reversed()
+  while game.phase != :over {
+    game.play(:open_market)
+    :evening(scheme) = copy game.phase else break
+    standing = game.market.layout.pieces.keys()
+    var moved = 0
+    for _ in 0..3 {
+      (piece, to, facing) = left.pop() else break
+      game.play(:shift(standing[piece % standing.size], to, facing)) catch _ { continue }
+      moved += 1
+    }
+
+    (:route(way) | :dead_end(way)) = scheme
+    expect way.all(spot => not spot.is_paved() or game.market.layout.pieces.has(spot))
+    expect moved <= 1 and game.market.layout.pieces.size == standing.size
+    expect game.phase == :evening(scheme)
+    expected = game.bananas.stolen + (game.raid()?.stolen else 0)
+    game.play(:let_him_try)
+    expect game.bananas.stolen == expected
+  }
+}
