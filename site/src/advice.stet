@@ -88,6 +88,11 @@ fn about_monkey(before: Game, forecast: Forecast?, after: Game) -> Text {
       and can_get_to(after.market.layout, day.reach, banana_stand)
       and not can_get_to(before.market.layout, day.reach, banana_stand))
 
+  // With a route in chalk, the line gives the difference between his hauls.
+  claim if (before.raid(), after.raid()) is (some(unanswered), some(answered)) {
+    result == about_haul(unanswered.stolen, answered.stolen)
+  }
+
   if before.phase == :morning {
     (some(now), some(then)) = (forecast, forecast_for(after)) else panic("a morning has a forecast")
     return about_tonight(before, now, after, then)
@@ -101,6 +106,17 @@ fn about_monkey(before: Game, forecast: Forecast?, after: Game) -> Text {
 // What an evening's placement does to the raid that's in chalk. A move can take a watcher or a
 // light off his route, and so leave him more.
 fn about_haul(unanswered: Count, answered: Count) -> Text {
+  claim result
+    == if answered > unanswered {
+      " He'd steal {answered - unanswered} more tonight."
+    } else if answered < unanswered {
+      " It saves {(unanswered - answered).with_noun("banana", "bananas")} tonight."
+    } else if answered > 0 {
+      " It won't trouble him tonight."
+    } else {
+      ""
+    }
+
   saved = unanswered - answered
   if saved < 0 { return " He'd steal {-saved} more tonight." }
   if saved > 0 {

@@ -31,7 +31,8 @@ pub view Help() {
         "anything that's been built. He picks the one that the fewest stallholders would see."
       </li>
       <li>
-        <b>"Your answer. "</b> "Place one more tile, or move a piece if you haven't today. He keeps "
+        <b>"Your answer. "</b>
+        "Place one more tile, or move a piece if you haven't today. He keeps "
         "to the chalk, and drops {dropped_a_witness} bananas for each stallholder who sees him land "
         "on a perch."
       </li>

@@ -154,6 +154,11 @@ pub fn Game.play(edit self, move: Move) {
   claim if succeeds and move is :shift(_, _, _) { not before.has_shifted and @has_shifted }
   claim if before.has_shifted and @day == before.day { @has_shifted }
 
+  // An evening takes one placement, whether a tile or a shift, and neither makes him plan again.
+  claim if succeeds and before.phase is :evening(_) and move != :let_him_try {
+    before.tiles_left == 1 and @tiles_left == 0 and @phase == before.phase
+  }
+
   // A week that's over stays over.
   claim if before.phase == :over { fails }
 

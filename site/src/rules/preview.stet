@@ -1,6 +1,7 @@
 // What would come of placing a tile or shifting a piece, found by doing it in a copy of the game.
 import ./game {
-  Game, Hindrance, Mistake, Move, is_after_placing, is_after_shifting, is_fair, lands_on, may_shift,
+  Game, Hindrance, Mistake, Move, is_after_placing, is_after_shifting, is_after_the_night, is_fair,
+  lands_on, may_shift,
 }
 import ./grid { Facing, Spot }
 import ./layout { Piece }
@@ -97,4 +98,21 @@ fn outcome_of(current: Game, move: Move, spot: Spot) -> Outcome? {
 // The game as it would be, if the piece fits.
 pub fn Preview.game(self) -> Game? {
   if @outcome is :fits(after) { after } else { none }
+}
+
+// He steals what the slate previewed. `answered` is the game once the shift has really been made,
+// and `later` once he has tried.
+pub proof fn shift_preview_comes_true(
+  evening: Game,
+  from: Spot,
+  to: Spot,
+  facing: Facing,
+  answered: Game,
+  later: Game,
+) {
+  require is_fair(evening, :shift(from, to, facing))
+  require is_after_shifting(evening, answered, from, to, facing)
+  require is_after_the_night(answered, later)
+  claim preview_of_shift(evening, from, to, facing)?.game() is some(imagined)
+    and later.bananas.stolen == evening.bananas.stolen + (imagined.raid()?.stolen else 0)
 }
