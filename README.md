@@ -64,10 +64,11 @@ The owner has settled these:
 - **The evening's warning that a tile completes a road goes by tomorrow's reach.** It comes just
   when he'd have a road tomorrow with the tile, and none without it, so never on Sunday evening. The
   morning's warning, the slate and Monkey's view go by today's reach.
-- **He can be shut out on any night,** but after Tuesday that takes a move, since every opening has
-  a road at Wednesday's reach.
-- **The evening's instruction suggests only what's in your hand and fits somewhere.** If that's just
-  cloths and trees, it says that none of your tiles can trouble him. It says why a spare is there.
+- **He can be shut out on any night,** but after Tuesday that takes a move before he plans, since
+  every opening has a road at Wednesday's reach.
+- **The evening's instruction suggests only tiles that are in your hand and fit somewhere.** If
+  that's just cloths and trees, it says that none of them can trouble him. It says why a spare is
+  there.
 - **A tile that's held over a taken square is refused,** and the line says what's there.
 - **At night the row and column labels are easy to read,** and so are the corner marks of the square
   that you aim at. No line of sight covers a landing's number.
@@ -107,8 +108,9 @@ moving a piece a shift.
   the wedge, light and hiding places above, and each counts once (`witnesses`, `would_see`,
   `Layout.is_in_view`).
 - **He only makes jumps within his reach.** Whatever he chalks starts on a roof, lands only on roofs
-  and pieces, and has no jump longer than that day's reach (`Game`, `Spot.is_within`). That goes for
-  a dead end too, which gets as near to the bananas as he could when he drew it.
+  and pieces, and has no jump longer than that day's reach, whatever tile or move answers it (`Game`,
+  `Spot.is_within`). That goes for a dead end too, which gets as near to the bananas as he could
+  when he drew it.
 - **No tile or move cuts shoppers off from a stall.** Every stall has a walk from the gate to the
   square that it faces, round all stalls and trees and with no diagonal steps (`Market`). The market
   refuses a piece only if its square is taken or unpaved, or some stall would have no such walk, and
@@ -118,18 +120,22 @@ moving a piece a shift.
   sold only as the market opens, one to each customer while they last (`Game.play`).
 - **Customers come for variety, unbroken shade and lantern light,** in the numbers above, and no
   fruit, square or stall counts twice (`crowd_for`, `unbroken_shade`).
-- **The scheme comes first, and you get one tile to answer it.** Every evening begins with one
-  placement, and a tile in your hand that the market will take (`Game`). You get a spare just when
-  nothing else in your hand fits. Nothing is stolen until you let him try a route that's in chalk.
-  He tries it once, and takes his armful, or what's left, less 5 for each witness (`Game.play`,
-  `Game.raid`). A cloth or lanterns fit on any free square (`overhead_pieces_fit`).
+- **The scheme comes first, and you get one tile or move to answer it.** Every evening begins with
+  one placement, and a tile in your hand that the market will take (`Game`). You get a spare just
+  when nothing else in your hand fits. No answer changes his route, and nothing is stolen until you
+  let him try one that's in chalk. He tries it once, and takes his armful, or what's left, less 5 for
+  each who sees him after your answer (`Game.play`, `Game.raid`). A cloth or lanterns fit on any free
+  square (`overhead_pieces_fit`).
 - **Every fair action is accepted, and does only what it says.** Placing a tile adds just that
   tile, only that and a move change the layout, a refused action changes nothing, and none panics or
   hangs (`Game.play`). Undo only ever drops a last action that's a tile or a move (`History.undo`).
-- **A move shifts or turns just one piece, at most once a day and only in the morning.** It never
-  adds or loses a piece, or touches the banana stand. It uses one placement and no tile, and is
-  judged as a tile would be with the old square empty (`Game.play`). A reason that the rules give
-  for not picking a piece up is a true one (`Game.hindrance_at`).
+- **A move shifts or turns just one piece, at most once a day, in the morning or the evening.** It
+  never adds or loses a piece, or touches the banana stand. It uses one placement and no tile, and
+  is judged as a tile would be with the old square empty, except that it can't take a piece from
+  under his chalk (`Game.play`). A reason that the rules give for not picking a piece up is a true
+  one (`Game.hindrance_at`). That nothing comes up during a show is only tested.
+- **After an evening's move, he steals just what its preview said** (`shift_preview_comes_true`).
+  That the slate shows this figure is only tested.
 - **The forecast is exactly what happens if you open at once and give no answer:** the stand sells
   out, or his chalk stops short, or just that many see him and he steals just that many
   (`forecast_comes_true`). The slate's wording of it is only tested.
@@ -138,12 +144,13 @@ moving a piece a shift.
   Monkey's view (`preview_of`, `preview_of_shift`, `in_chalk`, `marks_at`, `scene_of`,
   `monkeys_view`). The warning of a completed road comes just when the rule above says
   (`about_monkey`), the morning's line ends with the first sentence that's true (`about_tonight`),
-  and the slate says that nothing joins up only when that's so (`about_dead_end`). Which game the
-  page passes them is only tested.
-- **The suggested answer is one that you can make.** It names a stall, or lanterns, just when you
+  the evening's gives just what's saved or lost (`about_haul`), and the slate says that nothing joins
+  up only when that's so (`about_dead_end`). Which game the page passes them is only tested.
+- **The suggested tile is one that you can place.** It names a stall, or lanterns, just when you
   hold one that fits somewhere, and otherwise says that no tile can trouble him (`about_answer`).
-  That's true, since a cloth or a tree never changes who sees his route
-  (`cloths_and_trees_are_harmless`). It isn't promised that a suggested tile will catch him.
+  That's true, since a new cloth or tree never changes who sees his route
+  (`cloths_and_trees_are_harmless`). It isn't promised that a suggested tile will catch him, and the
+  offer of a move is only tested.
 
 The compiler also checks that the page saves nothing but through `change_week`, `record_score` and
 the sound's switch (app.stet). That `change_week` stops a tab that's behind is only tested.
@@ -158,7 +165,7 @@ experimental model of a page, and so does the proof that the line is given an up
 - That the three openings keep the market's rules, which is also checked each time that one is set
   up, and that each has a road by Wednesday.
 - That a saved or undone list of actions replays to the same game, against a model that keeps whole
-  games. Four sample saves, three of them from before moves, and a week's deal are pinned, since
+  games. Five sample saves, three of them from before moves, and a week's deal are pinned, since
   saves depend on them.
 - All that the page shows and does, and two tabs on one week. The page tests play by mouse, keys and
   touch, move pieces, answer each of the seven evenings, read back the figures, and read the
