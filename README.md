@@ -98,9 +98,15 @@ Where the brief was silent, I decided these:
 
 ## What's proved
 
-The rules are in site/src/rules, and `stet prove` shows that these hold for every layout and action.
-Its proofs/game.stet says exactly what each action does. The code calls any action a `Move`, and
-moving a piece a shift.
+The rules are in site/src/rules, and `stet prove` shows that those below hold for every layout and
+action. An action is placing a tile, moving a piece, opening the market or ending the evening. The
+code calls any action a `Move`, and moving a piece a shift. Beside the rules, proofs/game.stet says
+exactly what each action does.
+
+**The proofs stop short of the screen.** They cover the rules, and some of the answers that the page
+works out from them. It's only tested that the page rebuilds the right game from its saved actions,
+turns your click into the right action, and shows those answers in the line under the picture, the
+slate, the instruction, the results and the canvas.
 
 - **He picks the route seen by the fewest stallholders.** When he chalks it, no route within his
   reach has fewer witnesses, or as many witnesses and fewer jumps. He only gives up when there's no
@@ -109,55 +115,60 @@ moving a piece a shift.
   `Layout.is_in_view`).
 - **He only makes jumps within his reach.** Whatever he chalks starts on a roof, lands only on roofs
   and pieces, and has no jump longer than that day's reach, whatever tile or move answers it (`Game`,
-  `Spot.is_within`). That goes for a dead end too, which gets as near to the bananas as he could
-  when he drew it.
+  `Spot.is_within`). That goes for chalk that stops short too, which gets as near to the bananas as
+  he could when he drew it.
 - **No tile or move cuts shoppers off from a stall.** Every stall has a walk from the gate to the
   square that it faces, round all stalls and trees and with no diagonal steps (`Market`). The market
   refuses a piece only if its square is taken or unpaved, or some stall would have no such walk, and
   it gives the true reason (`Market.place`).
 - **Every banana is counted.** Sold, stolen and on display always add up to 300, none of them is
-  negative, and the days in the results add up to the same totals (`Bananas`, `Game`). Bananas are
+  negative, and the days' sales and thefts add up to the same totals (`Bananas`, `Game`). Bananas are
   sold only as the market opens, one to each customer while they last (`Game.play`).
 - **Customers come for variety, unbroken shade and lantern light,** in the numbers above, and no
   fruit, square or stall counts twice (`crowd_for`, `unbroken_shade`).
 - **The scheme comes first, and you get one tile or move to answer it.** Every evening begins with
-  one placement, and a tile in your hand that the market will take (`Game`). You get a spare just
-  when nothing else in your hand fits. No answer changes his route, and nothing is stolen until you
-  let him try one that's in chalk. He tries it once, and takes his armful, or what's left, less 5 for
-  each who sees him after your answer (`Game.play`, `Game.raid`). A cloth or lanterns fit on any free
-  square (`overhead_pieces_fit`).
-- **Every fair action is accepted, and does only what it says.** Placing a tile adds just that
-  tile, only that and a move change the layout, a refused action changes nothing, and none panics or
-  hangs (`Game.play`). Undo only ever drops a last action that's a tile or a move (`History.undo`).
-- **A move shifts or turns just one piece, at most once a day, in the morning or the evening.** It
-  never adds or loses a piece, or touches the banana stand. It uses one placement and no tile, and
-  is judged as a tile would be with the old square empty, except that it can't take a piece from
-  under his chalk (`Game.play`). A reason that the rules give for not picking a piece up is a true
-  one (`Game.hindrance_at`). That nothing comes up during a show is only tested.
-- **After an evening's move, he steals just what its preview said** (`shift_preview_comes_true`).
-  That the slate shows this figure is only tested.
+  one placement, and a tile in your hand that fits somewhere (`Game`). You get a spare just when
+  nothing else in your hand fits. No answer changes his route, and nothing is stolen until you let
+  him try it. He tries it once, and takes his armful, or what's left, less 5 for each who sees him
+  after your answer (`Game.play`, `Game.raid`). A cloth or lanterns fit on any free square
+  (`overhead_pieces_fit`).
+- **Every action that the rules allow is accepted, and does only what it says.** Placing a tile adds
+  just that tile, and only tiles and moves change the layout. A refused action changes nothing, and
+  no action crashes or hangs (`Game.play`). Undo drops just the last action, and only if it's a tile
+  or a move (`History.undo`).
+- **A move takes one piece to another square, or turns it, at most once a day.** It never adds or
+  loses a piece, or touches the banana stand. It uses one of the morning's or the evening's
+  placements, and no tile. It's judged as a tile would be with the old square empty, except that it
+  can't take a piece from under his chalk (`Game.play`). A reason that the rules give for not
+  picking a piece up is a true one (`Game.hindrance_at`). That nothing can be picked up while
+  customers are served, or during the raid, is only tested.
+- **A preview is what the tile or move would do,** or else the true reason that it's refused
+  (`preview_of`, `preview_of_shift`). After an evening's move, he steals just what its preview said
+  (`shift_preview_comes_true`).
 - **The forecast is exactly what happens if you open at once and give no answer:** the stand sells
   out, or his chalk stops short, or just that many see him and he steals just that many
-  (`forecast_comes_true`). The slate's wording of it is only tested.
-- **What's handed to the painter agrees with the rules.** That's so of a tile's or a move's preview,
-  the route and witnesses in chalk, the wedge of sight, the shade, and the perches and jumps in
-  Monkey's view (`preview_of`, `preview_of_shift`, `in_chalk`, `marks_at`, `scene_of`,
-  `monkeys_view`). The warning of a completed road comes just when the rule above says
-  (`about_monkey`), the morning's line ends with the first sentence that's true (`about_tonight`),
-  the evening's gives just what's saved or lost (`about_haul`), and the slate says that nothing joins
-  up only when that's so (`about_dead_end`). Which game the page passes them is only tested.
-- **The suggested tile is one that you can place.** It names a stall, or lanterns, just when you
-  hold one that fits somewhere, and otherwise says that no tile can trouble him (`about_answer`).
-  That's true, since a new cloth or tree never changes who sees his route
-  (`cloths_and_trees_are_harmless`). It isn't promised that a suggested tile will catch him, and the
-  offer of a move is only tested.
+  (`forecast_comes_true`).
+- **The sentences about the monkey are true.** The warning of a completed road comes just when the
+  rules above say (`about_monkey`). With a route in chalk, the evening's sentence gives just what's
+  saved or lost (`about_haul`). "Nothing within his reach joins up" is said just when that's so
+  (`about_dead_end`). The morning's other sentences are chosen by the rule above (`about_tonight`),
+  but that the chosen one is used is only tested. So is the rest of the line, including its change
+  in customers.
+- **What's worked out for the picture agrees with the rules:** the route and witnesses in chalk, a
+  stallholder's wedge, the shade, and the perches, counts and jumps in Monkey's view (`in_chalk`,
+  `marks_at`, `scene_of`, `monkeys_view`).
+- **A suggested tile is one that you can place, though it may not catch him on any square.** The
+  suggestion names a stall, or lanterns, just when you hold one that fits somewhere. Otherwise it
+  says that no tile can trouble him (`about_answer`), which is true, since a new cloth or tree never
+  changes who sees his route (`cloths_and_trees_are_harmless`). The offer of a move is only tested.
 
 The compiler also checks that the page saves nothing but through `change_week`, `record_score` and
-the sound's switch (app.stet). That `change_week` stops a tab that's behind is only tested.
+the sound's switch (app.stet). That a tab can't overwrite play that it has missed is only tested.
 
-The proofs show that the search ends, but not how long it takes. Apart from an action, its preview
-and the forecast, they say nothing of a call that panics. Those in picture.stet rest on Stet's
-experimental model of a page, and so does the proof that the line is given an up-to-date forecast.
+The proofs show that the search for his route ends, but not how long it takes. They rule out a crash
+only in an action, its preview and the forecast. Those about the chalk and Monkey's view rest on
+Stet's experimental model of a page, and so does the proof that the line is given an up-to-date
+forecast.
 
 ## What's only tested
 
