@@ -1,5 +1,61 @@
 # Reviews
 
+## 2027-01-09, a second look (c88f894)
+
+I found no wrong figure, lost week or panic. There's one bug that gets in the way of the evening's
+move on a phone, two small ones, and three things for the owner to decide. The code hasn't changed
+since the review below, so its findings still stand.
+
+### What I tried
+
+All of it was on the built page, in Chromium, with phones emulated.
+
+- Changing my mind with a tile or a piece in hand, by touch, mouse and keys. Also a pen, Caps Lock,
+  keys inside dialogs, and a held Enter on Undo and on the button that ends the turn.
+- Blocked storage, storage that fills and is freed, damaged best scores, going Back to the page
+  after another tab has played, and the market after 9999.
+- Dark mode, high contrast, phones on their side, resizing while aiming, the accessibility tree, and
+  the notes that are played, with muting and Skip.
+- Chalk that never leaves the roof, and a layout built to slow his search (market 365, 15 stalls).
+  Aiming there took at most 65 ms a square, and placing about 0.2 s.
+
+I didn't listen to the sounds, or try a real screen reader, a real phone or another browser.
+
+### Bugs, worst first
+
+1. **Without a keyboard, a tile can't be put down, so trying one blocks the day's move.**
+   - Input: on a touch screen, in market 1, open on Monday with nothing placed. Tap the shade cloth,
+     and try it at B6: "It won't trouble him tonight." Now try to turn the mango stall at G3 instead.
+   - Right: some tap puts the cloth down, and the stall can then be picked up. The ticket allows the
+     move, and the instruction still ends "You may move a piece instead."
+   - Seen: every tap on G3 gives "Not here: there's already a mango stall at G3." The cloth stays
+     held after a tap on it again, on the roofs, on the line or on the panel, and Undo is disabled.
+     Only Escape puts it down. A phone's player has to reload, or place the unwanted tile and undo
+     it, and nothing says so. With a mouse, a second click or a right click doesn't help either.
+2. **On a touch screen, picking up a tile is met with a refusal for a square that it wasn't tried on.**
+   - Input: in market 1 on Monday morning, place a tree at B6 by two taps. Tap the lantern string.
+   - Right: the line says what lanterns do, as it does for the first tile that's picked up. No
+     square has been tapped with them, and a finger doesn't hover.
+   - Seen: the line turns red, with "Not here: there's already a tree at B6." It happens after each
+     placement, even in the next turn, and takes the place of the tile's description.
+3. **A market number over 9999 is refused with no reason.**
+   - Input: click "Market 1", type 10000, and press Enter or click Start.
+   - Right: the dialog says what's allowed. The code has the sentence "Choose a number from 1 to
+     9999.", and the range is given nowhere else on the page or in the README.
+   - Seen: the box turns red and Start is disabled, with no words. It's the same for 0.
+
+### For the owner to decide
+
+- **The Undo button never puts a piece down in the evening.** The README says that Undo does. In
+  market 1, open on Monday and pick up the mango stall. The button is disabled, as there's nothing
+  to take back, though the U key puts the stall down. Putting it back on its square works too.
+- **Small screens hide things until you scroll.** At 360 pixels wide, the results' Stolen column is
+  cut through its last digit, and at 320 it's out of sight. On a phone on its side (740 by 360), the
+  line is off the screen while you aim at the top rows, so refusals and "Tap again" go unseen.
+- **A screen reader is given little to announce.** The README says that none was tried. The line
+  under the picture is the only live region, and with nothing aimed at, it didn't change through a
+  raid, a new day, its trade and the next scheme. On a quiet night, no text gives the chalk's squares.
+
 ## 2027-01-09, after the evening's move (28ee8c6)
 
 I found no wrong figure, lost week or panic. There are three small bugs in the page, and two things
