@@ -1,23 +1,10 @@
-import test_tabs { BrowserTab, css, open_blank_tab }
+import test_tabs { BrowserTab, css }
 
-import ./player { advice, click_square, has_tree, hover_over, open_game, pixel_of, tiles }
+import ./player {
+  advice, click_square, has_tree, hover_over, open_game, open_on_a_phone, tap_square, tiles,
+}
 
 with test_tabs
-
-fn open_on_a_phone() -> BrowserTab {
-  tab = open_blank_tab()
-  tab.add_touch_screen()
-  tab.resize(360, 740)
-  tab.set_frame_rate(5)
-  tab.visit("/")
-  tab
-}
-
-fn tap_square(tab: BrowserTab, square: Str) {
-  (x, y) = pixel_of(tab, square)
-  tab.finger_down(css("#market"), x, y)
-  tab.finger_up()
-}
 
 test "a finger can't hover, so one tap tries a square and a second places the tile" {
   tab = open_on_a_phone()

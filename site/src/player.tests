@@ -13,6 +13,15 @@ pub fn open_game() -> BrowserTab {
   tab
 }
 
+pub fn open_on_a_phone() -> BrowserTab {
+  tab = open_blank_tab()
+  tab.add_touch_screen()
+  tab.resize(360, 740)
+  tab.set_frame_rate(5)
+  tab.visit("/")
+  tab
+}
+
 pub fn resume(tab: BrowserTab, week: History) {
   tab.store(:local, "week", json.encode(week))
   tab.reload()
@@ -41,6 +50,12 @@ pub fn click_square(tab: BrowserTab, square: Str) {
   tab.pointer_up()
 }
 
+pub fn tap_square(tab: BrowserTab, square: Str) {
+  (x, y) = pixel_of(tab, square)
+  tab.finger_down(css("#market"), x, y)
+  tab.finger_up()
+}
+
 pub fn place(tab: BrowserTab, tile: Str, square: Str) {
   tab.click(tile)
   click_square(tab, square)
@@ -59,6 +74,9 @@ pub fn has_tree(tab: BrowserTab, square: Str) -> Bool {
 }
 
 pub fn tiles(tab: BrowserTab) -> List<Text> { tab.texts(css("button.tile")) }
+
+// The tile in the hand that's held, or nothing.
+pub fn held_tile(tab: BrowserTab) -> Text { text_of(tab, ".tile[aria-pressed=true]") }
 
 pub fn text_of(tab: BrowserTab, selector: Str) -> Text { tab.texts(css(selector)).join(", ") }
 pub fn advice(tab: BrowserTab) -> Text { text_of(tab, "#advice") }

@@ -1,7 +1,8 @@
-import test_tabs { css }
+import test_tabs { css, wait }
 
 import ./player {
-  click_square, end_turn, has_tree, hover_over, open_game, place, resume, tally, text_of, tiles,
+  advice, click_square, end_turn, has_tree, held_tile, hover_over, open_game, open_on_a_phone,
+  place, resume, tally, tap_square, text_of, tiles,
 }
 import ./rules/history { History }
 import ./rules/walled_in { walled_in_evening }
@@ -72,4 +73,39 @@ test "a spare is an ordinary tile, which outlasts a reload and an undo, but not 
   end_turn(tab, "Let him try")
   expect tally(tab) == "42 sold, 248 on display, 10 stolen"
   expect tiles(tab) == ["Lime stall", "Shade cloth", "Shade cloth", "Tree", "Mango stall"]
+}
+
+test "a tap on the held tile puts it down, so that a stall can be turned instead" {
+  set_time_limit(120s)
+  tab = open_on_a_phone()
+  end_turn(tab, "Open the market")
+  tab.tap("Tile 2: shade cloth")
+  tap_square(tab, "B6")
+  expect held_tile(tab) == "Shade cloth" and advice(tab).starts_with("Shade cloth at B6:")
+  tab.tap("Tile 2: shade cloth")
+  expect held_tile(tab) == "" and not advice(tab).contains("cloth")
+  expect tiles(tab).size == 5 and text_of(tab, "#tiles-left") == "1 tile to place"
+
+  for _ in 0..2 { tap_square(tab, "G3") }
+  tab.tap("Turn")
+  expect advice(tab)
+    == "Mango stall at G3, turned west: no more customers. It saves 5 bananas tonight. "
+      + "Tap again to place it."
+}
+
+test "a click on the held tile puts it down, but a double click picks one up, to be dragged" {
+  set_time_limit(120s)
+  tab = open_game()
+  tab.click("Tile 3: tree")
+  wait(1s)
+  tab.click("Tile 3: tree")
+  click_square(tab, "B6")
+  expect not has_tree(tab, "B6") and text_of(tab, "#tiles-left") == "3 tiles to place"
+
+  tab.double_click("Tile 3: tree")
+  expect held_tile(tab) == "Tree"
+  tab.pointer_down()
+  hover_over(tab, "F6")
+  tab.pointer_up()
+  expect has_tree(tab, "F6") and text_of(tab, "#tiles-left") == "2 tiles to place"
 }
