@@ -69,6 +69,9 @@ The owner has settled these:
 - **The evening's instruction suggests only tiles that are in your hand and fit somewhere.** If
   that's just cloths and trees, it says that none of them can trouble him. It says why a spare is
   there.
+- **Whatever you pick up can be put down by touch alone, or by mouse alone, with nothing spent.** A
+  tap or a click on the held tile in your hand puts it down, and a piece goes back as it stood. A
+  double click on a tile that isn't held picks it up, and a held tile can be dragged.
 - **A tile that's held over a taken square is refused,** and the line says what's there.
 - **At night the row and column labels are easy to read,** and so are the corner marks of the square
   that you aim at. No line of sight covers a landing's number.
@@ -93,7 +96,8 @@ Where the brief was silent, I decided these:
 - Undo takes back the last placement as well as putting a piece down. A held tile stays in the hand.
 - The slate's forecast is of the market as it stands, and not of what's being tried. A road that's
   completed or broken is reported even on a day that will sell out.
-- A double click or a held Enter counts once, so it doesn't pick up what it has just placed.
+- A double click or a held Enter counts once, so it doesn't pick up what it has just placed or
+  put down. Taps are counted one by one, however quick, so two on a tile pick it up and put it down.
 - After a night with no raid, the next turn can't be ended for half a second.
 
 ## What's proved

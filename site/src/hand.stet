@@ -75,6 +75,10 @@ pub fn pick_up(index: Int) {
   @slot = index
 }
 
+pub fn tap_tile(index: Int) {
+  if @slot == index { put_down() } else { pick_up(index) }
+}
+
 fn lift(from: Spot) {
   piece = session.game.market.layout.pieces.get(from) else return
   put_down()

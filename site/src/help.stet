@@ -38,6 +38,10 @@ pub view Help() {
       </li>
     </ol>
     <p>
+      <b>"Changing your mind. "</b>
+      "Tap or click the held tile in your hand to put it down, at no cost."
+    </p>
+    <p>
       <b>"Moving a piece. "</b>
       "Once a day, instead of one of the morning's tiles or the evening's, you may "
       "move any piece but the banana stand to a free square, or turn a stall where it stands. With "

@@ -24,22 +24,38 @@ view Tile(slot: Int, piece: Piece) {
   live is_held = hand.slot == slot and hand.held is not none
   live shown = if @is_held { piece.turned_to(hand.facing) } else { piece }
 
+  // A mouse picks a tile up as it goes down, in case of a drag, so its click has to go by whether
+  // the tile was held before that. It's none for a finger.
+  var was_held: Bool? = none
+
+  fn press(is_finger: Bool) {
+    @was_held = if is_finger { none } else { @is_held }
+    if is_finger { return }
+    hand.pick_up(slot)
+    hand.grip()
+  }
+
+  fn click(count: Int) {
+    // Enter and Space click with a count of 0, and only ever pick up.
+    if count == 0 { return hand.pick_up(slot) }
+    held_before = @was_held else return hand.tap_tile(slot)
+
+    // A double click counts once, so its second half leaves the tile as the first did.
+    stays_held = if count == 1 { not held_before } else { held_before }
+    if stays_held { hand.pick_up(slot) } else { hand.put_down() }
+  }
+
   <button
     class="tile plain"
     aria-label="Tile {slot + 1}: {piece_name(piece)}"
     aria-pressed={@is_held}
     disabled={hand.piece_in(slot) is none}
-    on.pointerdown={if not event.touch { start_drag(slot) }}
-    on.click={hand.pick_up(slot)}
+    on.pointerdown={press(event.touch)}
+    on.click={click(event.click_count)}
   >
     <Portrait piece={@shown}/>
     <span>{capitalized(piece_name(piece))}</span>
   </button>
-}
-
-fn start_drag(slot: Int) {
-  hand.pick_up(slot)
-  hand.grip()
 }
 
 pub view Portrait(piece: Piece) {

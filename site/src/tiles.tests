@@ -109,3 +109,24 @@ test "a click on the held tile puts it down, but a double click picks one up, to
   tab.pointer_up()
   expect has_tree(tab, "F6") and text_of(tab, "#tiles-left") == "2 tiles to place"
 }
+
+test "a double click on the held tile counts once, and no key puts it down but Escape" {
+  tab = open_game()
+  tab.click("Tile 3: tree")
+  wait(1s)
+  tab.double_click("Tile 3: tree")
+  expect held_tile(tab) == ""
+
+  // The keys come after a press on the held tile that was dragged off, and so never clicked.
+  tab.press("3")
+  tab.pointer_down()
+  hover_over(tab, "E4")
+  tab.pointer_up()
+  for key in ["enter", "space", "3"] {
+    tab.press_in("Tile 3: tree", key)
+    expect held_tile(tab) == "Tree"
+  }
+
+  tab.press("escape")
+  expect held_tile(tab) == ""
+}

@@ -74,7 +74,12 @@ test "the rules open and close, and leave the held tile alone" {
   tab.click("Tile 3: tree")
   tab.click("How to play")
   expect tab.count(css("dialog .samples li")) == 4
-  for words in ["Moving a piece.", "The slate forecasts", "or move a piece if you haven't today"] {
+  for words in [
+    "Moving a piece.",
+    "The slate forecasts",
+    "or move a piece if you haven't today",
+    "Tap or click the held tile in your hand to put it down",
+  ] {
     expect tab.has_text(css("dialog"), words)
   }
 
