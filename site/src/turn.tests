@@ -2,12 +2,14 @@ import json
 import test_tabs { BrowserTab, css, wait }
 
 import ./player {
-  advice, click_square, end_turn, hover_over, open_game, place, resume, tally, text_of, tiles,
+  advice, click_square, end_turn, hover_over, idle_days, open_game, place, resume, tally, text_of,
+  tiles,
 }
 import ./rules/game { Move, avenue, evening_among }
 import ./rules/grid { at }
 import ./rules/history { History }
 import ./rules/walled_in { walled_in_evening }
+import ./rules/week { MarketNumber }
 
 with test_tabs
 
@@ -286,4 +288,29 @@ test "a quiet night's instruction offers the move, and doesn't call a move a til
   for (moves, expected) in turns {
     expect instruction(History { number: 3, moves }.game()) == expected
   }
+}
+
+test "the evening's instruction suggests only what would save bananas tonight" {
+  set_time_limit(120s)
+  stalls: List<Move> = [:place(0, at(1, 6), :north), :place(2, at(2, 6), :east)]
+  no_answer = "None of your tiles can trouble him tonight."
+  evenings: List<(MarketNumber, List<Move>, Text)> = [
+    (1, [], "Face a stall at his route."),
+    (1, [:place(0, at(8, 6), :west)], no_answer),
+    (1, [:shift(at(6, 2), at(6, 2), :west)], "As things stand, he'll leave with nothing."),
+    (3, idle_days(2), "Face a stall at his route, or light it with lanterns."),
+    (3, idle_days(5), no_answer),
+    (3, idle_days(2) + stalls, "Light his route with lanterns."),
+  ]
+  tab = open_game()
+  for (number, moves, answer) in evenings {
+    week = History { number, moves: moves + [:open_market] }
+    resume(tab, week)
+    or_move = if week.game().has_shifted { "" } else { " You may move a piece instead." }
+    expect text_of(tab, "#instruction") == "He'll keep to the chalk. {answer}{or_move}"
+  }
+
+  tab.click("Tile 4: lantern string")
+  hover_over(tab, "F4")
+  expect advice(tab).ends_with("It saves 10 bananas tonight.")
 }
