@@ -1,12 +1,12 @@
 // The line under the picture, which says what's at the pointer or what a piece would do there.
 import ./names { capitalized, piece_name }
+import ./rules/answers { saves_somewhere }
 import ./rules/bananas { Count }
 import ./rules/customers { crowd_for, unbroken_shade }
 import ./rules/forecast { Forecast, forecast_for }
 import ./rules/game { Game, Hindrance }
 import ./rules/grid { Spot, Stride }
 import ./rules/layout { Layout, Piece, banana_stand }
-import ./rules/market { fits_somewhere }
 import ./rules/monkey { can_get_to, is_route, plan, watchers_of }
 import ./rules/preview { Preview }
 import ./rules/week { Day }
@@ -180,15 +180,17 @@ fn completes_a_road(before: Game, wanted: Layout) -> Bool {
 
 // What the player could do about a route that's in chalk.
 pub fn about_answer(now: Game) -> Str {
-  spec has_a_stall = any tile in now.hand {
-    tile is some(piece) and piece is :stall(_, _) and fits_somewhere(now.market.layout, piece)
-  }
+  spec useful = now.hand.filter(tile => tile is some(piece) and saves_somewhere(now, piece))
+  spec is_safe = now.raid()?.stolen == some(0)
 
-  spec has_lanterns = now.hand.has(some(:lanterns)) and fits_somewhere(now.market.layout, :lanterns)
-  claim result.contains("stall") == has_a_stall
-  claim result.contains("lantern") == has_lanterns
+  // A kind of tile is named just when one in the hand can save bananas tonight.
+  claim result.contains("stall") == any tile in useful { tile is some(:stall(_, _)) }
+  claim result.contains("lantern") == useful.has(some(:lanterns))
+  claim (result == "As things stand, he'll leave with nothing.") == is_safe
+
+  // Nobody is told to give up while any tile at all, a cloth or a tree included, would help.
   claim (result == "None of your tiles can trouble him tonight.")
-    == not (has_a_stall or has_lanterns)
+    == (useful.is_empty() and not is_safe)
 
   can_watch = now.hand.any(
     tile => tile is some(piece) and piece is :stall(_, _) and now.market.has_room_for(piece)
