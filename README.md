@@ -66,9 +66,10 @@ The owner has settled these:
   morning's warning, the slate and Monkey's view go by today's reach.
 - **He can be shut out on any night,** but after Tuesday that takes a move before he plans, since
   every opening has a road at Wednesday's reach.
-- **The evening's instruction suggests only tiles that are in your hand and fit somewhere.** If
-  that's just cloths and trees, it says that none of them can trouble him. It says why a spare is
-  there.
+- **The evening's instruction names a stall, or lanterns, just when one in your hand can save
+  bananas tonight,** on some square where it fits, in some facing. If neither can, it says that none
+  of your tiles can trouble him. If he'd steal nothing anyway, it says so instead. It says why a
+  spare is there.
 - **Whatever you pick up can be put down by touch alone, or by mouse alone, with nothing spent.** A
   tap or a click on the held tile in your hand puts it down, and a piece goes back as it stood. A
   double click on a tile that isn't held picks it up, and a held tile can be dragged.
@@ -161,10 +162,11 @@ slate, the instruction, the results and the canvas.
 - **What's worked out for the picture agrees with the rules:** the route and witnesses in chalk, a
   stallholder's wedge, the shade, and the perches, counts and jumps in Monkey's view (`in_chalk`,
   `marks_at`, `scene_of`, `monkeys_view`).
-- **A suggested tile is one that you can place, though it may not catch him on any square.** The
-  suggestion names a stall, or lanterns, just when you hold one that fits somewhere. Otherwise it
-  says that no tile can trouble him (`about_answer`), which is true, since a new cloth or tree never
-  changes who sees his route (`cloths_and_trees_are_harmless`). The offer of a move is only tested.
+- **The evening's suggestion names a stall, or lanterns, just when one in your hand can save bananas
+  tonight.** It says that he'll leave with nothing just when he would, and otherwise that no tile can
+  trouble him just when none can, cloths and trees included (`about_answer`). A tile counts as saving
+  bananas just when he'd really steal fewer once it's placed (`saving_comes_true`). The words before
+  and after the suggestion, such as the offer of a move, are only tested.
 
 The compiler also checks that the page saves nothing but through `change_week`, `record_score` and
 the sound's switch (app.stet). That a tab can't overwrite play that it has missed is only tested.

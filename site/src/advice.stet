@@ -1,6 +1,6 @@
 // The line under the picture, which says what's at the pointer or what a piece would do there.
 import ./names { capitalized, piece_name }
-import ./rules/answers { saves_somewhere }
+import ./rules/answers { cloths_and_trees_save_nothing, could_save_with, saves_somewhere }
 import ./rules/bananas { Count }
 import ./rules/customers { crowd_for, unbroken_shade }
 import ./rules/forecast { Forecast, forecast_for }
@@ -180,22 +180,29 @@ fn completes_a_road(before: Game, wanted: Layout) -> Bool {
 
 // What the player could do about a route that's in chalk.
 pub fn about_answer(now: Game) -> Str {
-  spec useful = now.hand.filter(tile => tile is some(piece) and saves_somewhere(now, piece))
+  spec stall_helps = any tile in now.hand {
+    tile is some(piece) and piece is :stall(_, _) and saves_somewhere(now, piece)
+  }
+
+  spec lanterns_help = now.hand.has(some(:lanterns)) and saves_somewhere(now, :lanterns)
+  spec any_tile_helps = any tile in now.hand { tile is some(piece) and saves_somewhere(now, piece) }
   spec is_safe = now.raid()?.stolen == some(0)
 
   // A kind of tile is named just when one in the hand can save bananas tonight.
-  claim result.contains("stall") == any tile in useful { tile is some(:stall(_, _)) }
-  claim result.contains("lantern") == useful.has(some(:lanterns))
+  claim result.contains("stall") == stall_helps
+  claim result.contains("lantern") == lanterns_help
   claim (result == "As things stand, he'll leave with nothing.") == is_safe
 
   // Nobody is told to give up while any tile at all, a cloth or a tree included, would help.
-  claim (result == "None of your tiles can trouble him tonight.")
-    == (useful.is_empty() and not is_safe)
+  claim (result == "None of your tiles can trouble him tonight.") == not (any_tile_helps or is_safe)
 
+  proof cloths_and_trees_save_nothing(now, :cloth)
+  proof cloths_and_trees_save_nothing(now, :tree)
+  if now.raid()?.stolen == some(0) { return "As things stand, he'll leave with nothing." }
   can_watch = now.hand.any(
-    tile => tile is some(piece) and piece is :stall(_, _) and now.market.has_room_for(piece)
+    tile => tile is some(piece) and piece is :stall(_, _) and could_save_with(now, piece)
   )
-  can_light = now.hand.has(some(:lanterns)) and now.market.has_room_for(:lanterns)
+  can_light = now.hand.has(some(:lanterns)) and could_save_with(now, :lanterns)
   match (can_watch, can_light) {
     (true, true) => "Face a stall at his route, or light it with lanterns."
     (true, false) => "Face a stall at his route."

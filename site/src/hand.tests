@@ -243,8 +243,7 @@ test "the day's move can answer him in the evening, and the next morning has its
   tab = open_game()
   end_turn(tab, "Open the market")
   expect text_of(tab, "#instruction")
-    == "He'll keep to the chalk. "
-      + "Face a stall at his route, or light it with lanterns. You may move a piece instead."
+    == "He'll keep to the chalk. Face a stall at his route. You may move a piece instead."
   enter_on(tab, "G3")
   tab.press("r")
   expect advice(tab)

@@ -240,15 +240,21 @@ test "the evening's instruction suggests only what's in the hand and fits, and e
   (stall, lanterns) = (Move.place(0, at(7, 1), :south), Move.place(4, at(8, 0), :south))
   chalk = "He'll keep to the chalk."
   evenings: List<(History, Text)> = [
-    (
-      History { moves: [:open_market] },
-      "{chalk} Face a stall at his route, or light it with lanterns.",
-    ),
+    (History { moves: [:open_market] }, "{chalk} Face a stall at his route."),
     (History { moves: [lanterns, :open_market] }, "{chalk} Face a stall at his route."),
-    (History { moves: [stall, :open_market] }, "{chalk} Light his route with lanterns."),
+    (
+      History { moves: [stall, :open_market] },
+      "{chalk} None of your tiles can trouble him tonight.",
+    ),
     (
       History { moves: [stall, lanterns, :open_market] },
       "{chalk} None of your tiles can trouble him tonight.",
+    ),
+
+    // Lanterns would help on this Wednesday, but they've been spent.
+    (
+      History { number: 3, moves: idle_days(2) + [:place(3, at(0, 0), :south), :open_market] },
+      "{chalk} Face a stall at his route.",
     ),
 
     // Each of these hands has two stalls that fit nowhere.
@@ -264,6 +270,15 @@ test "the evening's instruction suggests only what's in the hand and fits, and e
     resume(tab, week)
     expect text_of(tab, "#instruction") == "{expected} You may move a piece instead."
   }
+}
+
+test "a spare that can't help isn't suggested" {
+  // He comes by the tree at E2, which is behind the only stallholder.
+  expect instruction(evening_among(avenue + [at(4, 1)], :wednesday, [
+    some(:stall(:plum, :south)), none,
+  ]))
+    == "No tile of yours would fit, so here's a spare lantern string. "
+      + "None of your tiles can trouble him tonight. You may move a piece instead."
 }
 
 test "a quiet night's instruction explains a spare too" {

@@ -1,9 +1,9 @@
 // Which tiles could save bananas from the raid that's in chalk.
 import ./game { Game, is_after_placing, is_after_the_night, is_fair }
-import ./grid { Facing, Spot }
+import ./grid { Facing, Spot, all_spots }
 import ./layout { Piece }
 import ./market { fits }
-import ./monkey { witnesses }
+import ./monkey { cloths_and_trees_are_harmless, witnesses }
 
 // The piece fits there, and he'd get away with less for it.
 spec fn saves_at(now: Game, spot: Spot, piece: Piece) -> Bool {
@@ -16,6 +16,35 @@ spec fn saves_at(now: Game, spot: Spot, piece: Piece) -> Bool {
 pub spec fn saves_somewhere(now: Game, piece: Piece) -> Bool {
   any spot: Spot {
     any facing: Facing { saves_at(now, spot, piece.turned_to(facing)) }
+  }
+}
+
+pub fn could_save_with(now: Game, piece: Piece) -> Bool {
+  claim result == saves_somewhere(now, piece)
+
+  raid = now.raid() else return false
+  if raid.stolen == 0 { return false }
+
+  // Whether it fits takes a search, so that's only asked where it would add a witness.
+  all_spots().any(spot => Facing.all.any(facing => {
+    tried = piece.turned_to(facing)
+    witnesses(now.market.layout.plus(spot, tried), raid.route).size > raid.witnesses.size
+      and now.market.would_take(spot, tried)
+  }))
+}
+
+// Whoever sees him with a new cloth or tree would have seen him without it.
+pub proof fn cloths_and_trees_save_nothing(now: Game, piece: Piece) {
+  require piece is :cloth | :tree
+  claim not saves_somewhere(now, piece)
+
+  layout = now.market.layout
+  prove every spot: Spot { not saves_at(now, spot, piece) } by {
+    if now.raid() is some(raid) and fits(layout, spot, piece) {
+      seen_by = witnesses(layout.plus(spot, piece), raid.route)
+      prove every stall in seen_by { raid.witnesses.has(stall) }
+      pigeonhole(seen_by, it => it, raid.witnesses)
+    }
   }
 }
 

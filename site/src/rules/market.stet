@@ -145,7 +145,7 @@ fn open_to_shoppers(layout: Layout) -> List<Spot> {
   trails.map(trail => trail.end)
 }
 
-fn Market.would_take(self, spot: Spot, piece: Piece) -> Bool {
+pub fn Market.would_take(self, spot: Spot, piece: Piece) -> Bool {
   claim result == fits(@layout, spot, piece)
 
   var trial = copy self
