@@ -1,7 +1,8 @@
 import test_tabs { BrowserTab, css }
 
 import ./player {
-  advice, click_square, has_tree, hover_over, open_game, open_on_a_phone, tap_square, tiles,
+  advice, click_square, has_tree, hover_over, open_game, open_on_a_phone, tap_square, text_of,
+  tiles,
 }
 
 with test_tabs
@@ -167,4 +168,21 @@ test "a finger turns a stall where it stands, or puts it back" {
   tab.tap("Turn")
   tap_square(tab, "G3")
   expect advice(tab).starts_with("G3: mango stall, facing west.")
+}
+
+test "a tile that's picked up by touch is described, and starts over no square" {
+  set_time_limit(120s)
+  tab = open_on_a_phone()
+  tab.tap("Tile 3: tree")
+  for _ in 0..2 { tap_square(tab, "B6") }
+  tab.tap("Tile 5: lantern string")
+  expect advice(tab)
+    == "Lantern string. It lights the squares around it. Lit stalls sell, and a lit monkey shows."
+  expect tab.count(css("#advice.refused")) == 0
+
+  tap_square(tab, "C2")
+  tab.tap("Tile 2: shade cloth")
+  tap_square(tab, "C2")
+  expect advice(tab) == "Shade cloth at C2: no more customers. Tap again to place it."
+  expect text_of(tab, "#tiles-left") == "2 tiles to place"
 }
