@@ -2,7 +2,9 @@
 import json
 import test_tabs { BrowserTab, css }
 
-import ./player { advice, click_square, held_tile, open_game, open_on_a_phone, resume, tap_square }
+import ./player {
+  advice, click_square, held_tile, hover_over, open_game, open_on_a_phone, resume, tap_square,
+}
 import ./rules/history { History }
 
 with test_tabs
@@ -59,5 +61,56 @@ test "one pointer alone can put down any tile or piece that it picks up, with no
 
     choose_square(tab, pointer, spot.name())
     expect_nothing_held_or_spent(tab, pointer, week)
+  }
+}
+
+// B6 and C2 are free, and C5 has a tree. With so few, gestures often meet on one square.
+type Square = b6 | c2 | c5
+type Slot = Int where 0 <= it < 4
+type Way = tap | click | number_key | enter_key
+
+type Gesture = tap_once(Square) | tap_twice(Square) | hover(Square) | tap_tile(Slot) | turn | undo
+
+type Gestures = List<Gesture> where it.size <= 5
+
+const lanterns = "Tile 5: lantern string"
+
+fn Square.label(self) -> Text { @name.upper_ascii() }
+
+fn make(tab: BrowserTab, gesture: Gesture) {
+  match gesture {
+    :tap_once(square) => tap_square(tab, square.label())
+    :tap_twice(square) => choose_square(tab, :finger, square.label())
+    :hover(square) => hover_over(tab, square.label())
+    :tap_tile(slot) => tab.tap(tile_in(slot))
+    :turn => tab.press("r")
+    :undo => tab.press("u")
+  }
+}
+
+test "whatever came before, a finger places a tile only where it has tried it since picking it up" (
+  gestures: Gestures,
+  square: Square,
+) {
+  set_time_limit(5m)
+  tab = open_on_a_phone()
+  tab.set_frame_rate(1)
+  for gesture in gestures { make(tab, gesture) }
+
+  // The gestures leave the lanterns alone, and are too few to use up the morning.
+  before = tab.stored(:local, "week")
+  for way in Way.all {
+    match way {
+      :tap => tab.tap(lanterns)
+      :click => tab.click(lanterns)
+      :number_key => tab.press("5")
+      :enter_key => tab.press_in(lanterns, "enter")
+    }
+
+    if way == :tap { expect advice(tab).starts_with("Lantern string. It lights") }
+    tap_square(tab, square.label())
+    expect held_tile(tab) == "Lantern string" and tab.stored(:local, "week") == before
+    tab.tap(lanterns)
+    tap_square(tab, square.label())
   }
 }
