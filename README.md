@@ -73,6 +73,8 @@ The owner has settled these:
 - **Whatever you pick up can be put down by touch alone, or by mouse alone, with nothing spent.** A
   tap or a click on the held tile in your hand puts it down, and a piece goes back as it stood. A
   double click on a tile that isn't held picks it up, and a held tile can be dragged.
+- **On a touch screen, a tile is placed only where you've tried it since picking it up.** One that's
+  picked up by touch starts over no square, so the line describes it, and the next tap only tries it.
 - **A tile that's held over a taken square is refused,** and the line says what's there.
 - **At night the row and column labels are easy to read,** and so are the corner marks of the square
   that you aim at. No line of sight covers a landing's number.

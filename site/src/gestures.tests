@@ -64,42 +64,41 @@ test "one pointer alone can put down any tile or piece that it picks up, with no
   }
 }
 
-// B6 and C2 are free, and C5 has a tree. With so few, gestures often meet on one square.
-type Square = b6 | c2 | c5
-type Slot = Int where 0 <= it < 4
-type Way = tap | click | number_key | enter_key
-
-type Gesture = tap_once(Square) | tap_twice(Square) | hover(Square) | tap_tile(Slot) | turn | undo
-
-type Gestures = List<Gesture> where it.size <= 5
-
-const lanterns = "Tile 5: lantern string"
-
-fn Square.label(self) -> Text { @name.upper_ascii() }
+type Gesture = tap(square: Text) | hover(square: Text) | tap_tile(slot: Int) | key(Text)
 
 fn make(tab: BrowserTab, gesture: Gesture) {
   match gesture {
-    :tap_once(square) => tap_square(tab, square.label())
-    :tap_twice(square) => choose_square(tab, :finger, square.label())
-    :hover(square) => hover_over(tab, square.label())
+    :tap(square) => tap_square(tab, square)
+    :hover(square) => hover_over(tab, square)
     :tap_tile(slot) => tab.tap(tile_in(slot))
-    :turn => tab.press("r")
-    :undo => tab.press("u")
+    :key(key) => tab.press(key)
   }
 }
 
-test "whatever came before, a finger places a tile only where it has tried it since picking it up" (
-  gestures: Gestures,
-  square: Square,
-) {
+// Each leaves the aim on B6: to look, to try a tile, to put it down, to place it, to take it back,
+// or to try a piece.
+const ways_to_aim: List<List<Gesture>> = [
+  [:hover("B6")],
+  [:tap("B6")],
+  [:tap_tile(0), :tap("B6"), :key("r")],
+  [:tap_tile(4), :tap("B6"), :key("escape")],
+  [:tap_tile(2), :tap("B6"), :tap("B6")],
+  [:tap_tile(2), :tap("B6"), :tap("B6"), :key("u")],
+  [:tap("C5"), :tap("C5"), :tap("B6")],
+]
+
+type Way = tap | click | number_key | enter_key
+
+test "whatever came before, a finger places a tile only where it has tried it since picking it up" {
   set_time_limit(5m)
+  way = each(Way.tap, :click, :number_key, :enter_key)
+  lanterns = "Tile 5: lantern string"
   tab = open_on_a_phone()
   tab.set_frame_rate(1)
-  for gesture in gestures { make(tab, gesture) }
-
-  // The gestures leave the lanterns alone, and are too few to use up the morning.
-  before = tab.stored(:local, "week")
-  for way in Way.all {
+  for gestures in ways_to_aim {
+    resume(tab, History {})
+    for gesture in gestures { make(tab, gesture) }
+    before = tab.stored(:local, "week")
     match way {
       :tap => tab.tap(lanterns)
       :click => tab.click(lanterns)
@@ -107,10 +106,13 @@ test "whatever came before, a finger places a tile only where it has tried it si
       :enter_key => tab.press_in(lanterns, "enter")
     }
 
-    if way == :tap { expect advice(tab).starts_with("Lantern string. It lights") }
-    tap_square(tab, square.label())
+    // The keys keep the aim, but a pointer that's on the hand is over no square.
+    if way is :tap | :click { expect advice(tab).starts_with("Lantern string. It lights") }
+    tap_square(tab, "B6")
     expect held_tile(tab) == "Lantern string" and tab.stored(:local, "week") == before
-    tab.tap(lanterns)
-    tap_square(tab, square.label())
+
+    is_taken = advice(tab).starts_with("Not here")
+    tap_square(tab, "B6")
+    expect (tab.stored(:local, "week") == before) == is_taken
   }
 }

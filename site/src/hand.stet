@@ -12,6 +12,8 @@ pub data Lifted { from: Spot, piece: Piece, facing: Facing }
 pub var slot: Int? = none
 pub var facing = Facing.south
 pub var aim: Spot? = none
+
+// Whether a finger chose that square, and no tile has been picked up since.
 pub var is_by_touch = false
 
 // Whether the pointer went down on a tile or on the market, and hasn't come up yet.
@@ -73,9 +75,18 @@ pub fn pick_up(index: Int) {
   if piece_in(index) is none { return }
   put_down()
   @slot = index
+  @is_by_touch = false
+}
+
+// A mouse's aim ends as it leaves the market, but a finger's would still be there.
+pub fn grip_tile(index: Int) {
+  if @is_by_touch { aim_at(none) }
+  pick_up(index)
+  grip()
 }
 
 pub fn tap_tile(index: Int) {
+  aim_at(none)
   if @slot == index { put_down() } else { pick_up(index) }
 }
 
@@ -121,7 +132,7 @@ task forget_a_lost_piece {
   if @lifted is none { @last_lifted = none }
 }
 
-pub fn grip() { @is_gripping = true }
+fn grip() { @is_gripping = true }
 
 pub fn loosen() {
   @is_gripping = false
@@ -174,9 +185,13 @@ pub fn nudge(direction: Facing) {
 // A finger can't hover, so its first tap on a square only tries the held piece there, or describes
 // what's there already.
 pub fn tap(spot: Spot?) {
-  is_second = spot == if @held is none { @tapped } else { @aim }
-  @tapped = if @held is none { spot } else { none }
-  @stuck = none
+  is_second = if @held is none { spot == @tapped } else { spot == @aim and @is_by_touch }
+  if @held is none {
+    // A tile that another tab has used mustn't come back over this square, untried, by an undo.
+    put_down()
+    @tapped = spot
+  }
+
   @aim = spot
   if is_second { lift_or_place() }
   @is_by_touch = true

@@ -3,7 +3,7 @@ import test_tabs { BrowserTab, css, wait }
 
 import ./player {
   advice, click_square, end_turn, has_tree, hover_over, idle_days, open_game, place, resume, tally,
-  text_of, tiles,
+  tap_square, text_of, tiles,
 }
 import ./rules/grid { at }
 
@@ -29,6 +29,20 @@ test "two tabs play one week, so a tile that's held in both is placed once" {
   wait(200ms)
   click_square(first, "B1")
   expect tiles(first).size == 4 and has_tree(first, "H2") and not has_tree(first, "B1")
+}
+
+test "a held tile that another tab places and takes back isn't placed by one tap" {
+  set_time_limit(120s)
+  first = open_game()
+  second = open_game()
+  first.tap("Tile 3: tree")
+  place(second, "Tile 3: tree", "H2")
+  wait(200ms)
+  tap_square(first, "B1")
+  second.click("Undo")
+  wait(200ms)
+  tap_square(first, "B1")
+  expect tiles(first).size == 5 and not has_tree(first, "B1")
 }
 
 test "two tabs share the day's one move, so a piece that's held in the other is put down" {

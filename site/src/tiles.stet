@@ -30,9 +30,7 @@ view Tile(slot: Int, piece: Piece) {
 
   fn press(is_finger: Bool) {
     @was_held = if is_finger { none } else { @is_held }
-    if is_finger { return }
-    hand.pick_up(slot)
-    hand.grip()
+    if not is_finger { hand.grip_tile(slot) }
   }
 
   fn click(count: Int) {
