@@ -1,0 +1,125 @@
+#!/usr/bin/env python3
+"""Reads the colors that the built page gives its figures, which a page test can't see."""
+import functools
+import http.server
+import json
+import os
+import shutil
+import subprocess
+import sys
+import tempfile
+import threading
+import time
+
+
+class QuietHandler(http.server.SimpleHTTPRequestHandler):
+    def log_message(self, *_):
+        pass
+
+
+class Tab:
+    """A tab in headless Chromium, driven over its debugging pipe."""
+
+    def __init__(self, chromium, profile, url):
+        self.url, self.session, self.last_id = url, {}, 0
+        flags = ["--headless", "--no-sandbox", "--window-size=1280,900", "--remote-debugging-pipe"]
+        self.process = subprocess.Popen(
+            ["sh", "-c", 'exec "$@" 3<&0 4>&1 >/dev/null 2>&1', "sh", chromium, *flags,
+             f"--user-data-dir={profile}"],
+            stdin=subprocess.PIPE, stdout=subprocess.PIPE,
+        )
+        target = self.call("Target.createTarget", url=url)
+        self.session = self.call("Target.attachToTarget", **target, flatten=True)
+        self.wait_for("document.querySelector('#market')")
+
+    def call(self, method, **params):
+        self.last_id += 1
+        request = {"id": self.last_id, "method": method, "params": params, **self.session}
+        self.process.stdin.write(json.dumps(request).encode() + b"\0")
+        self.process.stdin.flush()
+        while True:
+            message = bytearray()
+            while (byte := self.process.stdout.read(1)) != b"\0":
+                assert byte, "Chromium has stopped"
+                message += byte
+            reply = json.loads(message)
+            if reply.get("id") == self.last_id:
+                return reply.get("result", {})
+
+    def value_of(self, script):
+        reply = self.call("Runtime.evaluate", expression=script, returnByValue=True)
+        return reply.get("result", {}).get("value")
+
+    def wait_for(self, condition):
+        deadline = time.monotonic() + 30
+        while not self.value_of(f"Boolean({condition})"):
+            assert time.monotonic() < deadline, f"never true: {condition}"
+            time.sleep(0.05)
+
+    def resume(self, moves):
+        week = json.dumps({"number": 1, "moves": moves})
+        self.value_of(f"localStorage.week = {json.dumps(week)}; window.is_old = true")
+        self.call("Page.navigate", url=self.url)
+        self.wait_for("!window.is_old && document.querySelector('#market')")
+
+    def press(self, keys):
+        for key in keys.split():
+            for kind in ["keyDown", "keyUp"]:
+                self.call("Input.dispatchKeyEvent", type=kind, key=key)
+
+    def close(self):
+        self.process.stdin.close()
+        self.process.wait(timeout=30)
+
+
+def hue_of(color):
+    red, green, blue = color
+    if red > max(green, blue) + 60:
+        return "red"
+    return "green" if green > max(red, blue) + 40 else f"rgb{tuple(color)}"
+
+
+def new_figures_in(tab, odds):
+    tab.wait_for(f"document.querySelector('#odds').textContent == {json.dumps(odds)}")
+    return tab.value_of("""[...document.querySelectorAll('#odds .figure b')]
+      .map(it => getComputedStyle(it).color.match(/[\\d.]+/g).map(Number))""")
+
+
+G3 = {"column": 6, "row": 2}
+MONDAY_EVENING = ["open_market"]
+TUESDAY_EVENING = [{"shift": [G3, G3, "west"]}, "open_market", "let_him_try", "open_market"]
+
+# The first arrow key aims at the gate.
+LIFT_THE_MANGO_STALL = "ArrowUp " * 5 + "ArrowRight ArrowRight Enter"
+
+
+def check_the_slate(tab):
+    for moves, turns, odds, hue in [
+        (TUESDAY_EVENING, "r r r", "Seen by 2 → 1, so he'd steal 5 → 10", "red"),
+        (MONDAY_EVENING, "r", "Seen by 1 → 2, so he'd steal 5 → 0", "green"),
+    ]:
+        tab.resume(moves)
+        tab.press(f"{LIFT_THE_MANGO_STALL} {turns}")
+        hues = [hue_of(color) for color in new_figures_in(tab, odds)]
+        assert hues == [hue, hue], f'in "{odds}", the new figures are {hues}, and should be {hue}'
+
+
+def main():
+    names = [os.environ.get("CHROME"), os.environ.get("CHROME_PATH"), "chromium", "google-chrome"]
+    chromium = next(filter(None, (shutil.which(name) for name in names if name)), None)
+    if not chromium:
+        sys.exit("This needs Chromium, on PATH or named by CHROME_PATH.")
+
+    handler = functools.partial(QuietHandler, directory=os.environ["SITE"])
+    server = http.server.ThreadingHTTPServer(("127.0.0.1", 0), handler)
+    threading.Thread(target=server.serve_forever, daemon=True).start()
+    with tempfile.TemporaryDirectory(ignore_cleanup_errors=True) as profile:
+        tab = Tab(chromium, profile, f"http://127.0.0.1:{server.server_port}/")
+        try:
+            check_the_slate(tab)
+        finally:
+            tab.close()
+
+
+if __name__ == "__main__":
+    main()
