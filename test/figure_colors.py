@@ -104,6 +104,55 @@ def check_the_slate(tab):
         assert hues == [hue, hue], f'in "{odds}", the new figures are {hues}, and should be {hue}'
 
 
+def contrast(one, other):
+    def light(color):
+        linear = [c / 3294.6 if c <= 10 else ((c / 255 + 0.055) / 1.055) ** 2.4 for c in color]
+        return 0.2126 * linear[0] + 0.7152 * linear[1] + 0.0722 * linear[2] + 0.05
+
+    return max(light(one), light(other)) / min(light(one), light(other))
+
+
+CHANGING_FIGURES = """[...document.querySelectorAll('.figure b')].map(it => {
+  const channels = color => color.match(/[\\d.]+/g).map(Number)
+  const panel = it.closest('.panel')
+  return {
+    panel: panel.querySelector('h2').firstChild.textContent,
+    is_theft: /steal $/.test(it.parentNode.previousSibling?.textContent),
+    change: it.parentNode.textContent.split(' → ').map(Number),
+    color: channels(getComputedStyle(it).color),
+    ground: channels(getComputedStyle(panel).backgroundColor),
+  }
+})"""
+
+TO_THE_CORNER = ["ArrowUp"] * 6 + ["ArrowLeft"] * 8
+OVER_EVERY_SQUARE = [
+    key for way in (["ArrowRight", "ArrowLeft"] * 4)[:7] for key in [way] * 8 + ["ArrowDown"]
+]
+
+
+def check_every_figure(tab):
+    """Wherever a figure changes, a gain is green and a loss red, and either is easy to read."""
+    kinds_seen = set()
+    for moves, pick_up in [
+        (TUESDAY_EVENING, LIFT_THE_MANGO_STALL),
+        (MONDAY_EVENING, "1"),
+        (MONDAY_EVENING, "ArrowUp ArrowUp ArrowUp Enter"),
+    ]:
+        tab.resume(moves)
+        tab.press(" ".join([pick_up, *TO_THE_CORNER]))
+        for key in OVER_EVERY_SQUARE:
+            tab.press(key)
+            for figure in tab.value_of(CHANGING_FIGURES):
+                now, then = figure["change"]
+                is_gain = then < now if figure["is_theft"] else then > now
+                assert hue_of(figure["color"]) == ("green" if is_gain else "red"), figure
+                assert contrast(figure["color"], figure["ground"]) >= 4.5, figure
+                kinds_seen.add((figure["panel"], figure["is_theft"], is_gain))
+
+    # Customers, witnesses and the theft have each gone both ways.
+    assert len(kinds_seen) == 6, kinds_seen
+
+
 def main():
     names = [os.environ.get("CHROME"), os.environ.get("CHROME_PATH"), "chromium", "google-chrome"]
     chromium = next(filter(None, (shutil.which(name) for name in names if name)), None)
@@ -116,6 +165,7 @@ def main():
     with tempfile.TemporaryDirectory(ignore_cleanup_errors=True) as profile:
         tab = Tab(chromium, profile, f"http://127.0.0.1:{server.server_port}/")
         try:
+            check_every_figure(tab)
             check_the_slate(tab)
         finally:
             tab.close()
