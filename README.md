@@ -4,7 +4,7 @@ A tile-laying game on a canvas. You have 300 bananas and a week to sell them. St
 trees and lantern strings bring customers, and every one of them is a foothold for the monkey.
 
     stet run --watch    # serves it at http://127.0.0.1:8080, and needs Node 22.15 or later
-    stet test           # the page tests need Chromium
+    stet test --scripts # the page tests need Chromium, and the script Python 3.10 or later
     stet prove
 
 It's written in Stet, whose pages are experimental. It has only been tried in Chromium.
@@ -56,7 +56,8 @@ The owner has settled these:
 - **In the morning, the line for a tile or a move adds the first of these that's true:** it
   completes a road, it breaks his road, or he'd steal so many less or more. No raid counts as 0.
 - **In the evening, a move's line ends as a tile's does,** unless he'd steal more, and then it says
-  how many more. The slate previews it as it does a tile.
+  how many more. The slate previews it as it does a tile, with a gain in green, and fewer witnesses
+  or more stolen in red.
 - **The evening's tile always has somewhere to go.** If, as an evening begins, no tile in your hand
   fits on any square in any facing, a spare lantern string goes in the hand's first empty place.
   It's an ordinary tile, uses the evening's one placement, and isn't carried to the next day. Quiet

@@ -10,6 +10,8 @@
   --ink: #3a2418;
   --faint-ink: #75573c;
   --banana: #ffd23f;
+  --better: #1d7a3e;
+  --worse: #b3261e;
 }
 
 :root { min-height: 100%; background: radial-gradient(circle at 35% 0, #27565a, var(--night) 70%) fixed var(--night) }
@@ -97,13 +99,13 @@ button.tile[aria-pressed="true"] { border-color: #c2412d; background: #fffbef; b
 .customers dd { margin: 0; text-align: end }
 .customers small { color: var(--faint-ink); font-size: 0.75rem; font-weight: 400 }
 .figure { font-variant-numeric: lining-nums tabular-nums; font-weight: 700; white-space: nowrap }
-.figure b { color: #1d7a3e }
-.figure b.worse { color: #b3261e }
+.figure b { color: var(--better) }
+.figure b.worse { color: var(--worse) }
 
 .slate { grid-template-columns: 1fr auto; gap: 0.25rem 0.6rem; border: 4px solid #a5713f; background: #263033; color: #f1f3ea }
 .slate h2 { color: inherit }
-.slate b { color: var(--banana) }
-.slate .figure b { color: #9ee6a8 }
+.slate .figure { --better: #9ee6a8; --worse: #ff8577 }
+#habits b { color: var(--banana) }
 .slate .news { grid-column: 1 / -1; display: grid; align-content: center; min-height: 3.1em; padding-top: 0.3rem; border-top: 1px dashed #ffffff55 }
 #forecast { color: #b9c4c0 }
 #odds, #tonight { font-weight: 700 }
