@@ -1,7 +1,8 @@
 import test_tabs { BrowserTab, becomes_true, css, role, wait }
 
 import ./player {
-  click_square, end_turn, idle_days, open_game, place, resume, tally, text_of, tiles,
+  click_square, end_turn, idle_days, open_game, open_on_a_phone, place, resume, tally, text_of,
+  tiles,
 }
 import ./rules/history { History }
 
@@ -141,4 +142,19 @@ test "the results wait for whichever dialog is open as the week ends" {
   tab.press("escape")
   tab.click("See the results")
   expect tab.is_visible("You scored -63")
+}
+
+test "a narrow phone plays a week with no sideways scrolling, and shows all of the results" {
+  set_time_limit(120s)
+  tab = open_on_a_phone()
+  tab.resize(each(320, 360), 740)
+  sit_out_the_week(tab)
+  expect text_of(tab, "th") == "Day, Sold, Seen by, Stolen"
+  expect text_of(tab, "td:nth-child(4)") == "5, 10, 10, 15, 15, 25, 25"
+  expect not tab.overflows_horizontally(css("dialog, dialog *:has(table), th, td"))
+  expect not tab.overflows_horizontally(css("html"))
+
+  resume(tab, History { number: 3, moves: idle_days(7) })
+  expect tab.texts(css("tbody tr"))[0] == "Monday 5 no raid 0"
+  expect not tab.overflows_horizontally(css("dialog, dialog *:has(table), th, td"))
 }
