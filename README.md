@@ -79,6 +79,8 @@ The owner has settled these:
 - **A tile that's held over a taken square is refused,** and the line says what's there.
 - **At night the row and column labels are easy to read,** and so are the corner marks of the square
   that you aim at. No line of sight covers a landing's number.
+- **From 320 pixels wide up, the page and all four columns of the results show whole,** with no
+  sideways scrolling.
 - **A saved week always opens with the layout and bananas that it had.**
 
 Where the brief was silent, I decided these:

@@ -167,3 +167,15 @@ dialog h2 { outline: none }
   .calendar { order: 1; flex-basis: 100%; justify-content: space-between }
   #advice { min-height: 3.9rem; font-size: 0.85rem }
 }
+
+/* This leaves some room at 320 pixels, for a wider font or a scroll bar. */
+@media (max-width: 23rem) {
+  .calendar li { padding-inline: 0.4rem }
+  .tile { padding-inline: 0 }
+  .buttons button, .results td { font-size: 0.875rem }
+  .turn .buttons > :not(.primary) { width: 3.8rem }
+  .turn .buttons > .skip { width: 8rem }
+  .turn .buttons svg { display: none }
+  .results { padding-inline: 0.75rem }
+  .results :is(th, td) { padding-inline: 0.25rem }
+}

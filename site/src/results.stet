@@ -70,13 +70,15 @@ fn row_for(entry: Entry) -> DiaryRow {
 
 view Diary(entries: List<Entry>) {
   live columns = [
-    column("day", "Day", sortable: false, width: 104),
-    column("sold", "Sold", sortable: false, width: 52),
-    column("seen_by", "Seen by", sortable: false, width: 74, numeric: true),
-    column("stolen", "Stolen", sortable: false, width: 62),
+    column("day", "Day", sortable: false),
+    column("sold", "Sold", sortable: false),
+    column("seen_by", "Seen by", sortable: false, numeric: true),
+    column("stolen", "Stolen", sortable: false),
   ]
   live rows = entries.map(entry => row_for(entry))
-  live table = data_table.table(@rows, row => row.day, @columns, is_paged: false)
+
+  // A week is one page, and only a table that's in pages sizes its columns by what's in them.
+  live table = data_table.table(@rows, row => row.day, @columns)
 
   <data_table.Table table={@table} label="Day by day" cards={false}/>
 }

@@ -8,7 +8,7 @@ import ./rules/history { History }
 with test_tabs
 
 // Common screens, and each side of the widths where the styles change.
-const widths = [320, 344, 360, 375, 390, 412, 480, 640, 832, 833, 1024, 1120, 1121, 1920]
+const widths = [320, 344, 360, 368, 369, 375, 390, 412, 480, 640, 832, 833, 1024, 1120, 1121, 1920]
 
 // Whatever holds something wider than itself cuts it off, spills it or has to be scrolled.
 const boxes = "html, main, main > header, .stage, aside, .panel, .tile, button, dialog, dialog *:has(table), th, td"
