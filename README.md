@@ -9,15 +9,6 @@ trees and lantern strings bring customers, and every one of them is a foothold f
 
 It's written in Stet, whose pages are experimental. It has only been tried in Chromium.
 
-## A question for the owner
-
-**May an evening's move take away a piece that his chalk lands on?** The ticket lets any piece but
-the banana stand move, and says that he doesn't plan again. But he lands only on roofs and pieces,
-by jumps within his reach, and with that piece gone he'd have to land on bare paving or jump too
-far. I kept that rule: **a piece under his chalk can't leave its square that evening,** even if the
-chalk stops short, and the line says why. A stall there can still be turned. To allow such a move,
-we'd need to know what he does at the gap. If he gave up, one move could stop nearly any raid.
-
 ## How to play
 
 1. **Morning.** Place up to three of your five tiles, and open the market. One of the three may be a
@@ -44,9 +35,11 @@ The owner has settled these:
 - **The day's move can be saved for the evening,** quiet nights included, where it uses the one
   placement. He doesn't plan again, and is seen by whoever is watching after the move. While both
   are unused, the instruction ends "You may move a piece instead."
+- **A piece under his chalk can't leave its square that evening,** quiet nights included, and the
+  line says why. A stall there can still be turned.
 - **If a piece can't be picked up, the line says why.** That the day's move has gone comes before
   having no placement left. Nothing can be picked up while customers are served, during the raid, or
-  once the week is over.
+  once the week is over, and then that's the reason given, even if the day's move has gone too.
 - **Until a piece is placed, nothing has changed.** It shows faded on its old square, and the
   previews show the market after the move. A stall starts with the facing that it had. Picking up a
   tile, Undo or a change of turn puts it down.
@@ -97,8 +90,6 @@ Where the brief was silent, I decided these:
 - Tabs share one week. In a tab that has missed another's play, the next action only catches it up.
   So does starting a new week. A held tile is put down when the turn changes, in whichever tab.
   A piece is also put down if another tab takes it away, or leaves no move to make.
-- While customers are served, during the raid and once the week is over, that's the reason given for
-  not picking a piece up, even if the day's move has gone too.
 - Undo takes back the last placement as well as putting a piece down. A held tile stays in the hand.
 - The slate's forecast is of the market as it stands, and not of what's being tried. A road that's
   completed or broken is reported even on a day that will sell out.
