@@ -3,8 +3,8 @@
 A tile-laying game on a canvas. You have 300 bananas and a week to sell them. Stalls, shade cloths,
 trees and lantern strings bring customers, and every one of them is a foothold for the monkey.
 
-    stet run --watch    # serves it at http://127.0.0.1:8080, and needs Node 22.15 or later
-    stet test --scripts # the page tests need Chromium, and the script Python 3.10 or later
+    stet run --watch     # serves it at http://127.0.0.1:8080, and needs Node 22.15 or later
+    stet test --scripts  # the page tests need Chromium, and the script Python 3.10 or later
     stet prove
 
 It's written in Stet, whose pages are experimental. It has only been tried in Chromium.
@@ -184,6 +184,11 @@ forecast.
   touch, move pieces, answer each of the seven evenings, read back the figures, and read the
   canvas's pixels for pieces, shade, light, sight, corner marks, chalk and shouts. They also try
   presses that are doubled, held or late.
+- That one finger or one mouse can put down every tile and piece, and that a tap places a tile only
+  where it was tried (gestures.tests).
+- That each screen fits 16 widths from 320 pixels up, in Chromium (widths.tests).
+- That a changing figure is green for a gain and red for a loss, with a contrast of at least 4.5. A
+  page test can't read a style, so test/figure_colors.py asks Chromium.
 
 The counts in Monkey's view, the landings' numbers, the night's row labels and the street's captions
 are read off the pixels too (reader.tests). That knows a digit by its shape, but a word only by its
@@ -191,6 +196,7 @@ length, so a caption's spelling is tested as text, and the column labels only fo
 
 Aiming costs one search for his route each time that the square changes. Measured by hand, that's
 about 20 ms in the hardest market that I could find, with 15 stalls, and far less in a usual one.
+The evening's suggestion tries every square, and took about 5 ms, even in a market that's walled in.
 
 The look of the page was checked by eye. Nobody has listened to the sounds, or tried a screen reader.
 
