@@ -68,7 +68,8 @@ The owner has settled these:
   tap or a click on the held tile in your hand puts it down, and a piece goes back as it stood. A
   double click on a tile that isn't held picks it up, and a held tile can be dragged.
 - **On a touch screen, a tile is placed only where you've tried it since picking it up.** One that's
-  picked up by touch starts over no square, so the line describes it, and the next tap only tries it.
+  picked up by touch starts over no square, so the line describes it, and the next tap only tries
+  it.
 - **A tile that's held over a taken square is refused,** and the line says what's there.
 - **At night the row and column labels are easy to read,** and so are the corner marks of the square
   that you aim at. No line of sight covers a landing's number.
@@ -159,10 +160,10 @@ slate, the instruction, the results and the canvas.
   stallholder's wedge, the shade, and the perches, counts and jumps in Monkey's view (`in_chalk`,
   `marks_at`, `scene_of`, `monkeys_view`).
 - **The evening's suggestion names a stall, or lanterns, just when one in your hand can save bananas
-  tonight.** It says that he'll leave with nothing just when he would, and otherwise that no tile can
-  trouble him just when none can, cloths and trees included (`about_answer`). A tile counts as saving
-  bananas just when he'd really steal fewer once it's placed (`saving_comes_true`). The words before
-  and after the suggestion, such as the offer of a move, are only tested.
+  tonight.** It says that he'll leave with nothing just when he would, and otherwise that no tile
+  can trouble him just when none can, cloths and trees included (`about_answer`). A tile counts as
+  saving bananas just when he'd really steal fewer once it's placed (`saving_comes_true`). The words
+  before and after the suggestion, such as the offer of a move, are only tested.
 
 The compiler also checks that the page saves nothing but through `change_week`, `record_score` and
 the sound's switch (app.stet). That a tab can't overwrite play that it has missed is only tested.

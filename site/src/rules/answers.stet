@@ -3,7 +3,7 @@ import ./game { Game, is_after_placing, is_after_the_night, is_fair }
 import ./grid { Facing, Spot, all_spots }
 import ./layout { Piece }
 import ./market { fits }
-import ./monkey { cloths_and_trees_are_harmless, witnesses }
+import ./monkey { witnesses }
 
 // The piece fits there, and he'd get away with less for it.
 spec fn saves_at(now: Game, spot: Spot, piece: Piece) -> Bool {
