@@ -16,7 +16,7 @@ test "the slate forecasts the raid all morning, by what's placed and not by what
   tab.click("Tile 2: shade cloth")
   hover_over(tab, "D4")
   expect forecast(tab) == "Tonight he'd be seen by 1, and steal 5."
-  place(tab, "Tile 2: shade cloth", "D4")
+  click_square(tab, "D4")
   place(tab, "Tile 3: tree", "A1")
   place(tab, "Tile 4: tree", "B1")
   expect forecast(tab) == "Tonight he'd be seen by 0, and steal 10."
