@@ -2,8 +2,8 @@
 import test_tabs { BrowserTab, css, wait }
 
 import ./player {
-  advice, click_square, end_turn, forecast, has_tree, hover_over, idle_days, open_game, resume,
-  tally, text_of, tiles,
+  advice, click_square, end_turn, forecast, has_tree, held_tile, hover_over, idle_days, open_game,
+  open_on_a_phone, resume, tally, tap_square, text_of, tiles,
 }
 import ./rules/game { Move }
 import ./rules/grid { at }
@@ -364,4 +364,51 @@ test "ending the evening puts a piece down, even on a quiet night that has no sh
   expect is_holding(tab)
   tab.press("n")
   expect not is_holding(tab)
+}
+
+test "a tile starts as the last tile faced, even on another day, and whatever piece was turned" {
+  set_time_limit(120s)
+  tab = open_game()
+  tab.click("Tile 1: lime stall")
+  for key in ["r", "escape"] { tab.press(key) }
+  click_square(tab, "G3")
+  for key in ["r", "r", "escape"] { tab.press(key) }
+  end_turn(tab, "Open the market")
+  end_turn(tab, "Let him try")
+  player.place(tab, "Tile 1: melon stall", "H2")
+  expect stands_at(tab, "H2", "melon stall, facing west")
+  expect stands_at(tab, "G3", "mango stall, facing south")
+}
+
+test "a tapped tile takes the place of a piece that's being tried, and is put down in its turn" {
+  tab = open_on_a_phone()
+  for square in ["C5", "C5", "B6"] { tap_square(tab, square) }
+  tab.tap("Tile 3: tree")
+  expect advice(tab)
+    == "Tree. It shades the four squares beside it, and hides a monkey unless it's lit."
+  tab.tap("Tile 3: tree")
+  tap_square(tab, "B6")
+  expect advice(tab) == "B6: full sun." and text_of(tab, "#tiles-left") == "3 tiles to place"
+}
+
+test "the key for a tile that has been placed leaves a held tile or piece in the hand" {
+  tab = open_game()
+  player.place(tab, "Tile 3: tree", "B6")
+  tab.click("Tile 2: shade cloth")
+  tab.press("3")
+  expect held_tile(tab) == "Shade cloth"
+  tab.press("escape")
+  click_square(tab, "C5")
+  tab.press("3")
+  hover_over(tab, "F6")
+  expect advice(tab) == "Tree from C5 to F6: +2 customers a day. It breaks his road to the bananas!"
+}
+
+test "with nothing to take back, Undo's button is disabled, but its key puts a piece down" {
+  tab = open_game()
+  end_turn(tab, "Open the market")
+  click_square(tab, "G3")
+  expect is_holding(tab) and tab.is_disabled("Undo")
+  tab.press("u")
+  expect not is_holding(tab) and text_of(tab, "#tiles-left") == "1 tile to place"
 }

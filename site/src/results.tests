@@ -1,9 +1,10 @@
 import test_tabs { BrowserTab, becomes_true, css, role, wait }
 
 import ./player {
-  click_square, end_turn, idle_days, open_game, open_on_a_phone, place, resume, tally, text_of,
-  tiles,
+  advice, click_square, end_turn, hover_over, idle_days, open_game, open_on_a_phone, place, resume,
+  tally, text_of, tiles,
 }
+import ./rules/busy_week { busy_saturday }
 import ./rules/history { History }
 
 with test_tabs
@@ -44,6 +45,35 @@ test "an idle week's results add up, day by day, and the next market follows" {
   tab.click("Market 2")
   tab.type("Market number", "1")
   expect tab.is_visible("Your best there is -63.")
+}
+
+test "a raid that empties the stand ends the week early, and the results have just its days" {
+  set_time_limit(120s)
+  tab = open_game()
+  resume(tab, busy_saturday())
+  end_turn(tab, "Open the market")
+  expect text_of(tab, "#odds") == "Seen by 0, so he'd steal 4"
+  tab.click("Tile 1: melon stall")
+  for _ in 0..3 { tab.press("r") }
+  hover_over(tab, "C2")
+  expect advice(tab) == "Melon stall at C2: −3 customers a day. It saves 4 bananas tonight."
+  tab.press("escape")
+  end_turn(tab, "Let him try")
+  expect tally(tab) == "226 sold, 0 on display, 74 stolen" and tab.count(css("tbody tr")) == 6
+  expect tab.is_visible("You scored 152") and tab.is_visible(role(:img, "1 of 3 stars"))
+}
+
+test "market 9999 is the last, and market 1 follows it" {
+  tab = open_game()
+  resume(tab, History { number: 9999, moves: idle_days(7) })
+  wait(1s)
+  tab.click("Next market")
+  expect text_of(tab, "#when") == "Monday morning"
+  tab.click("Market 1")
+  tab.type("Market number", "10000")
+  expect tab.is_disabled("Start")
+  tab.type("Market number", "9999")
+  expect tab.is_enabled("Start")
 }
 
 test "a worse week doesn't replace the best score" {

@@ -20,6 +20,20 @@ test "a reload keeps the week, and can't take back a raid that has begun" {
   expect tally(tab) == "6 sold, 289 on display, 5 stolen"
 }
 
+// Players have saves like this in their browsers, so none of its names may change.
+test "a day is saved as its market's number and its actions" {
+  tab = open_game()
+  click_square(tab, "G3")
+  tab.press("r")
+  click_square(tab, "G3")
+  place(tab, "Tile 3: tree", "B6")
+  end_turn(tab, "Open the market")
+  end_turn(tab, "Let him try")
+  expect tab.stored(:local, "week")
+    == `{"number":1,"moves":[{"shift":[{"column":6,"row":2},{"column":6,"row":2},"west"]},`
+      + `{"place":[2,{"column":1,"row":5},"south"]},"open_market","let_him_try"]}`
+}
+
 test "two tabs play one week, so a tile that's held in both is placed once" {
   set_time_limit(120s)
   first = open_game()

@@ -295,6 +295,10 @@ test "a quiet night's instruction offers the move, and doesn't call a move a til
     ([shift, :open_market], safe),
     ([:open_market, shift], "Your move is made, and tonight is still safe."),
     ([shift, :open_market, tile], "Your tile is in place, and tonight is still safe."),
+
+    // A damaged save can end in an action that's passed over.
+    ([:open_market, shift, tile], "Your move is made, and tonight is still safe."),
+    ([shift, :open_market, tile, shift], "Your tile is in place, and tonight is still safe."),
     (
       [:open_market, shift, :let_him_try, :open_market, tile],
       "Your tile is in place, and tonight is still safe.",
@@ -328,4 +332,15 @@ test "the evening's instruction suggests only what would save bananas tonight" {
   tab.click("Tile 4: lantern string")
   hover_over(tab, "F4")
   expect advice(tab).ends_with("It saves 10 bananas tonight.")
+}
+
+test "a quiet night's instruction tells a move from a tile, after a reload or an undo" {
+  tab = open_game()
+  resume(tab, History { number: 3, moves: [:open_market] })
+  for square in ["D2", "A1"] { click_square(tab, square) }
+  tab.reload()
+  expect text_of(tab, "#instruction") == "Your move is made, and tonight is still safe."
+  tab.click("Undo")
+  place(tab, "Tile 2: shade cloth", "A1")
+  expect text_of(tab, "#instruction") == "Your tile is in place, and tonight is still safe."
 }
