@@ -102,7 +102,7 @@ Where the brief was silent, I decided these:
 
 The rules are in site/src/rules, and `stet prove` shows that those below hold for every layout and
 action. An action is placing a tile, moving a piece, opening the market or ending the evening. The
-code calls any action a `Move`, and moving a piece a shift. Beside the rules, proofs/game.stet says
+code calls moving a piece a shift. Beside the rules, proofs/game.stet says
 exactly what each action does.
 
 **The proofs stop short of the screen.** They cover the rules, and some of the answers that the page

@@ -56,8 +56,8 @@ class Tab:
             assert time.monotonic() < deadline, f"never true: {condition}"
             time.sleep(0.05)
 
-    def resume(self, moves):
-        week = json.dumps({"number": 1, "moves": moves})
+    def resume(self, actions):
+        week = json.dumps({"number": 1, "moves": actions})
         self.value_of(f"localStorage.week = {json.dumps(week)}; window.is_old = true")
         self.call("Page.navigate", url=self.url)
         self.wait_for("!window.is_old && document.querySelector('#market')")
@@ -94,11 +94,11 @@ LIFT_THE_MANGO_STALL = "ArrowUp " * 5 + "ArrowRight ArrowRight Enter"
 
 
 def check_the_slate(tab):
-    for moves, turns, odds, hue in [
+    for actions, turns, odds, hue in [
         (TUESDAY_EVENING, "r r r", "Seen by 2 → 1, so he'd steal 5 → 10", "red"),
         (MONDAY_EVENING, "r", "Seen by 1 → 2, so he'd steal 5 → 0", "green"),
     ]:
-        tab.resume(moves)
+        tab.resume(actions)
         tab.press(f"{LIFT_THE_MANGO_STALL} {turns}")
         hues = [hue_of(color) for color in new_figures_in(tab, odds)]
         assert hues == [hue, hue], f'in "{odds}", the new figures are {hues}, and should be {hue}'
@@ -133,12 +133,12 @@ OVER_EVERY_SQUARE = [
 def check_every_figure(tab):
     """Wherever a figure changes, a gain is green and a loss red, and either is easy to read."""
     kinds_seen = set()
-    for moves, pick_up in [
+    for actions, pick_up in [
         (TUESDAY_EVENING, LIFT_THE_MANGO_STALL),
         (MONDAY_EVENING, "1"),
         (MONDAY_EVENING, "ArrowUp ArrowUp ArrowUp Enter"),
     ]:
-        tab.resume(moves)
+        tab.resume(actions)
         tab.press(" ".join([pick_up, *TO_THE_CORNER]))
         for key in OVER_EVERY_SQUARE:
             tab.press(key)

@@ -11,7 +11,7 @@ fn advice_on(now: Game, slot: Int, spot: Spot) -> Text {
 
 test "an answer is credited with just the bananas that it saves" {
   // On Thursday he'd steal 15, and a stall at B2 would see him land on B4.
-  thursday = History { moves: idle_days(3) + [:open_market] }.game()
+  thursday = History { actions: idle_days(3) + [:open_market] }.game()
   expect advice_on(thursday, 0, at(1, 1))
     == "Plum stall at B2: +2 customers a day. It saves 5 bananas tonight."
   expect advice_on(thursday, 1, at(8, 0))
@@ -51,7 +51,7 @@ test "a move's line says where from and where to, or which way a stall is turned
 }
 
 test "a stall that's turned to face a tree is refused in the same words as a tile" {
-  now = History { moves: [:place(2, at(7, 2), :south)] }.game()
+  now = History { actions: [:place(2, at(7, 2), :south)] }.game()
   expect advice_on_shift(now, at(6, 2), at(6, 2), facing: :east)
     == "Not here: shoppers couldn't reach the counter. Turn the mango stall, or move it."
 }
@@ -64,7 +64,7 @@ test "a road that's broken or completed is reported even on a day that sells out
 }
 
 test "selling out isn't mistaken for breaking his road, and no raid counts as nothing stolen" {
-  saturday = History { moves: idle_days(5) }.game()
+  saturday = History { actions: idle_days(5) }.game()
   expect advice_on_shift(with_bananas_left(saturday, 8), at(7, 5), at(5, 5))
     == "Tree from H6 to F6: +2 customers a day. He'd steal 2 less tonight."
   expect advice_on_shift(with_bananas_left(saturday, 6), at(4, 4), at(8, 0))
@@ -73,7 +73,7 @@ test "selling out isn't mistaken for breaking his road, and no raid counts as no
 
 test "an evening's move ends as a tile's does, and not as a morning's, unless he'd steal more" {
   (mango, far_tree) = (at(6, 2), at(7, 5))
-  monday = History { moves: [:open_market] }.game()
+  monday = History { actions: [:open_market] }.game()
   expect advice_on_shift(monday, mango, mango, facing: :west)
     == "Mango stall at G3, turned west: no more customers. It saves 5 bananas tonight."
 
@@ -82,14 +82,14 @@ test "an evening's move ends as a tile's does, and not as a morning's, unless he
     == "Tree from H6 to D4: no more customers. It won't trouble him tonight."
 
   // With a stall at B2 he'd steal nothing, so there's nothing to say until it looks away.
-  watched = History { moves: [:place(0, at(1, 1), :south), :open_market] }.game()
+  watched = History { actions: [:place(0, at(1, 1), :south), :open_market] }.game()
   expect advice_on_shift(watched, far_tree, at(8, 0)) == "Tree from H6 to I1: no more customers."
   expect advice_on_shift(watched, at(1, 1), at(1, 1), facing: :north)
     == "Lime stall at B2, turned north: no more customers. He'd steal 5 more tonight."
 }
 
 test "when the stand is nearly empty, a move that looks away costs just what he could take" {
-  var evening = with_bananas_left(History { moves: [:place(0, at(1, 1), :south)] }.game(), 16)
+  var evening = with_bananas_left(History { actions: [:place(0, at(1, 1), :south)] }.game(), 16)
   evening.play(:open_market)
   expect advice_on_shift(evening, at(1, 1), at(1, 1), facing: :north)
     == "Lime stall at B2, turned north: no more customers. He'd steal 3 more tonight."

@@ -5,7 +5,7 @@ import ./player {
   advice, color_of, end_turn, hover_over, idle_days, open_game, resume, tally, text_of, tiles,
 }
 import ./rules/careful_player { careful_week }
-import ./rules/game { Move }
+import ./rules/game { Action }
 import ./rules/grid { at }
 import ./rules/history { History }
 
@@ -15,8 +15,8 @@ test "a full market that sells its last banana ends the week with three stars" {
   set_time_limit(120s)
   tab = open_game()
   week = careful_week(2)
-  expect week.moves.last() == some(:open_market)
-  resume(tab, History { ..week, moves: week.moves[..week.moves.size - 1] })
+  expect week.actions.last() == some(:open_market)
+  resume(tab, History { ..week, actions: week.actions[..week.actions.size - 1] })
   tab.click("Open the market")
   expect text_of(tab, "#instruction") == "The gate is open, and 61 customers want a banana."
   tab.click("Skip")
@@ -32,9 +32,9 @@ test "each morning of a busy week announces the customers that the panel promise
   tab = open_game()
   tab.set_frame_rate(1)
   week = careful_week(2)
-  for i, move in week.moves {
-    if move != :open_market { continue }
-    resume(tab, History { ..week, moves: week.moves[..i] })
+  for i, action in week.actions {
+    if action != :open_market { continue }
+    resume(tab, History { ..week, actions: week.actions[..i] })
     promised = text_of(tab, ".customers h2 .figure")
     tab.click("Open the market")
     expect text_of(tab, "#instruction")
@@ -62,7 +62,7 @@ test "the morning's warning of a new road goes by the day's reach" {
 
   // By Wednesday he can jump from the tree at G4 to the bananas, so F5 completes nothing.
   for (days, warning) in [(1, " It completes a road to the bananas!"), (2, ""), (5, "")] {
-    resume(tab, History { number: 3, moves: idle_days(days) })
+    resume(tab, History { number: 3, actions: idle_days(days) })
     tab.click("Tile 2: shade cloth")
     hover_over(tab, "F5")
     expect advice(tab) == "Shade cloth at F5: +7 customers a day.{warning}"
@@ -73,7 +73,7 @@ test "the evening's warning goes by tomorrow's reach, since he can't use a new r
   set_time_limit(120s)
   tab = open_game()
   for (days, warning) in [(0, " It completes a road to the bananas!"), (1, "")] {
-    resume(tab, History { number: 3, moves: idle_days(days) + [:open_market] })
+    resume(tab, History { number: 3, actions: idle_days(days) + [:open_market] })
     tab.click("Tile 2: shade cloth")
     hover_over(tab, "F5")
     expect advice(tab) == "Shade cloth at F5: +7 customers a day.{warning}"
@@ -83,7 +83,7 @@ test "the evening's warning goes by tomorrow's reach, since he can't use a new r
 
 test "a double click on a quiet night doesn't open the next day's market" {
   tab = open_game()
-  resume(tab, History { number: 3, moves: [:open_market] })
+  resume(tab, History { number: 3, actions: [:open_market] })
   tab.double_click("Call it a night")
   expect text_of(tab, "#when") == "Tuesday morning" and not tab.is_visible("Skip")
 }
@@ -96,7 +96,7 @@ fn is_shouting(tab: BrowserTab, square: Str) -> Bool {
 test "in the raid, only a stallholder who sees him shouts, and not before he's seen" {
   set_time_limit(120s)
   tab = open_game()
-  resume(tab, History { moves: [:open_market] })
+  resume(tab, History { actions: [:open_market] })
   tab.click("Let him try")
   wait(1s)
   expect not is_shouting(tab, "E4")
@@ -107,8 +107,8 @@ test "in the raid, only a stallholder who sees him shouts, and not before he's s
 test "the stall that answers him shouts too, and is counted the next morning and in the results" {
   set_time_limit(120s)
   tab = open_game()
-  monday: List<Move> = [:open_market, :place(0, at(1, 1), :south)]
-  resume(tab, History { moves: monday })
+  monday: List<Action> = [:open_market, :place(0, at(1, 1), :south)]
+  resume(tab, History { actions: monday })
   tab.click("Let him try")
   wait(5s)
   expect is_shouting(tab, "B2") and is_shouting(tab, "E4")
@@ -117,7 +117,7 @@ test "the stall that answers him shouts too, and is counted the next morning and
   tab.click("Open the market")
   expect text_of(tab, "#instruction") == "The gate is open, and 8 customers want a banana."
 
-  resume(tab, History { moves: monday + [:let_him_try] + idle_days(6) })
+  resume(tab, History { actions: monday + [:let_him_try] + idle_days(6) })
   expect tab.texts(css("tbody tr"))[0] == "Monday 6 2 0"
 }
 

@@ -37,7 +37,7 @@ test "one pointer alone can put down any tile or piece that it picks up, with no
   tab.set_frame_rate(1)
 
   // In market 2's evening, the melon stall is under his chalk.
-  week = each(History {}, History { number: 2, moves: [:open_market] })
+  week = each(History {}, History { number: 2, actions: [:open_market] })
   resume(tab, week)
   now = week.game()
   for slot in 0..now.hand.size {

@@ -1,5 +1,5 @@
 // The tile or standing piece that the player has picked up, and the square that it's over.
-import ./rules/game { Hindrance, Move }
+import ./rules/game { Hindrance, Action }
 import ./rules/grid { Facing, Spot, turned }
 import ./rules/layout { Piece, gate }
 import ./rules/preview as previews
@@ -204,12 +204,12 @@ pub fn lift_or_place() {
 fn place() {
   spot = @aim else return
   if @preview?.outcome is some(:unchanged) { return put_down() }
-  move: Move = match @lifted {
+  action: Action = match @lifted {
     some(it) => :shift(it.from, spot, it.facing)
     none => :place(@slot else return, spot, @facing)
   }
 
-  if session.play(move) {
+  if session.play(action) {
     sound.placed()
     put_down()
   } else if @held is not none {

@@ -5,7 +5,7 @@ import ./player {
   advice, click_square, end_turn, forecast, has_tree, held_tile, hover_over, idle_days, open_game,
   open_on_a_phone, resume, tally, tap_square, text_of, tiles,
 }
-import ./rules/game { Move }
+import ./rules/game { Action }
 import ./rules/grid { at }
 import ./rules/history { History }
 
@@ -138,7 +138,7 @@ test "the banana stand can't be picked up, and nor can anything after three tile
 
 test "a move shuts him out on Wednesday, and the evening's tile can let him back in" {
   tab = open_game()
-  resume(tab, History { number: 3, moves: idle_days(2) })
+  resume(tab, History { number: 3, actions: idle_days(2) })
   enter_on(tab, "H5")
   hover_over(tab, "F5")
   expect advice(tab)
@@ -190,8 +190,8 @@ test "opening the market puts a piece down, and none comes up while the customer
 test "nothing comes up during the raid or once the week is over, whether or not the move has gone" {
   set_time_limit(120s)
   tab = open_game()
-  morning: List<Move> = if each(false, true) { [:shift(at(6, 0), at(5, 0), :south)] } else { [] }
-  resume(tab, History { moves: idle_days(6) + morning + [:open_market] })
+  morning: List<Action> = if each(false, true) { [:shift(at(6, 0), at(5, 0), :south)] } else { [] }
+  resume(tab, History { actions: idle_days(6) + morning + [:open_market] })
   tab.click("Let him try")
   enter_on(tab, "H6")
   expect advice(tab) == "Pieces can't be moved during the raid." and not is_holding(tab)
@@ -219,7 +219,7 @@ test "a piece under his chalk can't be picked up, unless it's a stall, which can
   tab = open_game()
 
   // His route in market 2 is by F1, G2 and the melon stall at F3.
-  resume(tab, History { number: 2, moves: [:open_market] })
+  resume(tab, History { number: 2, actions: [:open_market] })
   enter_on(tab, "F1")
   expect advice(tab) == "His chalk lands on that piece, so it can't be moved tonight."
   expect not is_holding(tab)
@@ -316,8 +316,8 @@ test "the evening's tile leaves no placement for a move" {
 test "an evening's move that takes a watcher off his route lets him steal what it said" {
   set_time_limit(120s)
   tab = open_game()
-  mango_west: List<Move> = [:shift(at(6, 2), at(6, 2), :west)]
-  resume(tab, History { moves: mango_west + idle_days(1) + [:open_market] })
+  mango_west: List<Action> = [:shift(at(6, 2), at(6, 2), :west)]
+  resume(tab, History { actions: mango_west + idle_days(1) + [:open_market] })
   expect text_of(tab, "#odds") == "Seen by 2, so he'd steal 5"
   enter_on(tab, "G3")
   for _ in 0..3 { tab.press("r") }
@@ -333,7 +333,7 @@ test "an evening's move that takes a watcher off his route lets him steal what i
 
 test "a quiet night's move can complete a road, which he doesn't use tonight" {
   tab = open_game()
-  resume(tab, History { number: 3, moves: [:open_market] })
+  resume(tab, History { number: 3, actions: [:open_market] })
   enter_on(tab, "D2")
   hover_over(tab, "F4")
   expect advice(tab)
@@ -347,7 +347,7 @@ test "a quiet night's move can complete a road, which he doesn't use tonight" {
 test "a stall that's moved across the market in the evening sees him from its new square" {
   set_time_limit(120s)
   tab = open_game()
-  resume(tab, History { number: 3, moves: idle_days(2) + [:open_market] })
+  resume(tab, History { number: 3, actions: idle_days(2) + [:open_market] })
   expect text_of(tab, "#odds") == "Seen by 0, so he'd steal 15"
   enter_on(tab, "C6")
   hover_over(tab, "F5")
@@ -359,7 +359,7 @@ test "a stall that's moved across the market in the evening sees him from its ne
 
 test "ending the evening puts a piece down, even on a quiet night that has no show" {
   tab = open_game()
-  resume(tab, History { number: each(1, 3), moves: [:open_market] })
+  resume(tab, History { number: each(1, 3), actions: [:open_market] })
   enter_on(tab, "E5")
   expect is_holding(tab)
   tab.press("n")

@@ -44,7 +44,7 @@ test "a held Tab goes on past the button that ends the turn" {
 test "a held key ends only one turn" {
   set_time_limit(120s)
   tab = open_game()
-  resume(tab, History { number: 3, moves: [:open_market] })
+  resume(tab, History { number: 3, actions: [:open_market] })
   key = each("enter", "space", "n")
   tab.focus("Call it a night")
   tab.key_down(key)

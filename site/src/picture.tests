@@ -49,7 +49,7 @@ test "the chalk marks the perches on his route and the stallholders who'd see hi
 test "an evening's move shows who would see him after it, and leaves the chalk where it was" {
   set_time_limit(120s)
   tab = open_game()
-  resume(tab, History { moves: [:open_market] })
+  resume(tab, History { actions: [:open_market] })
   wait(3s)
   click_square(tab, "G3")
   hover_over(tab, "B2")
@@ -128,7 +128,7 @@ fn stands_out(patch: [List<TestColor>]) -> Bool {
 test "at night the rows' and columns' names stand out, even by lanterns and in the monkey's view" {
   set_time_limit(5m)
   tab = open_game()
-  resume(tab, History { moves: [:place(4, at(0, 6), :south), :open_market] })
+  resume(tab, History { actions: [:place(4, at(0, 6), :south), :open_market] })
   if each(false, true) { tab.click("Monkey's view") }
   wait(2s)
   for column in "ABCDEFGHI".chars {
@@ -155,7 +155,7 @@ fn pale_corners(tab: BrowserTab, square: Str) -> Int {
 test "at night the aim's corner marks stand out, even by lanterns and in the monkey's view" {
   set_time_limit(120s)
   tab = open_game()
-  resume(tab, History { moves: [:open_market] })
+  resume(tab, History { actions: [:open_market] })
   if each(false, true) { tab.click("Monkey's view") }
   wait(2s)
   for square in ["H2", "B3", "H6"] {
@@ -251,7 +251,7 @@ fn is_stand_full(tab: BrowserTab) -> Bool {
 test "the stand empties as the bananas go" {
   tab = open_game()
   expect is_stand_full(tab)
-  resume(tab, History { moves: idle_days(6) })
+  resume(tab, History { actions: idle_days(6) })
   expect not is_stand_full(tab)
 }
 

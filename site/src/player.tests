@@ -2,7 +2,7 @@
 import json
 import test_tabs { BrowserTab, TestColor, css, open_blank_tab, wait }
 
-import ./rules/game { Move }
+import ./rules/game { Action }
 import ./rules/history { History }
 
 pub fn open_game() -> BrowserTab {
@@ -27,9 +27,9 @@ pub fn resume(tab: BrowserTab, week: History) {
   tab.reload()
 }
 
-// The moves of so many days on which nothing is placed.
-pub fn idle_days(days: Size) -> List<Move> {
-  List.filled_by(2 * days, i => if i % 2 == 0 { Move.open_market } else { :let_him_try })
+// The actions of so many days on which nothing is placed.
+pub fn idle_days(days: Size) -> List<Action> {
+  List.filled_by(2 * days, i => if i % 2 == 0 { Action.open_market } else { :let_him_try })
 }
 
 // The canvas pixel that's `right` and `down` from the center of a square such as "C4".

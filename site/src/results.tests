@@ -65,7 +65,7 @@ test "a raid that empties the stand ends the week early, and the results have ju
 
 test "market 9999 is the last, and market 1 follows it" {
   tab = open_game()
-  resume(tab, History { number: 9999, moves: idle_days(7) })
+  resume(tab, History { number: 9999, actions: idle_days(7) })
   wait(1s)
   tab.click("Next market")
   expect text_of(tab, "#when") == "Monday morning"
@@ -109,7 +109,7 @@ test "choosing a market warns first, refuses a bad number, and empties the hand"
 
 fn begin_the_last_raid(tab: BrowserTab) {
   tab.set_frame_rate(1)
-  resume(tab, History { moves: idle_days(6) + [:open_market] })
+  resume(tab, History { actions: idle_days(6) + [:open_market] })
   tab.click("Let him try")
 }
 
@@ -184,7 +184,7 @@ test "a narrow phone plays a week with no sideways scrolling, and shows all of t
   expect not tab.overflows_horizontally(css("dialog, dialog *:has(table), th, td"))
   expect not tab.overflows_horizontally(css("html"))
 
-  resume(tab, History { number: 3, moves: idle_days(7) })
+  resume(tab, History { number: 3, actions: idle_days(7) })
   expect tab.texts(css("tbody tr"))[0] == "Monday 5 no raid 0"
   expect not tab.overflows_horizontally(css("dialog, dialog *:has(table), th, td"))
 }

@@ -13,10 +13,10 @@ import ./sound
 
 pub type Act = trade(sold: Count) | raid(Caper)
 
-// A move counts as soon as it's made, but the page stays at `before` until its show is over.
+// An action counts as soon as it's taken, but the page stays at `before` until its show is over.
 pub data Show { act: Act, before: rules.Game, began: Moment }
 
-// If another tab makes a move, whatever this one was showing is out of date.
+// If another tab changes the week, whatever this one was showing is out of date.
 live saved = storage.slot("week", History {}, on.outside_change: skip_show())
 live best_scores = storage.slot("best", BestScores {})
 pub var show: Show? = none
@@ -29,9 +29,9 @@ pub live forecast = forecast_for(@game)
 pub live turn = (@game.number, @game.day, @game.phase)
 
 pub live can_undo = @show is none and @saved.value.can_undo()
-pub live is_under_way = @latest.phase != :over and not @saved.value.moves.is_empty()
+pub live is_under_way = @latest.phase != :over and not @saved.value.actions.is_empty()
 
-// Returns false if nothing was changed. A tab that has missed another's moves only catches up,
+// Returns false if nothing was changed. A tab that has missed another's actions only catches up,
 // since the player chose this change for a week that has moved on.
 fn change_week(make_change: pure fn(edit History) -> Bool) -> Bool {
   shown = copy @saved.value
@@ -54,15 +54,15 @@ fn record_score() {
   @best_scores.change(it => it.record(number, score))
 }
 
-// Returns false if the move is against the rules, a show is still on, or this tab was behind.
-pub fn play(move: rules.Move) -> Bool {
+// Returns false if the action is against the rules, a show is still on, or this tab was behind.
+pub fn play(action: rules.Action) -> Bool {
   if @show is not none { return false }
   before = copy @latest
-  if not change_week(week => week.add(move)) { return false }
+  if not change_week(week => week.add(action)) { return false }
   if @latest.phase == :over { record_score() }
-  if move == :open_market {
+  if action == :open_market {
     watch(:trade(@latest.bananas.sold - before.bananas.sold), before)
-  } else if move == :let_him_try and before.raid() is some(raid) {
+  } else if action == :let_him_try and before.raid() is some(raid) {
     watch(:raid(caper_of(before.market.layout, raid)), before)
   }
 

@@ -97,13 +97,13 @@ test "two tabs share the evening's one placement, whether it's a tile or a move"
 
 test "a held piece outlasts another tab's tile, but doesn't turn into one that takes its square" {
   tab = open_game()
-  tree = rules.Move.place(2, at(7, 1), :south)
-  resume(tab, History { moves: [tree] })
+  tree = rules.Action.place(2, at(7, 1), :south)
+  resume(tab, History { actions: [tree] })
   click_square(tab, "H2")
   hover_over(tab, "B1")
-  tab.store(:local, "week", json.encode(History { moves: [tree, :place(1, at(8, 6), :south)] }))
+  tab.store(:local, "week", json.encode(History { actions: [tree, :place(1, at(8, 6), :south)] }))
   expect advice(tab) == "Tree from H2 to B1: no more customers."
-  tab.store(:local, "week", json.encode(History { moves: [:place(1, at(7, 1), :south)] }))
+  tab.store(:local, "week", json.encode(History { actions: [:place(1, at(7, 1), :south)] }))
   expect advice(tab) == "B1: full sun."
 }
 
@@ -114,8 +114,8 @@ fn save_unheard(tab: BrowserTab, week: History) {
 
 test "a tab that's behind catches up, and doesn't let him try a scheme that it never showed" {
   tab = open_game()
-  resume(tab, History { moves: [:open_market] })
-  save_unheard(tab, History { moves: idle_days(1) + [:open_market] })
+  resume(tab, History { actions: [:open_market] })
+  save_unheard(tab, History { actions: idle_days(1) + [:open_market] })
   for _ in 0..2 { tab.tap("Let him try") }
   expect text_of(tab, "#when") == "Tuesday evening" and not tab.is_visible("Skip")
   expect tally(tab) == "12 sold, 283 on display, 5 stolen"
@@ -126,14 +126,14 @@ test "a tab that's behind catches up, and doesn't let him try a scheme that it n
 
 test "a tab that's behind doesn't place a tile from a hand that it never showed" {
   tab = open_game()
-  save_unheard(tab, History { moves: idle_days(1) })
+  save_unheard(tab, History { actions: idle_days(1) })
   place(tab, "Tile 3: tree", "H2")
   expect text_of(tab, "#when") == "Tuesday morning" and tiles(tab).size == 5
 }
 
 test "a tab that's behind doesn't move a piece in a morning that it never showed" {
   tab = open_game()
-  save_unheard(tab, History { moves: idle_days(1) })
+  save_unheard(tab, History { actions: idle_days(1) })
   click_square(tab, "C5")
   for _ in 0..2 { click_square(tab, "F6") }
   expect text_of(tab, "#when") == "Tuesday morning" and has_tree(tab, "C5")
@@ -142,7 +142,7 @@ test "a tab that's behind doesn't move a piece in a morning that it never showed
 
 test "a tab that's behind doesn't open the market in a week that another tab began" {
   tab = open_game()
-  resume(tab, History { moves: idle_days(2) })
+  resume(tab, History { actions: idle_days(2) })
   save_unheard(tab, History { number: 2 })
   tab.click("Open the market")
   expect tab.is_visible("Market 2") and tally(tab) == "0 sold, 300 on display, 0 stolen"
@@ -151,23 +151,23 @@ test "a tab that's behind doesn't open the market in a week that another tab beg
 test "a tab that's behind doesn't take back a tile that it never showed" {
   tab = open_game()
   place(tab, "Tile 3: tree", "H2")
-  save_unheard(tab, History { moves: [:place(2, at(7, 1), :south), :place(3, at(1, 0), :south)] })
+  save_unheard(tab, History { actions: [:place(2, at(7, 1), :south), :place(3, at(1, 0), :south)] })
   tab.click("Undo")
   expect tiles(tab).size == 3
 }
 
 test "a tab that catches up from one evening to the next shows the chalk, and not his road" {
   tab = open_game()
-  resume(tab, History { moves: [:open_market] })
+  resume(tab, History { actions: [:open_market] })
   tab.click("Monkey's view")
-  save_unheard(tab, History { moves: idle_days(1) + [:open_market] })
+  save_unheard(tab, History { actions: idle_days(1) + [:open_market] })
   tab.click("Let him try")
   expect tab.attribute("Monkey's view", "aria-pressed") == "false"
 }
 
 test "a tree that's held as a tab catches up doesn't turn into the next day's lanterns" {
   tab = open_game()
-  save_unheard(tab, History { moves: idle_days(1) })
+  save_unheard(tab, History { actions: idle_days(1) })
   place(tab, "Tile 3: tree", "H2")
   click_square(tab, "H2")
   expect tiles(tab).size == 5
@@ -177,12 +177,12 @@ test "a tree that's held as a tab catches up doesn't turn into the next day's la
 fn some_turns() -> List<History> {
   [
     History {},
-    History { moves: [:open_market] },
-    History { moves: idle_days(1) },
-    History { moves: idle_days(1) + [:open_market] },
+    History { actions: [:open_market] },
+    History { actions: idle_days(1) },
+    History { actions: idle_days(1) + [:open_market] },
     History { number: 4 },
-    History { number: 4, moves: [:open_market] },
-    History { moves: [:place(2, at(3, 3), :south), :open_market] },
+    History { number: 4, actions: [:open_market] },
+    History { actions: [:place(2, at(3, 3), :south), :open_market] },
   ]
 }
 
@@ -206,8 +206,8 @@ test "wherever another tab takes the week, no tile stays held and no new scheme 
 
 test "results that were left open in a tab don't wipe out the week that another tab began" {
   tab = open_game()
-  resume(tab, History { moves: idle_days(7) })
-  save_unheard(tab, History { number: 2, moves: idle_days(4) })
+  resume(tab, History { actions: idle_days(7) })
+  save_unheard(tab, History { number: 2, actions: idle_days(4) })
   wait(1s)
   tab.click("Next market")
   expect text_of(tab, "#when") == "Friday morning" and tab.is_visible("Market 2")
@@ -215,7 +215,7 @@ test "results that were left open in a tab don't wipe out the week that another 
 
 test "a tab that's behind warns of the week that it would give up, and then starts a new one" {
   tab = open_game()
-  save_unheard(tab, History { number: 2, moves: idle_days(4) })
+  save_unheard(tab, History { number: 2, actions: idle_days(4) })
   tab.click("Market 1")
   tab.click("Start")
   expect text_of(tab, "#when") == "Friday morning"
@@ -230,7 +230,7 @@ test "a save that can't be read starts a new week, and one that cheats is held t
   tab.reload()
   expect tiles(tab).size == 5
 
-  cheat = History { moves: [:place(2, at(4, 4), :south), :open_market, :open_market] }
+  cheat = History { actions: [:place(2, at(4, 4), :south), :open_market, :open_market] }
   tab.store(:local, "week", json.encode(cheat))
   tab.reload()
   expect tiles(tab).size == 5 and tally(tab) == "6 sold, 294 on display, 0 stolen"

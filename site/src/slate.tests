@@ -32,7 +32,7 @@ test "the forecast goes by the day's reach, and there's none when the week is ov
     (2, "Tonight he'd be seen by 0, and steal 15."),
     (7, ""),
   ] {
-    resume(tab, History { number: 3, moves: idle_days(days) })
+    resume(tab, History { number: 3, actions: idle_days(days) })
     expect forecast(tab) == expected
   }
 }

@@ -52,7 +52,7 @@ test "a spare is an ordinary tile, which outlasts a reload and an undo, but not 
   set_time_limit(120s)
   tab = open_game()
   week = walled_in_evening([1, 3, 4])
-  resume(tab, History { ..week, moves: week.moves[..week.moves.size - 1] })
+  resume(tab, History { ..week, actions: week.actions[..week.actions.size - 1] })
   expect tiles(tab) == ["Mango stall", "Plum stall"]
   end_turn(tab, "Open the market")
   with_spare: List<Text> = ["Mango stall", "Lantern string", "Plum stall"]

@@ -2,7 +2,7 @@ import test_tabs { BrowserTab, css, wait }
 
 import ./player { click_square, color_of, hover_over, idle_days, open_game, resume }
 import ./reader { number_on }
-import ./rules/game { Move }
+import ./rules/game { Action }
 import ./rules/grid { at }
 import ./rules/history { History }
 
@@ -60,9 +60,9 @@ test "the monkey's view grows with his reach, on Wednesday and again on Saturday
   tab = open_game()
 
   // G3 and H6 are each across a gap of one square, and the cloth at F7 is a knight's move away.
-  cloth: List<Move> = [:place(1, at(5, 6), :south)]
+  cloth: List<Action> = [:place(1, at(5, 6), :south)]
   for (days, expected) in [(1, "C5"), (2, "C5 G3 H6"), (4, "C5 G3 H6"), (5, "C5 G3 H6 F7")] {
-    resume(tab, History { moves: cloth + idle_days(days) })
+    resume(tab, History { actions: cloth + idle_days(days) })
     tab.click("Monkey's view")
     wait(200ms)
     expect ["C5", "G3", "H6", "F7"].filter(it => ring_at(tab, it) != "none").join(" ") == expected

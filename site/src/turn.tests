@@ -5,7 +5,7 @@ import ./player {
   advice, click_square, end_turn, hover_over, idle_days, open_game, place, resume, tally, text_of,
   tiles,
 }
-import ./rules/game { Move, avenue, evening_among }
+import ./rules/game { Action, avenue, evening_among }
 import ./rules/grid { at }
 import ./rules/history { History }
 import ./rules/walled_in { walled_in_evening }
@@ -54,7 +54,7 @@ test "a double click opens the market without wasting the answer" {
 
 test "a double tap on a quiet night doesn't open the next day's market" {
   tab = open_game()
-  resume(tab, History { number: 3, moves: [:open_market] })
+  resume(tab, History { number: 3, actions: [:open_market] })
   for _ in 0..2 { tab.tap(css(".turn .primary")) }
   expect text_of(tab, "#when") == "Tuesday morning" and not tab.is_visible("Skip")
 }
@@ -72,17 +72,17 @@ test "however the button is pressed twice, on any kind of turn, just one turn en
   set_time_limit(120s)
   tab = open_game()
   tab.set_frame_rate(1)
-  turns: List<(History, Move)> = [
+  turns: List<(History, Action)> = [
     (History {}, :open_market),
-    (History { moves: [:open_market] }, :let_him_try),
-    (History { number: 3, moves: [:open_market] }, :let_him_try),
+    (History { actions: [:open_market] }, :let_him_try),
+    (History { number: 3, actions: [:open_market] }, :let_him_try),
   ]
-  for (week, move) in turns {
+  for (week, action) in turns {
     for way in ["click", "tap", "enter", "space", "n"] {
       resume(tab, week)
       press_twice(tab, way)
       expect tab.stored(:local, "week")
-        == json.encode(History { ..week, moves: week.moves + [move] })
+        == json.encode(History { ..week, actions: week.actions + [action] })
     }
   }
 
@@ -184,7 +184,7 @@ test "every evening of the week states his reach, shows his scheme and takes jus
 
 test "a night with no route has its one tile too, and a road that it opens isn't used" {
   tab = open_game()
-  resume(tab, History { number: 3, moves: [:open_market] })
+  resume(tab, History { number: 3, actions: [:open_market] })
   place(tab, "Tile 2: shade cloth", "F5")
   expect tiles(tab).size == 4 and tab.count(css("button.tile:disabled")) == 4
   tab.click("Call it a night")
@@ -193,7 +193,7 @@ test "a night with no route has its one tile too, and a road that it opens isn't
 
 test "once the tile of a quiet night has opened a road, the page stops saying that there's none" {
   tab = open_game()
-  resume(tab, History { number: 3, moves: [:open_market] })
+  resume(tab, History { number: 3, actions: [:open_market] })
   place(tab, "Tile 2: shade cloth", "F5")
   expect text_of(tab, ".news") == "There's a road to the bananas now, but he keeps to the chalk."
   expect text_of(tab, "#instruction") == "Your tile is in place, and tonight is still safe."
@@ -216,9 +216,9 @@ test "on every kind of turn, the instruction changes when the last tile has been
 }
 
 test "the instruction mentions moving just while a piece can still be moved" {
-  shift = Move.shift(at(2, 4), at(5, 5), :south)
-  three_tiles: List<Move> = [1, 2, 3].map(slot => Move.place(slot, at(slot, 0), :south))
-  turns: List<(List<Move>, Bool)> = [
+  shift = Action.shift(at(2, 4), at(5, 5), :south)
+  three_tiles: List<Action> = [1, 2, 3].map(slot => Action.place(slot, at(slot, 0), :south))
+  turns: List<(List<Action>, Bool)> = [
     ([], true),
     (three_tiles[..2], true),
     (three_tiles, false),
@@ -230,30 +230,30 @@ test "the instruction mentions moving just while a piece can still be moved" {
     ([:open_market, :shift(at(7, 5), at(5, 5), :south)], false),
     ([shift, :open_market, :let_him_try], true),
   ]
-  for (moves, may_move) in turns {
-    expect instruction(History { moves }.game()).contains("move") == may_move
+  for (actions, may_move) in turns {
+    expect instruction(History { actions }.game()).contains("move") == may_move
   }
 }
 
 test "the evening's instruction suggests only what's in the hand and fits, and explains a spare" {
   set_time_limit(120s)
-  (stall, lanterns) = (Move.place(0, at(7, 1), :south), Move.place(4, at(8, 0), :south))
+  (stall, lanterns) = (Action.place(0, at(7, 1), :south), Action.place(4, at(8, 0), :south))
   chalk = "He'll keep to the chalk."
   evenings: List<(History, Text)> = [
-    (History { moves: [:open_market] }, "{chalk} Face a stall at his route."),
-    (History { moves: [lanterns, :open_market] }, "{chalk} Face a stall at his route."),
+    (History { actions: [:open_market] }, "{chalk} Face a stall at his route."),
+    (History { actions: [lanterns, :open_market] }, "{chalk} Face a stall at his route."),
     (
-      History { moves: [stall, :open_market] },
+      History { actions: [stall, :open_market] },
       "{chalk} None of your tiles can trouble him tonight.",
     ),
     (
-      History { moves: [stall, lanterns, :open_market] },
+      History { actions: [stall, lanterns, :open_market] },
       "{chalk} None of your tiles can trouble him tonight.",
     ),
 
     // Lanterns would help on this Wednesday, but they've been spent.
     (
-      History { number: 3, moves: idle_days(2) + [:place(3, at(0, 0), :south), :open_market] },
+      History { number: 3, actions: idle_days(2) + [:place(3, at(0, 0), :south), :open_market] },
       "{chalk} Face a stall at his route.",
     ),
 
@@ -288,9 +288,9 @@ test "a quiet night's instruction explains a spare too" {
 }
 
 test "a quiet night's instruction offers the move, and doesn't call a move a tile" {
-  (shift, tile) = (Move.shift(at(3, 1), at(0, 0), :south), Move.place(1, at(8, 0), :south))
+  (shift, tile) = (Action.shift(at(3, 1), at(0, 0), :south), Action.place(1, at(8, 0), :south))
   safe = "He can't find a way, so tonight is safe. The evening's tile is yours to spend."
-  turns: List<(List<Move>, Text)> = [
+  turns: List<(List<Action>, Text)> = [
     ([:open_market], "{safe} You may move a piece instead."),
     ([shift, :open_market], safe),
     ([:open_market, shift], "Your move is made, and tonight is still safe."),
@@ -304,16 +304,16 @@ test "a quiet night's instruction offers the move, and doesn't call a move a til
       "Your tile is in place, and tonight is still safe.",
     ),
   ]
-  for (moves, expected) in turns {
-    expect instruction(History { number: 3, moves }.game()) == expected
+  for (actions, expected) in turns {
+    expect instruction(History { number: 3, actions }.game()) == expected
   }
 }
 
 test "the evening's instruction suggests only what would save bananas tonight" {
   set_time_limit(120s)
-  stalls: List<Move> = [:place(0, at(1, 6), :north), :place(2, at(2, 6), :east)]
+  stalls: List<Action> = [:place(0, at(1, 6), :north), :place(2, at(2, 6), :east)]
   no_answer = "None of your tiles can trouble him tonight."
-  evenings: List<(MarketNumber, List<Move>, Text)> = [
+  evenings: List<(MarketNumber, List<Action>, Text)> = [
     (1, [], "Face a stall at his route."),
     (1, [:place(0, at(8, 6), :west)], no_answer),
     (1, [:shift(at(6, 2), at(6, 2), :west)], "As things stand, he'll leave with nothing."),
@@ -322,8 +322,8 @@ test "the evening's instruction suggests only what would save bananas tonight" {
     (3, idle_days(2) + stalls, "Light his route with lanterns."),
   ]
   tab = open_game()
-  for (number, moves, answer) in evenings {
-    week = History { number, moves: moves + [:open_market] }
+  for (number, actions, answer) in evenings {
+    week = History { number, actions: actions + [:open_market] }
     resume(tab, week)
     or_move = if week.game().has_shifted { "" } else { " You may move a piece instead." }
     expect text_of(tab, "#instruction") == "He'll keep to the chalk. {answer}{or_move}"
@@ -336,7 +336,7 @@ test "the evening's instruction suggests only what would save bananas tonight" {
 
 test "a quiet night's instruction tells a move from a tile, after a reload or an undo" {
   tab = open_game()
-  resume(tab, History { number: 3, moves: [:open_market] })
+  resume(tab, History { number: 3, actions: [:open_market] })
   for square in ["D2", "A1"] { click_square(tab, square) }
   tab.reload()
   expect text_of(tab, "#instruction") == "Your move is made, and tonight is still safe."

@@ -30,7 +30,7 @@ test "every screen fits every width, with a mouse or a touch screen" {
   tab.set_frame_rate(1)
 
   // Wednesday has the longest name, and this market the longest number.
-  resume(tab, History { number: 9999, moves: idle_days(2) })
+  resume(tab, History { number: 9999, actions: idle_days(2) })
   expect_to_fit(tab, "a morning")
   tab.click("Open the market")
   expect_to_fit(tab, "a show")
@@ -43,13 +43,13 @@ test "every screen fits every width, with a mouse or a touch screen" {
   tab.click("Keys")
   expect_to_fit(tab, "How to play")
 
-  resume(tab, History { number: 3, moves: [:open_market] })
+  resume(tab, History { number: 3, actions: [:open_market] })
   expect_to_fit(tab, "a quiet night")
   resume(tab, busy_saturday())
   tab.click("Tile 5: tree")
   for key in ["up", "up", "up", "up", "up", "up", "left"] { tab.press(key) }
   expect tab.count(css(".figure b")) > 0
   expect_to_fit(tab, "a busy market's preview")
-  resume(tab, History { number: 3, moves: idle_days(7) })
+  resume(tab, History { number: 3, actions: idle_days(7) })
   expect_to_fit(tab, "the results")
 }

@@ -1,7 +1,7 @@
-// A player who tries every move, and weighs the customers that it brings against tonight's raid.
-// It shows that the stars can be earned.
+// A player who tries every placement, and weighs the customers that it brings against tonight's
+// raid. It shows that the stars can be earned.
 import ./customers { crowd_for }
-import ./game { Game, Move, dropped_a_witness }
+import ./game { Game, Action, dropped_a_witness }
 import ./grid { Facing, all_spots }
 import ./history { History }
 import ./monkey { plan, witnesses }
@@ -14,22 +14,22 @@ fn feared_loss(now: Game) -> Int {
   max(Int(now.day.armful) - dropped_a_witness * witnesses(now.market.layout, route).size, 0)
 }
 
-fn worth_after(now: Game, move: Move) -> Int? {
+fn worth_after(now: Game, action: Action) -> Int? {
   var after = copy now
-  after.play(move) catch _ { return none }
+  after.play(action) catch _ { return none }
   days_left = 7 - after.diary.size
   days_left * crowd_for(after.market.layout).total() - 2 * feared_loss(after)
 }
 
 // The first tile is always a stall, and it's kept back for the evening.
-fn best_placement(now: Game, may_shift: Bool) -> Move? {
-  var choices = List<(Move, Int)>()
+fn best_placement(now: Game, may_shift: Bool) -> Action? {
+  var choices = List<(Action, Int)>()
   for slot in (if now.phase == :morning { 1 } else { 0 })..now.hand.size {
     sides = if now.hand[slot] is some(:stall(_, _)) { Facing.all.size } else { 1 }
     for spot in all_spots() {
       for facing in Facing.all[..sides] {
-        move = Move.place(slot, spot, facing)
-        choices.push((move, worth_after(now, move) else continue))
+        action = Action.place(slot, spot, facing)
+        choices.push((action, worth_after(now, action) else continue))
       }
     }
   }
@@ -39,8 +39,8 @@ fn best_placement(now: Game, may_shift: Bool) -> Move? {
     sides = if piece is :stall(_, _) { Facing.all.size } else { 1 }
     for to in all_spots() {
       for facing in Facing.all[..sides] {
-        move = Move.shift(from, to, facing)
-        choices.push((move, worth_after(now, move) else continue))
+        action = Action.shift(from, to, facing)
+        choices.push((action, worth_after(now, action) else continue))
       }
     }
   }
@@ -49,15 +49,15 @@ fn best_placement(now: Game, may_shift: Bool) -> Move? {
 }
 
 pub fn careful_week(number: MarketNumber, may_shift: Bool = false) -> History {
-  var now = Game(number), moves = List<Move>()
+  var now = Game(number), actions = List<Action>()
   while now.phase != :over {
-    end_of_turn: Move = if now.phase == :morning { :open_market } else { :let_him_try }
-    move = best_placement(now, may_shift) else end_of_turn
-    now.play(move) catch _ { panic("a move that was tried is refused") }
-    moves.push(move)
+    end_of_turn: Action = if now.phase == :morning { :open_market } else { :let_him_try }
+    action = best_placement(now, may_shift) else end_of_turn
+    now.play(action) catch _ { panic("an action that was tried is refused") }
+    actions.push(action)
   }
 
-  History { number, moves }
+  History { number, actions }
 }
 
 test "care earns at least two stars from each of the openings" {

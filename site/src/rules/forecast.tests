@@ -1,5 +1,5 @@
 import ./busy_week { busy_saturday }
-import ./game { Move }
+import ./game { Action }
 import ./grid { Facing, Spot, at }
 import ./week { MarketNumber }
 
@@ -30,8 +30,8 @@ test "every morning's forecast is what the diary says after an unanswered night"
     for i in 0..3 {
       (slot, spot, facing) = left.pop() else break
       from = game.market.layout.pieces.key_at(slot + 1)
-      move: Move = if i == 0 { :shift(from, spot, facing) } else { :place(slot, spot, facing) }
-      _ = game.play(move) catch _ {}
+      action: Action = if i == 0 { :shift(from, spot, facing) } else { :place(slot, spot, facing) }
+      _ = game.play(action) catch _ {}
     }
 
     forecast = forecast_for(game)

@@ -1,4 +1,4 @@
-// A week at the market, as the moves that the player makes and what comes of them.
+// A week at the market, as the actions that the player takes and what comes of them.
 import json { Json }
 
 import ./bananas { Bananas, Count }
@@ -16,13 +16,13 @@ pub const tiles_in_answer = 1
 pub const dropped_a_witness = 5
 
 // A shift is what the player calls moving a piece. One to the same square turns a stall.
-pub type Move =
+pub type Action =
   | place(slot: Int, spot: Spot, facing: Facing)
   | shift(from: Spot, to: Spot, facing: Facing)
   | open_market
   | let_him_try
 
-pub Move is Json
+pub Action is Json
 
 pub type Mistake = out_of_turn | no_such_tile | no_change
 
@@ -110,17 +110,17 @@ pub fn Game.new(number: MarketNumber) -> Game {
   }
 }
 
-pub fn Game.play(edit self, move: Move) {
+pub fn Game.play(edit self, action: Action) {
   spec before = old self
 
   claim never panics
   claim terminates
 
-  // Every fair move is accepted, and any other changes nothing.
-  claim succeeds == is_fair(before, move)
+  // Every fair action is accepted, and any other changes nothing.
+  claim succeeds == is_fair(before, action)
   claim if fails { identical(self, before) }
   claim if succeeds {
-    match move {
+    match action {
       :place(slot, spot, facing) => is_after_placing(before, self, slot, spot, facing)
       :shift(from, to, facing) => is_after_shifting(before, self, from, to, facing)
       :open_market => is_after_trade(before, self)
@@ -129,40 +129,40 @@ pub fn Game.play(edit self, move: Move) {
   }
 
   // His reach stays as it was stated in the morning, until the raid is over.
-  claim @day == old @day or move == :let_him_try
+  claim @day == old @day or action == :let_him_try
 
   // Nothing is stolen until the player lets him try a route that's in chalk, and then no more than
   // his armful. Nothing is sold but when the market opens, and no banana ever comes back.
   claim @bananas.stolen == old @bananas.stolen
-    or (move == :let_him_try and (old @phase) is :evening(:route(_)))
+    or (action == :let_him_try and (old @phase) is :evening(:route(_)))
   claim 0 <= @bananas.stolen - old @bananas.stolen <= (old @day).armful
-  claim @bananas.sold == old @bananas.sold or move == :open_market
+  claim @bananas.sold == old @bananas.sold or action == :open_market
   claim @bananas.sold >= old @bananas.sold
 
   // What has been built stays as it is, but for the one piece that a shift names, and that isn't
   // lost or doubled.
   claim every spot, piece in before.market.layout.pieces {
     @market.layout.pieces.get(spot) == piece
-      or (move is :shift(from, to, facing)
+      or (action is :shift(from, to, facing)
         and spot == from
         and @market.layout.pieces.get(to) == piece.turned_to(facing))
   }
 
-  claim move is :place(_, _, _) or @market.layout.pieces.size == before.market.layout.pieces.size
+  claim action is :place(_, _, _) or @market.layout.pieces.size == before.market.layout.pieces.size
 
   // After a shift, there's no other until the next day.
-  claim if succeeds and move is :shift(_, _, _) { not before.has_shifted and @has_shifted }
+  claim if succeeds and action is :shift(_, _, _) { not before.has_shifted and @has_shifted }
   claim if before.has_shifted and @day == before.day { @has_shifted }
 
   // An evening takes one placement, whether a tile or a shift, and neither makes him plan again.
-  claim if succeeds and before.phase is :evening(_) and move != :let_him_try {
+  claim if succeeds and before.phase is :evening(_) and action != :let_him_try {
     before.tiles_left == 1 and @tiles_left == 0 and @phase == before.phase
   }
 
   // A week that's over stays over.
   claim if before.phase == :over { fails }
 
-  match (move, copy @phase) {
+  match (action, copy @phase) {
     (:place(slot, spot, facing), _) if @tiles_left > 0 => @place(slot, spot, facing)
     (:shift(from, to, facing), _) => @shift(from, to, facing)
     (:open_market, :morning) => @open_market()

@@ -14,10 +14,10 @@ import ./walled_in { walled_in_evening }
 //     5 ..T##....
 //     6 .......T.
 //     7 .........
-fn played(moves: [Move], number: MarketNumber = 1) -> Game {
+fn played(actions: [Action], number: MarketNumber = 1) -> Game {
   var game = Game(number)
-  for move in moves {
-    game.play(move) catch _ { panic("a move was refused") }
+  for action in actions {
+    game.play(action) catch _ { panic("an action was refused") }
   }
 
   game
@@ -183,7 +183,7 @@ test "the last banana ends the week early, whether it's sold or stolen" {
   expect robbed.phase == :over and counts(robbed) == (297, 3, 0)
 }
 
-const tree_to_f6 = Move.shift(at(2, 4), at(5, 5), :south)
+const tree_to_f6 = Action.shift(at(2, 4), at(5, 5), :south)
 
 test "a shift uses a placement and no tile, and leaves the old square empty" {
   game = played([tree_to_f6])
@@ -192,7 +192,7 @@ test "a shift uses a placement and no tile, and leaves the old square empty" {
 }
 
 test "there's one shift a day, in a turn that has a placement left, and never of the stand" {
-  cloth = Move.shift(at(3, 4), at(0, 0), :south)
+  cloth = Action.shift(at(3, 4), at(0, 0), :south)
   var game = played([tree_to_f6])
   expect game.play(cloth) fails Hindrance.has_shifted
   game.play(:open_market)
@@ -201,7 +201,7 @@ test "there's one shift a day, in a turn that has a placement left, and never of
   expect game.play(cloth) fails Hindrance.has_shifted
   game = played([:open_market, :place(2, at(7, 1), :south)])
   expect game.play(cloth) fails Hindrance.has_answered
-  game = played([1, 2, 3].map(slot => Move.place(slot, at(slot, 0), :south)))
+  game = played([1, 2, 3].map(slot => Action.place(slot, at(slot, 0), :south)))
   expect game.play(cloth) fails Hindrance.no_placements
 
   game = played([tree_to_f6, :open_market, :let_him_try])
@@ -235,7 +235,7 @@ test "with the cloth gone from the banana counter, no shade is joined to it" {
 test "with a shift on each of three mornings, he's shut out even on Sunday" {
   var game = Game(3)
   for (from, to) in [(at(3, 1), at(0, 0)), (at(6, 3), at(8, 0)), (at(2, 5), at(0, 6))] {
-    for move in [Move.shift(from, to, :east), :open_market, :let_him_try] { game.play(move) }
+    for action in [Action.shift(from, to, :east), :open_market, :let_him_try] { game.play(action) }
   }
 
   for i in 0..7 {
@@ -245,7 +245,7 @@ test "with a shift on each of three mornings, he's shut out even on Sunday" {
   expect game.day == :sunday and game.phase is :evening(:dead_end(_))
 }
 
-const mango_west = Move.shift(at(6, 2), at(6, 2), :west)
+const mango_west = Action.shift(at(6, 2), at(6, 2), :west)
 
 test "a shift that's saved for the evening is its one answer, and he doesn't plan again" {
   var game = played([:open_market, mango_west])
@@ -258,7 +258,7 @@ test "a shift that's saved for the evening is its one answer, and he doesn't pla
 }
 
 test "three tiles in the morning leave the shift for the evening, but not the banana stand's" {
-  var game = played([1, 2, 3].map(slot => Move.place(slot, at(slot, 0), :south)) + [:open_market])
+  var game = played([1, 2, 3].map(slot => Action.place(slot, at(slot, 0), :south)) + [:open_market])
   expect game.play(:shift(banana_stand, banana_stand, :west)) fails Hindrance.banana_stand
   expect game.play(mango_west) succeeds
 }

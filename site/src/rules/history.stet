@@ -1,46 +1,48 @@
-// A game is kept as its moves. Playing them again is the only way back to it, so neither Undo nor a
-// saved game can get round the rules.
+// A game is kept as its actions. Playing them again is the only way back to it, so neither Undo nor
+// a saved game can get round the rules.
 import json { Json }
 
-import ./game { Game, Move, is_fair }
+import ./game { Game, Action, is_fair }
 import ./week { MarketNumber }
 
-pub data History { number: MarketNumber = 1, moves: List<Move> = [] }
-pub History is Json
+pub data History { number: MarketNumber = 1, actions: List<Action> = [] }
 
-// A move against the rules, which only a damaged save could hold, is passed over.
+// The saves in players' browsers have an older name for the list.
+pub History is Json { actions as "moves" }
+
+// An action against the rules, which only a damaged save could hold, is passed over.
 pub fn History.game(self) -> Game {
   var replayed = Game(@number)
-  for move in @moves {
-    replayed.play(move) catch _ { continue }
+  for action in @actions {
+    replayed.play(action) catch _ { continue }
   }
 
   replayed
 }
 
-// Returns false, and records nothing, if the move is against the rules.
-pub fn History.add(edit self, move: Move) -> Bool {
-  claim result == is_fair((old self).game(), move)
+// Returns false, and records nothing, if the action is against the rules.
+pub fn History.add(edit self, action: Action) -> Bool {
+  claim result == is_fair((old self).game(), action)
   claim @number == old @number
-  claim @moves == if result { old @moves + [move] } else { old @moves }
+  claim @actions == if result { old @actions + [action] } else { old @actions }
 
   var current = @game()
-  current.play(move) catch _ { return false }
-  @moves.push(move)
+  current.play(action) catch _ { return false }
+  @actions.push(action)
   true
 }
 
 // Only a tile or a shift can be taken back. Once the player has seen the scheme or the raid, it
 // stands.
-pub fn History.can_undo(self) -> Bool { @moves.last() is some(:place(_, _, _) | :shift(_, _, _)) }
+pub fn History.can_undo(self) -> Bool { @actions.last() is some(:place(_, _, _) | :shift(_, _, _)) }
 
 pub fn History.undo(edit self) {
   claim @number == old @number
-  claim match (old @moves).last() {
-    some(:place(slot, spot, facing)) => @moves + [:place(slot, spot, facing)] == old @moves
-    some(:shift(from, to, facing)) => @moves + [:shift(from, to, facing)] == old @moves
-    else => @moves == old @moves
+  claim match (old @actions).last() {
+    some(:place(slot, spot, facing)) => @actions + [:place(slot, spot, facing)] == old @actions
+    some(:shift(from, to, facing)) => @actions + [:shift(from, to, facing)] == old @actions
+    else => @actions == old @actions
   }
 
-  if @can_undo() { _ = @moves.pop() }
+  if @can_undo() { _ = @actions.pop() }
 }

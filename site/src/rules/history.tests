@@ -9,26 +9,26 @@ test "undo takes back tiles, but never the opening of the market" {
   expect history.add(:place(2, at(1, 0), :south))
   history.undo()
   history.undo()
-  expect history.moves == [:place(1, at(0, 0), :south), :open_market]
+  expect history.actions == [:place(1, at(0, 0), :south), :open_market]
 }
 
-test "a refused move isn't recorded" {
+test "a refused action isn't recorded" {
   var history = History {}
-  expect not history.add(:let_him_try) and history.moves.is_empty()
+  expect not history.add(:let_him_try) and history.actions.is_empty()
 }
 
 type Slot = Int where 0 <= it < 5
 type Step = place(Slot, Spot, Facing) | shift(piece: u8, Spot, Facing) | end_turn | undo | reload
 type Steps = List<Step> where it.size <= 30
 
-fn try_in_both(move: Move, edit history: History, edit now: Game, edit earlier: List<Game>) {
+fn try_in_both(action: Action, edit history: History, edit now: Game, edit earlier: List<Game>) {
   before = copy now
-  now.play(move) catch _ {
-    expect not history.add(move)
+  now.play(action) catch _ {
+    expect not history.add(action)
     return
   }
 
-  expect history.add(move)
+  expect history.add(action)
   earlier.push(before)
 }
 
@@ -44,13 +44,13 @@ test "a history comes back to the game that was played, through undo and reloads
         try_in_both(:place(slot, spot, facing), edit history, edit now, edit earlier)
       :shift(piece, to, facing) => {
         standing = now.market.layout.pieces.keys()
-        move = Move.shift(standing[piece % standing.size], to, facing)
-        try_in_both(move, edit history, edit now, edit earlier)
+        action = Action.shift(standing[piece % standing.size], to, facing)
+        try_in_both(action, edit history, edit now, edit earlier)
       }
       :end_turn => {
-        move: Move = if now.phase == :morning { :open_market } else { :let_him_try }
-        expect history.add(move) == (now.phase != :over)
-        if now.phase != :over { now.play(move) }
+        action: Action = if now.phase == :morning { :open_market } else { :let_him_try }
+        expect history.add(action) == (now.phase != :over)
+        if now.phase != :over { now.play(action) }
         earlier.clear()
       }
       :undo => {
@@ -68,15 +68,15 @@ test "a history comes back to the game that was played, through undo and reloads
 
 // Players have saves like this in their browsers, so it has to go on meaning the same week.
 test "a week that was saved by the first version is read back" {
-  moves = `[{"place":[0,{"column":1,"row":1},"west"]},"open_market","let_him_try","open_market"]`
-  game = json.decode<History>(`{"number":1,"moves":` + moves + "}").game()
+  actions = `[{"place":[0,{"column":1,"row":1},"west"]},"open_market","let_him_try","open_market"]`
+  game = json.decode<History>(`{"number":1,"moves":` + actions + "}").game()
   expect game.market.layout.pieces.get(at(1, 1)) == some(:stall(:lime, :west))
   expect game.day == :tuesday and game.phase is :evening(_)
 }
 
 test "a shift is read back from a save" {
-  moves = `[{"shift":[{"column":6,"row":2},{"column":6,"row":3},"north"]}]`
-  game = json.decode<History>(`{"number":1,"moves":` + moves + "}").game()
+  actions = `[{"shift":[{"column":6,"row":2},{"column":6,"row":3},"north"]}]`
+  game = json.decode<History>(`{"number":1,"moves":` + actions + "}").game()
   expect game.market.layout.pieces.get(at(6, 3)) == some(:stall(:mango, :north))
   expect not game.market.layout.pieces.has(at(6, 2)) and game.has_shifted
 }
@@ -84,13 +84,13 @@ test "a shift is read back from a save" {
 // These figures come from the version that had no spare tiles.
 test "a saved week with two unanswerable nights opens with the same layout and bananas" {
   wednesday = walled_in_evening([1, 3, 4])
-  later: List<Move> = [
+  later: List<Action> = [
     :let_him_try,
     :place(1, at(0, 0), :south), :place(2, at(2, 0), :south), :place(3, at(5, 0), :south),
     :open_market, :let_him_try,
     :open_market, :place(1, at(6, 0), :south), :let_him_try,
   ]
-  game = History { ..wednesday, moves: wednesday.moves + later }.game()
+  game = History { ..wednesday, actions: wednesday.actions + later }.game()
   built: List<(Text, Piece)> = [
     ("D7", :stall(:coconut, :east)), ("F7", :tree), ("F6", :tree),
     ("F5", :stall(:melon, :west)), ("D5", :tree),
@@ -118,12 +118,12 @@ test "a busy week that was saved before moves opens with the same layout and ban
 
 // These figures come from the version in which pieces moved only in the morning.
 test "a week that was saved with morning moves opens with the same layout and bananas" {
-  moves: List<Move> = [
+  actions: List<Action> = [
     :shift(at(6, 2), at(6, 2), :west), :open_market, :place(0, at(1, 1), :south), :let_him_try,
     :shift(at(2, 4), at(5, 5), :south), :open_market, :let_him_try,
     :place(1, at(5, 4), :south), :shift(at(1, 3), at(5, 2), :south), :open_market, :let_him_try,
   ]
-  game = json.decode<History>(json.encode(History { moves })).game()
+  game = json.decode<History>(json.encode(History { actions })).game()
   built: List<(Text, Piece)> = [
     ("G3", :stall(:mango, :west)), ("B2", :stall(:lime, :south)), ("F6", :tree),
     ("F5", :cloth), ("F3", :lanterns),

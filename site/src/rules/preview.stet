@@ -1,7 +1,7 @@
 // What would come of placing a tile or shifting a piece, found by doing it in a copy of the game.
 import ./game {
-  Game, Hindrance, Mistake, Move, is_after_placing, is_after_shifting, is_after_the_night, is_fair,
-  lands_on, may_shift,
+  Game, Hindrance, Mistake, Action, is_after_placing, is_after_shifting, is_after_the_night,
+  is_fair, lands_on, may_shift,
 }
 import ./grid { Facing, Spot }
 import ./layout { Piece }
@@ -28,7 +28,7 @@ pub fn preview_of(current: Game, slot: Int, spot: Spot, facing: Facing) -> Previ
     tried.piece == tile?.turned_to(facing) and tried.from is none
   }
 
-  // It shows a fit just when the move would be accepted, and then what the move would do.
+  // It shows a fit just when the tile would be accepted, and then what placing it would do.
   claim (result?.outcome is some(:fits(_))) == is_fair(current, :place(slot, spot, facing))
   claim if result is some(tried) {
     tried.spot == spot and match tried.outcome {
@@ -80,9 +80,9 @@ pub fn preview_of_shift(current: Game, from: Spot, spot: Spot, facing: Facing) -
   Preview { spot, piece, outcome: try outcome_of(current, :shift(from, spot, facing), spot), from }
 }
 
-fn outcome_of(current: Game, move: Move, spot: Spot) -> Outcome? {
+fn outcome_of(current: Game, action: Action, spot: Spot) -> Outcome? {
   var after = copy current
-  after.play(move) catch problem {
+  after.play(action) catch problem {
     match problem {
       Refusal(:cuts_off(stall)) => return :cuts_off(stall)
       Refusal(:occupied) => return :taken(try current.market.layout.pieces.get(spot))

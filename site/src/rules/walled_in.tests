@@ -6,11 +6,11 @@
 //     5 T..T#<.#.
 //     6 ..>..T..T
 //     7 ...>.T...
-import ./game { Move }
+import ./game { Action }
 import ./grid { at }
 import ./history { History }
 
-pub const walling_in: List<Move> = [
+pub const walling_in: List<Action> = [
   :place(0, at(3, 6), :east), :place(2, at(5, 6), :south), :place(3, at(5, 5), :south),
   :open_market, :let_him_try,
   :place(0, at(5, 4), :west), :place(2, at(3, 4), :south),
@@ -20,6 +20,6 @@ pub const walling_in: List<Move> = [
 // Wednesday's hand is a mango stall, a cloth, a plum stall, lanterns and a cloth. The tiles in the
 // slots that are `spent` go along row 1, and then the market opens.
 pub fn walled_in_evening(spent: [Int]) -> History {
-  morning = spent.map(slot => Move.place(slot, at(slot, 0), :south))
-  History { number: 3, moves: walling_in + morning + [:open_market] }
+  morning = spent.map(slot => Action.place(slot, at(slot, 0), :south))
+  History { number: 3, actions: walling_in + morning + [:open_market] }
 }

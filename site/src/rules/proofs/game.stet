@@ -1,12 +1,12 @@
-// The rules of each move, as `Game.play` is proved to keep them. The numbers are the README's, and
-// are written out so that a slip in one of the game's constants can't change the rule as well.
+// The rules of each action, as `Game.play` is proved to keep them. The numbers are the README's,
+// and are written out so that a slip in one of the game's constants can't change the rule as well.
 part of game
 
-// A move is fair if it's in turn. A tile must also be in the hand, and fit the market. A shifted
+// An action is fair if it's in turn. A tile must also be in the hand, and fit the market. A shifted
 // piece must end up somehow different, fit the market that it has left, and take no landing from
 // his chalk.
-pub spec fn is_fair(game: Game, move: Move) -> Bool {
-  match move {
+pub spec fn is_fair(game: Game, action: Action) -> Bool {
+  match action {
     :place(slot, spot, facing) => game.tiles_left > 0
       and game.hand.get(slot) is some(some(piece))
       and fits(game.market.layout, spot, piece.turned_to(facing))
