@@ -101,8 +101,8 @@ Where the brief was silent, I decided these:
 ## What's proved
 
 The rules are in site/src/rules, and `stet prove` shows that those below hold for every layout and
-action. An action is placing a tile, moving a piece, opening the market or ending the evening. The
-code calls moving a piece a shift. Beside the rules, proofs/game.stet says
+action. An action is placing a tile, moving a piece, opening the market or ending the evening.
+Beside the rules, proofs/game.stet says
 exactly what each action does.
 
 **The proofs stop short of the screen.** They cover the rules, and some of the answers that the page
@@ -145,8 +145,8 @@ slate, the instruction, the results and the canvas.
   picking a piece up is a true one (`Game.hindrance_at`). That nothing can be picked up while
   customers are served, or during the raid, is only tested.
 - **A preview is what the tile or move would do,** or else the true reason that it's refused
-  (`preview_of`, `preview_of_shift`). After an evening's move, he steals just what its preview said
-  (`shift_preview_comes_true`).
+  (`preview_of`, `preview_of_move`). After an evening's move, he steals just what its preview said
+  (`move_preview_comes_true`).
 - **The forecast is exactly what happens if you open at once and give no answer:** the stand sells
   out, or his chalk stops short, or just that many see him and he steals just that many
   (`forecast_comes_true`).

@@ -107,8 +107,8 @@ button.tile[aria-pressed="true"] { border-color: #c2412d; background: #fffbef; b
 .slate .figure { --better: #9ee6a8; --worse: #ff8577 }
 #habits b { color: var(--banana) }
 .slate .news { grid-column: 1 / -1; display: grid; align-content: center; min-height: 3.1em; padding-top: 0.3rem; border-top: 1px dashed #ffffff55 }
-#forecast { color: #b9c4c0 }
-#odds, #tonight { font-weight: 700 }
+#coming-reach { color: #b9c4c0 }
+#odds, #forecast { font-weight: 700 }
 .reach { grid-area: 1 / 2 / span 2; align-self: center; width: 3.9rem; fill: #ffffff1c }
 .reach .within { fill: #f1f3ea }
 .reach .monkey { fill: var(--banana) }

@@ -56,7 +56,7 @@ pub table about_hindrance(hindrance: Hindrance) -> Str {
   :trading       => "Pieces can't be moved while customers are being served."
   :raiding       => "Pieces can't be moved during the raid."
   :week_over     => "The week is over, so nothing more can be moved."
-  :has_shifted   => "You've already moved a piece today."
+  :has_moved     => "You've already moved a piece today."
   :no_placements => "Moving a piece takes a placement, and you've used all three this morning."
   :has_answered  => "Moving a piece takes a placement, and you've used this evening's."
   :under_chalk   => "His chalk lands on that piece, so it can't be moved tonight."

@@ -2,7 +2,7 @@ import ./player { idle_days }
 import ./rules/game { evening_among, with_bananas_left }
 import ./rules/grid { Facing, at }
 import ./rules/history { History }
-import ./rules/preview { preview_of, preview_of_shift }
+import ./rules/preview { preview_of, preview_of_move }
 
 fn advice_on(now: Game, slot: Int, spot: Spot) -> Text {
   tried = preview_of(now, slot, spot, :south) else panic("the tile can't be tried")
@@ -33,31 +33,31 @@ test "a perch is described with all of the stallholders who watch it" {
     == "E5: shade cloth. 2 stallholders would see a monkey up there."
 }
 
-fn advice_on_shift(now: Game, from: Spot, to: Spot, facing: Facing = :south) -> Text {
-  tried = preview_of_shift(now, from, to, facing) else panic("the piece can't be tried")
+fn advice_on_move(now: Game, from: Spot, to: Spot, facing: Facing = :south) -> Text {
+  tried = preview_of_move(now, from, to, facing) else panic("the piece can't be tried")
   about_preview(now, forecast_for(now), tried)
 }
 
 test "a move's line says where from and where to, or which way a stall is turned" {
   mango = at(6, 2)
-  expect advice_on_shift(Game(1), mango, mango, facing: :west)
+  expect advice_on_move(Game(1), mango, mango, facing: :west)
     == "Mango stall at G3, turned west: no more customers. He'd steal 5 less tonight."
-  expect advice_on_shift(Game(1), mango, at(6, 3), facing: :north)
+  expect advice_on_move(Game(1), mango, at(6, 3), facing: :north)
     == "Mango stall from G3 to G4: no more customers."
-  expect advice_on_shift(Game(1), mango, mango)
+  expect advice_on_move(Game(1), mango, mango)
     == "You've picked up the mango stall at G3. Move it, turn it, or put it back at no cost."
-  expect advice_on_shift(Game(1), at(3, 4), at(3, 3))
+  expect advice_on_move(Game(1), at(3, 4), at(3, 3))
     == "Shade cloth from D5 to D4: +2 customers a day. He'd steal 5 more tonight."
 }
 
 test "a stall that's turned to face a tree is refused in the same words as a tile" {
   now = History { actions: [:place(2, at(7, 2), :south)] }.game()
-  expect advice_on_shift(now, at(6, 2), at(6, 2), facing: :east)
+  expect advice_on_move(now, at(6, 2), at(6, 2), facing: :east)
     == "Not here: shoppers couldn't reach the counter. Turn the mango stall, or move it."
 }
 
 test "a road that's broken or completed is reported even on a day that sells out" {
-  expect advice_on_shift(with_bananas_left(Game(1), 6), at(2, 4), at(5, 5))
+  expect advice_on_move(with_bananas_left(Game(1), 6), at(2, 4), at(5, 5))
     == "Tree from C5 to F6: +2 customers a day. It breaks his road to the bananas!"
   expect advice_on(with_bananas_left(Game(3), 5), 1, at(5, 4))
     == "Shade cloth at F5: +7 customers a day. It completes a road to the bananas!"
@@ -65,32 +65,32 @@ test "a road that's broken or completed is reported even on a day that sells out
 
 test "selling out isn't mistaken for breaking his road, and no raid counts as nothing stolen" {
   saturday = History { actions: idle_days(5) }.game()
-  expect advice_on_shift(with_bananas_left(saturday, 8), at(7, 5), at(5, 5))
+  expect advice_on_move(with_bananas_left(saturday, 8), at(7, 5), at(5, 5))
     == "Tree from H6 to F6: +2 customers a day. He'd steal 2 less tonight."
-  expect advice_on_shift(with_bananas_left(saturday, 6), at(4, 4), at(8, 0))
+  expect advice_on_move(with_bananas_left(saturday, 6), at(4, 4), at(8, 0))
     == "Shade cloth from E5 to I1: −2 customers a day. He'd steal 2 more tonight."
 }
 
 test "an evening's move ends as a tile's does, and not as a morning's, unless he'd steal more" {
   (mango, far_tree) = (at(6, 2), at(7, 5))
   monday = History { actions: [:open_market] }.game()
-  expect advice_on_shift(monday, mango, mango, facing: :west)
+  expect advice_on_move(monday, mango, mango, facing: :west)
     == "Mango stall at G3, turned west: no more customers. It saves 5 bananas tonight."
 
   // In the morning he'd have planned again, and gone by D4 unseen.
-  expect advice_on_shift(monday, far_tree, at(3, 3))
+  expect advice_on_move(monday, far_tree, at(3, 3))
     == "Tree from H6 to D4: no more customers. It won't trouble him tonight."
 
   // With a stall at B2 he'd steal nothing, so there's nothing to say until it looks away.
   watched = History { actions: [:place(0, at(1, 1), :south), :open_market] }.game()
-  expect advice_on_shift(watched, far_tree, at(8, 0)) == "Tree from H6 to I1: no more customers."
-  expect advice_on_shift(watched, at(1, 1), at(1, 1), facing: :north)
+  expect advice_on_move(watched, far_tree, at(8, 0)) == "Tree from H6 to I1: no more customers."
+  expect advice_on_move(watched, at(1, 1), at(1, 1), facing: :north)
     == "Lime stall at B2, turned north: no more customers. He'd steal 5 more tonight."
 }
 
 test "when the stand is nearly empty, a move that looks away costs just what he could take" {
   var evening = with_bananas_left(History { actions: [:place(0, at(1, 1), :south)] }.game(), 16)
   evening.play(:open_market)
-  expect advice_on_shift(evening, at(1, 1), at(1, 1), facing: :north)
+  expect advice_on_move(evening, at(1, 1), at(1, 1), facing: :north)
     == "Lime stall at B2, turned north: no more customers. He'd steal 3 more tonight."
 }

@@ -26,7 +26,7 @@ fn pixels_wanted() -> Int {
   (widest / 480.0).ceil().to_int_clamped(1, 4) * 480
 }
 
-// Moves everything that changes gradually on toward where the game has got to.
+// Brings everything that changes gradually nearer to where the game has got to.
 fn advance(edit frame: Frame, elapsed: F64) {
   now = session.game
   if not Window.matches_media("(prefers-reduced-motion: reduce)") { frame.seconds += elapsed }
@@ -38,7 +38,7 @@ fn advance(edit frame: Frame, elapsed: F64) {
   frame.sketched = if has_diagram { min(frame.sketched + elapsed * 0.6, 1.0) } else { 0.0 }
 
   pieces = now.market.layout.pieces.keys()
-  placements = pieces.size + Int(now.has_shifted)
+  placements = pieces.size + Int(now.has_moved)
   if placements == frame.placements + 1 { frame.landing = pieces.last().map(spot => (spot, 0.0)) }
   frame.landing = frame.landing.map(((spot, age)) => (spot, age + elapsed))
   frame.placements = placements

@@ -59,7 +59,7 @@ fn hindrance_at(spot: Spot?) -> Hindrance? {
 fn try_held_piece() -> previews.Preview? {
   if @held is none { return none }
   if @lifted is some(it) {
-    return previews.preview_of_shift(session.game, it.from, try @aim, it.facing)
+    return previews.preview_of_move(session.game, it.from, try @aim, it.facing)
   }
 
   previews.preview_of(session.game, try @slot, try @aim, @facing)
@@ -205,7 +205,7 @@ fn place() {
   spot = @aim else return
   if @preview?.outcome is some(:unchanged) { return put_down() }
   action: Action = match @lifted {
-    some(it) => :shift(it.from, spot, it.facing)
+    some(it) => :move(it.from, spot, it.facing)
     none => :place(@slot else return, spot, @facing)
   }
 

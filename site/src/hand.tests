@@ -190,7 +190,7 @@ test "opening the market puts a piece down, and none comes up while the customer
 test "nothing comes up during the raid or once the week is over, whether or not the move has gone" {
   set_time_limit(120s)
   tab = open_game()
-  morning: List<Action> = if each(false, true) { [:shift(at(6, 0), at(5, 0), :south)] } else { [] }
+  morning: List<Action> = if each(false, true) { [:move(at(6, 0), at(5, 0), :south)] } else { [] }
   resume(tab, History { actions: idle_days(6) + morning + [:open_market] })
   tab.click("Let him try")
   enter_on(tab, "H6")
@@ -316,7 +316,7 @@ test "the evening's tile leaves no placement for a move" {
 test "an evening's move that takes a watcher off his route lets him steal what it said" {
   set_time_limit(120s)
   tab = open_game()
-  mango_west: List<Action> = [:shift(at(6, 2), at(6, 2), :west)]
+  mango_west: List<Action> = [:move(at(6, 2), at(6, 2), :west)]
   resume(tab, History { actions: mango_west + idle_days(1) + [:open_market] })
   expect text_of(tab, "#odds") == "Seen by 2, so he'd steal 5"
   enter_on(tab, "G3")

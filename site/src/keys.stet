@@ -9,16 +9,7 @@ import ./session
 import ./sheets
 import ./turn
 
-pub type Order =
-  | pick(slot: Int)
-  | move(Facing)
-  | turn
-  | put_down
-  | undo
-  | go_on
-  | skip
-  | road
-  | help
+pub type Order = pick(slot: Int) | aim(Facing) | turn | put_down | undo | go_on | skip | road | help
 
 pub const commands: List<Command<Order>> = [
   Command { id: :pick(0), label: "Pick up the first tile", keys: "1" },
@@ -26,10 +17,10 @@ pub const commands: List<Command<Order>> = [
   Command { id: :pick(2), label: "The third", keys: "3" },
   Command { id: :pick(3), label: "The fourth", keys: "4" },
   Command { id: :pick(4), label: "The fifth", keys: "5" },
-  Command { id: :move(:north), label: "Aim north", keys: "up" },
-  Command { id: :move(:south), label: "Aim south", keys: "down" },
-  Command { id: :move(:west), label: "Aim west", keys: "left" },
-  Command { id: :move(:east), label: "Aim east", keys: "right" },
+  Command { id: :aim(:north), label: "Aim north", keys: "up" },
+  Command { id: :aim(:south), label: "Aim south", keys: "down" },
+  Command { id: :aim(:west), label: "Aim west", keys: "left" },
+  Command { id: :aim(:east), label: "Aim east", keys: "right" },
   Command { id: :turn, label: "Turn the stall", keys: "r" },
   Command { id: :put_down, label: "Put down what you're holding", keys: "escape" },
   Command { id: :undo, label: "Undo", keys: "u" },
@@ -43,14 +34,14 @@ var listener = Listener()
 
 pub fn press(event: KeyEvent) {
   order = @listener.press(event, commands) else return
-  if event.repeat and order is not :move(_) { return }
+  if event.repeat and order is not :aim(_) { return }
   match order {
     :pick(slot) => {
       hand.pick_up(slot)
       hand.aim_at(hand.aim else gate)
       Window.focus("market")
     }
-    :move(direction) => {
+    :aim(direction) => {
       hand.nudge(direction)
       Window.focus("market")
     }

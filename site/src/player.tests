@@ -80,7 +80,7 @@ pub fn held_tile(tab: BrowserTab) -> Text { text_of(tab, ".tile[aria-pressed=tru
 
 pub fn text_of(tab: BrowserTab, selector: Str) -> Text { tab.texts(css(selector)).join(", ") }
 pub fn advice(tab: BrowserTab) -> Text { text_of(tab, "#advice") }
-pub fn forecast(tab: BrowserTab) -> Text { text_of(tab, "#tonight") }
+pub fn forecast(tab: BrowserTab) -> Text { text_of(tab, "#forecast") }
 pub fn tally(tab: BrowserTab) -> Text { text_of(tab, ".tally li") }
 
 // Ends the turn, and skips the show that follows.

@@ -25,14 +25,14 @@ live latest = @saved.value.game()
 pub live game = @show?.before else @latest
 pub live forecast = forecast_for(@game)
 
-// This changes with each new hand or scheme, even if another tab has moved on by several at once.
+// This changes with each new hand or scheme, even if another tab has played several at once.
 pub live turn = (@game.number, @game.day, @game.phase)
 
 pub live can_undo = @show is none and @saved.value.can_undo()
 pub live is_under_way = @latest.phase != :over and not @saved.value.actions.is_empty()
 
 // Returns false if nothing was changed. A tab that has missed another's actions only catches up,
-// since the player chose this change for a week that has moved on.
+// since the player chose this change for a week that is out of date.
 fn change_week(make_change: pure fn(edit History) -> Bool) -> Bool {
   shown = copy @saved.value
   @saved.change(it => it == shown and make_change(edit it))

@@ -26,9 +26,11 @@ pub view Slate() {
     } else {
       <p class="news">
         <span id="last-night">{last_night(session.game.diary.last())}</span>
-        if session.forecast is some(forecast) { <span id="tonight">{tonight(forecast)}</span> }
+        if session.forecast is some(forecast) {
+          <span id="forecast">{about_forecast(forecast)}</span>
+        }
         if session.game.phase == :morning and next_growth(@day) is some(later) {
-          <span id="forecast">"From {later.title} he'll jump {reach_name(later.reach)}."</span>
+          <span id="coming-reach">"From {later.title} he'll jump {reach_name(later.reach)}."</span>
         }
       </p>
     }
@@ -45,7 +47,7 @@ view Scheme(raid: Raid, answered: Raid) {
   </p>
 }
 
-fn tonight(forecast: Forecast) -> Text {
+fn about_forecast(forecast: Forecast) -> Text {
   match forecast {
     :sold_out => "You'll sell out today, so there'll be no raid."
     :no_road => "Tonight he has no road."

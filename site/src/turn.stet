@@ -83,9 +83,9 @@ fn announcement(now: Game) -> Text {
 
 fn instruction(now: Game) -> Text {
   spare = "No tile of yours would fit, so here's a spare lantern string."
-  or_move = if now.has_shifted { "" } else { " You may move a piece instead." }
+  or_move = if now.has_moved { "" } else { " You may move a piece instead." }
   match (now.phase, now.tiles_left > 0) {
-    (:morning, true) if now.has_shifted =>
+    (:morning, true) if now.has_moved =>
       "Pick a tile, then a square. Keep a good one back to answer the monkey tonight."
     (:morning, true) =>
       "Pick a tile, or a piece to move, then a square. Keep a good tile back to answer the monkey."
@@ -97,7 +97,7 @@ fn instruction(now: Game) -> Text {
       "{spare} He can't find a way tonight.{or_move}"
     (:evening(:dead_end(_)), true) =>
       "He can't find a way, so tonight is safe. The evening's tile is yours to spend.{or_move}"
-    (:evening(:dead_end(_)), false) if now.answered_by_shift =>
+    (:evening(:dead_end(_)), false) if now.answered_by_move =>
       "Your move is made, and tonight is still safe."
     (:evening(:dead_end(_)), false) => "Your tile is in place, and tonight is still safe."
     (:over, _) => "The market has shut for the week."

@@ -138,14 +138,14 @@ fn reach(tab: BrowserTab) -> (Text, Int) {
 test "his reach is stated, and grows on Wednesday" {
   tab = open_game()
   expect reach(tab) == ("1½ squares, 10 bananas", 8)
-  expect text_of(tab, "#forecast") == "From Wednesday he'll jump 2 squares."
+  expect text_of(tab, "#coming-reach") == "From Wednesday he'll jump 2 squares."
   for _ in 0..2 {
     end_turn(tab, "Open the market")
     end_turn(tab, "Let him try")
   }
 
   expect reach(tab) == ("2 squares, 15 bananas", 12)
-  expect text_of(tab, "#forecast") == "From Saturday he'll jump 2½ squares."
+  expect text_of(tab, "#coming-reach") == "From Saturday he'll jump 2½ squares."
 }
 
 // Each day's reach, armful and dots on the slate, and what he gets away with. The cloths along the
@@ -216,19 +216,19 @@ test "on every kind of turn, the instruction changes when the last tile has been
 }
 
 test "the instruction mentions moving just while a piece can still be moved" {
-  shift = Action.shift(at(2, 4), at(5, 5), :south)
+  move = Action.move(at(2, 4), at(5, 5), :south)
   three_tiles: List<Action> = [1, 2, 3].map(slot => Action.place(slot, at(slot, 0), :south))
   turns: List<(List<Action>, Bool)> = [
     ([], true),
     (three_tiles[..2], true),
     (three_tiles, false),
-    ([shift], false),
+    ([move], false),
     ([:open_market], true),
     (three_tiles + [:open_market], true),
-    ([shift, :open_market], false),
+    ([move, :open_market], false),
     ([:open_market, three_tiles[0]], false),
-    ([:open_market, :shift(at(7, 5), at(5, 5), :south)], false),
-    ([shift, :open_market, :let_him_try], true),
+    ([:open_market, :move(at(7, 5), at(5, 5), :south)], false),
+    ([move, :open_market, :let_him_try], true),
   ]
   for (actions, may_move) in turns {
     expect instruction(History { actions }.game()).contains("move") == may_move
@@ -288,19 +288,19 @@ test "a quiet night's instruction explains a spare too" {
 }
 
 test "a quiet night's instruction offers the move, and doesn't call a move a tile" {
-  (shift, tile) = (Action.shift(at(3, 1), at(0, 0), :south), Action.place(1, at(8, 0), :south))
+  (move, tile) = (Action.move(at(3, 1), at(0, 0), :south), Action.place(1, at(8, 0), :south))
   safe = "He can't find a way, so tonight is safe. The evening's tile is yours to spend."
   turns: List<(List<Action>, Text)> = [
     ([:open_market], "{safe} You may move a piece instead."),
-    ([shift, :open_market], safe),
-    ([:open_market, shift], "Your move is made, and tonight is still safe."),
-    ([shift, :open_market, tile], "Your tile is in place, and tonight is still safe."),
+    ([move, :open_market], safe),
+    ([:open_market, move], "Your move is made, and tonight is still safe."),
+    ([move, :open_market, tile], "Your tile is in place, and tonight is still safe."),
 
     // A damaged save can end in an action that's passed over.
-    ([:open_market, shift, tile], "Your move is made, and tonight is still safe."),
-    ([shift, :open_market, tile, shift], "Your tile is in place, and tonight is still safe."),
+    ([:open_market, move, tile], "Your move is made, and tonight is still safe."),
+    ([move, :open_market, tile, move], "Your tile is in place, and tonight is still safe."),
     (
-      [:open_market, shift, :let_him_try, :open_market, tile],
+      [:open_market, move, :let_him_try, :open_market, tile],
       "Your tile is in place, and tonight is still safe.",
     ),
   ]
@@ -316,7 +316,7 @@ test "the evening's instruction suggests only what would save bananas tonight" {
   evenings: List<(MarketNumber, List<Action>, Text)> = [
     (1, [], "Face a stall at his route."),
     (1, [:place(0, at(8, 6), :west)], no_answer),
-    (1, [:shift(at(6, 2), at(6, 2), :west)], "As things stand, he'll leave with nothing."),
+    (1, [:move(at(6, 2), at(6, 2), :west)], "As things stand, he'll leave with nothing."),
     (3, idle_days(2), "Face a stall at his route, or light it with lanterns."),
     (3, idle_days(5), no_answer),
     (3, idle_days(2) + stalls, "Light his route with lanterns."),
@@ -325,7 +325,7 @@ test "the evening's instruction suggests only what would save bananas tonight" {
   for (number, actions, answer) in evenings {
     week = History { number, actions: actions + [:open_market] }
     resume(tab, week)
-    or_move = if week.game().has_shifted { "" } else { " You may move a piece instead." }
+    or_move = if week.game().has_moved { "" } else { " You may move a piece instead." }
     expect text_of(tab, "#instruction") == "He'll keep to the chalk. {answer}{or_move}"
   }
 

@@ -1,4 +1,4 @@
-// The week's bananas. They all arrive on Monday, and only this file can move one.
+// The week's bananas. They all arrive on Monday, and only this file can sell or steal one.
 
 pub const crop = 300
 

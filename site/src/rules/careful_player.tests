@@ -22,7 +22,7 @@ fn worth_after(now: Game, action: Action) -> Int? {
 }
 
 // The first tile is always a stall, and it's kept back for the evening.
-fn best_placement(now: Game, may_shift: Bool) -> Action? {
+fn best_placement(now: Game, may_move: Bool) -> Action? {
   var choices = List<(Action, Int)>()
   for slot in (if now.phase == :morning { 1 } else { 0 })..now.hand.size {
     sides = if now.hand[slot] is some(:stall(_, _)) { Facing.all.size } else { 1 }
@@ -35,11 +35,11 @@ fn best_placement(now: Game, may_shift: Bool) -> Action? {
   }
 
   for from, piece in now.market.layout.pieces {
-    if not may_shift or now.hindrance_at(from) is not none { continue }
+    if not may_move or now.hindrance_at(from) is not none { continue }
     sides = if piece is :stall(_, _) { Facing.all.size } else { 1 }
     for to in all_spots() {
       for facing in Facing.all[..sides] {
-        action = Action.shift(from, to, facing)
+        action = Action.move(from, to, facing)
         choices.push((action, worth_after(now, action) else continue))
       }
     }
@@ -48,11 +48,11 @@ fn best_placement(now: Game, may_shift: Bool) -> Action? {
   choices.max_by(choice => choice.1)?.0
 }
 
-pub fn careful_week(number: MarketNumber, may_shift: Bool = false) -> History {
+pub fn careful_week(number: MarketNumber, may_move: Bool = false) -> History {
   var now = Game(number), actions = List<Action>()
   while now.phase != :over {
     end_of_turn: Action = if now.phase == :morning { :open_market } else { :let_him_try }
-    action = best_placement(now, may_shift) else end_of_turn
+    action = best_placement(now, may_move) else end_of_turn
     now.play(action) catch _ { panic("an action that was tried is refused") }
     actions.push(action)
   }
@@ -63,7 +63,7 @@ pub fn careful_week(number: MarketNumber, may_shift: Bool = false) -> History {
 test "care earns at least two stars from each of the openings" {
   set_time_limit(120s)
   for number in 1..=3 {
-    expect stars_for(careful_week(number, may_shift: true).game().bananas.score()) >= 2
+    expect stars_for(careful_week(number, may_move: true).game().bananas.score()) >= 2
   }
 }
 

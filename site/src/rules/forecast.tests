@@ -30,7 +30,7 @@ test "every morning's forecast is what the diary says after an unanswered night"
     for i in 0..3 {
       (slot, spot, facing) = left.pop() else break
       from = game.market.layout.pieces.key_at(slot + 1)
-      action: Action = if i == 0 { :shift(from, spot, facing) } else { :place(slot, spot, facing) }
+      action: Action = if i == 0 { :move(from, spot, facing) } else { :place(slot, spot, facing) }
       _ = game.play(action) catch _ {}
     }
 

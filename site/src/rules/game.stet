@@ -15,14 +15,15 @@ pub const tiles_a_morning = 3
 pub const tiles_in_answer = 1
 pub const dropped_a_witness = 5
 
-// A shift is what the player calls moving a piece. One to the same square turns a stall.
+// A move takes a standing piece to another square, or turns a stall where it stands.
 pub type Action =
   | place(slot: Int, spot: Spot, facing: Facing)
-  | shift(from: Spot, to: Spot, facing: Facing)
+  | move(from: Spot, to: Spot, facing: Facing)
   | open_market
   | let_him_try
 
-pub Action is Json
+// The saves in players' browsers have an older name for a move.
+pub Action is Json { move as "shift" }
 
 pub type Mistake = out_of_turn | no_such_tile | no_change
 
@@ -34,7 +35,7 @@ pub type Hindrance =
   | trading
   | raiding
   | week_over
-  | has_shifted
+  | has_moved
   | no_placements
   | has_answered
   | under_chalk
@@ -61,9 +62,9 @@ pub type Game {
   // Whether this evening began with a spare, because no tile in the hand would fit.
   pub readonly got_spare: Bool = false,
 
-  // Whether a piece has been shifted today, and whether that was the evening's answer.
-  pub readonly has_shifted: Bool = false,
-  pub readonly answered_by_shift: Bool = false,
+  // Whether a piece has been moved today, and whether that was the evening's answer.
+  pub readonly has_moved: Bool = false,
+  pub readonly answered_by_move: Bool = false,
 }
   // Whatever is in chalk is still something that he can jump, whatever answers it.
   claim if @phase is :evening(:dead_end(way)) {
@@ -87,7 +88,7 @@ pub type Game {
   claim if @got_spare {
     @phase is :evening(_) and (@tiles_left == 0 or @hand.has(some(:lanterns)))
   }
-  claim if @answered_by_shift { @has_shifted and @phase != :morning and @tiles_left == 0 }
+  claim if @answered_by_move { @has_moved and @phase != :morning and @tiles_left == 0 }
   // The diary has a line for each day's trade, and accounts for every banana that has gone.
   claim @diary.size == Int(@day) + Int(@phase != :morning)
   claim every i, entry in @diary { Int(entry.day) == i }
@@ -122,7 +123,7 @@ pub fn Game.play(edit self, action: Action) {
   claim if succeeds {
     match action {
       :place(slot, spot, facing) => is_after_placing(before, self, slot, spot, facing)
-      :shift(from, to, facing) => is_after_shifting(before, self, from, to, facing)
+      :move(from, to, facing) => is_after_moving(before, self, from, to, facing)
       :open_market => is_after_trade(before, self)
       :let_him_try => is_after_the_night(before, self)
     }
@@ -139,22 +140,22 @@ pub fn Game.play(edit self, action: Action) {
   claim @bananas.sold == old @bananas.sold or action == :open_market
   claim @bananas.sold >= old @bananas.sold
 
-  // What has been built stays as it is, but for the one piece that a shift names, and that isn't
+  // What has been built stays as it is, but for the one piece that a move names, and that isn't
   // lost or doubled.
   claim every spot, piece in before.market.layout.pieces {
     @market.layout.pieces.get(spot) == piece
-      or (action is :shift(from, to, facing)
+      or (action is :move(from, to, facing)
         and spot == from
         and @market.layout.pieces.get(to) == piece.turned_to(facing))
   }
 
   claim action is :place(_, _, _) or @market.layout.pieces.size == before.market.layout.pieces.size
 
-  // After a shift, there's no other until the next day.
-  claim if succeeds and action is :shift(_, _, _) { not before.has_shifted and @has_shifted }
-  claim if before.has_shifted and @day == before.day { @has_shifted }
+  // After a move, there's no other until the next day.
+  claim if succeeds and action is :move(_, _, _) { not before.has_moved and @has_moved }
+  claim if before.has_moved and @day == before.day { @has_moved }
 
-  // An evening takes one placement, whether a tile or a shift, and neither makes him plan again.
+  // An evening takes one placement, whether a tile or a move, and neither makes him plan again.
   claim if succeeds and before.phase is :evening(_) and action != :let_him_try {
     before.tiles_left == 1 and @tiles_left == 0 and @phase == before.phase
   }
@@ -164,7 +165,7 @@ pub fn Game.play(edit self, action: Action) {
 
   match (action, copy @phase) {
     (:place(slot, spot, facing), _) if @tiles_left > 0 => @place(slot, spot, facing)
-    (:shift(from, to, facing), _) => @shift(from, to, facing)
+    (:move(from, to, facing), _) => @move(from, to, facing)
     (:open_market, :morning) => @open_market()
     (:let_him_try, :evening(_)) => @let_him_try()
     else => fail Mistake.out_of_turn
@@ -180,9 +181,9 @@ fn Game.place(edit self, slot: Int, spot: Spot, facing: Facing) {
   @tiles_left -= 1
 }
 
-// It's none if the piece on this square may be shifted now.
+// It's none if the piece on this square may be moved now.
 pub fn Game.hindrance_at(self, spot: Spot) -> Hindrance? {
-  claim (result is none) == may_shift(self, spot)
+  claim (result is none) == may_move(self, spot)
 
   // The reason that's given is a true one.
   claim match result {
@@ -190,9 +191,9 @@ pub fn Game.hindrance_at(self, spot: Spot) -> Hindrance? {
     some(:banana_stand) => spot == banana_stand
     some(:trading | :raiding) => false
     some(:week_over) => @phase == :over
-    some(:has_shifted) => @has_shifted
+    some(:has_moved) => @has_moved
     some(:no_placements) => @phase == :morning and @tiles_left == 0
-    some(:has_answered) => @phase is :evening(_) and @tiles_left == 0 and not @has_shifted
+    some(:has_answered) => @phase is :evening(_) and @tiles_left == 0 and not @has_moved
     some(:under_chalk) => lands_on(@phase, spot)
     none => true
   }
@@ -200,7 +201,7 @@ pub fn Game.hindrance_at(self, spot: Spot) -> Hindrance? {
   piece = @market.layout.pieces.get(spot) else return :no_piece
   if spot == banana_stand { return :banana_stand }
   if @phase == :over { return :week_over }
-  if @has_shifted { return :has_shifted }
+  if @has_moved { return :has_moved }
   if @tiles_left == 0 {
     return if @phase == :morning { :no_placements } else { :has_answered }
   }
@@ -216,7 +217,7 @@ pub fn Game.is_under_chalk(self, spot: Spot) -> Bool {
   @phase is :evening(:route(way) | :dead_end(way)) and way.has(spot)
 }
 
-fn Game.shift(edit self, from: Spot, to: Spot, facing: Facing) {
+fn Game.move(edit self, from: Spot, to: Spot, facing: Facing) {
   if @hindrance_at(from) is some(hindrance) { fail hindrance }
   piece = @market.layout.pieces[from]
   if to == from and piece.turned_to(facing) == piece { fail Mistake.no_change }
@@ -226,8 +227,8 @@ fn Game.shift(edit self, from: Spot, to: Spot, facing: Facing) {
   market.place(to, piece.turned_to(facing))
   if to != from and @is_under_chalk(from) { fail Hindrance.under_chalk }
   @market = market
-  @has_shifted = true
-  @answered_by_shift = @phase != :morning
+  @has_moved = true
+  @answered_by_move = @phase != :morning
   @tiles_left -= 1
 }
 
@@ -293,8 +294,8 @@ fn Game.let_him_try(edit self) {
     @day = tomorrow
     @hand = deal(@number, tomorrow).map(piece => some(piece))
     @tiles_left = tiles_a_morning
-    @has_shifted = false
-    @answered_by_shift = false
+    @has_moved = false
+    @answered_by_move = false
   } else {
     @phase = :over
     @tiles_left = 0

@@ -183,59 +183,59 @@ test "the last banana ends the week early, whether it's sold or stolen" {
   expect robbed.phase == :over and counts(robbed) == (297, 3, 0)
 }
 
-const tree_to_f6 = Action.shift(at(2, 4), at(5, 5), :south)
+const tree_to_f6 = Action.move(at(2, 4), at(5, 5), :south)
 
-test "a shift uses a placement and no tile, and leaves the old square empty" {
+test "a move uses a placement and no tile, and leaves the old square empty" {
   game = played([tree_to_f6])
   expect game.market.layout == Game(1).market.layout.minus(at(2, 4)).plus(at(5, 5), :tree)
   expect game.tiles_left == 2 and game.hand == Game(1).hand
 }
 
-test "there's one shift a day, in a turn that has a placement left, and never of the stand" {
-  cloth = Action.shift(at(3, 4), at(0, 0), :south)
+test "there's one move a day, in a turn that has a placement left, and never of the stand" {
+  cloth = Action.move(at(3, 4), at(0, 0), :south)
   var game = played([tree_to_f6])
-  expect game.play(cloth) fails Hindrance.has_shifted
+  expect game.play(cloth) fails Hindrance.has_moved
   game.play(:open_market)
-  expect game.play(cloth) fails Hindrance.has_shifted
+  expect game.play(cloth) fails Hindrance.has_moved
   game.play(:place(2, at(7, 1), :south))
-  expect game.play(cloth) fails Hindrance.has_shifted
+  expect game.play(cloth) fails Hindrance.has_moved
   game = played([:open_market, :place(2, at(7, 1), :south)])
   expect game.play(cloth) fails Hindrance.has_answered
   game = played([1, 2, 3].map(slot => Action.place(slot, at(slot, 0), :south)))
   expect game.play(cloth) fails Hindrance.no_placements
 
   game = played([tree_to_f6, :open_market, :let_him_try])
-  expect game.play(:shift(banana_stand, banana_stand, :north)) fails Hindrance.banana_stand
-  expect game.play(:shift(at(2, 4), at(0, 0), :south)) fails Hindrance.no_piece
+  expect game.play(:move(banana_stand, banana_stand, :north)) fails Hindrance.banana_stand
+  expect game.play(:move(at(2, 4), at(0, 0), :south)) fails Hindrance.no_piece
   expect game.play(cloth) succeeds
 }
 
 test "a stall may turn where it stands, but leaving a piece as it was isn't a move" {
   var game = Game(1)
-  expect game.play(:shift(at(6, 2), at(6, 2), :south)) fails Mistake.no_change
-  expect game.play(:shift(at(2, 4), at(2, 4), :west)) fails Mistake.no_change
-  game.play(:shift(at(6, 2), at(6, 2), :west))
+  expect game.play(:move(at(6, 2), at(6, 2), :south)) fails Mistake.no_change
+  expect game.play(:move(at(2, 4), at(2, 4), :west)) fails Mistake.no_change
+  game.play(:move(at(6, 2), at(6, 2), :west))
   expect game.market.layout.pieces.get(at(6, 2)) == some(:stall(:mango, :west))
 }
 
-test "a shift is judged as a tile is, with the old square empty" {
+test "a move is judged as a tile is, with the old square empty" {
   var game = Game(1)
-  expect game.play(:shift(at(7, 5), at(6, 3), :south)) fails Refusal.cuts_off(at(6, 2))
-  expect game.play(:shift(at(7, 5), at(3, 4), :south)) fails Refusal.occupied
-  expect game.play(:shift(at(7, 5), at(9, 5), :south)) fails Refusal.occupied
-  expect game.play(:shift(at(6, 2), at(6, 1), :north)) fails Refusal.cuts_off(at(6, 1))
+  expect game.play(:move(at(7, 5), at(6, 3), :south)) fails Refusal.cuts_off(at(6, 2))
+  expect game.play(:move(at(7, 5), at(3, 4), :south)) fails Refusal.occupied
+  expect game.play(:move(at(7, 5), at(9, 5), :south)) fails Refusal.occupied
+  expect game.play(:move(at(6, 2), at(6, 1), :north)) fails Refusal.cuts_off(at(6, 1))
   expect game == Game(1)
-  expect game.play(:shift(at(6, 2), at(6, 3), :north)) succeeds
+  expect game.play(:move(at(6, 2), at(6, 3), :north)) succeeds
 }
 
 test "with the cloth gone from the banana counter, no shade is joined to it" {
-  expect counts(played([:shift(at(4, 4), at(0, 0), :south), :open_market])) == (4, 0, 296)
+  expect counts(played([:move(at(4, 4), at(0, 0), :south), :open_market])) == (4, 0, 296)
 }
 
-test "with a shift on each of three mornings, he's shut out even on Sunday" {
+test "with a move on each of three mornings, he's shut out even on Sunday" {
   var game = Game(3)
   for (from, to) in [(at(3, 1), at(0, 0)), (at(6, 3), at(8, 0)), (at(2, 5), at(0, 6))] {
-    for action in [Action.shift(from, to, :east), :open_market, :let_him_try] { game.play(action) }
+    for action in [Action.move(from, to, :east), :open_market, :let_him_try] { game.play(action) }
   }
 
   for i in 0..7 {
@@ -245,27 +245,27 @@ test "with a shift on each of three mornings, he's shut out even on Sunday" {
   expect game.day == :sunday and game.phase is :evening(:dead_end(_))
 }
 
-const mango_west = Action.shift(at(6, 2), at(6, 2), :west)
+const mango_west = Action.move(at(6, 2), at(6, 2), :west)
 
-test "a shift that's saved for the evening is its one answer, and he doesn't plan again" {
+test "a move that's saved for the evening is its one answer, and he doesn't plan again" {
   var game = played([:open_market, mango_west])
   expect game.phase == played([:open_market]).phase and game.hand == Game(1).hand
   expect game.play(:place(1, at(0, 0), :south)) fails Mistake.out_of_turn
-  expect game.play(:shift(at(7, 5), at(5, 5), :south)) fails Hindrance.has_shifted
+  expect game.play(:move(at(7, 5), at(5, 5), :south)) fails Hindrance.has_moved
   game.play(:let_him_try)
   expect counts(game) == (6, 0, 294) and game.tiles_left == 3
-  expect game.play(:shift(at(6, 2), at(6, 2), :south)) succeeds
+  expect game.play(:move(at(6, 2), at(6, 2), :south)) succeeds
 }
 
-test "three tiles in the morning leave the shift for the evening, but not the banana stand's" {
+test "three tiles in the morning leave the move for the evening, but not the banana stand's" {
   var game = played([1, 2, 3].map(slot => Action.place(slot, at(slot, 0), :south)) + [:open_market])
-  expect game.play(:shift(banana_stand, banana_stand, :west)) fails Hindrance.banana_stand
+  expect game.play(:move(banana_stand, banana_stand, :west)) fails Hindrance.banana_stand
   expect game.play(mango_west) succeeds
 }
 
-test "a shift can answer in place of a spare, which is dealt all the same" {
+test "a move can answer in place of a spare, which is dealt all the same" {
   var game = walled_in_evening([1, 3, 4]).game()
-  game.play(:shift(at(3, 0), at(5, 3), :south))
+  game.play(:move(at(3, 0), at(5, 3), :south))
   expect game.hand[1] == some(:lanterns) and game.raid()?.witnesses == [at(2, 5), at(3, 6)]
   expect game.play(:place(1, at(0, 0), :south)) fails Mistake.out_of_turn
 }
@@ -275,7 +275,7 @@ test "just the pieces that his chalk lands on have to stay, even if it stops sho
     evening = played([:open_market], number: number)
     staying = evening.market.layout.pieces.keys().filter(from => {
       var game = copy evening
-      game.play(:shift(from, at(0, 6), :north)) catch problem {
+      game.play(:move(from, at(0, 6), :north)) catch problem {
         return problem is Hindrance(:under_chalk)
       }
 
@@ -287,7 +287,7 @@ test "just the pieces that his chalk lands on have to stay, even if it stops sho
 }
 
 test "a stall that his chalk lands on can still be turned" {
-  game = played([:open_market, :shift(at(5, 2), at(5, 2), :west)], number: 2)
+  game = played([:open_market, :move(at(5, 2), at(5, 2), :west)], number: 2)
   expect game.raid()?.route.has(at(5, 2)) == true and game.tiles_left == 0
 }
 
@@ -329,7 +329,7 @@ test "whatever is moved in the evening, he lands only on perches, and steals wha
     var moved = 0
     for _ in 0..3 {
       (piece, to, facing) = left.pop() else break
-      game.play(:shift(standing[piece % standing.size], to, facing)) catch _ { continue }
+      game.play(:move(standing[piece % standing.size], to, facing)) catch _ { continue }
       moved += 1
     }
 

@@ -32,15 +32,15 @@ pub fn History.add(edit self, action: Action) -> Bool {
   true
 }
 
-// Only a tile or a shift can be taken back. Once the player has seen the scheme or the raid, it
+// Only a tile or a move can be taken back. Once the player has seen the scheme or the raid, it
 // stands.
-pub fn History.can_undo(self) -> Bool { @actions.last() is some(:place(_, _, _) | :shift(_, _, _)) }
+pub fn History.can_undo(self) -> Bool { @actions.last() is some(:place(_, _, _) | :move(_, _, _)) }
 
 pub fn History.undo(edit self) {
   claim @number == old @number
   claim match (old @actions).last() {
     some(:place(slot, spot, facing)) => @actions + [:place(slot, spot, facing)] == old @actions
-    some(:shift(from, to, facing)) => @actions + [:shift(from, to, facing)] == old @actions
+    some(:move(from, to, facing)) => @actions + [:move(from, to, facing)] == old @actions
     else => @actions == old @actions
   }
 

@@ -18,7 +18,7 @@ test "a refused action isn't recorded" {
 }
 
 type Slot = Int where 0 <= it < 5
-type Step = place(Slot, Spot, Facing) | shift(piece: u8, Spot, Facing) | end_turn | undo | reload
+type Step = place(Slot, Spot, Facing) | move(piece: u8, Spot, Facing) | end_turn | undo | reload
 type Steps = List<Step> where it.size <= 30
 
 fn try_in_both(action: Action, edit history: History, edit now: Game, edit earlier: List<Game>) {
@@ -42,9 +42,9 @@ test "a history comes back to the game that was played, through undo and reloads
     match step {
       :place(slot, spot, facing) =>
         try_in_both(:place(slot, spot, facing), edit history, edit now, edit earlier)
-      :shift(piece, to, facing) => {
+      :move(piece, to, facing) => {
         standing = now.market.layout.pieces.keys()
-        action = Action.shift(standing[piece % standing.size], to, facing)
+        action = Action.move(standing[piece % standing.size], to, facing)
         try_in_both(action, edit history, edit now, edit earlier)
       }
       :end_turn => {
@@ -74,11 +74,11 @@ test "a week that was saved by the first version is read back" {
   expect game.day == :tuesday and game.phase is :evening(_)
 }
 
-test "a shift is read back from a save" {
+test "a move is read back from a save" {
   actions = `[{"shift":[{"column":6,"row":2},{"column":6,"row":3},"north"]}]`
   game = json.decode<History>(`{"number":1,"moves":` + actions + "}").game()
   expect game.market.layout.pieces.get(at(6, 3)) == some(:stall(:mango, :north))
-  expect not game.market.layout.pieces.has(at(6, 2)) and game.has_shifted
+  expect not game.market.layout.pieces.has(at(6, 2)) and game.has_moved
 }
 
 // These figures come from the version that had no spare tiles.
@@ -119,9 +119,9 @@ test "a busy week that was saved before moves opens with the same layout and ban
 // These figures come from the version in which pieces moved only in the morning.
 test "a week that was saved with morning moves opens with the same layout and bananas" {
   actions: List<Action> = [
-    :shift(at(6, 2), at(6, 2), :west), :open_market, :place(0, at(1, 1), :south), :let_him_try,
-    :shift(at(2, 4), at(5, 5), :south), :open_market, :let_him_try,
-    :place(1, at(5, 4), :south), :shift(at(1, 3), at(5, 2), :south), :open_market, :let_him_try,
+    :move(at(6, 2), at(6, 2), :west), :open_market, :place(0, at(1, 1), :south), :let_him_try,
+    :move(at(2, 4), at(5, 5), :south), :open_market, :let_him_try,
+    :place(1, at(5, 4), :south), :move(at(1, 3), at(5, 2), :south), :open_market, :let_him_try,
   ]
   game = json.decode<History>(json.encode(History { actions })).game()
   built: List<(Text, Piece)> = [

@@ -1,7 +1,7 @@
-// What would come of placing a tile or shifting a piece, found by doing it in a copy of the game.
+// What would come of placing a tile or moving a piece, found by doing it in a copy of the game.
 import ./game {
-  Game, Hindrance, Mistake, Action, is_after_placing, is_after_shifting, is_after_the_night,
-  is_fair, lands_on, may_shift,
+  Game, Hindrance, Mistake, Action, is_after_placing, is_after_moving, is_after_the_night, is_fair,
+  lands_on, may_move,
 }
 import ./grid { Facing, Spot }
 import ./layout { Piece }
@@ -14,7 +14,7 @@ pub type Outcome =
   | under_chalk
   | unchanged
 
-// `from` is where a shifted piece stands now, and is none for a tile.
+// `from` is where a moved piece stands now, and is none for a tile.
 pub data Preview { spot: Spot, piece: Piece, outcome: Outcome, from: Spot? = none }
 
 // It's none if the spot is a roof, or the tile can't be played now.
@@ -49,22 +49,22 @@ pub fn preview_of(current: Game, slot: Int, spot: Spot, facing: Facing) -> Previ
   Preview { spot, piece, outcome: try outcome_of(current, :place(slot, spot, facing), spot) }
 }
 
-// It's none if the spot is a roof, or the piece can't be shifted now.
-pub fn preview_of_shift(current: Game, from: Spot, spot: Spot, facing: Facing) -> Preview? {
+// It's none if the spot is a roof, or the piece can't be moved now.
+pub fn preview_of_move(current: Game, from: Spot, spot: Spot, facing: Facing) -> Preview? {
   claim never panics
 
   spec standing = current.market.layout.pieces.get(from)
   spec rest = current.market.layout.minus(from)
-  claim (result is not none) == (may_shift(current, from) and spot.is_paved())
+  claim (result is not none) == (may_move(current, from) and spot.is_paved())
   claim if result is some(tried) {
     tried.piece == standing?.turned_to(facing) and tried.from == from
   }
 
   // It shows a fit just when the move would be accepted, and gives any refusal's true reason.
-  claim (result?.outcome is some(:fits(_))) == is_fair(current, :shift(from, spot, facing))
+  claim (result?.outcome is some(:fits(_))) == is_fair(current, :move(from, spot, facing))
   claim if result is some(tried) {
     tried.spot == spot and match tried.outcome {
-      :fits(game) => is_after_shifting(current, game, from, spot, facing)
+      :fits(game) => is_after_moving(current, game, from, spot, facing)
       :cuts_off(stall) => {
         wanted = rest.plus(spot, tried.piece)
         wanted.stalls().has(stall) and not is_reachable(wanted, stall) and not rest.pieces.has(spot)
@@ -77,7 +77,7 @@ pub fn preview_of_shift(current: Game, from: Spot, spot: Spot, facing: Facing) -
 
   if current.hindrance_at(from) is not none { return none }
   piece = current.market.layout.pieces[from].turned_to(facing)
-  Preview { spot, piece, outcome: try outcome_of(current, :shift(from, spot, facing), spot), from }
+  Preview { spot, piece, outcome: try outcome_of(current, :move(from, spot, facing), spot), from }
 }
 
 fn outcome_of(current: Game, action: Action, spot: Spot) -> Outcome? {
@@ -100,9 +100,9 @@ pub fn Preview.game(self) -> Game? {
   if @outcome is :fits(after) { after } else { none }
 }
 
-// He steals what the slate previewed. `answered` is the game once the shift has really been made,
+// He steals what the slate previewed. `answered` is the game once the move has really been made,
 // and `later` once he has tried.
-pub proof fn shift_preview_comes_true(
+pub proof fn move_preview_comes_true(
   evening: Game,
   from: Spot,
   to: Spot,
@@ -110,9 +110,9 @@ pub proof fn shift_preview_comes_true(
   answered: Game,
   later: Game,
 ) {
-  require is_fair(evening, :shift(from, to, facing))
-  require is_after_shifting(evening, answered, from, to, facing)
+  require is_fair(evening, :move(from, to, facing))
+  require is_after_moving(evening, answered, from, to, facing)
   require is_after_the_night(answered, later)
-  claim preview_of_shift(evening, from, to, facing)?.game() is some(imagined)
+  claim preview_of_move(evening, from, to, facing)?.game() is some(imagined)
     and later.bananas.stolen == evening.bananas.stolen + (imagined.raid()?.stolen else 0)
 }

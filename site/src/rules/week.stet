@@ -83,8 +83,8 @@ pub fn deal(number: MarketNumber, day: Day) -> List<Piece> {
   if day == :monday { return always + [:tree, :tree, :lanterns] }
 
   var rng = random.stream(number, Int(day))
-  spare = Piece.stall(fruits[rng.below(fruits.size)], :south)
-  bag: List<Piece> = [spare, :cloth, :cloth, :tree, :tree, :lanterns, :lanterns]
+  second_stall = Piece.stall(fruits[rng.below(fruits.size)], :south)
+  bag: List<Piece> = [second_stall, :cloth, :cloth, :tree, :tree, :lanterns, :lanterns]
   always + rng.sample(bag, 3)
 }
 

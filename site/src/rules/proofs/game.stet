@@ -2,7 +2,7 @@
 // and are written out so that a slip in one of the game's constants can't change the rule as well.
 part of game
 
-// An action is fair if it's in turn. A tile must also be in the hand, and fit the market. A shifted
+// An action is fair if it's in turn. A tile must also be in the hand, and fit the market. A moved
 // piece must end up somehow different, fit the market that it has left, and take no landing from
 // his chalk.
 pub spec fn is_fair(game: Game, action: Action) -> Bool {
@@ -10,7 +10,7 @@ pub spec fn is_fair(game: Game, action: Action) -> Bool {
     :place(slot, spot, facing) => game.tiles_left > 0
       and game.hand.get(slot) is some(some(piece))
       and fits(game.market.layout, spot, piece.turned_to(facing))
-    :shift(from, to, facing) => may_shift(game, from)
+    :move(from, to, facing) => may_move(game, from)
       and game.market.layout.pieces.get(from) is some(piece)
       and (to != from or piece.turned_to(facing) != piece)
       and fits(game.market.layout.minus(from), to, piece.turned_to(facing))
@@ -20,12 +20,12 @@ pub spec fn is_fair(game: Game, action: Action) -> Bool {
   }
 }
 
-// Any piece but the banana stand may be shifted, once a day, in a turn that has a placement left.
+// Any piece but the banana stand may be moved, once a day, in a turn that has a placement left.
 // Under his chalk that leaves just the stalls, which can turn.
-pub spec fn may_shift(game: Game, from: Spot) -> Bool {
+pub spec fn may_move(game: Game, from: Spot) -> Bool {
   game.phase is :morning | :evening(_)
     and game.tiles_left > 0
-    and not game.has_shifted
+    and not game.has_moved
     and game.market.layout.pieces.get(from) is some(piece)
     and from != banana_stand
     and (piece is :stall(_, _) or not lands_on(game.phase, from))
@@ -57,13 +57,13 @@ pub spec fn is_after_placing(
     and after.tiles_left == before.tiles_left - 1
     and (after.number, after.day, after.phase) == (before.number, before.day, before.phase)
     and (after.bananas, after.diary) == (before.bananas, before.diary)
-    and (after.got_spare, after.has_shifted) == (before.got_spare, before.has_shifted)
-    and not after.answered_by_shift
+    and (after.got_spare, after.has_moved) == (before.got_spare, before.has_moved)
+    and not after.answered_by_move
 }
 
-// Just the chosen piece goes to the chosen square. That uses up one placement and the day's shift,
+// Just the chosen piece goes to the chosen square. That uses up one placement and the day's move,
 // and no tile. The phase holds his scheme, so he doesn't plan again.
-pub spec fn is_after_shifting(
+pub spec fn is_after_moving(
   before: Game,
   after: Game,
   from: Spot,
@@ -75,15 +75,15 @@ pub spec fn is_after_shifting(
     and identical(after.market.layout, rest.plus(to, piece.turned_to(facing)))
     and after.hand == before.hand
     and after.tiles_left == before.tiles_left - 1
-    and after.has_shifted
-    and after.answered_by_shift == (before.phase != :morning)
+    and after.has_moved
+    and after.answered_by_move == (before.phase != :morning)
     and (after.number, after.day, after.phase) == (before.number, before.day, before.phase)
     and (after.bananas, after.diary) == (before.bananas, before.diary)
     and after.got_spare == before.got_spare
 }
 
 // Each customer buys a banana. Unless that empties the stand, he chalks his scheme, and the player
-// has one placement to answer it. A shift that's unused is kept for the evening.
+// has one placement to answer it. A move that's unused is kept for the evening.
 pub spec fn is_after_trade(before: Game, after: Game) -> Bool {
   sold = after.bananas.sold - before.bananas.sold
   crowd = crowd_for(before.market.layout)
@@ -91,8 +91,7 @@ pub spec fn is_after_trade(before: Game, after: Game) -> Bool {
     and after.bananas.stolen == before.bananas.stolen
     and after.diary == before.diary + [Entry { day: before.day, sold }]
     and identical(after.market, before.market)
-    and (after.number, after.day, after.has_shifted)
-      == (before.number, before.day, before.has_shifted)
+    and (after.number, after.day, after.has_moved) == (before.number, before.day, before.has_moved)
     and if after.bananas.on_display == 0 {
       after.phase == :over and after.hand == before.hand
     } else {
@@ -141,10 +140,10 @@ pub spec fn is_after_the_night(before: Game, after: Game) -> Bool {
     }
 }
 
-// A day begins with its own tiles, of which three may be placed, and with its shift unused.
+// A day begins with its own tiles, of which three may be placed, and with its move unused.
 spec fn is_dawn(game: Game) -> Bool {
   game.phase == :morning
     and game.tiles_left == 3
-    and not game.has_shifted
+    and not game.has_moved
     and game.hand == deal(game.number, game.day).map(piece => some(piece))
 }
