@@ -1,18 +1,47 @@
 // The line under the picture, which says what's at the pointer or what a piece would do there.
+import ./hand
 import ./names { capitalized, piece_name }
-import ./rules/answers { cloths_and_trees_save_nothing, could_save_with, saves_somewhere }
 import ./rules/bananas { Count }
 import ./rules/customers { crowd_for, unbroken_shade }
 import ./rules/forecast { Forecast, forecast_for }
 import ./rules/game { Game, Hindrance }
-import ./rules/grid { Spot, Stride }
+import ./rules/grid { Spot }
 import ./rules/layout { Layout, Piece, banana_stand }
-import ./rules/monkey { can_get_to, is_route, plan, watchers_of }
+import ./rules/monkey { can_get_to, has_route, is_route, watchers_of }
 import ./rules/preview { Preview }
 import ./rules/week { Day }
+import ./session
+
+pub view Advice() {
+  <p
+    id="advice"
+    role="status"
+    class.refused={
+      hand.hindrance is not none
+        or hand.preview?.outcome is some(:cuts_off(_) | :taken(_) | :under_chalk)
+    }
+  >
+    if hand.preview is some(tried) {
+      {about_preview(session.game, session.forecast, tried)}
+      if hand.is_by_touch and tried.outcome is :fits(_) { " Tap again to place it." }
+    } else if hand.lifted is some(lifted) {
+      {about_lifted(session.game, lifted.from, lifted.piece)}
+    } else if hand.hindrance is some(hindrance) {
+      {about_hindrance(hindrance)}
+    } else if hand.aim is some(aim) {
+      {about_square(session.game.market.layout, aim)}
+      if hand.would_tap_lift { " Tap again to pick it up." }
+    } else if hand.held is some(piece) {
+      "{capitalized(piece_name(piece))}. {about_piece(piece)}"
+    } else {
+      "Sell all the bananas you can in a week. But whatever pleases the shoppers below is a "
+      "foothold for the monkey above."
+    }
+  </p>
+}
 
 // The forecast is passed in, since it takes a search that's too slow to repeat for every square.
-pub fn about_preview(before: Game, forecast: Forecast?, tried: Preview) -> Text {
+fn about_preview(before: Game, forecast: Forecast?, tried: Preview) -> Text {
   proved require forecast == forecast_for(before)
   proved require if tried.outcome is :fits(after) {
     (after.day, after.phase) == (before.day, before.phase)
@@ -40,7 +69,7 @@ fn title_of(tried: Preview) -> Text {
   }
 }
 
-pub fn about_lifted(now: Game, from: Spot, piece: Piece) -> Text {
+fn about_lifted(now: Game, from: Spot, piece: Piece) -> Text {
   choices = match piece {
     :stall(_, _) if now.is_under_chalk(from) => "His chalk lands on it, so just turn it,"
     :stall(_, _) => "Move it, turn it,"
@@ -50,7 +79,7 @@ pub fn about_lifted(now: Game, from: Spot, piece: Piece) -> Text {
   "You've picked up the {piece_name(piece)} at {from.name()}. {choices} or put it back at no cost."
 }
 
-pub table about_hindrance(hindrance: Hindrance) -> Str {
+table about_hindrance(hindrance: Hindrance) -> Str {
   :no_piece      => "There's nothing there to move."
   :banana_stand  => "The banana stand can't be moved."
   :trading       => "Pieces can't be moved while customers are being served."
@@ -76,6 +105,8 @@ fn about_customers(change: Int) -> Text {
   "{sign}{change.abs().with_noun("customer", "customers")} a day"
 }
 
+const road_warning = " It completes a road to the bananas!"
+
 fn about_monkey(before: Game, forecast: Forecast?, after: Game) -> Text {
   proved require forecast == forecast_for(before)
   proved require (after.day, after.phase) == (before.day, before.phase)
@@ -98,7 +129,7 @@ fn about_monkey(before: Game, forecast: Forecast?, after: Game) -> Text {
     return about_tonight(before, now, after, then)
   }
 
-  if completes_a_road(before, after.market.layout) { return " It completes a road to the bananas!" }
+  if completes_a_road(before, after.market.layout) { return road_warning }
   (some(unanswered), some(answered)) = (before.raid(), after.raid()) else return ""
   about_haul(unanswered.stolen, answered.stolen)
 }
@@ -146,7 +177,7 @@ fn about_tonight(before: Game, now: Forecast, after: Game, then: Forecast) -> Te
 
   change = then.loss() - now.loss()
   match (has_road_today(before, now), has_road_today(after, then)) {
-    (false, true) => " It completes a road to the bananas!"
+    (false, true) => road_warning
     (true, false) => " It breaks his road to the bananas!"
     _ if change < 0 => " He'd steal {-change} less tonight."
     _ if change > 0 => " He'd steal {change} more tonight."
@@ -178,59 +209,7 @@ fn completes_a_road(before: Game, wanted: Layout) -> Bool {
   not has_route(before.market.layout, day.reach) and has_route(wanted, day.reach)
 }
 
-// What the player could do about a route that's in chalk.
-pub fn about_answer(now: Game) -> Str {
-  spec stall_helps = any tile in now.hand {
-    tile is some(piece) and piece is :stall(_, _) and saves_somewhere(now, piece)
-  }
-
-  spec lanterns_help = now.hand.has(some(:lanterns)) and saves_somewhere(now, :lanterns)
-  spec any_tile_helps = any tile in now.hand { tile is some(piece) and saves_somewhere(now, piece) }
-  spec is_safe = now.raid()?.stolen == some(0)
-
-  // A kind of tile is named just when one in the hand can save bananas tonight.
-  claim result.contains("stall") == stall_helps
-  claim result.contains("lantern") == lanterns_help
-  claim (result == "As things stand, he'll leave with nothing.") == is_safe
-
-  // Nobody is told to give up while any tile at all, a cloth or a tree included, would help.
-  claim (result == "None of your tiles can trouble him tonight.") == not (any_tile_helps or is_safe)
-
-  proof cloths_and_trees_save_nothing(now, :cloth)
-  proof cloths_and_trees_save_nothing(now, :tree)
-  if now.raid()?.stolen == some(0) { return "As things stand, he'll leave with nothing." }
-  can_watch = now.hand.any(
-    tile => tile is some(piece) and piece is :stall(_, _) and could_save_with(now, piece)
-  )
-  can_light = now.hand.has(some(:lanterns)) and could_save_with(now, :lanterns)
-  match (can_watch, can_light) {
-    (true, true) => "Face a stall at his route, or light it with lanterns."
-    (true, false) => "Face a stall at his route."
-    (false, true) => "Light his route with lanterns."
-    (false, false) => "None of your tiles can trouble him tonight."
-  }
-}
-
-// What the slate says on a night when his chalk stops short.
-pub fn about_dead_end(now: Game) -> Str {
-  // The player is told that nothing joins up just when that's so of the market as it stands.
-  claim (result == "Nothing within his reach joins up with the bananas.")
-    == not can_get_to(now.market.layout, now.day.reach, banana_stand)
-
-  if has_route(now.market.layout, now.day.reach) {
-    "There's a road to the bananas now, but he keeps to the chalk."
-  } else {
-    "Nothing within his reach joins up with the bananas."
-  }
-}
-
-fn has_route(current: Layout, reach: Stride) -> Bool {
-  claim result == can_get_to(current, reach, banana_stand)
-
-  plan(current, reach) is not none
-}
-
-pub fn about_square(current: Layout, spot: Spot) -> Text {
+fn about_square(current: Layout, spot: Spot) -> Text {
   piece = current.pieces.get(spot) else return "{spot.name()}: {about_ground(current, spot)}."
   facing = if piece is :stall(_, side) { ", facing {side.name}" } else { "" }
   watchers = watchers_of(current, spot).size

@@ -1,7 +1,8 @@
+import ./advice { Advice }
 import ./board { Board }
 import ./hand
 import ./keys
-import ./panels { Advice, Customers }
+import ./panels { Customers }
 import ./session
 import ./sheets { Sheets }
 import ./slate { Slate }

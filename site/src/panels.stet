@@ -1,37 +1,7 @@
-// The figures beside the picture.
-import ./advice { about_hindrance, about_lifted, about_piece, about_preview, about_square }
+// The day's customers, and the figures that change with the piece that's being tried.
 import ./hand
-import ./names { capitalized, piece_name }
 import ./rules/customers { crowd_for, customers_a_fruit }
 import ./session
-
-pub view Advice() {
-  <p
-    id="advice"
-    role="status"
-    class.refused={
-      hand.hindrance is not none
-        or hand.preview?.outcome is some(:cuts_off(_) | :taken(_) | :under_chalk)
-    }
-  >
-    if hand.preview is some(tried) {
-      {about_preview(session.game, session.forecast, tried)}
-      if hand.is_by_touch and tried.outcome is :fits(_) { " Tap again to place it." }
-    } else if hand.lifted is some(lifted) {
-      {about_lifted(session.game, lifted.from, lifted.piece)}
-    } else if hand.hindrance is some(hindrance) {
-      {about_hindrance(hindrance)}
-    } else if hand.aim is some(aim) {
-      {about_square(session.game.market.layout, aim)}
-      if hand.would_tap_lift { " Tap again to pick it up." }
-    } else if hand.held is some(piece) {
-      "{capitalized(piece_name(piece))}. {about_piece(piece)}"
-    } else {
-      "Sell all the bananas you can in a week. But whatever pleases the shoppers below is a "
-      "foothold for the monkey above."
-    }
-  </p>
-}
 
 pub view Customers() {
   live now = crowd_for(session.game.market.layout)

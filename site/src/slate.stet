@@ -1,11 +1,12 @@
 // The monkey's slate, which states his reach, forecasts his raid and spells out his scheme.
-import ./advice { about_dead_end }
 import ./hand
 import ./names { reach_name }
 import ./panels { Figure }
 import ./rules/forecast { Forecast }
-import ./rules/game { Entry, Raid, dropped_a_witness }
+import ./rules/game { Entry, Game, Raid, dropped_a_witness }
 import ./rules/grid { Stride, all_spots, at }
+import ./rules/layout { banana_stand }
+import ./rules/monkey { can_get_to, has_route }
 import ./rules/week { Day }
 import ./session
 
@@ -45,6 +46,19 @@ view Scheme(raid: Raid, answered: Raid) {
       ", so he'd steal " <Figure now={raid.stolen} then={answered.stolen} is_loss={true}/>
     </span>
   </p>
+}
+
+// For a night when his chalk stops short.
+fn about_dead_end(now: Game) -> Str {
+  // The player is told that nothing joins up just when that's so of the market as it stands.
+  claim (result == "Nothing within his reach joins up with the bananas.")
+    == not can_get_to(now.market.layout, now.day.reach, banana_stand)
+
+  if has_route(now.market.layout, now.day.reach) {
+    "There's a road to the bananas now, but he keeps to the chalk."
+  } else {
+    "Nothing within his reach joins up with the bananas."
+  }
 }
 
 fn about_forecast(forecast: Forecast) -> Text {

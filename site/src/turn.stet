@@ -1,6 +1,5 @@
 // Whose turn it is, the tiles to take it with, and the button that ends it.
-import ./advice { about_answer }
-import ./rules/customers { crowd_for }
+import ./instruction { Instruction }
 import ./rules/game { Game }
 import ./rules/week { Day }
 import ./session
@@ -26,13 +25,7 @@ pub view Turn() {
       <span id="when">{time_of_day(session.game)}</span>
       <small id="tiles-left">"{session.game.tiles_left.with_noun("tile", "tiles")} to place"</small>
     </h2>
-    <p id="instruction">
-      match session.show?.act {
-        some(:trade(_)) => "{announcement(session.game)}"
-        some(:raid(_)) => "Here he comes…"
-        none => "{instruction(session.game)}"
-      }
-    </p>
+    <Instruction/>
     <Tiles/>
     <div class="buttons">
       // Skip has its own place, so that a click that comes too late doesn't end the next turn.
@@ -73,34 +66,6 @@ fn time_of_day(now: Game) -> Text {
     :morning => "{now.day.title} morning"
     :evening(_) => "{now.day.title} evening"
     :over => "Closing time"
-  }
-}
-
-fn announcement(now: Game) -> Text {
-  crowd = crowd_for(now.market.layout).total()
-  "The gate is open, and {crowd.with_noun("customer wants", "customers want")} a banana."
-}
-
-fn instruction(now: Game) -> Text {
-  spare = "No tile of yours would fit, so here's a spare lantern string."
-  or_move = if now.has_moved { "" } else { " You may move a piece instead." }
-  match (now.phase, now.tiles_left > 0) {
-    (:morning, true) if now.has_moved =>
-      "Pick a tile, then a square. Keep a good one back to answer the monkey tonight."
-    (:morning, true) =>
-      "Pick a tile, or a piece to move, then a square. Keep a good tile back to answer the monkey."
-    (:morning, false) => "That's the morning's work done. Open up, and see who comes."
-    (:evening(:route(_)), true) if now.got_spare => "{spare} {about_answer(now)}{or_move}"
-    (:evening(:route(_)), true) => "He'll keep to the chalk. {about_answer(now)}{or_move}"
-    (:evening(:route(_)), false) => "Your answer is in place. Now see how he gets on."
-    (:evening(:dead_end(_)), true) if now.got_spare =>
-      "{spare} He can't find a way tonight.{or_move}"
-    (:evening(:dead_end(_)), true) =>
-      "He can't find a way, so tonight is safe. The evening's tile is yours to spend.{or_move}"
-    (:evening(:dead_end(_)), false) if now.answered_by_move =>
-      "Your move is made, and tonight is still safe."
-    (:evening(:dead_end(_)), false) => "Your tile is in place, and tonight is still safe."
-    (:over, _) => "The market has shut for the week."
   }
 }
 

@@ -110,6 +110,12 @@ pub fn plan(layout: Layout, reach: Stride) -> List<Spot>? {
   raids.map(raid => copy raid.path).min_by(route => (witnesses(layout, route).size, route.size))
 }
 
+pub fn has_route(layout: Layout, reach: Stride) -> Bool {
+  claim result == can_get_to(layout, reach, banana_stand)
+
+  plan(layout, reach) is not none
+}
+
 fn overhead(layout: Layout, reach: Stride) -> Terrain {
   claim result.stride == reach and is_overhead(layout, result)
 

@@ -1,0 +1,152 @@
+import test_tabs
+
+import ./player { advice, click_square, hover_over, idle_days, open_game, place, resume, text_of }
+import ./rules/game { Action, avenue, evening_among }
+import ./rules/grid { at }
+import ./rules/history { History }
+import ./rules/walled_in { walled_in_evening }
+import ./rules/week { MarketNumber }
+
+with test_tabs
+
+test "on every kind of turn, the instruction changes when the last tile has been placed" {
+  var now = each(Game(1), Game(3))
+  if each(false, true) { now.play(:open_market) }
+  invitation = instruction(now)
+  while now.tiles_left > 0 {
+    expect instruction(now) == invitation
+    now.play(:place(now.tiles_left, at(now.tiles_left, 0), :south))
+  }
+
+  expect instruction(now) != invitation
+}
+
+test "the instruction mentions moving just while a piece can still be moved" {
+  move = Action.move(at(2, 4), at(5, 5), :south)
+  three_tiles: List<Action> = [1, 2, 3].map(slot => Action.place(slot, at(slot, 0), :south))
+  turns: List<(List<Action>, Bool)> = [
+    ([], true),
+    (three_tiles[..2], true),
+    (three_tiles, false),
+    ([move], false),
+    ([:open_market], true),
+    (three_tiles + [:open_market], true),
+    ([move, :open_market], false),
+    ([:open_market, three_tiles[0]], false),
+    ([:open_market, :move(at(7, 5), at(5, 5), :south)], false),
+    ([move, :open_market, :let_him_try], true),
+  ]
+  for (actions, may_move) in turns {
+    expect instruction(History { actions }.game()).contains("move") == may_move
+  }
+}
+
+test "the evening's instruction suggests only what's in the hand and fits, and explains a spare" {
+  set_time_limit(120s)
+  (stall, lanterns) = (Action.place(0, at(7, 1), :south), Action.place(4, at(8, 0), :south))
+  chalk = "He'll keep to the chalk."
+  evenings: List<(History, Text)> = [
+    (History { actions: [:open_market] }, "{chalk} Face a stall at his route."),
+    (History { actions: [lanterns, :open_market] }, "{chalk} Face a stall at his route."),
+    (
+      History { actions: [stall, :open_market] },
+      "{chalk} None of your tiles can trouble him tonight.",
+    ),
+    (
+      History { actions: [stall, lanterns, :open_market] },
+      "{chalk} None of your tiles can trouble him tonight.",
+    ),
+
+    // Lanterns would help on this Wednesday, but they've been spent.
+    (
+      History { number: 3, actions: idle_days(2) + [:place(3, at(0, 0), :south), :open_market] },
+      "{chalk} Face a stall at his route.",
+    ),
+
+    // Each of these hands has two stalls that fit nowhere.
+    (walled_in_evening([1, 4]), "{chalk} Light his route with lanterns."),
+    (walled_in_evening([1, 3]), "{chalk} None of your tiles can trouble him tonight."),
+    (
+      walled_in_evening([1, 3, 4]),
+      "No tile of yours would fit, so here's a spare lantern string. Light his route with lanterns.",
+    ),
+  ]
+  tab = open_game()
+  for (week, expected) in evenings {
+    resume(tab, week)
+    expect text_of(tab, "#instruction") == "{expected} You may move a piece instead."
+  }
+}
+
+test "the evening's instruction suggests only what would save bananas tonight" {
+  set_time_limit(120s)
+  stalls: List<Action> = [:place(0, at(1, 6), :north), :place(2, at(2, 6), :east)]
+  no_answer = "None of your tiles can trouble him tonight."
+  evenings: List<(MarketNumber, List<Action>, Text)> = [
+    (1, [], "Face a stall at his route."),
+    (1, [:place(0, at(8, 6), :west)], no_answer),
+    (1, [:move(at(6, 2), at(6, 2), :west)], "As things stand, he'll leave with nothing."),
+    (3, idle_days(2), "Face a stall at his route, or light it with lanterns."),
+    (3, idle_days(5), no_answer),
+    (3, idle_days(2) + stalls, "Light his route with lanterns."),
+  ]
+  tab = open_game()
+  for (number, actions, answer) in evenings {
+    week = History { number, actions: actions + [:open_market] }
+    resume(tab, week)
+    or_move = if week.game().has_moved { "" } else { " You may move a piece instead." }
+    expect text_of(tab, "#instruction") == "He'll keep to the chalk. {answer}{or_move}"
+  }
+
+  tab.click("Tile 4: lantern string")
+  hover_over(tab, "F4")
+  expect advice(tab).ends_with("It saves 10 bananas tonight.")
+}
+
+test "a spare that can't help isn't suggested" {
+  // He comes by the tree at E2, which is behind the only stallholder.
+  expect instruction(evening_among(avenue + [at(4, 1)], :wednesday, [
+    some(:stall(:plum, :south)), none,
+  ]))
+    == "No tile of yours would fit, so here's a spare lantern string. "
+      + "None of your tiles can trouble him tonight. You may move a piece instead."
+}
+
+test "a quiet night's instruction explains a spare too" {
+  expect instruction(evening_among(avenue, :monday, [some(:stall(:plum, :south)), none]))
+    == "No tile of yours would fit, so here's a spare lantern string. He can't find a way tonight."
+      + " You may move a piece instead."
+}
+
+test "a quiet night's instruction offers the move, and doesn't call a move a tile" {
+  (move, tile) = (Action.move(at(3, 1), at(0, 0), :south), Action.place(1, at(8, 0), :south))
+  safe = "He can't find a way, so tonight is safe. The evening's tile is yours to spend."
+  turns: List<(List<Action>, Text)> = [
+    ([:open_market], "{safe} You may move a piece instead."),
+    ([move, :open_market], safe),
+    ([:open_market, move], "Your move is made, and tonight is still safe."),
+    ([move, :open_market, tile], "Your tile is in place, and tonight is still safe."),
+
+    // A damaged save can end in an action that's passed over.
+    ([:open_market, move, tile], "Your move is made, and tonight is still safe."),
+    ([move, :open_market, tile, move], "Your tile is in place, and tonight is still safe."),
+    (
+      [:open_market, move, :let_him_try, :open_market, tile],
+      "Your tile is in place, and tonight is still safe.",
+    ),
+  ]
+  for (actions, expected) in turns {
+    expect instruction(History { number: 3, actions }.game()) == expected
+  }
+}
+
+test "a quiet night's instruction tells a move from a tile, after a reload or an undo" {
+  tab = open_game()
+  resume(tab, History { number: 3, actions: [:open_market] })
+  for square in ["D2", "A1"] { click_square(tab, square) }
+  tab.reload()
+  expect text_of(tab, "#instruction") == "Your move is made, and tonight is still safe."
+  tab.click("Undo")
+  place(tab, "Tile 2: shade cloth", "A1")
+  expect text_of(tab, "#instruction") == "Your tile is in place, and tonight is still safe."
+}
