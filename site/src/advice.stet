@@ -10,14 +10,16 @@ import ./rules/layout { Layout, Piece, banana_stand }
 import ./rules/monkey { can_get_to, has_route, is_route, watchers_of }
 import ./rules/preview { Preview }
 import ./rules/week { Day }
-import ./session
+import ./session { Act }
 
 pub view Advice() {
+  live hindrance = why_stuck()
+
   <p
     id="advice"
     role="status"
     class.refused={
-      hand.hindrance is not none
+      @hindrance is not none
         or hand.preview?.outcome is some(:cuts_off(_) | :taken(_) | :under_chalk)
     }
   >
@@ -26,8 +28,8 @@ pub view Advice() {
       if hand.is_by_touch and tried.outcome is :fits(_) { " Tap again to place it." }
     } else if hand.lifted is some(lifted) {
       {about_lifted(session.game, lifted.from, lifted.piece)}
-    } else if hand.hindrance is some(hindrance) {
-      {about_hindrance(hindrance)}
+    } else if @hindrance is some(reason) {
+      {reason}
     } else if hand.aim is some(aim) {
       {about_square(session.game.market.layout, aim)}
       if hand.would_tap_lift { " Tap again to pick it up." }
@@ -79,16 +81,22 @@ fn about_lifted(now: Game, from: Spot, piece: Piece) -> Text {
   "You've picked up the {piece_name(piece)} at {from.name()}. {choices} or put it back at no cost."
 }
 
-table about_hindrance(hindrance: Hindrance) -> Str {
-  :no_piece      => "There's nothing there to move."
-  :banana_stand  => "The banana stand can't be moved."
-  :trading       => "Pieces can't be moved while customers are being served."
-  :raiding       => "Pieces can't be moved during the raid."
-  :week_over     => "The week is over, so nothing more can be moved."
-  :has_moved     => "You've already moved a piece today."
-  :no_placements => "Moving a piece takes a placement, and you've used all three this morning."
-  :has_answered  => "Moving a piece takes a placement, and you've used this evening's."
-  :under_chalk   => "His chalk lands on that piece, so it can't be moved tonight."
+fn why_stuck() -> Str? {
+  about_hindrance(session.game.hindrance_at(try hand.stuck), session.show?.act)
+}
+
+// The rules know nothing of shows, so this says where a show comes among their reasons.
+table about_hindrance(hindrance: Hindrance?, show: Act?) -> Str? {
+  some(:no_piece)      | _               => "There's nothing there to move."
+  some(:banana_stand)  | _               => "The banana stand can't be moved."
+  _                    | some(:trade(_)) => "Pieces can't be moved while customers are being served."
+  _                    | some(:raid(_))  => "Pieces can't be moved during the raid."
+  some(:week_over)     | none            => "The week is over, so nothing more can be moved."
+  some(:has_moved)     | none            => "You've already moved a piece today."
+  some(:no_placements) | none            => "Moving a piece takes a placement, and you've used all three this morning."
+  some(:has_answered)  | none            => "Moving a piece takes a placement, and you've used this evening's."
+  some(:under_chalk)   | none            => "His chalk lands on that piece, so it can't be moved tonight."
+  none                 | none            => none
 }
 
 fn about_refusal(current: Layout, tried: Preview, stall: Spot) -> Text {

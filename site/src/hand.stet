@@ -1,5 +1,5 @@
 // The tile or standing piece that the player has picked up, and the square that it's over.
-import ./rules/game { Hindrance, Action }
+import ./rules/game { Action }
 import ./rules/grid { Facing, Spot, turned }
 import ./rules/layout { Piece, gate }
 import ./rules/preview as previews
@@ -26,34 +26,27 @@ var pressed: Spot? = none
 var tapped: Spot? = none
 
 // The square whose piece the player has just failed to pick up.
-var stuck: Spot? = none
+pub var stuck: Spot? = none
 
 pub live lifted = still_lifted()
-pub live hindrance = hindrance_at(@stuck)
 
 pub live held: Piece? =
   @lifted.map(it => it.piece.turned_to(it.facing)) else piece_in(@slot else -1)?.turned_to(@facing)
 
 pub live can_turn = @held is some(:stall(_, _))
-pub live would_tap_lift = @tapped is not none and hindrance_at(@tapped) is none
+pub live would_tap_lift = @tapped is some(spot) and can_lift(spot)
 pub live preview = try_held_piece()
 
 // The market may open, or another tab may take the piece away or use up the day's move.
 fn still_lifted() -> Lifted? {
   it = try @last_lifted
   is_there = session.game.market.layout.pieces.get(it.from) == it.piece
-  if is_there and hindrance_at(it.from) is none { it } else { none }
+  if is_there and can_lift(it.from) { it } else { none }
 }
 
 // During a show the page still has the game from before it, but that turn has ended.
-fn hindrance_at(spot: Spot?) -> Hindrance? {
-  found = session.game.hindrance_at(try spot)
-  if found is some(:no_piece | :banana_stand) { return found }
-  match session.show?.act {
-    some(:trade(_)) => :trading
-    some(:raid(_)) => :raiding
-    none => found
-  }
+fn can_lift(spot: Spot) -> Bool {
+  session.show is none and session.game.hindrance_at(spot) is none
 }
 
 fn try_held_piece() -> previews.Preview? {
@@ -93,7 +86,7 @@ pub fn tap_tile(index: Int) {
 fn lift(from: Spot) {
   piece = session.game.market.layout.pieces.get(from) else return
   put_down()
-  if hindrance_at(from) is not none {
+  if not can_lift(from) {
     @stuck = from
     return sound.refused()
   }

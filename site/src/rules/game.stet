@@ -27,13 +27,10 @@ pub Action is Json { move as "shift" }
 
 pub type Mistake = out_of_turn | no_such_tile | no_change
 
-// Why nothing can be picked up from a square. Trade and the raid take no time in the rules, so only
-// the page, which shows them, gives those two reasons.
+// Why nothing can be picked up from a square.
 pub type Hindrance =
   | no_piece
   | banana_stand
-  | trading
-  | raiding
   | week_over
   | has_moved
   | no_placements
@@ -189,7 +186,6 @@ pub fn Game.hindrance_at(self, spot: Spot) -> Hindrance? {
   claim match result {
     some(:no_piece) => not @market.layout.pieces.has(spot)
     some(:banana_stand) => spot == banana_stand
-    some(:trading | :raiding) => false
     some(:week_over) => @phase == :over
     some(:has_moved) => @has_moved
     some(:no_placements) => @phase == :morning and @tiles_left == 0
