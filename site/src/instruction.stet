@@ -1,7 +1,7 @@
 // The instruction above the hand, which says what the player can do in this turn.
 import ./rules/answers { cloths_and_trees_save_nothing, could_save_with, saves_somewhere }
 import ./rules/customers { crowd_for }
-import ./rules/game { Game, Scheme }
+import ./rules/game { Action, Game, Scheme }
 import ./session
 
 pub view Instruction() {
@@ -9,7 +9,7 @@ pub view Instruction() {
     match session.show?.act {
       some(:trade(_)) => "{announcement(session.game)}"
       some(:raid(_)) => "Here he comes…"
-      none => "{instruction(session.game)}"
+      none => "{instruction(session.game, session.last_action)}"
     }
   </p>
 }
@@ -19,7 +19,7 @@ fn announcement(now: Game) -> Text {
   "The gate is open, and {crowd.with_noun("customer wants", "customers want")} a banana."
 }
 
-fn instruction(now: Game) -> Text {
+fn instruction(now: Game, last_action: Action?) -> Text {
   or_move = if now.has_moved { "" } else { " You may move a piece instead." }
   match (now.phase, now.tiles_left > 0) {
     (:morning, true) if now.has_moved =>
@@ -29,7 +29,7 @@ fn instruction(now: Game) -> Text {
     (:morning, false) => "That's the morning's work done. Open up, and see who comes."
     (:evening(scheme), true) => "{about_evenings_tile(now, scheme)}{or_move}"
     (:evening(:route(_)), false) => "Your answer is in place. Now see how he gets on."
-    (:evening(:dead_end(_)), false) if now.answered_by_move =>
+    (:evening(:dead_end(_)), false) if last_action is some(:move(_, _, _)) =>
       "Your move is made, and tonight is still safe."
     (:evening(:dead_end(_)), false) => "Your tile is in place, and tonight is still safe."
     (:over, _) => "The market has shut for the week."

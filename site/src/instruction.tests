@@ -1,7 +1,7 @@
 import test_tabs
 
 import ./player { advice, click_square, hover_over, idle_days, open_game, place, resume, text_of }
-import ./rules/game { Action, avenue, evening_among }
+import ./rules/game { avenue, evening_among }
 import ./rules/grid { at }
 import ./rules/history { History }
 import ./rules/walled_in { walled_in_evening }
@@ -9,16 +9,21 @@ import ./rules/week { MarketNumber }
 
 with test_tabs
 
+fn instruction_after(week: History) -> Text {
+  replay = week.replay()
+  instruction(replay.game, replay.last_action)
+}
+
 test "on every kind of turn, the instruction changes when the last tile has been placed" {
-  var now = each(Game(1), Game(3))
-  if each(false, true) { now.play(:open_market) }
-  invitation = instruction(now)
-  while now.tiles_left > 0 {
-    expect instruction(now) == invitation
-    now.play(:place(now.tiles_left, at(now.tiles_left, 0), :south))
+  var week = History { number: each(1, 3) }
+  if each(false, true) { expect week.add(:open_market) }
+  invitation = instruction_after(week)
+  for slot in reverse 1..=week.game().tiles_left {
+    expect instruction_after(week) == invitation
+    expect week.add(:place(slot, at(slot, 0), :south))
   }
 
-  expect instruction(now) != invitation
+  expect instruction_after(week) != invitation
 }
 
 test "the instruction mentions moving just while a piece can still be moved" {
@@ -37,7 +42,7 @@ test "the instruction mentions moving just while a piece can still be moved" {
     ([move, :open_market, :let_him_try], true),
   ]
   for (actions, may_move) in turns {
-    expect instruction(History { actions }.game()).contains("move") == may_move
+    expect instruction_after(History { actions }).contains("move") == may_move
   }
 }
 
@@ -105,15 +110,15 @@ test "the evening's instruction suggests only what would save bananas tonight" {
 
 test "a spare that can't help isn't suggested" {
   // He comes by the tree at E2, which is behind the only stallholder.
-  expect instruction(evening_among(avenue + [at(4, 1)], :wednesday, [
-    some(:stall(:plum, :south)), none,
-  ]))
+  evening = evening_among(avenue + [at(4, 1)], :wednesday, [some(:stall(:plum, :south)), none])
+  expect instruction(evening, :open_market)
     == "No tile of yours would fit, so here's a spare lantern string. "
       + "None of your tiles can trouble him tonight. You may move a piece instead."
 }
 
 test "a quiet night's instruction explains a spare too" {
-  expect instruction(evening_among(avenue, :monday, [some(:stall(:plum, :south)), none]))
+  evening = evening_among(avenue, :monday, [some(:stall(:plum, :south)), none])
+  expect instruction(evening, :open_market)
     == "No tile of yours would fit, so here's a spare lantern string. He can't find a way tonight."
       + " You may move a piece instead."
 }
@@ -136,7 +141,7 @@ test "a quiet night's instruction offers the move, and doesn't call a move a til
     ),
   ]
   for (actions, expected) in turns {
-    expect instruction(History { number: 3, actions }.game()) == expected
+    expect instruction_after(History { number: 3, actions }) == expected
   }
 }
 

@@ -21,9 +21,11 @@ live saved = storage.slot("week", History {}, on.outside_change: skip_show())
 live best_scores = storage.slot("best", BestScores {})
 pub var show: Show? = none
 
-live latest = @saved.value.game()
+live replay = @saved.value.replay()
+live latest = @replay.game
 pub live game = @show?.before else @latest
 pub live forecast = forecast_for(@game)
+pub live last_action = @replay.last_action
 
 // This changes with each new hand or scheme, even if another tab has played several at once.
 pub live turn = (@game.number, @game.day, @game.phase)

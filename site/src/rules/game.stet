@@ -59,9 +59,8 @@ pub type Game {
   // Whether this evening began with a spare, because no tile in the hand would fit.
   pub readonly got_spare: Bool = false,
 
-  // Whether a piece has been moved today, and whether that was the evening's answer.
+  // Whether a piece has been moved today.
   pub readonly has_moved: Bool = false,
-  pub readonly answered_by_move: Bool = false,
 }
   // Whatever is in chalk is still something that he can jump, whatever answers it.
   claim if @phase is :evening(:dead_end(way)) {
@@ -85,7 +84,6 @@ pub type Game {
   claim if @got_spare {
     @phase is :evening(_) and (@tiles_left == 0 or @hand.has(some(:lanterns)))
   }
-  claim if @answered_by_move { @has_moved and @phase != :morning and @tiles_left == 0 }
   // The diary has a line for each day's trade, and accounts for every banana that has gone.
   claim @diary.size == Int(@day) + Int(@phase != :morning)
   claim every i, entry in @diary { Int(entry.day) == i }
@@ -224,7 +222,6 @@ fn Game.move(edit self, from: Spot, to: Spot, facing: Facing) {
   if to != from and @is_under_chalk(from) { fail Hindrance.under_chalk }
   @market = market
   @has_moved = true
-  @answered_by_move = @phase != :morning
   @tiles_left -= 1
 }
 
@@ -291,7 +288,6 @@ fn Game.let_him_try(edit self) {
     @hand = deal(@number, tomorrow).map(piece => some(piece))
     @tiles_left = tiles_a_morning
     @has_moved = false
-    @answered_by_move = false
   } else {
     @phase = :over
     @tiles_left = 0

@@ -10,15 +10,30 @@ pub data History { number: MarketNumber = 1, actions: List<Action> = [] }
 // The saves in players' browsers have an older name for the list.
 pub History is Json { actions as "moves" }
 
+// The game that a history comes to, and the action that brought it there.
+pub data Replay { game: Game, last_action: Action? = none }
+
 // An action against the rules, which only a damaged save could hold, is passed over.
-pub fn History.game(self) -> Game {
-  var replayed = Game(@number)
+pub fn History.replay(self) -> Replay {
+  // Once an evening's placement is used, the last action is the tile or the move that used it.
+  claim if result.game.phase is :evening(_) {
+    match result.last_action {
+      some(:place(_, _, _)) => result.game.tiles_left == 0
+      some(:move(_, _, _)) => result.game.tiles_left == 0 and result.game.has_moved
+      else => result.game.tiles_left == 1
+    }
+  }
+
+  var replayed = Replay { game: Game(@number) }
   for action in @actions {
-    replayed.play(action) catch _ { continue }
+    replayed.game.play(action) catch _ { continue }
+    replayed.last_action = action
   }
 
   replayed
 }
+
+pub fn History.game(self) -> Game { @replay().game }
 
 // Returns false, and records nothing, if the action is against the rules.
 pub fn History.add(edit self, action: Action) -> Bool {

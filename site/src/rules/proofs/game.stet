@@ -58,7 +58,6 @@ pub spec fn is_after_placing(
     and (after.number, after.day, after.phase) == (before.number, before.day, before.phase)
     and (after.bananas, after.diary) == (before.bananas, before.diary)
     and (after.got_spare, after.has_moved) == (before.got_spare, before.has_moved)
-    and not after.answered_by_move
 }
 
 // Just the chosen piece goes to the chosen square. That uses up one placement and the day's move,
@@ -76,7 +75,6 @@ pub spec fn is_after_moving(
     and after.hand == before.hand
     and after.tiles_left == before.tiles_left - 1
     and after.has_moved
-    and after.answered_by_move == (before.phase != :morning)
     and (after.number, after.day, after.phase) == (before.number, before.day, before.phase)
     and (after.bananas, after.diary) == (before.bananas, before.diary)
     and after.got_spare == before.got_spare
