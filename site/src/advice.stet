@@ -1,6 +1,7 @@
 // The line under the picture, which says what's at the pointer or what a piece would do there.
 import ./hand
 import ./names { capitalized, piece_name }
+import ./pointer
 import ./rules/bananas { Count }
 import ./rules/customers { crowd_for, unbroken_shade }
 import ./rules/forecast { Forecast, forecast_for }
@@ -20,19 +21,19 @@ pub view Advice() {
     role="status"
     class.refused={
       @hindrance is not none
-        or hand.preview?.outcome is some(:cuts_off(_) | :taken(_) | :under_chalk)
+        or pointer.preview?.outcome is some(:cuts_off(_) | :taken(_) | :under_chalk)
     }
   >
-    if hand.preview is some(tried) {
+    if pointer.preview is some(tried) {
       {about_preview(session.game, session.forecast, tried)}
-      if hand.is_by_touch and tried.outcome is :fits(_) { " Tap again to place it." }
-    } else if hand.lifted is some(lifted) {
-      {about_lifted(session.game, lifted.from, lifted.piece)}
+      if pointer.is_by_touch and tried.outcome is :fits(_) { " Tap again to place it." }
+    } else if hand.lifted is some((from, piece)) {
+      {about_lifted(session.game, from, piece)}
     } else if @hindrance is some(reason) {
       {reason}
-    } else if hand.aim is some(aim) {
+    } else if pointer.aim is some(aim) {
       {about_square(session.game.market.layout, aim)}
-      if hand.would_tap_lift { " Tap again to pick it up." }
+      if hand.grasp is :tapped(spot) and hand.can_lift(spot) { " Tap again to pick it up." }
     } else if hand.held is some(piece) {
       "{capitalized(piece_name(piece))}. {about_piece(piece)}"
     } else {
@@ -82,7 +83,8 @@ fn about_lifted(now: Game, from: Spot, piece: Piece) -> Text {
 }
 
 fn why_stuck() -> Str? {
-  about_hindrance(session.game.hindrance_at(try hand.stuck), session.show?.act)
+  :stuck(spot) = hand.grasp else return none
+  about_hindrance(session.game.hindrance_at(spot), session.show?.act)
 }
 
 // The rules know nothing of shows, so this says where a show comes among their reasons.

@@ -1,8 +1,8 @@
 import ./advice { Advice }
 import ./board { Board }
-import ./hand
 import ./keys
 import ./panels { Customers }
+import ./pointer
 import ./session
 import ./sheets { Sheets }
 import ./slate { Slate }
@@ -16,7 +16,7 @@ import ./turn { Calendar, Turn }
 claim never uses Storage.set except [session.change_week, session.record_score, sound.toggle]
 
 view Page() {
-  <main class="game light" on.keydown={keys.press(event)} on.pointerup={hand.loosen()}>
+  <main class="game light" on.keydown={keys.press(event)} on.pointerup={pointer.end_press()}>
     <header>
       <h1>"Market " <em>"With a"</em> " Monkey"</h1>
       <Calendar/>

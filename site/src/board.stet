@@ -7,6 +7,7 @@ import ./art/scene { Frame, paint_scene }
 import ./art/stage
 import ./hand
 import ./picture
+import ./pointer
 import ./rules/grid { Spot }
 import ./session
 
@@ -74,8 +75,8 @@ fn is_main_button(event: PointerEvent) -> Bool {
 
 // Placing happens on release, so a tile can also be dragged here from the hand.
 fn release(event: PointerEvent) {
-  if event.touch { return hand.tap(square_under(event)) }
-  if is_main_button(event) and hand.is_gripping { hand.let_go(square_under(event)) }
+  if event.touch { return pointer.tap(square_under(event)) }
+  if is_main_button(event) { pointer.let_go(square_under(event)) }
 }
 
 pub view Board() {
@@ -84,15 +85,15 @@ pub view Board() {
     tabindex="0"
     role="application"
     aria-label="The market square. Aim with the arrow keys, and press Enter to pick up or place a piece."
-    on.keydown.enter.prevent={if not event.repeat { hand.lift_or_place() }}
-    on.keydown.space.prevent={if not event.repeat { hand.lift_or_place() }}
+    on.keydown.enter.prevent={if not event.repeat { pointer.lift_or_place() }}
+    on.keydown.space.prevent={if not event.repeat { pointer.lift_or_place() }}
     on.mount={await animate(element)}
-    on.pointerdown={if is_main_button(event) { hand.press_on(square_under(event)) }}
-    on.pointercancel={hand.loosen()}
+    on.pointerdown={if is_main_button(event) { pointer.press_on(square_under(event)) }}
+    on.pointercancel={pointer.end_press()}
     // The first half of a double click may have closed a dialog that was over this square.
-    on.mousedown={if event.click_count > 1 { hand.loosen() }}
-    on.pointermove={if not event.touch { hand.point_at(square_under(event)) }}
-    on.pointerleave={if not event.touch { hand.aim_at(none) }}
+    on.mousedown={if event.click_count > 1 { pointer.end_press() }}
+    on.pointermove={if not event.touch { pointer.point_at(square_under(event)) }}
+    on.pointerleave={if not event.touch { pointer.aim_at(none) }}
     on.pointerup={release(event)}
     on.contextmenu.prevent={hand.turn()}
   ></canvas>

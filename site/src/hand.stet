@@ -1,113 +1,130 @@
-// The tile or standing piece that the player has picked up, and the square that it's over.
+// What the player has picked up. pointer.stet has the square that it's held over.
 import ./rules/game { Action }
 import ./rules/grid { Facing, Spot, turned }
-import ./rules/layout { Piece, gate }
-import ./rules/preview as previews
+import ./rules/layout { Piece }
+import ./rules/preview { Preview, preview_of, preview_of_move }
 import ./session
 import ./sound
 
-// A piece that's picked up from the market, as it stands there, and the way that it's held.
-pub data Lifted { from: Spot, piece: Piece, facing: Facing }
+// A tile comes from a slot of the hand, and a standing piece from its square.
+pub type Source = slot(Int) | square(from: Spot, standing: Piece)
 
-pub var slot: Int? = none
-pub var facing = Facing.south
-pub var aim: Spot? = none
+pub type Grasp =
+  | empty
+  // A finger has tapped this square once, and its next tap there tries to pick the piece up.
+  | tapped(Spot)
+  // The piece on this square wouldn't come up, and the line says why.
+  | stuck(Spot)
+  | holding(source: Source, facing: Facing)
 
-// Whether a finger chose that square, and no tile has been picked up since.
-pub var is_by_touch = false
+pub var grasp = Grasp.empty
 
-// Whether the pointer went down on a tile or on the market, and hasn't come up yet.
-pub var is_gripping = false
+// A tile starts facing the way that the last one did. A standing piece starts as it stands.
+var tile_facing = Facing.south
 
-var last_lifted: Lifted? = none
+// It's none while what was picked up can't be played, as when another tab has used it.
+pub live held: Piece? = if @grasp is :holding(source, facing) {
+  piece_from(source)?.turned_to(facing)
+} else {
+  none
+}
 
-// The squares where a press began, and where a finger last tapped, with nothing held.
-var pressed: Spot? = none
-var tapped: Spot? = none
-
-// The square whose piece the player has just failed to pick up.
-pub var stuck: Spot? = none
-
-pub live lifted = still_lifted()
-
-pub live held: Piece? =
-  @lifted.map(it => it.piece.turned_to(it.facing)) else piece_in(@slot else -1)?.turned_to(@facing)
+// A standing piece that's held, with its square, as it still stands there.
+pub live lifted: (Spot, Piece)? = match (@grasp, @held) {
+  (:holding(:square(from, standing), _), some(_)) => (from, standing)
+  else => none
+}
 
 pub live can_turn = @held is some(:stall(_, _))
-pub live would_tap_lift = @tapped is some(spot) and can_lift(spot)
-pub live preview = try_held_piece()
 
-// The market may open, or another tab may take the piece away or use up the day's move.
-fn still_lifted() -> Lifted? {
-  it = try @last_lifted
-  is_there = session.game.market.layout.pieces.get(it.from) == it.piece
-  if is_there and can_lift(it.from) { it } else { none }
-}
-
-// During a show the page still has the game from before it, but that turn has ended.
-fn can_lift(spot: Spot) -> Bool {
-  session.show is none and session.game.hindrance_at(spot) is none
-}
-
-fn try_held_piece() -> previews.Preview? {
-  if @held is none { return none }
-  if @lifted is some(it) {
-    return previews.preview_of_move(session.game, it.from, try @aim, it.facing)
-  }
-
-  previews.preview_of(session.game, try @slot, try @aim, @facing)
+pub fn holds_tile(slot: Int) -> Bool {
+  @held is not none and @grasp is :holding(source, _) and source == :slot(slot)
 }
 
 // The tile in this slot, if there is one and it may be placed now.
-pub fn piece_in(index: Int) -> Piece? {
+pub fn tile_in(slot: Int) -> Piece? {
   if session.game.tiles_left == 0 or session.show is not none { return none }
-  try session.game.hand.get(index)
+  try session.game.hand.get(slot)
 }
 
-pub fn pick_up(index: Int) {
-  if piece_in(index) is none { return }
+// During a show the page still has the game from before it, but that turn has ended.
+pub fn can_lift(spot: Spot) -> Bool {
+  session.show is none and session.game.hindrance_at(spot) is none
+}
+
+fn piece_from(source: Source) -> Piece? {
+  match source {
+    :slot(slot) => tile_in(slot)
+    :square(from, standing) => {
+      is_there = session.game.market.layout.pieces.get(from) == standing
+      if is_there and can_lift(from) { standing } else { none }
+    }
+  }
+}
+
+pub fn preview_on(spot: Spot) -> Preview? {
+  (:holding(source, facing), some(_)) = (@grasp, @held) else return none
+  match source {
+    :slot(slot) => preview_of(session.game, slot, spot, facing)
+    :square(from, _) => preview_of_move(session.game, from, spot, facing)
+  }
+}
+
+pub fn pick_up(slot: Int) {
+  if tile_in(slot) is none { return }
   put_down()
-  @slot = index
-  @is_by_touch = false
+  @grasp = :holding(:slot(slot), @tile_facing)
 }
 
-// A mouse's aim ends as it leaves the market, but a finger's would still be there.
-pub fn grip_tile(index: Int) {
-  if @is_by_touch { aim_at(none) }
-  pick_up(index)
-  grip()
-}
-
-pub fn tap_tile(index: Int) {
-  aim_at(none)
-  if @slot == index { put_down() } else { pick_up(index) }
-}
-
-fn lift(from: Spot) {
-  piece = session.game.market.layout.pieces.get(from) else return
+pub fn lift(from: Spot) {
+  standing = session.game.market.layout.pieces.get(from) else return
   put_down()
-  if not can_lift(from) {
-    @stuck = from
-    return sound.refused()
+  if can_lift(from) {
+    facing = if standing is :stall(_, side) { side } else { :south }
+    @grasp = :holding(:square(from, standing), facing)
+  } else {
+    @grasp = :stuck(from)
+    sound.refused()
+  }
+}
+
+// This also lets go of a tile that another tab has used, which an undo would otherwise bring back
+// over this square, untried.
+pub fn lift_on_second_tap(spot: Spot?) {
+  is_second = @grasp is :tapped(first) and first == spot
+  put_down()
+  square = spot else return
+  @grasp = :tapped(square)
+  if is_second { lift(square) }
+}
+
+pub fn turn() {
+  if @can_turn and @grasp is :holding(source, facing) { @grasp = :holding(source, turned(facing)) }
+}
+
+pub fn place_on(spot: Spot) {
+  :holding(source, facing) = @grasp else return
+  action: Action = match source {
+    :slot(slot) => :place(slot, spot, facing)
+    :square(from, _) => :move(from, spot, facing)
   }
 
-  @last_lifted = Lifted {
-    from,
-    piece,
-    facing: if piece is :stall(_, side) { side } else { :south },
+  if session.play(action) {
+    sound.placed()
+    put_down()
+  } else if @held is not none {
+    sound.refused()
   }
 }
 
 pub fn put_down() {
-  @slot = none
-  @last_lifted = none
-  @tapped = none
-  @stuck = none
+  if @grasp is :holding(:slot(_), facing) { @tile_facing = facing }
+  @grasp = :empty
 }
 
 // A held tile outlasts an undo, but a standing piece doesn't.
 pub fn undo() {
-  @last_lifted = none
+  if @lifted is not none { put_down() }
   session.undo()
 }
 
@@ -118,94 +135,10 @@ task put_down_when_the_turn_ends {
   put_down()
 }
 
-// A piece that has slipped out of the hand doesn't come back to it if another tab undoes the cause.
+// The market may open, or another tab may take a lifted piece away or use up the day's move. The
+// piece doesn't come back to the hand if that's undone, though a tile does.
 task forget_a_lost_piece {
   restart on @lifted
 
-  if @lifted is none { @last_lifted = none }
-}
-
-fn grip() { @is_gripping = true }
-
-pub fn loosen() {
-  @is_gripping = false
-  @pressed = none
-}
-
-// A press on a piece picks it up as it ends, or as it's dragged off the square. By then it's known
-// whether it was the second half of a double click.
-pub fn press_on(spot: Spot?) {
-  grip()
-  @pressed = if @held is none { spot } else { none }
-}
-
-pub fn point_at(spot: Spot?) {
-  if @pressed is some(from) and spot != from {
-    @pressed = none
-    if @held is none { lift(from) }
-  }
-
-  aim_at(spot)
-}
-
-pub fn let_go(spot: Spot?) {
-  point_at(spot)
-  if @pressed is not none { lift_or_place() } else { place() }
-}
-
-pub fn turn() {
-  if not @can_turn { return }
-  if edit @last_lifted is some(it) {
-    it.facing = turned(it.facing)
-  } else {
-    @facing = turned(@facing)
-  }
-}
-
-pub fn aim_at(spot: Spot?) {
-  // The reason that a piece won't come up stays on show for the rest of a drag.
-  if spot != @aim and not @is_gripping { @stuck = none }
-  @aim = spot
-  @tapped = none
-  @is_by_touch = false
-}
-
-// The first arrow key starts at the gate.
-pub fn nudge(direction: Facing) {
-  aim_at(@aim.map(from => from.ahead(direction) else from) else gate)
-}
-
-// A finger can't hover, so its first tap on a square only tries the held piece there, or describes
-// what's there already.
-pub fn tap(spot: Spot?) {
-  is_second = if @held is none { spot == @tapped } else { spot == @aim and @is_by_touch }
-  if @held is none {
-    // A tile that another tab has used mustn't come back over this square, untried, by an undo.
-    put_down()
-    @tapped = spot
-  }
-
-  @aim = spot
-  if is_second { lift_or_place() }
-  @is_by_touch = true
-}
-
-pub fn lift_or_place() {
-  if @held is none { lift(@aim else return) } else { place() }
-}
-
-fn place() {
-  spot = @aim else return
-  if @preview?.outcome is some(:unchanged) { return put_down() }
-  action: Action = match @lifted {
-    some(it) => :move(it.from, spot, it.facing)
-    none => :place(@slot else return, spot, @facing)
-  }
-
-  if session.play(action) {
-    sound.placed()
-    put_down()
-  } else if @held is not none {
-    sound.refused()
-  }
+  if @lifted is none and @grasp is :holding(:square(_, _), _) { put_down() }
 }

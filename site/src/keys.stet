@@ -3,6 +3,7 @@ import widgets/shortcuts { Command, Listener }
 
 import ./hand
 import ./picture
+import ./pointer
 import ./rules/grid { Facing }
 import ./rules/layout { gate }
 import ./session
@@ -38,11 +39,11 @@ pub fn press(event: KeyEvent) {
   match order {
     :pick(slot) => {
       hand.pick_up(slot)
-      hand.aim_at(hand.aim else gate)
+      pointer.aim_at(pointer.aim else gate)
       Window.focus("market")
     }
     :aim(direction) => {
-      hand.nudge(direction)
+      pointer.nudge(direction)
       Window.focus("market")
     }
     :turn => hand.turn()

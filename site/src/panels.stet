@@ -1,11 +1,11 @@
 // The day's customers, and the figures that change with the piece that's being tried.
-import ./hand
+import ./pointer
 import ./rules/customers { crowd_for, customers_a_fruit }
 import ./session
 
 pub view Customers() {
   live now = crowd_for(session.game.market.layout)
-  live then = hand.preview?.game().map(after => crowd_for(after.market.layout)) else @now
+  live then = pointer.preview?.game().map(after => crowd_for(after.market.layout)) else @now
 
   <section class="panel customers">
     <h2>"Customers a day" <Figure now={@now.total()} then={@then.total()}/></h2>

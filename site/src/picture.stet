@@ -5,6 +5,7 @@ import ./art/road { Foothold, footholds_in, is_his_road }
 import ./art/scene { Scene, scene_of }
 import ./art/shoppers { banana_errands, errands_in }
 import ./hand
+import ./pointer
 import ./rules/customers { crowd_for }
 import ./rules/game { Game }
 import ./rules/grid { Spot }
@@ -23,7 +24,7 @@ task make_way_for_the_chalk {
 }
 
 // The game as it would be with the piece that's being tried.
-live imagined = hand.preview?.game() else session.game
+live imagined = pointer.preview?.game() else session.game
 
 live act = session.show?.act
 live errands = errands_in(session.game.market, crowd_for(session.game.market.layout).total())
@@ -33,7 +34,7 @@ pub live current = Scene {
   errands: @errands,
   marks: highlights(),
   ghost: ghost(),
-  faded: hand.lifted.map(it => (it.from, it.piece)),
+  faded: hand.lifted,
   diagram: in_chalk(@imagined),
   road: monkeys_view(@imagined),
   rush: if @act is some(:trade(sold)) { banana_errands(session.game.market, sold) } else { [] },
@@ -43,7 +44,7 @@ pub live current = Scene {
 // The held piece would be painted in place of what's on its square, so a taken one doesn't show it.
 // Nor does any other, if the piece can't leave its own.
 fn ghost() -> (Spot, Piece)? {
-  tried = try hand.preview
+  tried = try pointer.preview
   if tried.outcome is :taken(_) | :under_chalk | :unchanged {
     none
   } else {
@@ -52,8 +53,8 @@ fn ghost() -> (Spot, Piece)? {
 }
 
 fn highlights() -> Marks {
-  (some(aim), none) = (hand.aim, @act) else return Marks {}
-  if hand.preview?.outcome is some(:cuts_off(stall)) { return Marks { aim, cut_off: stall } }
+  (some(aim), none) = (pointer.aim, @act) else return Marks {}
+  if pointer.preview?.outcome is some(:cuts_off(stall)) { return Marks { aim, cut_off: stall } }
   marks_at(@imagined.market.layout, aim)
 }
 

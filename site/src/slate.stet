@@ -1,7 +1,7 @@
 // The monkey's slate, which states his reach, forecasts his raid and spells out his scheme.
-import ./hand
 import ./names { reach_name }
 import ./panels { Figure }
+import ./pointer
 import ./rules/forecast { Forecast }
 import ./rules/game { Entry, Game, Raid, dropped_a_witness }
 import ./rules/grid { Stride, all_spots, at }
@@ -21,7 +21,7 @@ pub view Slate() {
       ", and drops {dropped_a_witness} for each stallholder who sees him."
     </p>
     if session.game.raid() is some(raid) {
-      <Scheme raid={raid} answered={hand.preview?.game()?.raid() else raid}/>
+      <Scheme raid={raid} answered={pointer.preview?.game()?.raid() else raid}/>
     } else if session.game.phase is :evening(_) {
       <p class="news">{about_dead_end(session.game)}</p>
     } else {

@@ -5,6 +5,7 @@ import icons { Icon }
 import ./art/pieces { Look, paint_piece }
 import ./hand
 import ./names { capitalized, piece_name }
+import ./pointer
 import ./rules/layout { Piece }
 import ./session
 
@@ -21,35 +22,16 @@ pub view Tiles() {
 }
 
 view Tile(slot: Int, piece: Piece) {
-  live is_held = hand.slot == slot and hand.held is not none
-  live shown = if @is_held { piece.turned_to(hand.facing) } else { piece }
-
-  // A mouse picks a tile up as it goes down, in case of a drag, so its click has to go by whether
-  // the tile was held before that. It's none for a finger.
-  var was_held: Bool? = none
-
-  fn press(is_finger: Bool) {
-    @was_held = if is_finger { none } else { @is_held }
-    if not is_finger { hand.grip_tile(slot) }
-  }
-
-  fn click(count: Int) {
-    // Enter and Space click with a count of 0, and only ever pick up.
-    if count == 0 { return hand.pick_up(slot) }
-    held_before = @was_held else return hand.tap_tile(slot)
-
-    // A double click counts once, so its second half leaves the tile as the first did.
-    stays_held = if count == 1 { not held_before } else { held_before }
-    if stays_held { hand.pick_up(slot) } else { hand.put_down() }
-  }
+  live is_held = hand.holds_tile(slot)
+  live shown = if @is_held and hand.held is some(turned) { turned } else { piece }
 
   <button
     class="tile plain"
     aria-label="Tile {slot + 1}: {piece_name(piece)}"
     aria-pressed={@is_held}
-    disabled={hand.piece_in(slot) is none}
-    on.pointerdown={press(event.touch)}
-    on.click={click(event.click_count)}
+    disabled={hand.tile_in(slot) is none}
+    on.pointerdown={pointer.press_tile(slot, event.touch)}
+    on.click={pointer.click_tile(slot, event.click_count)}
   >
     <Portrait piece={@shown}/>
     <span>{capitalized(piece_name(piece))}</span>
