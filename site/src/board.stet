@@ -8,6 +8,7 @@ import ./art/stage
 import ./hand
 import ./picture
 import ./pointer
+import ./rules/game { Game }
 import ./rules/grid { Spot }
 import ./session
 
@@ -37,10 +38,18 @@ fn advance(edit frame: Frame, elapsed: F64) {
   frame.dusk = (frame.dusk + darkening * 1.4).clamp(0.0, 1.0)
   has_diagram = picture.current.diagram is not none
   frame.sketched = if has_diagram { min(frame.sketched + elapsed * 0.6, 1.0) } else { 0.0 }
+  follow_placements(edit frame, now, elapsed)
+}
 
-  pieces = now.market.layout.pieces.keys()
-  placements = pieces.size + Int(now.has_moved)
-  if placements == frame.placements + 1 { frame.landing = pieces.last().map(spot => (spot, 0.0)) }
+// A piece wobbles as it lands, whichever tab put it there, so a placement is spotted by comparing
+// the game with the last frame's. A tile adds one to the pieces, and a move, which adds none, sets
+// `has_moved`. So their sum goes up by one with either, and not with an undo or a new day.
+fn follow_placements(edit frame: Frame, now: Game, elapsed: F64) {
+  placements = now.market.layout.pieces.size + Int(now.has_moved)
+  if placements == frame.placements + 1 {
+    frame.landing = now.market.layout.newest().map(spot => (spot, 0.0))
+  }
+
   frame.landing = frame.landing.map(((spot, age)) => (spot, age + elapsed))
   frame.placements = placements
 }

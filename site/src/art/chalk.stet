@@ -118,14 +118,14 @@ fn paint_sighting(pen: Pen, sighting: Sighting) {
   placed(pen, eye, () => paint_chalk_eye(pen))
 }
 
-pub fn paint_chalk_eye(pen: Pen) {
+fn paint_chalk_eye(pen: Pen) {
   disc(pen, slate, 0.0, 0.0, 12.0)
   chalk_line(pen, pink_chalk, "M-16 0q16-18 32 0q-16 17-32 0")
   disc(pen, pink_chalk, 0.0, 0.0, 4.5)
 }
 
 // Thin broken strokes, laid over each other a little out of line, look like chalk on stone.
-pub fn chalk_line(pen: Pen, color: Str, path: Str) {
+fn chalk_line(pen: Pen, color: Str, path: Str) {
   line(pen, "rgb(24 32 44 / 0.4)", 8.0, path)
   for pass in 0..3 {
     placed(pen, point(F64(pass) - 1.0, F64(pass * 2 % 3) - 1.0), opacity: 0.8, () => {

@@ -63,7 +63,7 @@ pub fn paint_no_entry(pen: Pen, marks: Marks) {
   })
 }
 
-pub fn paint_eye(pen: Pen) {
+fn paint_eye(pen: Pen) {
   lids = "M-12 0q12-13 24 0q-12 13-24 0z"
   shape(pen, cream, lids)
   line(pen, ink, 1.8, lids)

@@ -114,7 +114,7 @@ fn paint_tree(pen: Pen, look: Look) {
 }
 
 // Where the three lanterns hang on their string.
-pub fn lantern_places(breeze: F64) -> List<Point> {
+fn lantern_places(breeze: F64) -> List<Point> {
   [point(-23.0, -19.0), point(0.0, -14.0), point(23.0, -19.0)].map(it => it + point(breeze, 0.0))
 }
 

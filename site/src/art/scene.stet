@@ -63,8 +63,10 @@ pub data Frame {
   // How long the rush or the raid has been going.
   show_seconds: F64 = 0.0,
 
-  // The count of pieces and today's move, the latest piece to add to it, and the seconds since.
+  // A count that goes up by one with each tile or move, which board.stet keeps.
   placements: Int = 0,
+
+  // The square of the latest of those, and the seconds since.
   landing: (Spot, F64)? = none,
 }
 

@@ -3,7 +3,7 @@ import ./game { Game, is_after_placing, is_after_the_night, is_fair }
 import ./grid { Facing, Spot, all_spots }
 import ./layout { Piece }
 import ./market { fits }
-import ./monkey { witnesses }
+import ./monkey { cloths_and_trees_are_harmless, witnesses, would_see }
 
 // The piece fits there, and he'd get away with less for it.
 spec fn saves_at(now: Game, spot: Spot, piece: Piece) -> Bool {
@@ -33,7 +33,7 @@ pub fn could_save_with(now: Game, piece: Piece) -> Bool {
   }))
 }
 
-// Whoever sees him with a new cloth or tree would have seen him without it.
+// Neither adds a witness, so neither makes him drop any more.
 pub proof fn cloths_and_trees_save_nothing(now: Game, piece: Piece) {
   require piece is :cloth | :tree
   claim not saves_somewhere(now, piece)
@@ -41,9 +41,16 @@ pub proof fn cloths_and_trees_save_nothing(now: Game, piece: Piece) {
   layout = now.market.layout
   prove every spot: Spot { not saves_at(now, spot, piece) } by {
     if now.raid() is some(raid) and fits(layout, spot, piece) {
-      seen_by = witnesses(layout.plus(spot, piece), raid.route)
-      prove every stall in seen_by { raid.witnesses.has(stall) }
-      pigeonhole(seen_by, it => it, raid.witnesses)
+      wanted = layout.plus(spot, piece)
+      prove every perch in raid.route {
+        every stall: Spot {
+          would_see(wanted, stall, perch) == would_see(layout, stall, perch)
+        }
+      } by {
+        cloths_and_trees_are_harmless(layout, spot, piece, perch)
+      }
+
+      pigeonhole(witnesses(wanted, raid.route), it => it, raid.witnesses)
     }
   }
 }

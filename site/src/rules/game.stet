@@ -12,7 +12,7 @@ import ./week { Day, MarketNumber, deal, opening }
 part proofs/game
 
 pub const tiles_a_morning = 3
-pub const tiles_in_answer = 1
+const tiles_in_answer = 1
 pub const dropped_a_witness = 5
 
 // A move takes a standing piece to another square, or turns a stall where it stands.

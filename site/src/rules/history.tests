@@ -1,7 +1,8 @@
 import ./busy_week { busy_saturday }
 import ./grid { Facing, Spot, at }
-import ./layout { Piece }
+import ./layout { Layout, Piece }
 import ./walled_in { walled_in_evening }
+import ./week { opening }
 
 test "undo takes back tiles, but never the opening of the market" {
   var history = History {}
@@ -81,6 +82,16 @@ test "a move is read back from a save" {
   expect not game.market.layout.pieces.has(at(6, 2)) and game.has_moved
 }
 
+fn named(layout: Layout) -> List<(Text, Piece)> {
+  layout.pieces.map((spot, piece) => (spot.name(), piece))
+}
+
+// The market's opening pieces, less those that have moved, and then what was built, in order.
+fn expect_layout(game: Game, built: List<(Text, Piece)>, moved: List<Text> = []) {
+  unmoved = named(opening(game.number).layout).filter(((square, _)) => not moved.has(square))
+  expect named(game.market.layout) == unmoved + built
+}
+
 // These figures come from the version that had no spare tiles.
 test "a saved week with two unanswerable nights opens with the same layout and bananas" {
   wednesday = walled_in_evening([1, 3, 4])
@@ -98,7 +109,7 @@ test "a saved week with two unanswerable nights opens with the same layout and b
     ("A1", :cloth), ("C1", :cloth), ("F1", :tree),
     ("G1", :cloth),
   ]
-  expect game.market.layout.pieces.map((spot, piece) => (spot.name(), piece))[8..] == built
+  expect_layout(game, built)
   expect (game.bananas.sold, game.bananas.stolen, game.bananas.on_display) == (66, 60, 174)
 }
 
@@ -112,7 +123,7 @@ test "a busy week that was saved before moves opens with the same layout and ban
     ("H3", :stall(:lime, :south)), ("G4", :cloth), ("C3", :cloth),
     ("D4", :tree), ("A1", :stall(:mango, :south)), ("C1", :cloth),
   ]
-  expect game.market.layout.pieces.map((spot, piece) => (spot.name(), piece))[8..] == built
+  expect_layout(game, built)
   expect (game.bananas.sold, game.bananas.stolen, game.bananas.on_display) == (176, 70, 54)
 }
 
@@ -128,6 +139,6 @@ test "a week that was saved with morning moves opens with the same layout and ba
     ("G3", :stall(:mango, :west)), ("B2", :stall(:lime, :south)), ("F6", :tree),
     ("F5", :cloth), ("F3", :lanterns),
   ]
-  expect game.market.layout.pieces.map((spot, piece) => (spot.name(), piece))[6..] == built
+  expect_layout(game, built, moved: ["G3", "C5", "B4"])
   expect (game.bananas.sold, game.bananas.stolen, game.bananas.on_display) == (28, 10, 262)
 }

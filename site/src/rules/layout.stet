@@ -13,9 +13,10 @@ pub const lantern_sight = 4
 pub type Fruit = banana | mango | melon | plum | lime | lychee | coconut
 pub type Piece = stall(fruit: Fruit, facing: Facing) | cloth | tree | lanterns
 
+// The pieces are kept in the order that they came to their squares.
 pub data Layout { pieces: Map<Spot, Piece> = Map() }
 
-pub fn Piece.blocks_the_way(self) -> Bool { self is :stall(_, _) | :tree }
+fn Piece.blocks_the_way(self) -> Bool { self is :stall(_, _) | :tree }
 
 // Only a stall has a front, so any other piece stays as it is.
 pub fn Piece.turned_to(self, facing: Facing) -> Piece {
@@ -47,6 +48,9 @@ pub fn Layout.minus(self, spot: Spot) -> Layout {
 
   Layout { pieces: @pieces.filter((other, _) => other != spot) }
 }
+
+// The square that was filled last. A move counts, even in place, since it empties a square first.
+pub fn Layout.newest(self) -> Spot? { @pieces.keys().last() }
 
 pub fn Layout.stalls(self) -> List<Spot> {
   claim every spot: Spot {

@@ -14,7 +14,7 @@ pub fn is_perch(layout: Layout, spot: Spot) -> Bool {
 }
 
 // He's hidden once he's among the bananas, and in a tree unless lanterns light it.
-pub fn is_hideout(layout: Layout, perch: Spot) -> Bool {
+fn is_hideout(layout: Layout, perch: Spot) -> Bool {
   perch == banana_stand or (layout.pieces.get(perch) == some(:tree) and not layout.is_lit(perch))
 }
 

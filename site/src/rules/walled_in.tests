@@ -10,7 +10,7 @@ import ./game { Action }
 import ./grid { at }
 import ./history { History }
 
-pub const walling_in: List<Action> = [
+const walling_in: List<Action> = [
   :place(0, at(3, 6), :east), :place(2, at(5, 6), :south), :place(3, at(5, 5), :south),
   :open_market, :let_him_try,
   :place(0, at(5, 4), :west), :place(2, at(3, 4), :south),
