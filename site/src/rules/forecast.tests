@@ -1,5 +1,5 @@
 import ./busy_week { busy_saturday }
-import ./game { Action }
+import ./game { Action, Slot }
 import ./grid { Facing, Spot, at }
 import ./week { MarketNumber }
 
@@ -18,8 +18,6 @@ test "there's no forecast once the market has opened" {
   game.play(:open_market)
   expect forecast_for(game) is none
 }
-
-type Slot = Int where 0 <= it < 5
 
 test "every morning's forecast is what the diary says after an unanswered night" (
   number: MarketNumber,

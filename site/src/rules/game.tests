@@ -1,4 +1,3 @@
-import ./bananas { crop }
 import ./grid { all_spots, at }
 import ./layout { banana_stand }
 import ./market { Refusal }
@@ -109,23 +108,6 @@ test "a spare isn't carried to the next day, whether or not it's placed" {
   expect game.hand == deal(3, :thursday).map(piece => some(piece)) and not game.got_spare
 }
 
-// An evening with just these trees and the banana stand, which is sparser than any opening.
-pub fn evening_among(trees: [Spot], day: Day, hand: [Piece?]) -> Game {
-  var market = Market()
-  for spot in trees { market.place(spot, :tree) }
-  var game = Game { ..Game(1), day, market, hand }
-  game.play(:open_market)
-  game
-}
-
-pub fn with_bananas_left(game: Game, on_display: Count) -> Game {
-  var bananas = Bananas()
-  _ = bananas.sell(crop - on_display)
-  Game { ..game, bananas }
-}
-
-pub const avenue: List<Spot> = [at(3, 4), at(3, 5), at(3, 6), at(5, 4), at(5, 5), at(5, 6)]
-
 test "a quiet night has a spare too, but not if a stall fits on one square in one facing" {
   hand: List<Piece?> = [none, none, some(:stall(:plum, :south)), none, some(:stall(:lime, :south))]
   closed = evening_among(avenue, :monday, hand)
@@ -168,16 +150,12 @@ test "the chalk for a dead end keeps to the day's reach" {
 }
 
 test "the last banana ends the week early, whether it's sold or stolen" {
-  var nearly_empty = Bananas()
-  _ = nearly_empty.sell(crop - 6)
-  var sold_out = Game { ..Game(1), bananas: nearly_empty }
+  var sold_out = with_bananas_left(Game(1), 6)
   sold_out.play(:open_market)
   expect sold_out.phase == :over and counts(sold_out) == (300, 0, 0)
 
   // There are only three left to grab, and with Saturday's reach he gets to them unseen.
-  nearly_empty = Bananas()
-  _ = nearly_empty.sell(crop - 9)
-  var robbed = Game { ..Game(1), day: :saturday, bananas: nearly_empty }
+  var robbed = with_bananas_left(Game { ..Game(1), day: :saturday }, 9)
   robbed.play(:open_market)
   robbed.play(:let_him_try)
   expect robbed.phase == :over and counts(robbed) == (297, 3, 0)
@@ -290,8 +268,6 @@ test "a stall that his chalk lands on can still be turned" {
   game = played([:open_market, :move(at(5, 2), at(5, 2), :west)], number: 2)
   expect game.raid()?.route.has(at(5, 2)) == true and game.tiles_left == 0
 }
-
-type Slot = Int where 0 <= it < 5
 
 test "however a week is played, it ends, and the diary adds up" (
   number: MarketNumber,

@@ -1,4 +1,5 @@
 import ./busy_week { busy_saturday }
+import ./game { Slot }
 import ./grid { Facing, Spot, at }
 import ./layout { Layout, Piece }
 import ./walled_in { walled_in_evening }
@@ -18,7 +19,6 @@ test "a refused action isn't recorded" {
   expect not history.add(:let_him_try) and history.actions.is_empty()
 }
 
-type Slot = Int where 0 <= it < 5
 type Step = place(Slot, Spot, Facing) | move(piece: u8, Spot, Facing) | end_turn | undo | reload
 type Steps = List<Step> where it.size <= 30
 
