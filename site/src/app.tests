@@ -81,13 +81,6 @@ test "the evening's warning goes by tomorrow's reach, since he can't use a new r
   }
 }
 
-test "a double click on a quiet night doesn't open the next day's market" {
-  tab = open_game()
-  resume(tab, History { number: 3, actions: [:open_market] })
-  tab.double_click("Call it a night")
-  expect text_of(tab, "#when") == "Tuesday morning" and not tab.is_visible("Skip")
-}
-
 fn is_shouting(tab: BrowserTab, square: Str) -> Bool {
   bubble = color_of(tab, square, right: 45.0, down: -40.0)
   (bubble.r, bubble.g, bubble.b) == (255, 255, 255)

@@ -46,58 +46,45 @@ test "the instruction mentions moving just while a piece can still be moved" {
   }
 }
 
-test "the evening's instruction suggests only what's in the hand and fits, and explains a spare" {
-  set_time_limit(120s)
-  (stall, lanterns) = (Action.place(0, at(7, 1), :south), Action.place(4, at(8, 0), :south))
-  chalk = "He'll keep to the chalk."
-  evenings: List<(History, Text)> = [
-    (History { actions: [:open_market] }, "{chalk} Face a stall at his route."),
-    (History { actions: [lanterns, :open_market] }, "{chalk} Face a stall at his route."),
-    (
-      History { actions: [stall, :open_market] },
-      "{chalk} None of your tiles can trouble him tonight.",
-    ),
-    (
-      History { actions: [stall, lanterns, :open_market] },
-      "{chalk} None of your tiles can trouble him tonight.",
-    ),
-
-    // Lanterns would help on this Wednesday, but they've been spent.
-    (
-      History { number: 3, actions: idle_days(2) + [:place(3, at(0, 0), :south), :open_market] },
-      "{chalk} Face a stall at his route.",
-    ),
-
-    // Each of these hands has two stalls that fit nowhere.
-    (walled_in_evening([1, 4]), "{chalk} Light his route with lanterns."),
-    (walled_in_evening([1, 3]), "{chalk} None of your tiles can trouble him tonight."),
-    (
-      walled_in_evening([1, 3, 4]),
-      "No tile of yours would fit, so here's a spare lantern string. Light his route with lanterns.",
-    ),
-  ]
-  tab = open_game()
-  for (week, expected) in evenings {
-    resume(tab, week)
-    expect text_of(tab, "#instruction") == "{expected} You may move a piece instead."
-  }
+fn evening_after(actions: List<Action>, number: MarketNumber = 1) -> History {
+  History { number, actions: actions + [:open_market] }
 }
 
 test "the evening's instruction suggests only what would save bananas tonight" {
   set_time_limit(120s)
-  stalls: List<Action> = [:place(0, at(1, 6), :north), :place(2, at(2, 6), :east)]
+  (stall, lanterns) = (Action.place(0, at(7, 1), :south), Action.place(4, at(8, 0), :south))
+  both_stalls: List<Action> = [:place(0, at(1, 6), :north), :place(2, at(2, 6), :east)]
+  (watch, light) = ("Face a stall at his route.", "Light his route with lanterns.")
   no_answer = "None of your tiles can trouble him tonight."
-  evenings: List<(MarketNumber, List<Action>, Text)> = [
-    (1, [], "Face a stall at his route."),
-    (1, [:place(0, at(8, 6), :west)], no_answer),
-    (1, [:move(at(6, 2), at(6, 2), :west)], "As things stand, he'll leave with nothing."),
-    (3, idle_days(2), "Face a stall at his route, or light it with lanterns."),
-    (3, idle_days(5), no_answer),
-    (3, idle_days(2) + stalls, "Light his route with lanterns."),
+  evenings: List<(History, Text)> = [
+    // Monday's lanterns can't help, whether or not they're still in the hand.
+    (evening_after([]), watch),
+    (evening_after([lanterns]), watch),
+    (evening_after([stall]), no_answer),
+    (evening_after([:place(0, at(8, 6), :west)]), no_answer),
+    (evening_after([stall, lanterns]), no_answer),
+    (
+      evening_after([:move(at(6, 2), at(6, 2), :west)]),
+      "As things stand, he'll leave with nothing.",
+    ),
+
+    // By Saturday he goes by an unlit tree, where no one tile can show him.
+    (evening_after(idle_days(5), number: 3), no_answer),
+
+    // Each of these hands has two stalls that fit nowhere.
+    (walled_in_evening([1, 4]), light),
+    (walled_in_evening([1, 3]), no_answer),
+
+    // Either would help on this Wednesday, unless it has been spent.
+    (
+      evening_after(idle_days(2), number: 3),
+      "Face a stall at his route, or light it with lanterns.",
+    ),
+    (evening_after(idle_days(2) + [:place(3, at(0, 0), :south)], number: 3), watch),
+    (evening_after(idle_days(2) + both_stalls, number: 3), light),
   ]
   tab = open_game()
-  for (number, actions, answer) in evenings {
-    week = History { number, actions: actions + [:open_market] }
+  for (week, answer) in evenings {
     resume(tab, week)
     or_move = if week.game().has_moved { "" } else { " You may move a piece instead." }
     expect text_of(tab, "#instruction") == "He'll keep to the chalk. {answer}{or_move}"
@@ -106,6 +93,14 @@ test "the evening's instruction suggests only what would save bananas tonight" {
   tab.click("Tile 4: lantern string")
   hover_over(tab, "F4")
   expect advice(tab).ends_with("It saves 10 bananas tonight.")
+}
+
+test "a spare is explained, and suggested if it can help" {
+  tab = open_game()
+  resume(tab, walled_in_evening([1, 3, 4]))
+  expect text_of(tab, "#instruction")
+    == "No tile of yours would fit, so here's a spare lantern string. "
+      + "Light his route with lanterns. You may move a piece instead."
 }
 
 test "a spare that can't help isn't suggested" {

@@ -1,6 +1,6 @@
 import test_tabs { css, wait }
 
-import ./player { advice, has_tree, open_game, resume, text_of, tiles }
+import ./player { advice, has_tree, held_tile, open_game, resume, text_of, tiles }
 import ./rules/history { History }
 
 with test_tabs
@@ -29,7 +29,7 @@ test "keys that are typed in a dialog don't reach the game" {
   tab.press_in("Market number", "2")
   tab.press_in("Cancel", "n")
   tab.click("Cancel")
-  expect tab.count(css(".tile[aria-pressed=true]")) == 0 and tab.is_visible("Open the market")
+  expect held_tile(tab) == "" and tab.is_visible("Open the market")
 }
 
 test "a held Tab goes on past the button that ends the turn" {

@@ -88,3 +88,11 @@ pub fn end_turn(tab: BrowserTab, button: Str) {
   tab.click(button)
   tab.click("Skip")
 }
+
+pub fn sit_out_the_week(tab: BrowserTab) {
+  tab.set_frame_rate(1)
+  for _ in 0..7 {
+    end_turn(tab, "Open the market")
+    end_turn(tab, "Let him try")
+  }
+}

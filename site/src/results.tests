@@ -1,21 +1,13 @@
 import test_tabs { BrowserTab, becomes_true, css, role, wait }
 
 import ./player {
-  advice, click_square, end_turn, hover_over, idle_days, open_game, open_on_a_phone, place, resume,
+  advice, click_square, end_turn, hover_over, idle_days, open_game, place, resume, sit_out_the_week,
   tally, text_of, tiles,
 }
 import ./rules/busy_week { busy_saturday }
 import ./rules/history { History }
 
 with test_tabs
-
-fn sit_out_the_week(tab: BrowserTab) {
-  tab.set_frame_rate(1)
-  for _ in 0..7 {
-    end_turn(tab, "Open the market")
-    end_turn(tab, "Let him try")
-  }
-}
 
 // The banana seller sees him cross D5 until Saturday, when he can jump straight from the tree at
 // C5.
@@ -29,12 +21,6 @@ test "an idle week's results add up, day by day, and the next market follows" {
   expect tab.is_visible("You scored -63") and tab.is_visible(role(:img, "0 of 3 stars"))
   expect text_of(tab, "#sum")
     == "42 sold, less 105 stolen, with 153 still on display. Your best at market 1 is -63."
-
-  tab.resize(390, 800)
-  stolen = tab.bounding_box(css("th", text: "Stolen"))
-  sheet = tab.bounding_box(css("dialog"))
-  expect stolen.x + stolen.width <= sheet.x + sheet.width
-  tab.resize(1280, 800)
 
   tab.press("escape")
   expect tab.count(css("dialog")) == 0 and tab.is_disabled("Tile 2: shade cloth")
@@ -172,19 +158,4 @@ test "the results wait for whichever dialog is open as the week ends" {
   tab.press("escape")
   tab.click("See the results")
   expect tab.is_visible("You scored -63")
-}
-
-test "a narrow phone plays a week with no sideways scrolling, and shows all of the results" {
-  set_time_limit(120s)
-  tab = open_on_a_phone()
-  tab.resize(each(320, 360), 740)
-  sit_out_the_week(tab)
-  expect text_of(tab, "th") == "Day, Sold, Seen by, Stolen"
-  expect text_of(tab, "td:nth-child(4)") == "5, 10, 10, 15, 15, 25, 25"
-  expect not tab.overflows_horizontally(css("dialog, dialog *:has(table), th, td"))
-  expect not tab.overflows_horizontally(css("html"))
-
-  resume(tab, History { number: 3, actions: idle_days(7) })
-  expect tab.texts(css("tbody tr"))[0] == "Monday 5 no raid 0"
-  expect not tab.overflows_horizontally(css("dialog, dialog *:has(table), th, td"))
 }

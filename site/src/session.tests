@@ -2,8 +2,8 @@ import json
 import test_tabs { BrowserTab, css, wait }
 
 import ./player {
-  advice, click_square, end_turn, has_tree, hover_over, idle_days, open_game, place, resume, tally,
-  tap_square, text_of, tiles,
+  advice, click_square, end_turn, has_tree, held_tile, hover_over, idle_days, open_game, place,
+  resume, tally, tap_square, text_of, tiles,
 }
 import ./rules/grid { at }
 
@@ -195,10 +195,10 @@ test "wherever another tab takes the week, no tile stays held and no new scheme 
       tab.store(:local, "week", json.encode(from))
       tab.click("Tile 2: shade cloth")
       if tab.attribute("Monkey's view", "aria-pressed") == "false" { tab.click("Monkey's view") }
-      expect tab.count(css(".tile[aria-pressed=true]")) == 1
+      expect held_tile(tab) == "Shade cloth"
 
       tab.store(:local, "week", json.encode(to))
-      expect tab.count(css(".tile[aria-pressed=true]")) == 0
+      expect held_tile(tab) == ""
       expect tab.attribute("Monkey's view", "aria-pressed") == "{to.game().phase == :morning}"
     }
   }

@@ -42,7 +42,7 @@ test "a stall that faces the wall stays in the hand until it's turned" {
   tab = open_game()
   expect tab.is_disabled("Turn")
   place(tab, "Tile 1: lime stall", "B7")
-  expect tiles(tab).size == 5 and tab.count(css("[aria-pressed=true].tile")) == 1
+  expect tiles(tab).size == 5 and held_tile(tab) == "Lime stall"
   tab.click("Turn")
   click_square(tab, "B7")
   expect tiles(tab).size == 4

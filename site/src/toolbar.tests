@@ -1,6 +1,6 @@
 import test_tabs { BrowserTab, css, wait }
 
-import ./player { click_square, color_of, hover_over, idle_days, open_game, resume }
+import ./player { click_square, color_of, held_tile, hover_over, idle_days, open_game, resume }
 import ./reader { number_on }
 import ./rules/game { Action }
 import ./rules/grid { at }
@@ -84,7 +84,7 @@ test "the rules open and close, and leave the held tile alone" {
   }
 
   tab.press("escape")
-  expect tab.count(css("dialog")) == 0 and tab.count(css(".tile[aria-pressed=true]")) == 1
+  expect tab.count(css("dialog")) == 0 and held_tile(tab) == "Tree"
 }
 
 test "the sound stays off after a reload" {

@@ -9,6 +9,8 @@ import ./rules/history { History }
 
 with test_tabs
 
+const quiet_night = History { number: 3, actions: [:open_market] }
+
 test "a whole day: the bananas are sold, the scheme is shown, and the raid is counted" {
   tab = open_game()
   expect tally(tab) == "0 sold, 300 on display, 0 stolen"
@@ -40,21 +42,6 @@ test "one tile answers the scheme, and does what its preview said" {
   expect tally(tab) == "6 sold, 294 on display, 0 stolen"
 }
 
-test "a double click opens the market without wasting the answer" {
-  tab = open_game()
-  tab.double_click("Open the market")
-  tab.click("Skip")
-  expect text_of(tab, "#when") == "Monday evening"
-  expect text_of(tab, "#tiles-left") == "1 tile to place"
-}
-
-test "a double tap on a quiet night doesn't open the next day's market" {
-  tab = open_game()
-  resume(tab, History { number: 3, actions: [:open_market] })
-  for _ in 0..2 { tab.tap(css(".turn .primary")) }
-  expect text_of(tab, "#when") == "Tuesday morning" and not tab.is_visible("Skip")
-}
-
 fn press_twice(tab: BrowserTab, way: Str) {
   button = css(".turn .primary")
   match way {
@@ -68,17 +55,22 @@ test "however the button is pressed twice, on any kind of turn, just one turn en
   set_time_limit(120s)
   tab = open_game()
   tab.set_frame_rate(1)
-  turns: List<(History, Action)> = [
-    (History {}, :open_market),
-    (History { actions: [:open_market] }, :let_him_try),
-    (History { number: 3, actions: [:open_market] }, :let_him_try),
+
+  // A week, the action that ends its turn, whether that has a show, and the turn that follows.
+  turns: List<(History, Action, Bool, Text)> = [
+    (History {}, :open_market, true, "Monday evening, 1 tile to place"),
+    (History { actions: [:open_market] }, :let_him_try, true, "Tuesday morning, 3 tiles to place"),
+    (quiet_night, :let_him_try, false, "Tuesday morning, 3 tiles to place"),
   ]
-  for (week, action) in turns {
+  for (week, action, has_show, next_turn) in turns {
     for way in ["click", "tap", "enter", "space", "n"] {
       resume(tab, week)
       press_twice(tab, way)
       expect tab.stored(:local, "week")
         == json.encode(History { ..week, actions: week.actions + [action] })
+      expect tab.is_visible("Skip") == has_show
+      if has_show { tab.click("Skip") }
+      expect text_of(tab, "#when, #tiles-left") == next_turn
     }
   }
 
@@ -180,7 +172,7 @@ test "every evening of the week states his reach, shows his scheme and takes jus
 
 test "a night with no route has its one tile too, and a road that it opens isn't used" {
   tab = open_game()
-  resume(tab, History { number: 3, actions: [:open_market] })
+  resume(tab, quiet_night)
   place(tab, "Tile 2: shade cloth", "F5")
   expect tiles(tab).size == 4 and tab.count(css("button.tile:disabled")) == 4
   tab.click("Call it a night")
@@ -189,7 +181,7 @@ test "a night with no route has its one tile too, and a road that it opens isn't
 
 test "once the tile of a quiet night has opened a road, the page stops saying that there's none" {
   tab = open_game()
-  resume(tab, History { number: 3, actions: [:open_market] })
+  resume(tab, quiet_night)
   place(tab, "Tile 2: shade cloth", "F5")
   expect text_of(tab, ".news") == "There's a road to the bananas now, but he keeps to the chalk."
   expect text_of(tab, "#instruction") == "Your tile is in place, and tonight is still safe."

@@ -1,7 +1,7 @@
 // From 320 pixels wide up, every screen shows whole, with no sideways scrolling.
 import test_tabs { BrowserTab, css }
 
-import ./player { idle_days, open_game, open_on_a_phone, resume }
+import ./player { idle_days, open_game, open_on_a_phone, resume, sit_out_the_week, text_of }
 import ./rules/busy_week { busy_saturday }
 import ./rules/history { History }
 
@@ -50,6 +50,22 @@ test "every screen fits every width, with a mouse or a touch screen" {
   for key in ["up", "up", "up", "up", "up", "up", "left"] { tab.press(key) }
   expect tab.count(css(".figure b")) > 0
   expect_to_fit(tab, "a busy market's preview")
+  for number in [1, 3] {
+    resume(tab, History { number, actions: idle_days(7) })
+    expect_to_fit(tab, "market {number}'s results")
+  }
+}
+
+test "a narrow phone plays a week with no sideways scrolling, and shows all of the results" {
+  set_time_limit(120s)
+  tab = open_on_a_phone()
+  tab.resize(each(320, 360), 740)
+  sit_out_the_week(tab)
+  expect text_of(tab, "th") == "Day, Sold, Seen by, Stolen"
+  expect text_of(tab, "td:nth-child(4)") == "5, 10, 10, 15, 15, 25, 25"
+  expect not tab.overflows_horizontally(css(boxes))
+
   resume(tab, History { number: 3, actions: idle_days(7) })
-  expect_to_fit(tab, "the results")
+  expect tab.texts(css("tbody tr"))[0] == "Monday 5 no raid 0"
+  expect not tab.overflows_horizontally(css(boxes))
 }
