@@ -1,8 +1,8 @@
-import test_tabs { BrowserTab, css }
+import test_tabs { css }
 
 import ./player {
-  advice, click_square, has_tree, hover_over, open_game, open_on_a_phone, tap_square, text_of,
-  tiles,
+  advice, click_square, drag_between, has_tree, hover_over, open_game, open_on_a_phone, tap_square,
+  text_of, tiles,
 }
 import ./rules/game { Action }
 import ./rules/grid { at }
@@ -97,13 +97,6 @@ test "a press places a tile only if it began on a tile or on the market" {
 
   click_square(tab, "H2")
   expect tiles(tab).size == 4
-}
-
-fn drag_between(tab: BrowserTab, from: Str, to: Str) {
-  hover_over(tab, from)
-  tab.pointer_down()
-  hover_over(tab, to)
-  tab.pointer_up()
 }
 
 test "a piece is moved by two clicks, or by a drag" {

@@ -96,3 +96,27 @@ pub fn sit_out_the_week(tab: BrowserTab) {
     end_turn(tab, "Let him try")
   }
 }
+
+pub fn enter_on(tab: BrowserTab, square: Str) {
+  hover_over(tab, square)
+  tab.press_in(css("#market"), "enter")
+}
+
+// This moves the pointer to a free corner, which the line only describes if nothing is held.
+pub fn is_holding(tab: BrowserTab) -> Bool {
+  hover_over(tab, "I1")
+  advice(tab) != "I1: full sun."
+}
+
+// The dusk hides a piece's colors, so in the evening this goes by the line.
+pub fn stands_at(tab: BrowserTab, square: Str, piece: Str) -> Bool {
+  hover_over(tab, square)
+  advice(tab).starts_with("{square}: {piece}")
+}
+
+pub fn drag_between(tab: BrowserTab, from: Str, to: Str) {
+  hover_over(tab, from)
+  tab.pointer_down()
+  hover_over(tab, to)
+  tab.pointer_up()
+}
