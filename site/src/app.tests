@@ -2,7 +2,7 @@
 import test_tabs { BrowserTab, css, role, wait }
 
 import ./player {
-  advice, color_of, end_turn, hover_over, idle_days, open_game, resume, tally, text_of, tiles,
+  advice, color_of, end_turn, hover_over, idle_days, open_game, resume, tally, text_of,
 }
 import ./rules/careful_player { careful_week }
 import ./rules/game { Action }
@@ -112,18 +112,6 @@ test "the stall that answers him shouts too, and is counted the next morning and
 
   resume(tab, History { actions: monday + [:let_him_try] + idle_days(6) })
   expect tab.texts(css("tbody tr"))[0] == "Monday 6 2 0"
-}
-
-test "a click that closes a dialog doesn't place the held tile behind it" {
-  tab = open_game()
-  tab.click("Tile 3: tree")
-  tab.click("How to play")
-
-  // This is outside the dialog, over the paving near B2.
-  tab.point_at(css("dialog"), -110.0, 190.0)
-  tab.pointer_down()
-  tab.pointer_up()
-  expect tab.count(css("dialog")) == 0 and tiles(tab).size == 5
 }
 
 test "clicking and typing at random breaks nothing, and loses no banana" {

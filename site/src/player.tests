@@ -120,3 +120,5 @@ pub fn drag_between(tab: BrowserTab, from: Str, to: Str) {
   hover_over(tab, to)
   tab.pointer_up()
 }
+
+pub fn tile_at(slot: Int) -> Text { css(".tile:nth-child({slot + 1})") }

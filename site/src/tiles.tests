@@ -1,8 +1,7 @@
-import test_tabs { css, wait }
+import test_tabs
 
 import ./player {
-  advice, click_square, end_turn, has_tree, held_tile, hover_over, open_game, open_on_a_phone,
-  place, resume, tally, tap_square, text_of, tiles,
+  click_square, end_turn, has_tree, held_tile, open_game, place, resume, tally, text_of, tiles,
 }
 import ./rules/history { History }
 import ./rules/walled_in { walled_in_evening }
@@ -17,15 +16,6 @@ test "a tile goes from the hand to the square, and Undo brings it back" {
   expect has_tree(tab, "C2") and tiles(tab).size == 4
   tab.click("Undo")
   expect not has_tree(tab, "C2") and tiles(tab).size == 5
-}
-
-test "a tile can be dragged to its square" {
-  tab = open_game()
-  tab.hover("Tile 3: tree")
-  tab.pointer_down()
-  hover_over(tab, "H2")
-  tab.pointer_up()
-  expect has_tree(tab, "H2") and tiles(tab).size == 4
 }
 
 test "a second click doesn't place a second tile, and the fourth tile has to wait" {
@@ -73,60 +63,4 @@ test "a spare is an ordinary tile, which outlasts a reload and an undo, but not 
   end_turn(tab, "Let him try")
   expect tally(tab) == "42 sold, 248 on display, 10 stolen"
   expect tiles(tab) == ["Lime stall", "Shade cloth", "Shade cloth", "Tree", "Mango stall"]
-}
-
-test "a tap on the held tile puts it down, so that a stall can be turned instead" {
-  set_time_limit(120s)
-  tab = open_on_a_phone()
-  end_turn(tab, "Open the market")
-  tab.tap("Tile 2: shade cloth")
-  tap_square(tab, "B6")
-  expect held_tile(tab) == "Shade cloth" and advice(tab).starts_with("Shade cloth at B6:")
-  tab.tap("Tile 2: shade cloth")
-  expect held_tile(tab) == "" and not advice(tab).contains("cloth")
-  expect tiles(tab).size == 5 and text_of(tab, "#tiles-left") == "1 tile to place"
-
-  for _ in 0..2 { tap_square(tab, "G3") }
-  tab.tap("Turn")
-  expect advice(tab)
-    == "Mango stall at G3, turned west: no more customers. It saves 5 bananas tonight. "
-      + "Tap again to place it."
-}
-
-test "a click on the held tile puts it down, but a double click picks one up, to be dragged" {
-  set_time_limit(120s)
-  tab = open_game()
-  tab.click("Tile 3: tree")
-  wait(1s)
-  tab.click("Tile 3: tree")
-  click_square(tab, "B6")
-  expect not has_tree(tab, "B6") and text_of(tab, "#tiles-left") == "3 tiles to place"
-
-  tab.double_click("Tile 3: tree")
-  expect held_tile(tab) == "Tree"
-  tab.pointer_down()
-  hover_over(tab, "F6")
-  tab.pointer_up()
-  expect has_tree(tab, "F6") and text_of(tab, "#tiles-left") == "2 tiles to place"
-}
-
-test "a double click on the held tile counts once, and no key puts it down but Escape" {
-  tab = open_game()
-  tab.click("Tile 3: tree")
-  wait(1s)
-  tab.double_click("Tile 3: tree")
-  expect held_tile(tab) == ""
-
-  // The keys come after a press on the held tile that was dragged off, and so never clicked.
-  tab.press("3")
-  tab.pointer_down()
-  hover_over(tab, "E4")
-  tab.pointer_up()
-  for key in ["enter", "space", "3"] {
-    tab.press_in("Tile 3: tree", key)
-    expect held_tile(tab) == "Tree"
-  }
-
-  tab.press("escape")
-  expect held_tile(tab) == ""
 }

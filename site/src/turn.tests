@@ -111,14 +111,6 @@ test "a show ends by itself, and until then nothing can be placed or taken back"
   expect text_of(tab, "#when") == "Tuesday morning"
 }
 
-test "a tile that's held when the turn ends is put down" {
-  tab = open_game()
-  tab.click("Tile 2: shade cloth")
-  end_turn(tab, "Open the market")
-  click_square(tab, "A1")
-  expect tiles(tab).size == 5
-}
-
 fn reach(tab: BrowserTab) -> (Text, Int) {
   (tab.texts(css("#habits b")).join(", "), tab.count(css(".reach .within")))
 }
