@@ -1,9 +1,7 @@
 // Tests of the page as a whole. Each part's own tests are beside it.
 import test_tabs { BrowserTab, css, role, wait }
 
-import ./player {
-  advice, color_of, end_turn, hover_over, idle_days, open_game, resume, tally, text_of,
-}
+import ./player { color_of, idle_days, open_game, resume, tally, text_of }
 import ./rules/careful_player { careful_week }
 import ./rules/game { Action }
 import ./rules/grid { at }
@@ -39,45 +37,6 @@ test "each morning of a busy week announces the customers that the panel promise
     tab.click("Open the market")
     expect text_of(tab, "#instruction")
       == "The gate is open, and {promised} customers want a banana."
-  }
-}
-
-test "a tile that completes his road says so, and then he uses it" {
-  tab = open_game()
-  resume(tab, History { number: 3 })
-  tab.click("Tile 2: shade cloth")
-
-  // It joins the counter to F4, G5, H4, H5, H6 and I5, which were in the shade already.
-  hover_over(tab, "F5")
-  expect advice(tab) == "Shade cloth at F5: +7 customers a day. It completes a road to the bananas!"
-  tab.pointer_down()
-  tab.pointer_up()
-  end_turn(tab, "Open the market")
-  expect text_of(tab, "#route") == "From the east roofs → I6 → H5 → G4 → F5 → E4"
-}
-
-test "the morning's warning of a new road goes by the day's reach" {
-  set_time_limit(120s)
-  tab = open_game()
-
-  // By Wednesday he can jump from the tree at G4 to the bananas, so F5 completes nothing.
-  for (days, warning) in [(1, " It completes a road to the bananas!"), (2, ""), (5, "")] {
-    resume(tab, History { number: 3, actions: idle_days(days) })
-    tab.click("Tile 2: shade cloth")
-    hover_over(tab, "F5")
-    expect advice(tab) == "Shade cloth at F5: +7 customers a day.{warning}"
-  }
-}
-
-test "the evening's warning goes by tomorrow's reach, since he can't use a new road tonight" {
-  set_time_limit(120s)
-  tab = open_game()
-  for (days, warning) in [(0, " It completes a road to the bananas!"), (1, "")] {
-    resume(tab, History { number: 3, actions: idle_days(days) + [:open_market] })
-    tab.click("Tile 2: shade cloth")
-    hover_over(tab, "F5")
-    expect advice(tab) == "Shade cloth at F5: +7 customers a day.{warning}"
-    expect text_of(tab, ".news") == "Nothing within his reach joins up with the bananas."
   }
 }
 

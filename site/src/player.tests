@@ -122,3 +122,8 @@ pub fn drag_between(tab: BrowserTab, from: Str, to: Str) {
 }
 
 pub fn tile_at(slot: Int) -> Text { css(".tile:nth-child({slot + 1})") }
+
+// His reach and armful as the slate gives them, and its count of squares within reach.
+pub fn reach(tab: BrowserTab) -> (Text, Int) {
+  (tab.texts(css("#habits b")).join(", "), tab.count(css(".reach .within")))
+}

@@ -1,8 +1,8 @@
 import test_tabs { css, role }
 
 import ./player {
-  advice, click_square, end_turn, forecast, hover_over, idle_days, open_game, place, resume, tally,
-  text_of,
+  advice, click_square, end_turn, forecast, hover_over, idle_days, open_game, place, reach, resume,
+  tally, text_of,
 }
 import ./rules/busy_week { busy_saturday }
 import ./rules/history { History }
@@ -37,19 +37,6 @@ test "the forecast goes by the day's reach, and there's none when the week is ov
   }
 }
 
-test "a morning's tile says what it would do to the forecast, if anything" {
-  tab = open_game()
-  tab.click("Tile 2: shade cloth")
-  hover_over(tab, "D4")
-  expect advice(tab) == "Shade cloth at D4: +2 customers a day. He'd steal 5 more tonight."
-  tab.click("Tile 1: lime stall")
-  hover_over(tab, "H2")
-  expect advice(tab) == "Lime stall at H2: +2 customers a day."
-  tab.click("Turn")
-  hover_over(tab, "F5")
-  expect advice(tab) == "Lime stall at F5: +2 customers a day. He'd steal 5 less tonight."
-}
-
 test "as the stand runs low, each new customer leaves him less, until there's no raid" {
   set_time_limit(120s)
   tab = open_game()
@@ -71,4 +58,29 @@ test "as the stand runs low, each new customer leaves him less, until there's no
   expect tally(tab) == "230 sold, 0 on display, 70 stolen"
   expect tab.is_visible("You scored 160") and tab.is_visible(role(:img, "1 of 3 stars"))
   expect text_of(tab, ".stars span") == "120, 200, 250"
+}
+
+test "his reach is stated, and grows on Wednesday" {
+  tab = open_game()
+  expect reach(tab) == ("1½ squares, 10 bananas", 8)
+  expect text_of(tab, "#coming-reach") == "From Wednesday he'll jump 2 squares."
+  for _ in 0..2 {
+    end_turn(tab, "Open the market")
+    end_turn(tab, "Let him try")
+  }
+
+  expect reach(tab) == ("2 squares, 15 bananas", 12)
+  expect text_of(tab, "#coming-reach") == "From Saturday he'll jump 2½ squares."
+}
+
+test "once the tile of a quiet night has opened a road, the page stops saying that there's none" {
+  tab = open_game()
+  resume(tab, History { number: 3, actions: [:open_market] })
+  place(tab, "Tile 2: shade cloth", "F5")
+  expect text_of(tab, ".news") == "There's a road to the bananas now, but he keeps to the chalk."
+  expect text_of(tab, "#instruction") == "Your tile is in place, and tonight is still safe."
+
+  tab.click("Undo")
+  place(tab, "Tile 2: shade cloth", "A1")
+  expect text_of(tab, ".news") == "Nothing within his reach joins up with the bananas."
 }

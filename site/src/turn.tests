@@ -2,7 +2,8 @@ import json
 import test_tabs { BrowserTab, css, wait }
 
 import ./player {
-  advice, click_square, end_turn, hover_over, open_game, place, resume, tally, text_of, tiles,
+  advice, click_square, end_turn, hover_over, open_game, place, reach, resume, tally, text_of,
+  tiles,
 }
 import ./rules/game { Action }
 import ./rules/history { History }
@@ -111,23 +112,6 @@ test "a show ends by itself, and until then nothing can be placed or taken back"
   expect text_of(tab, "#when") == "Tuesday morning"
 }
 
-fn reach(tab: BrowserTab) -> (Text, Int) {
-  (tab.texts(css("#habits b")).join(", "), tab.count(css(".reach .within")))
-}
-
-test "his reach is stated, and grows on Wednesday" {
-  tab = open_game()
-  expect reach(tab) == ("1½ squares, 10 bananas", 8)
-  expect text_of(tab, "#coming-reach") == "From Wednesday he'll jump 2 squares."
-  for _ in 0..2 {
-    end_turn(tab, "Open the market")
-    end_turn(tab, "Let him try")
-  }
-
-  expect reach(tab) == ("2 squares, 15 bananas", 12)
-  expect text_of(tab, "#coming-reach") == "From Saturday he'll jump 2½ squares."
-}
-
 // Each day's reach, armful and dots on the slate, and what he gets away with. The cloths along the
 // street change none of it: the banana seller sees him until Saturday, and then nobody does.
 const days: List<(Text, Text, Int, Int)> = [
@@ -169,16 +153,4 @@ test "a night with no route has its one tile too, and a road that it opens isn't
   expect tiles(tab).size == 4 and tab.count(css("button.tile:disabled")) == 4
   tab.click("Call it a night")
   expect tally(tab) == "5 sold, 295 on display, 0 stolen"
-}
-
-test "once the tile of a quiet night has opened a road, the page stops saying that there's none" {
-  tab = open_game()
-  resume(tab, quiet_night)
-  place(tab, "Tile 2: shade cloth", "F5")
-  expect text_of(tab, ".news") == "There's a road to the bananas now, but he keeps to the chalk."
-  expect text_of(tab, "#instruction") == "Your tile is in place, and tonight is still safe."
-
-  tab.click("Undo")
-  place(tab, "Tile 2: shade cloth", "A1")
-  expect text_of(tab, ".news") == "Nothing within his reach joins up with the bananas."
 }
