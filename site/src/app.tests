@@ -1,13 +1,35 @@
 // Tests of the page as a whole. Each part's own tests are beside it.
 import test_tabs { BrowserTab, css, role, wait }
 
-import ./player { color_of, idle_days, open_game, resume, tally, text_of }
+import ./player {
+  advice, click_square, color_of, end_turn, forecast, hover_over, idle_days, open_game, resume,
+  tally, text_of,
+}
 import ./rules/careful_player { careful_week }
 import ./rules/game { Action }
 import ./rules/grid { at }
 import ./rules/history { History }
 
 with test_tabs
+
+test "the README's first day plays just as it's told there" {
+  set_time_limit(120s)
+  tab = open_game()
+  expect forecast(tab) == "Tonight he'd be seen by 1, and steal 5."
+  tab.click("Tile 3: tree")
+  hover_over(tab, "F6")
+  expect advice(tab) == "Tree at F6: +2 customers a day."
+  click_square(tab, "F6")
+  end_turn(tab, "Open the market")
+  expect text_of(tab, "#route") == "From the west roofs → A3 → B4 → C5 → D5 → E4"
+  tab.click("Tile 1: lime stall")
+  hover_over(tab, "B2")
+  expect advice(tab) == "Lime stall at B2: +2 customers a day. It saves 5 bananas tonight."
+  click_square(tab, "B2")
+  end_turn(tab, "Let him try")
+  expect text_of(tab, "#last-night") == "On Monday he was seen by 2, and left with nothing."
+  expect tally(tab) == "8 sold, 292 on display, 0 stolen"
+}
 
 test "a full market that sells its last banana ends the week with three stars" {
   set_time_limit(120s)
